@@ -1,0 +1,56 @@
+// A recipe says what to do for any load. job.stet turns its ratios and rates into amounts.
+
+// The families of chemicals whose residue is tracked.
+pub type Substance = enzyme | alkali | acid | chlorine | sulfite | detergent
+
+pub type Name = Text where not it.is_blank(), "Enter a name."
+
+// These ranges are wider than a laundry needs, and are there to catch a slip of the finger.
+pub type Minutes = Int where 1 <= it <= 240, "Enter 1 to 240 minutes."
+pub type Allowance = Int where 0 <= it <= 240, "Enter 0 to 240 minutes."
+pub type Celsius = Int where 5 <= it <= 95, "Enter 5 to 95 °C."
+pub type MgPerKg = Int where 1 <= it <= 100_000, "Enter 1 to 100,000 mg/kg."
+
+pub type Tenths = Decimal(1)
+pub type Hundredths = Decimal(2)
+
+// Liters of water for each kilogram of dry cloth. The lowest is twice what any cloth can hold, so a
+// drain always takes some residue away.
+pub type Ratio = Tenths where 3 <= it <= 30, "Enter 3 to 30 liters per kg."
+
+// Grams of a product for each liter of the bath, or for each kilogram of dry cloth.
+pub type Rate = Hundredths where 0.01 <= it <= 1000, "Enter 0.01 to 1,000 grams."
+pub type Basis = per_liter | per_kg
+
+// `leaves` is none for a product that isn't tracked, such as a softener that's meant to stay.
+pub data Dose { product: Name, rate: Rate, basis: Basis, leaves: Substance? = none }
+
+// The most of a substance that the jeans may bring into a bath, for each kilogram of dry cloth.
+pub data Limit { substance: Substance, mg_per_kg: MgPerKg }
+
+pub data Bath {
+  name: Name,
+  ratio: Ratio,
+  celsius: Celsius,
+  minutes: Minutes,
+  doses: List<Dose> = [],
+  limits: List<Limit> = [],
+  has_shade_check: Bool = false,
+  ends_with_spin: Bool = false,
+}
+
+// The plain water that's put before a bath for as long as the jeans are over its limits.
+pub data Rinse { ratio: Ratio, celsius: Celsius, minutes: Minutes }
+
+pub fn Rinse.bath(self) -> Bath {
+  Bath { name: "Added rinse", ratio: @ratio, celsius: @celsius, minutes: @minutes }
+}
+
+pub data Recipe {
+  name: Name,
+  baths: List<Bath>,
+  rinse: Rinse,
+  extension_minutes: Minutes,
+  // All of a batch's extensions share this, whichever baths they're in.
+  max_extension_minutes: Allowance,
+}
