@@ -1,0 +1,76 @@
+// One bath as it's run, from its fill to its drain.
+import ./job { Grams, Job }
+import ./recipe { Bath, Dose, Limit, Substance }
+import ./residue { Residue }
+
+// The water and the chemicals that are in the drum, cloth included.
+pub data Contents { liters: Int, residue: Residue }
+
+pub fn Contents.dry() -> Contents { Contents { liters: 0, residue: Residue.clean() } }
+
+pub fn Contents.broken_limits(self, job: Job, bath: Bath) -> List<Limit> {
+  bath.limits.filter(limit => @residue.exceeds(limit, job.kg))
+}
+
+pub data Cycle {
+  bath: Bath,
+  is_added_rinse: Bool,
+  // What the cloth brought with it.
+  before: Contents,
+  fresh_liters: Int,
+  // What was really added, for each of the bath's doses so far.
+  grams: List<Grams> = [],
+  // What's in the drum now, or what the cloth kept if the bath has been drained.
+  after: Contents,
+}
+
+// Fills the drum for `wanted`, or for a rinse if the cloth isn't clean enough for that yet.
+pub fn Cycle.fill(job: Job, wanted: Bath, cloth: Contents) -> Cycle {
+  claim result.is_added_rinse == any limit in wanted.limits { cloth.residue.exceeds(limit, job.kg) }
+  claim result.bath == if result.is_added_rinse { job.recipe.rinse.bath() } else { wanted }
+  claim result.after == Contents { liters: job.bath_liters(result.bath), residue: cloth.residue }
+
+  is_added_rinse = not cloth.broken_limits(job, wanted).is_empty()
+  bath = if is_added_rinse { job.recipe.rinse.bath() } else { wanted }
+  liters = job.bath_liters(bath)
+  Cycle {
+    bath,
+    is_added_rinse,
+    before: cloth,
+    fresh_liters: liters - cloth.liters,
+    after: Contents { liters, residue: cloth.residue },
+  }
+}
+
+pub fn Cycle.next_dose(self) -> Dose? { @bath.doses.get(@grams.size) }
+
+pub fn Cycle.add_dose(edit self, grams: Grams) {
+  require @grams.size < @bath.doses.size
+  spec leaves = old @bath.doses[@grams.size].leaves
+  claim every substance: Substance {
+    @after.residue.amount(substance) - (old self).after.residue.amount(substance)
+      == if leaves == substance { grams * 1_000_000 } else { 0 }
+  }
+
+  if @bath.doses[@grams.size].leaves is some(substance) { @after.residue.add(substance, grams) }
+  @grams.push(grams)
+}
+
+pub fn Cycle.drain(edit self, job: Job) {
+  require @after.liters == job.bath_liters(@bath)
+  claim @after.liters == job.held_liters(@bath)
+  claim @after.residue == (old self).after.residue.drained(@after.liters, job.bath_liters(@bath))
+
+  held = job.held_liters(@bath)
+  @after = Contents { liters: held, residue: @after.residue.drained(held, @after.liters) }
+}
+
+// Nobody is left rinsing forever: a rinse takes away at least a quarter of whatever is over a
+// limit.
+pub proof fn rinsing_gets_there(job: Job, residue: Residue, limit: Limit) {
+  require residue.exceeds(limit, job.kg)
+
+  spec rinse = job.recipe.rinse.bath()
+  spec left = residue.drained(job.held_liters(rinse), job.bath_liters(rinse))
+  claim 4 * left.amount(limit.substance) <= 3 * residue.amount(limit.substance)
+}

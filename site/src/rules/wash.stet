@@ -1,0 +1,131 @@
+// Takes a load through its recipe, one step at a time. Other files can read a Wash, but can change
+// it only by `apply`, so its claims hold whatever the page does.
+import ./cycle { Contents, Cycle }
+import ./job { Grams, Job }
+import ./recipe { Bath, Minutes }
+
+// What the operator is being asked to do.
+pub type Stage = fill | dose | ready(Minutes) | running | drain | finished | abandoned
+
+// What the operator says has been done.
+pub type Action = filled | dosed(Grams) | started | stopped | drained | abandoned
+
+// The action isn't the one that was being asked for.
+pub data OutOfTurn {}
+
+// A timed turn of the drum. `cycle` is its bath's position in `Wash.cycles`.
+pub data Run { cycle: Size, minutes: Minutes, started: Moment, stopped: Moment? = none }
+
+pub type Wash {
+  pub readonly job: Job,
+  pub readonly stage: Stage = :fill,
+  // Every bath that has begun, added rinses included.
+  pub readonly cycles: List<Cycle> = [],
+  // How many of the recipe's own baths have begun.
+  pub readonly baths_begun: Size = 0,
+  pub readonly runs: List<Run> = [],
+}
+  // No bath began while the cloth was over one of its limits.
+  claim every cycle in @cycles {
+    every limit in cycle.bath.limits { not cycle.before.residue.exceeds(limit, @job.kg) }
+  }
+  // Each bath began with just the water and the residue that the one before it left.
+  claim @cycles.is_empty() or @cycles[0].before == Contents.dry()
+  claim every i in 1..@cycles.size {
+    @cycles[i].before == @cycles[i - 1].after
+      and @cycles[i].before.liters == @job.held_liters(@cycles[i - 1].bath)
+  }
+  // That water counts toward the fill.
+  claim every cycle in @cycles {
+    cycle.before.liters + cycle.fresh_liters == @job.bath_liters(cycle.bath)
+  }
+  // No fill is empty or negative, and none overflows the machine.
+  claim every cycle in @cycles {
+    cycle.fresh_liters > 0 and cycle.before.liters + cycle.fresh_liters <= @job.machine.max_liters
+  }
+  // Apart from the added rinses, the baths are the recipe's, in order and with none left out.
+  claim @baths_begun <= @job.recipe.baths.size
+  claim recipe_baths(@cycles) == @job.recipe.baths[..@baths_begun]
+  claim if @stage is :finished { @baths_begun == @job.recipe.baths.size }
+  // The steps below rely on these.
+  claim @job.misfit() is none
+  claim if @stage is :fill and @cycles.last() is some(last) {
+    last.after.liters == @job.held_liters(last.bath)
+  }
+
+spec fn recipe_baths(cycles: [Cycle]) -> [Bath] {
+  cycles.filter(cycle => not cycle.is_added_rinse).map(cycle => cycle.bath)
+}
+
+pub fn Wash.new(job: Job) -> Wash {
+  claim succeeds == (job.misfit() is none)
+
+  if job.misfit() is some(misfit) { fail misfit }
+  Wash { job }
+}
+
+pub fn Wash.is_over(self) -> Bool { @stage is :finished | :abandoned }
+
+pub fn Wash.contents(self) -> Contents { @cycles.last()?.after else Contents.dry() }
+
+// The first of the recipe's baths that hasn't begun.
+pub fn Wash.next_bath(self) -> Bath? { @job.recipe.baths.get(@baths_begun) }
+
+// The bath that the operator is working on, which at a fill is the one that's about to begin.
+pub fn Wash.current(self) -> Cycle? {
+  if @is_over() { return none }
+  if @stage is :fill { Cycle.fill(@job, try @next_bath(), @contents()) } else { @cycles.last() }
+}
+
+pub fn Wash.apply(edit self, action: Action, at: Moment) {
+  claim @job == old @job
+  claim if fails { identical(self, old self) }
+
+  match (@stage, action) {
+    (:fill, :filled) => @fill()
+    (:dose, :dosed(grams)) => @dose(grams)
+    (:ready(minutes), :started) => @start(minutes, at)
+    (:running, :stopped) => @stop(at)
+    (:drain, :drained) => @drain()
+    (_, :abandoned) if not @is_over() => @stage = :abandoned
+    else => fail OutOfTurn {}
+  }
+}
+
+fn Wash.fill(edit self) {
+  require @stage is :fill
+
+  cycle = Cycle.fill(@job, @job.recipe.baths[@baths_begun], @contents())
+  if not cycle.is_added_rinse { @baths_begun += 1 }
+  @stage = dose_or_run(cycle)
+  @cycles.push(cycle)
+}
+
+fn Wash.dose(edit self, grams: Grams) {
+  require @stage is :dose
+
+  edit cycle = @cycles[@cycles.size - 1]
+  cycle.add_dose(grams)
+  @stage = dose_or_run(cycle)
+}
+
+fn dose_or_run(cycle: Cycle) -> Stage {
+  if cycle.next_dose() is none { :ready(cycle.bath.minutes) } else { :dose }
+}
+
+fn Wash.start(edit self, minutes: Minutes, at: Moment) {
+  require @stage == :ready(minutes)
+
+  @runs.push(Run { cycle: @cycles.size - 1, minutes, started: at })
+  @stage = :running
+}
+
+fn Wash.stop(edit self, at: Moment) {
+  @runs[@runs.size - 1].stopped = at
+  @stage = :drain
+}
+
+fn Wash.drain(edit self) {
+  @cycles[@cycles.size - 1].drain(@job)
+  @stage = if @baths_begun < @job.recipe.baths.size { :fill } else { :finished }
+}
