@@ -2,19 +2,25 @@
 // it only by `apply`, so its claims hold whatever the page does.
 import ./cycle { Contents, Cycle }
 import ./job { Grams, Job }
-import ./recipe { Bath, Minutes }
+import ./recipe { Allowance, Bath, Minutes }
 
 // What the operator is being asked to do.
-pub type Stage = fill | dose | ready(Minutes) | running | drain | finished | abandoned
+pub type Stage = fill | dose | ready(Minutes) | running | shade | drain | finished | abandoned
 
 // What the operator says has been done.
-pub type Action = filled | dosed(Grams) | started | stopped | drained | abandoned
+pub type Action = filled | dosed(Grams) | started | stopped | judged(Shade) | drained | abandoned
 
 // The action isn't the one that was being asked for.
 pub data OutOfTurn {}
 
 // A timed turn of the drum. `cycle` is its bath's position in `Wash.cycles`.
 pub data Run { cycle: Size, minutes: Minutes, started: Moment, stopped: Moment? = none }
+
+// How a piece from the drum compares with the approved sample.
+pub type Shade = too_dark | matches | too_light
+
+// `extra_minutes` is the extension that the check led to, or 0.
+pub data ShadeCheck { cycle: Size, shade: Shade, extra_minutes: Allowance }
 
 pub type Wash {
   pub readonly job: Job,
@@ -24,6 +30,7 @@ pub type Wash {
   // How many of the recipe's own baths have begun.
   pub readonly baths_begun: Size = 0,
   pub readonly runs: List<Run> = [],
+  pub readonly checks: List<ShadeCheck> = [],
 }
   // No bath began while the cloth was over one of its limits.
   claim every cycle in @cycles {
@@ -47,6 +54,11 @@ pub type Wash {
   claim @baths_begun <= @job.recipe.baths.size
   claim recipe_baths(@cycles) == @job.recipe.baths[..@baths_begun]
   claim if @stage is :finished { @baths_begun == @job.recipe.baths.size }
+  // The extensions together are within the recipe's maximum.
+  claim @checks.sum(check => check.extra_minutes) <= @job.recipe.max_extension_minutes
+  // Nor is there any other way to be told to run the drum for longer.
+  claim @runs.sum(run => run.minutes) + minutes_to_start(@stage, @cycles)
+    <= @cycles.sum(cycle => cycle.bath.minutes) + @checks.sum(check => check.extra_minutes)
   // The steps below rely on these.
   claim @job.misfit() is none
   claim if @stage is :fill and @cycles.last() is some(last) {
@@ -55,6 +67,14 @@ pub type Wash {
 
 spec fn recipe_baths(cycles: [Cycle]) -> [Bath] {
   cycles.filter(cycle => not cycle.is_added_rinse).map(cycle => cycle.bath)
+}
+
+spec fn minutes_to_start(stage: Stage, cycles: [Cycle]) -> Int {
+  match stage {
+    :dose => cycles.last()?.bath.minutes else 0
+    :ready(minutes) => minutes
+    else => 0
+  }
 }
 
 pub fn Wash.new(job: Job) -> Wash {
@@ -77,6 +97,13 @@ pub fn Wash.current(self) -> Cycle? {
   if @stage is :fill { Cycle.fill(@job, try @next_bath(), @contents()) } else { @cycles.last() }
 }
 
+pub fn Wash.extended_minutes(self) -> Int { @checks.sum(check => check.extra_minutes) }
+
+// What a shade that's too dark would add now. The last extension is cut to what's left.
+pub fn Wash.next_extension(self) -> Allowance {
+  min(@job.recipe.extension_minutes, @job.recipe.max_extension_minutes - @extended_minutes())
+}
+
 pub fn Wash.apply(edit self, action: Action, at: Moment) {
   claim @job == old @job
   claim if fails { identical(self, old self) }
@@ -86,6 +113,7 @@ pub fn Wash.apply(edit self, action: Action, at: Moment) {
     (:dose, :dosed(grams)) => @dose(grams)
     (:ready(minutes), :started) => @start(minutes, at)
     (:running, :stopped) => @stop(at)
+    (:shade, :judged(shade)) => @judge(shade)
     (:drain, :drained) => @drain()
     (_, :abandoned) if not @is_over() => @stage = :abandoned
     else => fail OutOfTurn {}
@@ -122,7 +150,17 @@ fn Wash.start(edit self, minutes: Minutes, at: Moment) {
 
 fn Wash.stop(edit self, at: Moment) {
   @runs[@runs.size - 1].stopped = at
-  @stage = :drain
+  @stage = if @cycles[@cycles.size - 1].bath.has_shade_check { :shade } else { :drain }
+}
+
+fn Wash.judge(edit self, shade: Shade) {
+  // A dark shade always gets more time while there's any left, and no other shade does.
+  spec has_time_left = (old self).extended_minutes() < (old @job).recipe.max_extension_minutes
+  claim (@stage is :ready(_)) == (shade is :too_dark and has_time_left)
+
+  extra_minutes = if shade is :too_dark { @next_extension() } else { 0 }
+  @checks.push(ShadeCheck { cycle: @cycles.size - 1, shade, extra_minutes })
+  @stage = if extra_minutes > 0 { :ready(extra_minutes) } else { :drain }
 }
 
 fn Wash.drain(edit self) {

@@ -7,7 +7,7 @@ fn after(actions: [Action]) -> Wash {
 }
 
 fn enzyme_bath(cellulase: Grams = 1000) -> List<Action> {
-  [:filled, :dosed(250), :dosed(cellulase), :started, :stopped, :drained]
+  [:filled, :dosed(250), :dosed(cellulase), :started, :stopped, :judged(:matches), :drained]
 }
 
 const rinse: List<Action> = [:filled, :started, :stopped, :drained]
@@ -42,4 +42,28 @@ test "a step can't be skipped or done twice" {
   expect after([:filled, :filled]) fails OutOfTurn {}
   expect after([:filled, :dosed(250), :started]) fails OutOfTurn {}
   expect after([:abandoned, :filled]) fails OutOfTurn {}
+}
+
+const to_shade_check: List<Action> = [:filled, :dosed(250), :dosed(1000), :started, :stopped]
+const extension: List<Action> = [:judged(:too_dark), :started, :stopped]
+
+test "the last extension is cut short, and then a dark shade is drained anyway" {
+  wash = after(to_shade_check + extension + extension + extension + [:judged(:too_dark)])
+  expect wash.checks.map(check => check.extra_minutes) == [5, 5, 2, 0]
+  expect wash.runs.map(run => run.minutes) == [40, 5, 5, 2]
+  expect wash.stage == :drain
+}
+
+test "a shade that matches or is too light gets no extension" {
+  wash = after(to_shade_check + [:judged(each(Shade.matches, Shade.too_light))])
+  expect wash.stage == :drain and wash.extended_minutes() == 0
+}
+
+test "two baths with shade checks share one allowance" {
+  var job = small_job()
+  job.recipe.baths[1] = job.recipe.baths[0]
+  var wash = Wash(job)
+  first = to_shade_check + extension + extension + [:judged(:matches), :drained]
+  for action in first + to_shade_check { wash.apply(action, Moment.epoch()) }
+  expect wash.next_extension() == 2
 }
