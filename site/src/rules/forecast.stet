@@ -1,0 +1,27 @@
+// Looks ahead by running the real rules on a copy, so a plan can't disagree with the prompts.
+import ./wash { Action, Wash }
+
+// The step that the wash is waiting for, if doses are as prompted and the shade matches.
+pub fn expected_action(wash: Wash) -> Action? {
+  match wash.stage {
+    :fill => :filled
+    :dose => {
+      cycle = try wash.current()
+      :dosed(wash.job.dose_grams(cycle.bath, try cycle.next_dose()))
+    }
+    :ready(_) => :started
+    :running => :stopped
+    :shade => :judged(:matches)
+    :drain => :drained
+    :finished | :abandoned => none
+  }
+}
+
+// The wash as it will end if all goes as expected. The times of its future runs mean nothing.
+pub fn forecast(take wash: Wash) -> Wash {
+  while expected_action(wash) is some(action) {
+    wash.apply(action, Moment.epoch()) catch _ { panic("the expected action is never out of turn") }
+  }
+
+  wash
+}
