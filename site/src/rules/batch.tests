@@ -1,0 +1,48 @@
+import ./fixtures { small_job }
+
+const loaded = Moment.epoch()
+const to_running: List<Action> = [:filled, :dosed(250), :dosed(1000), :started]
+
+fn after(actions: [Action], is_practice: Bool = false) -> Batch {
+  var batch = Batch(Ticket { number: 1, lot: "", operator: "", is_practice, loaded }, small_job())
+  for action in actions { batch.record(action, loaded) }
+  batch
+}
+
+test "a batch reads back as it was saved" (actions: List<Action>, remarks: Text) {
+  var batch = after([])
+  batch.remarks = remarks
+  for i, action in actions {
+    batch.record(action, loaded + 1m * i) catch _ { continue }
+  }
+
+  expect json.try_decode<Batch>(json.encode(batch)) == batch
+}
+
+test "a saved batch that skips a step isn't loaded" {
+  var saved = after(to_running).stand_in()
+  saved.journal.remove(1)
+  expect Batch.from_stand_in(saved) is none
+}
+
+test "undoing a dose takes its residue back too" {
+  var batch = after([:filled, :dosed(9000)])
+  batch.undo()
+  expect batch == after([:filled])
+}
+
+test "a run can't be undone, and nor can the end of a batch" {
+  expect not after([]).can_undo()
+  expect not after(to_running).can_undo()
+  expect not after(to_running + [:stopped]).can_undo()
+  expect not after([:filled, :abandoned]).can_undo()
+  expect after(to_running + [:stopped, :judged(:too_dark)]).can_undo()
+}
+
+test "a run counts down from its start, sixty times as fast in practice" {
+  expect after([]).seconds_left(loaded) is none
+  expect after(to_running).seconds_left(loaded + 10s) == 2390
+  expect after(to_running).seconds_left(loaded + 41m) == -60
+  expect after(to_running).seconds_left(loaded - 1h) == 2400
+  expect after(to_running, is_practice: true).seconds_left(loaded + 10s) == 1800
+}
