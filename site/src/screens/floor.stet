@@ -1,0 +1,36 @@
+// The first screen, which has a card for each machine.
+import messages
+import ../parts/drum { Drum }
+import ../parts/units
+import ../rules/job { Machine }
+import ../state/laundry
+import ./layout { Layout }
+
+table Say                             | text: Literal? {
+  title                               | `Wash floor`
+  introduction                        | `Load a machine, and be guided through every fill, dose, run and drain.`
+  is_free                             | `Free`
+  capacity(weight: Text, water: Text) | `Up to {weight} and {water}`
+}
+
+Say is translated
+
+view Floor() at "/" in Layout {
+  <title>{say(:title)}</title>
+  <header><hgroup><h1>{say(:title)}</h1><p>{say(:introduction)}</p></hgroup></header>
+  <div class="machines">
+    for id, machine in laundry.machines key id { <FreeMachine machine={machine}/> }
+  </div>
+}
+
+view FreeMachine(machine: Machine) {
+  <article>
+    <header class="dark"><h2>{machine.name}</h2><Drum/></header>
+    <div class="state">
+      <strong>{say(:is_free)}</strong>
+      <p class="muted">
+        {say(:capacity(units.kg(machine.max_kg), units.liters(machine.max_liters)))}
+      </p>
+    </div>
+  </article>
+}

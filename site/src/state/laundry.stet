@@ -1,0 +1,35 @@
+// The laundry's machines and recipes, which are saved in the browser. A batch keeps its own copy of
+// both, so a change here never reaches one that has begun.
+import json { Json }
+import storage
+import ../rules/job { Machine }
+import ../rules/recipe { Recipe }
+import ./samples
+
+data Laundry { machines: Map<Int, Machine>, recipes: Map<Int, Recipe>, next_id: Int }
+Laundry is Json
+
+live store = storage.slot("laundry", sample_laundry(), area: :unsent)
+
+pub live machines = @store.value.machines
+pub live recipes = @store.value.recipes
+
+fn sample_laundry() -> Laundry {
+  var sample = Laundry { machines: Map(), recipes: Map(), next_id: 1 }
+  for machine in samples.machines() {
+    id = sample.take_id()
+    sample.machines[id] = machine
+  }
+
+  for recipe in samples.recipes() {
+    id = sample.take_id()
+    sample.recipes[id] = recipe
+  }
+
+  sample
+}
+
+fn Laundry.take_id(edit self) -> Int {
+  @next_id += 1
+  @next_id - 1
+}
