@@ -28,6 +28,7 @@
 .shell > header { min-height: 4rem }
 .brand svg { color: var(--thread) }
 main.flow { max-width: 78rem }
+main > .columns { --gap: 1.5rem; align-items: start }
 h1 { font-size: 1.9rem; letter-spacing: -0.02em }
 h1, h2, h3 { overflow-wrap: anywhere }
 

@@ -27,3 +27,4 @@ article > header {
 h2 { font-size: 1.3rem }
 .state { display: grid; flex: 1; align-content: start; gap: 0.25rem; padding: 1.25rem }
 .state strong { font-size: 1.4rem; font-variant-numeric: tabular-nums }
+article > a { margin: 0 1.25rem 1.25rem; white-space: normal }

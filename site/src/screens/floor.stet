@@ -11,6 +11,7 @@ table Say                             | text: Literal? {
   introduction                        | `Load a machine, and be guided through every fill, dose, run and drain.`
   is_free                             | `Free`
   capacity(weight: Text, water: Text) | `Up to {weight} and {water}`
+  load(machine: Text)                 | `Load {machine}`
 }
 
 Say is translated
@@ -19,11 +20,11 @@ view Floor() at "/" in Layout {
   <title>{say(:title)}</title>
   <header><hgroup><h1>{say(:title)}</h1><p>{say(:introduction)}</p></hgroup></header>
   <div class="machines">
-    for id, machine in laundry.machines key id { <FreeMachine machine={machine}/> }
+    for id, machine in laundry.machines key id { <FreeMachine id={id} machine={machine}/> }
   </div>
 }
 
-view FreeMachine(machine: Machine) {
+view FreeMachine(id: Int, machine: Machine) {
   <article>
     <header class="dark"><h2>{machine.name}</h2><Drum/></header>
     <div class="state">
@@ -32,5 +33,6 @@ view FreeMachine(machine: Machine) {
         {say(:capacity(units.kg(machine.max_kg), units.liters(machine.max_liters)))}
       </p>
     </div>
+    <a class="button large" href="/load/{id}">{say(:load(machine.name))}</a>
   </article>
 }
