@@ -1,5 +1,6 @@
 // A bath-by-bath guide for washing jeans. README.md says how the files are arranged.
 import ./screens/floor
+import ./screens/guide
 import ./screens/layout { Layout, Missing }
 import ./screens/load
 

@@ -1,4 +1,5 @@
 // A washer's porthole. It only illustrates, so everything that it shows is also said in words.
+import ../rules/wash { Wash }
 
 // `level` is the share of the machine's water capacity that's in use.
 pub view Drum(level: F64 = 0.0, is_loaded: Bool = false, is_turning: Bool = false) {
@@ -22,6 +23,16 @@ pub view Drum(level: F64 = 0.0, is_loaded: Bool = false, is_turning: Bool = fals
     <circle r="83" fill="none" stroke="#7d8799" stroke-width="3"/>
     <circle class="rivets" r="92" pathLength="8"/>
   </svg>
+}
+
+pub view LoadedDrum(wash: Wash) {
+  liters = if wash.is_filled() { wash.contents().liters } else { 0 }
+
+  <Drum
+    level={F64(liters) / F64(wash.job.machine.max_liters)}
+    is_loaded
+    is_turning={wash.stage is :running}
+  />
 }
 
 view Jeans(color: Literal) {

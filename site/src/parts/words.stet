@@ -1,14 +1,17 @@
 // The words that several screens use for the rules' values.
 import locale
 import messages
+import ../rules/batch { Batch }
 import ../rules/cycle { Cycle }
 import ../rules/recipe { Bath }
 import ./units
 
-table Say     | text: Literal? {
-  added_rinse | `Added rinse`
-  shade_check | `shade check`
-  spin        | `spin`
+table Say                      | text: Literal? {
+  added_rinse                  | `Added rinse`
+  shade_check                  | `shade check`
+  spin                         | `spin`
+  batch(number: Text)          | `Batch {number}`
+  practice_batch(number: Text) | `Practice batch {number}`
 }
 
 Say is translated
@@ -26,4 +29,15 @@ pub fn settings(bath: Bath) -> Text {
   if bath.has_shade_check { parts.push(say(:shade_check)) }
   if bath.ends_with_spin { parts.push(say(:spin)) }
   parts.join(" · ")
+}
+
+pub fn batch_name(batch: Batch) -> Text {
+  number = "{batch.ticket.number}"
+  say(if batch.ticket.is_practice { :practice_batch(number) } else { :batch(number) })
+}
+
+pub fn summary(batch: Batch) -> Text {
+  job = batch.wash.job
+  parts: List<Text> = [batch_name(batch), job.recipe.name, units.kg(job.kg), batch.ticket.lot]
+  parts.filter(part => not part.is_empty()).join(" · ")
 }

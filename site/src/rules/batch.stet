@@ -3,7 +3,14 @@ import json { Json }
 import ./job { Job }
 import ./wash { Action, OutOfTurn, Run, Wash }
 
-pub data Ticket { number: Int, lot: Text, operator: Text, is_practice: Bool, loaded: Moment }
+pub data Ticket {
+  number: Int,
+  machine_id: Int,
+  lot: Text,
+  operator: Text,
+  is_practice: Bool,
+  loaded: Moment,
+}
 
 pub data Entry { action: Action, at: Moment }
 

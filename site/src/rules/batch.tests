@@ -4,7 +4,10 @@ const loaded = Moment.epoch()
 const to_running: List<Action> = [:filled, :dosed(250), :dosed(1000), :started]
 
 fn after(actions: [Action], is_practice: Bool = false) -> Batch {
-  var batch = Batch(Ticket { number: 1, lot: "", operator: "", is_practice, loaded }, small_job())
+  var batch = Batch(
+    Ticket { number: 1, machine_id: 1, lot: "", operator: "", is_practice, loaded },
+    small_job(),
+  )
   for action in actions { batch.record(action, loaded) }
   batch
 }

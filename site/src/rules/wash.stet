@@ -97,6 +97,14 @@ pub fn Wash.current(self) -> Cycle? {
   if @stage is :fill { Cycle.fill(@job, try @next_bath(), @contents()) } else { @cycles.last() }
 }
 
+// How many baths come before that one.
+pub fn Wash.position(self) -> Int {
+  if @stage is :fill or @is_over() { @cycles.size } else { @cycles.size - 1 }
+}
+
+// Whether there's a bath in the drum, and not just wet cloth.
+pub fn Wash.is_filled(self) -> Bool { @position() < @cycles.size }
+
 pub fn Wash.extended_minutes(self) -> Int { @checks.sum(check => check.extra_minutes) }
 
 // What a shade that's too dark would add now. The last extension is cut to what's left.

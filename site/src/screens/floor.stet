@@ -1,8 +1,12 @@
 // The first screen, which has a card for each machine.
 import messages
-import ../parts/drum { Drum }
+import ../parts/drum { Drum, LoadedDrum }
+import ../parts/instruction { instruction }
 import ../parts/units
+import ../parts/words
+import ../rules/batch { Batch }
 import ../rules/job { Machine }
+import ../state/batches
 import ../state/laundry
 import ./layout { Layout }
 
@@ -12,6 +16,7 @@ table Say                             | text: Literal? {
   is_free                             | `Free`
   capacity(weight: Text, water: Text) | `Up to {weight} and {water}`
   load(machine: Text)                 | `Load {machine}`
+  go_to(machine: Text)                | `Go to {machine}`
 }
 
 Say is translated
@@ -19,8 +24,15 @@ Say is translated
 view Floor() at "/" in Layout {
   <title>{say(:title)}</title>
   <header><hgroup><h1>{say(:title)}</h1><p>{say(:introduction)}</p></hgroup></header>
+  if batches.is_loading { return }
   <div class="machines">
-    for id, machine in laundry.machines key id { <FreeMachine id={id} machine={machine}/> }
+    for id, machine in laundry.machines key id {
+      if batches.in_machine(id) is some(batch) {
+        <BusyMachine name={machine.name} batch={batch}/>
+      } else {
+        <FreeMachine id={id} machine={machine}/>
+      }
+    }
   </div>
 }
 
@@ -34,5 +46,17 @@ view FreeMachine(id: Int, machine: Machine) {
       </p>
     </div>
     <a class="button large" href="/load/{id}">{say(:load(machine.name))}</a>
+  </article>
+}
+
+view BusyMachine(name: Str, batch: Batch) {
+  <article>
+    <header class="dark"><h2>{name}</h2><LoadedDrum wash={batch.wash}/></header>
+    <div class="state">
+      <strong>{instruction(batch)}</strong>
+      if batch.wash.current() is some(cycle) { <p>{words.bath_name(cycle)}</p> }
+      <p class="muted">{words.summary(batch)}</p>
+    </div>
+    <a class="button primary large" href="/batches/{batch.ticket.number}">{say(:go_to(name))}</a>
   </article>
 }

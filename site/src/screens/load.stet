@@ -1,11 +1,14 @@
 // The operator enters the load, and sees the whole wash scaled to it before starting.
 import messages
+import router
 import ../parts/route { Route }
 import ../parts/units
+import ../rules/batch { Ticket }
 import ../rules/forecast { forecast }
 import ../rules/job { Job, Kilograms, Machine, Misfit }
 import ../rules/totals
 import ../rules/wash { Wash }
+import ../state/batches
 import ../state/laundry
 import ./layout { Layout, Missing }
 
@@ -22,6 +25,11 @@ table Say                                  | text: Literal? {
   carried_water                            | `Carried by the cloth`
   run_time                                 | `Run time`
   added_rinses                             | `Added rinses`
+  lot                                      | `Lot or order`
+  operator                                 | `Operator`
+  start                                    | `Start the batch`
+  is_busy                                  | `This machine has a batch in it.`
+  go_to_batch                              | `Go to the batch`
 }
 
 Say is translated
@@ -30,15 +38,24 @@ view Load(machine_id: Int) at "/load/{machine_id}" in Layout {
   if laundry.machines.get(machine_id) is some(machine) {
     <title>{say(:title(machine.name))}</title>
     <h1>{say(:title(machine.name))}</h1>
-    <LoadForm machine={machine}/>
+    if batches.in_machine(machine_id) is some(batch) {
+      <div class="card empty">
+        <p>{say(:is_busy)}</p>
+        <a class="button" href="/batches/{batch.ticket.number}">{say(:go_to_batch)}</a>
+      </div>
+    } else if not batches.is_loading {
+      <LoadForm machine_id={machine_id} machine={machine}/>
+    }
   } else {
     <Missing/>
   }
 }
 
-view LoadForm(machine: Machine) {
+view LoadForm(machine_id: Int, machine: Machine) {
   var recipe_id = laundry.recipes.keys().first()
   var kg: Kilograms? = none
+  var lot = ""
+  var operator = batches.all.max_by(batch => batch.ticket.number)?.ticket.operator else ""
 
   live recipe = if @recipe_id is some(id) { laundry.recipes.get(id) } else { none }
   live job: Job? = if @recipe is some(recipe) and @kg is some(kg) {
@@ -47,8 +64,25 @@ view LoadForm(machine: Machine) {
     none
   }
 
+  live can_start = @job is some(job) and job.misfit() is none
+
+  fn start() {
+    ticket = Ticket {
+      number: batches.next_number(),
+      machine_id,
+      lot: @lot.trim(),
+      operator: @operator.trim(),
+      is_practice: false,
+      loaded: Clock.now(),
+    }
+
+    // If the job doesn't fit, the plan is already saying why.
+    batches.start(ticket, @job else return) catch _ { return }
+    router.replace("/batches/{ticket.number}")
+  }
+
   <div class="columns">
-    <form class="card stack">
+    <form class="card stack" on.submit={start()}>
       <label>
         {say(:recipe)}
         <select value={edit @recipe_id}>
@@ -64,6 +98,9 @@ view LoadForm(machine: Machine) {
           value={edit @kg}
         />
       </label>
+      <label>{say(:lot)} <input autocomplete="off" value={edit @lot}/></label>
+      <label>{say(:operator)} <input value={edit @operator}/></label>
+      <button class="primary large" disabled={not @can_start}>{say(:start)}</button>
     </form>
     <div class="wide stack">
       if @job is some(job) {

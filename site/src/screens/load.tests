@@ -26,6 +26,7 @@ test "a load that's too heavy is refused" {
   tab = open_tab("/load/1")
   tab.type("Dry weight (kg)", "150.1")
   expect tab.has_text(role(:alert), "at most 150 kg") and tab.count(css(".route")) == 0
+  expect tab.is_disabled("Start the batch")
 }
 
 test "a weight that can't be read takes the plan away" {
@@ -33,4 +34,5 @@ test "a weight that can't be read takes the plan away" {
   tab.type("Dry weight (kg)", "80")
   tab.type("Dry weight (kg)", each("", "0", "-5", "80x", "80.25"))
   expect tab.has_text(css(".empty"), "1 kg to 150 kg") and tab.count(css(".route")) == 0
+  expect tab.is_disabled("Start the batch")
 }

@@ -1,0 +1,34 @@
+// What the operator has to do next, in a few words that can be read from across the aisle.
+import messages
+import ../rules/batch { Batch }
+import ./units
+
+table Say            | text: Literal? {
+  fill(water: Text)  | `Fill {water}`
+  dose(weight: Text) | `Add {weight}`
+  run(time: Text)    | `Run {time}`
+  running            | `Running`
+  shade              | `Check the shade`
+  drain              | `Drain`
+  drain_and_spin     | `Drain and spin`
+  unload             | `Unload`
+}
+
+Say is translated
+
+pub fn instruction(batch: Batch) -> Text {
+  wash = batch.wash
+  cycle = wash.current() else return say(:unload)
+  match wash.stage {
+    :fill => say(:fill(units.liters(cycle.fresh_liters)))
+    :dose => {
+      dose = cycle.next_dose() else panic("a wash asks only for doses that are left")
+      say(:dose(units.grams(wash.job.dose_grams(cycle.bath, dose))))
+    }
+    :ready(minutes) => say(:run(units.minutes(minutes)))
+    :running => say(:running)
+    :shade => say(:shade)
+    :drain => say(if cycle.bath.ends_with_spin { :drain_and_spin } else { :drain })
+    :finished | :abandoned => say(:unload)
+  }
+}

@@ -1,0 +1,25 @@
+import test_tabs { css, open_tab }
+import ./operator { load_washer, prompt }
+
+with test_tabs
+
+test "each machine shows its own batch, even after a reload" {
+  _ = load_washer()
+  tab = load_washer(machine: 2, recipe: "Dark rinse wash")
+  tab.click("Floor")
+  tab.reload()
+  expect tab.texts(css(".state")) == [
+    "Fill 640 L Desize Batch 1 · Mid-blue enzyme wash · 80 kg · L-204",
+    "Fill 640 L Desize Batch 2 · Dark rinse wash · 80 kg · L-204",
+    "Free Up to 15 kg and 150 L",
+  ]
+  tab.click("Go to Washer 2")
+  expect tab.address() == "/batches/2" and prompt(tab) == "Fill 640 L"
+}
+
+test "a machine that's loaded in another tab can't be loaded again" {
+  late = open_tab("/load/1")
+  late.type("Dry weight (kg)", "50")
+  _ = load_washer()
+  expect late.is_visible("This machine has a batch in it.") and late.count(css("form")) == 0
+}

@@ -1,0 +1,49 @@
+// The screen that stands beside a machine while a batch is in it.
+import messages
+import ../parts/drum { LoadedDrum }
+import ../parts/instruction { instruction }
+import ../parts/route { Route }
+import ../parts/words
+import ../rules/batch { Batch }
+import ../rules/forecast { forecast }
+import ../state/batches
+import ./layout { Layout, Missing }
+
+table Say                                       | text: Literal? {
+  progress(number: Int, count: Int, bath: Text) | `Bath {number} of {count} · {bath}`
+}
+
+Say is translated
+
+view Guide(number: Int) at "/batches/{number}" in Layout {
+  if batches.find(number) is some(batch) {
+    <BatchGuide batch={batch}/>
+  } else if not batches.is_loading {
+    <Missing/>
+  }
+}
+
+view BatchGuide(batch: Batch) {
+  live plan = forecast(batch.wash)
+
+  wash = batch.wash
+
+  <title>"{instruction(batch)} · {wash.job.machine.name}"</title>
+  <header>
+    <hgroup><h1>{wash.job.machine.name}</h1><p>{words.summary(batch)}</p></hgroup>
+  </header>
+  <div class="panel dark">
+    <div class="drum"><LoadedDrum wash={wash}/></div>
+    <div class="prompt">
+      if wash.current() is some(cycle) {
+        <p class="progress">
+          {say(:progress(wash.position() + 1, @plan.cycles.size, words.bath_name(cycle)))}
+        </p>
+      }
+      <h2 class="instruction" aria-live={if wash.stage is :running { "off" } else { "polite" }}>
+        {instruction(batch)}
+      </h2>
+    </div>
+  </div>
+  <Route plan={@plan} current={wash.position()}/>
+}
