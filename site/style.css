@@ -34,3 +34,18 @@ h1, h2, h3 { overflow-wrap: anywhere }
 
 /* These are pressed with a wet glove. */
 .large { min-height: 3.6rem; padding-inline: 1.5rem; font-size: 1.15rem; font-weight: 600 }
+
+/* These are for the denim panel that has the prompts. */
+.go { border-color: transparent; background: var(--thread); color: #201303; font-size: 1.35rem }
+.go:hover { background: #f5b657 }
+.quiet { border-color: #fff5; background: #ffffff10; font-weight: 500 }
+.quiet:hover { background: #fff2 }
+.detail { color: #d5ddf2; font-size: 1.15rem }
+
+.caution {
+  padding: 0.6rem 0.9rem;
+  border-radius: var(--radius);
+  background: #fbe7c4;
+  color: #4a2a02;
+  font-weight: 500;
+}

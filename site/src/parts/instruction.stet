@@ -3,20 +3,20 @@ import messages
 import ../rules/batch { Batch }
 import ./units
 
-table Say            | text: Literal? {
-  fill(water: Text)  | `Fill {water}`
-  dose(weight: Text) | `Add {weight}`
-  run(time: Text)    | `Run {time}`
-  running            | `Running`
-  shade              | `Check the shade`
-  drain              | `Drain`
-  drain_and_spin     | `Drain and spin`
-  unload             | `Unload`
+table Say             | text: Literal? {
+  fill(water: Text)   | `Fill {water}`
+  dose(weight: Text)  | `Add {weight}`
+  run(time: Text)     | `Run {time}`
+  stop(overrun: Text) | `Stop the drum +{overrun}`
+  shade               | `Check the shade`
+  drain               | `Drain`
+  drain_and_spin      | `Drain and spin`
+  unload              | `Unload`
 }
 
 Say is translated
 
-pub fn instruction(batch: Batch) -> Text {
+pub fn instruction(batch: Batch, now: Moment) -> Text {
   wash = batch.wash
   cycle = wash.current() else return say(:unload)
   match wash.stage {
@@ -26,7 +26,10 @@ pub fn instruction(batch: Batch) -> Text {
       say(:dose(units.grams(wash.job.dose_grams(cycle.bath, dose))))
     }
     :ready(minutes) => say(:run(units.minutes(minutes)))
-    :running => say(:running)
+    :running => {
+      left = batch.seconds_left(now) else panic("a running wash has a run")
+      if batch.is_due(now) { say(:stop(units.stopwatch(-left))) } else { units.stopwatch(left) }
+    }
     :shade => say(:shade)
     :drain => say(if cycle.bath.ends_with_spin { :drain_and_spin } else { :drain })
     :finished | :abandoned => say(:unload)

@@ -2,6 +2,7 @@
 import locale
 import messages
 import ../rules/job { Kilograms }
+import ../rules/recipe { Dose }
 
 table Say             | text: Literal? {
   minutes(count: Int) | `{count, number} min`
@@ -19,3 +20,9 @@ pub fn grams(weight: Int) -> Text { "{locale.number(weight)} g" }
 pub fn celsius(degrees: Int) -> Text { "{degrees} °C" }
 
 pub fn minutes(count: Int) -> Text { say(:minutes(count)) }
+
+pub fn stopwatch(seconds: Int) -> Text { "{seconds / 60}:{(seconds % 60).zero_pad(2)}" }
+
+pub fn rate(dose: Dose) -> Text {
+  "{locale.number(dose.rate)} {if dose.basis is :per_liter { "g/L" } else { "g/kg" }}"
+}

@@ -3,7 +3,8 @@ import locale
 import messages
 import ../rules/batch { Batch }
 import ../rules/cycle { Cycle }
-import ../rules/recipe { Bath }
+import ../rules/recipe { Bath, Substance }
+import ../rules/wash { Shade }
 import ./units
 
 table Say                      | text: Literal? {
@@ -12,6 +13,15 @@ table Say                      | text: Literal? {
   spin                         | `spin`
   batch(number: Text)          | `Batch {number}`
   practice_batch(number: Text) | `Practice batch {number}`
+  enzyme                       | `Enzyme`
+  alkali                       | `Alkali`
+  acid                         | `Acid`
+  chlorine                     | `Chlorine`
+  sulfite                      | `Sulfite`
+  detergent                    | `Detergent`
+  too_dark                     | `Too dark`
+  matches                      | `Matches`
+  too_light                    | `Too light`
 }
 
 Say is translated
@@ -40,4 +50,23 @@ pub fn summary(batch: Batch) -> Text {
   job = batch.wash.job
   parts: List<Text> = [batch_name(batch), job.recipe.name, units.kg(job.kg), batch.ticket.lot]
   parts.filter(part => not part.is_empty()).join(" · ")
+}
+
+pub fn substance(kind: Substance) -> Text {
+  say(match kind {
+    :enzyme => :enzyme
+    :alkali => :alkali
+    :acid => :acid
+    :chlorine => :chlorine
+    :sulfite => :sulfite
+    :detergent => :detergent
+  })
+}
+
+pub fn shade(verdict: Shade) -> Text {
+  say(match verdict {
+    :too_dark => :too_dark
+    :matches => :matches
+    :too_light => :too_light
+  })
 }

@@ -53,7 +53,7 @@ view BusyMachine(name: Str, batch: Batch) {
   <article>
     <header class="dark"><h2>{name}</h2><LoadedDrum wash={batch.wash}/></header>
     <div class="state">
-      <strong>{instruction(batch)}</strong>
+      <strong>{instruction(batch, batches.now)}</strong>
       if batch.wash.current() is some(cycle) { <p>{words.bath_name(cycle)}</p> }
       <p class="muted">{words.summary(batch)}</p>
     </div>

@@ -4,13 +4,13 @@ import ./operator { load_washer, prompt }
 with test_tabs
 
 test "each machine shows its own batch, even after a reload" {
-  _ = load_washer()
+  _ = load_washer(is_practice: false)
   tab = load_washer(machine: 2, recipe: "Dark rinse wash")
   tab.click("Floor")
   tab.reload()
   expect tab.texts(css(".state")) == [
     "Fill 640 L Desize Batch 1 · Mid-blue enzyme wash · 80 kg · L-204",
-    "Fill 640 L Desize Batch 2 · Dark rinse wash · 80 kg · L-204",
+    "Fill 640 L Desize Practice batch 2 · Dark rinse wash · 80 kg · L-204",
     "Free Up to 15 kg and 150 L",
   ]
   tab.click("Go to Washer 2")

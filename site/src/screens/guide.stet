@@ -2,6 +2,7 @@
 import messages
 import ../parts/drum { LoadedDrum }
 import ../parts/instruction { instruction }
+import ../parts/prompts { Prompt }
 import ../parts/route { Route }
 import ../parts/words
 import ../rules/batch { Batch }
@@ -28,7 +29,7 @@ view BatchGuide(batch: Batch) {
 
   wash = batch.wash
 
-  <title>"{instruction(batch)} · {wash.job.machine.name}"</title>
+  <title>"{instruction(batch, batches.now)} · {wash.job.machine.name}"</title>
   <header>
     <hgroup><h1>{wash.job.machine.name}</h1><p>{words.summary(batch)}</p></hgroup>
   </header>
@@ -41,8 +42,11 @@ view BatchGuide(batch: Batch) {
         </p>
       }
       <h2 class="instruction" aria-live={if wash.stage is :running { "off" } else { "polite" }}>
-        {instruction(batch)}
+        {instruction(batch, batches.now)}
       </h2>
+      if wash.current() is some(cycle) {
+        <Prompt key={batch.journal.size} batch={batch} cycle={cycle}/>
+      }
     </div>
   </div>
   <Route plan={@plan} current={wash.position()}/>

@@ -2,6 +2,7 @@
 import icons { Icon }
 import messages
 import router
+import widgets/dialog
 
 table Say       | text: Literal? {
   brand         | `Denim Wash`
@@ -25,6 +26,7 @@ pub view Layout(children: view()) {
       </nav>
     </header>
     <main class="flow">children()</main>
+    <dialog.ConfirmDialog/>
   </div>
 }
 

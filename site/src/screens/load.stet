@@ -30,6 +30,7 @@ table Say                                  | text: Literal? {
   start                                    | `Start the batch`
   is_busy                                  | `This machine has a batch in it.`
   go_to_batch                              | `Go to the batch`
+  practice                                 | `Practice, with a second for each minute`
 }
 
 Say is translated
@@ -54,6 +55,7 @@ view Load(machine_id: Int) at "/load/{machine_id}" in Layout {
 view LoadForm(machine_id: Int, machine: Machine) {
   var recipe_id = laundry.recipes.keys().first()
   var kg: Kilograms? = none
+  var is_practice = false
   var lot = ""
   var operator = batches.all.max_by(batch => batch.ticket.number)?.ticket.operator else ""
 
@@ -72,7 +74,7 @@ view LoadForm(machine_id: Int, machine: Machine) {
       machine_id,
       lot: @lot.trim(),
       operator: @operator.trim(),
-      is_practice: false,
+      is_practice: @is_practice,
       loaded: Clock.now(),
     }
 
@@ -100,6 +102,9 @@ view LoadForm(machine_id: Int, machine: Machine) {
       </label>
       <label>{say(:lot)} <input autocomplete="off" value={edit @lot}/></label>
       <label>{say(:operator)} <input value={edit @operator}/></label>
+      <label>
+        <input type="checkbox" role="switch" checked={edit @is_practice}/> {say(:practice)}
+      </label>
       <button class="primary large" disabled={not @can_start}>{say(:start)}</button>
     </form>
     <div class="wide stack">

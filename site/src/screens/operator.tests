@@ -1,14 +1,52 @@
 // What an operator does, for the page tests to share.
-import test_tabs { BrowserTab, css, open_tab }
+import test_tabs { BrowserTab, css, open_tab, wait }
 
-pub fn load_washer(machine: Int = 1, recipe: Str = "Mid-blue enzyme wash") -> BrowserTab {
+pub fn load_washer(
+  machine: Int = 1,
+  recipe: Str = "Mid-blue enzyme wash",
+  is_practice: Bool = true,
+) -> BrowserTab {
   tab = open_tab("/load/{machine}")
   tab.type("Recipe", recipe)
   tab.type("Dry weight (kg)", "80")
   tab.type("Lot or order", "L-204")
   tab.type("Operator", "Emre")
+  if is_practice { tab.click("Practice, with a second for each minute") }
   tab.click("Start the batch")
   tab
 }
 
 pub fn prompt(tab: BrowserTab) -> Text { tab.texts(css(".instruction")).join("") }
+
+// Leaves a moment afterward, so that the next press isn't taken for a double tap.
+pub fn press(tab: BrowserTab, target: Str) {
+  tab.click(target)
+  wait(1s)
+}
+
+pub fn judge(tab: BrowserTab, shade: Str) { press(tab, css("[data-shade={shade}]")) }
+
+// Does what a practice batch asks for, and finds that the shade matches.
+pub fn follow(tab: BrowserTab) {
+  asked = prompt(tab)
+  match asked.words().list() {
+    ["Check", ..] => judge(tab, "matches")
+    ["Run", minutes, _] => {
+      tab.click("Start the timer")
+      wait(1s * (minutes.to_int() else panic("a run has a number of minutes")))
+      press(tab, "Drum stopped")
+    }
+    else => press(tab, css("button.go"))
+  }
+}
+
+// Returns the prompts that came before `wanted`.
+pub fn follow_until(tab: BrowserTab, wanted: Str) -> List<Text> {
+  var seen = List<Text>()
+  while prompt(tab) != wanted {
+    seen.push(prompt(tab))
+    follow(tab)
+  }
+
+  seen
+}

@@ -2,6 +2,7 @@
 import storage
 import ../rules/batch { Batch, Ticket }
 import ../rules/job { Job }
+import ../rules/wash { Action }
 
 // A batch's key is its number.
 live store = storage.records<Batch>("batches")
@@ -9,6 +10,18 @@ live store = storage.records<Batch>("batches")
 pub live is_loading = @store.is_loading
 pub live all = @store.all.values()
 pub live active = @all.filter(batch => not batch.wash.is_over())
+
+// Timers are worked out from this, so they stay right through a reload or a sleeping screen.
+pub var now = Clock.now()
+
+task tick {
+  run while @active.any(batch => batch.wash.stage is :running)
+
+  loop {
+    @now = Clock.now()
+    await sleep(500ms)
+  }
+}
 
 pub fn find(number: Int) -> Batch? { @store.all.get("{number}") }
 
@@ -23,3 +36,18 @@ pub fn next_number() -> Int {
 }
 
 pub fn start(ticket: Ticket, job: Job) { @store.set("{ticket.number}", Batch(ticket, job)) }
+
+// `seen` is the batch as the operator saw it. If another tab has moved it on since, the step is
+// dropped, as it may not be the one that's wanted now.
+pub action take_step(seen: Batch, step: Action) {
+  skip if running
+
+  at = Clock.now()
+  @now = at
+  @store.change("{seen.ticket.number}", batch => {
+    if batch.journal == seen.journal { batch.record(step, at) }
+  })
+
+  // The next step's button appears under the same finger, so a double tap has to count as one.
+  await sleep(500ms)
+}

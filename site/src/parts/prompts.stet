@@ -1,0 +1,127 @@
+// The details of each kind of step, and the button that says it's been done.
+import messages
+import widgets/dialog
+import ../rules/batch { Batch }
+import ../rules/cycle { Cycle }
+import ../rules/wash { Action }
+import ../state/batches
+import ./shade { ShadePrompt, ShadeWarning }
+import ./units
+import ./words
+
+table Say                   | text: Literal? {
+  dry_cloth(heat: Text)     | `Water at {heat}. The cloth is dry, so this is the whole bath.`
+  wet_cloth(heat: Text, held: Text, total: Text) | `Water at {heat}. The cloth already holds {held}, which makes {total}.`
+  lowest_level(water: Text) | `That’s the machine’s lowest level. The recipe’s ratio alone would give {water}.`
+  has_to_wait(bath: Text, substance: Text, amount: Int, limit: Int) | `“{bath}” has to wait. {substance} is at {amount, number} mg/kg, and its limit is {limit, number}.`
+  filled                    | `Filled`
+  added                     | `Added`
+  hold_heat(heat: Text)     | `Hold the bath at {heat}.`
+  start                     | `Start the timer`
+  stopped                   | `Drum stopped`
+  stop_early                | `Stop early`
+  ask_to_stop               | `Stop before the time is up?`
+  stop_is_recorded          | `The record will show how long the drum ran.`
+  stop_now                  | `Stop now`
+  will_keep(water: Text)    | `The cloth will keep about {water}.`
+  drained                   | `Drained`
+}
+
+Say is translated
+
+pub view Prompt(batch: Batch, cycle: Cycle) {
+  match batch.wash.stage {
+    :fill => <FillPrompt batch={batch} cycle={cycle}/>
+    :dose => <DosePrompt batch={batch} cycle={cycle}/>
+    :ready(_) => {
+      <p class="detail">{say(:hold_heat(units.celsius(cycle.bath.celsius)))}</p>
+      <Done batch={batch} step={:started} label={:start}/>
+    }
+    :running => <RunningPrompt batch={batch} cycle={cycle}/>
+    :shade => <ShadePrompt batch={batch}/>
+    :drain => {
+      <p class="detail">{say(:will_keep(units.liters(batch.wash.job.held_liters(cycle.bath))))}</p>
+      <ShadeWarning wash={batch.wash}/>
+      <Done batch={batch} step={:drained} label={:drained}/>
+    }
+    :finished | :abandoned => {}
+  }
+}
+
+view Done(batch: Batch, step: Action, label: Say, children: view()) {
+  <div class="row buttons">
+    <button class="large go" autofocus on.click={batches.take_step(batch, step)}>
+      {say(label)}
+    </button>
+    children()
+  </div>
+}
+
+view FillPrompt(batch: Batch, cycle: Cycle) {
+  job = batch.wash.job
+  heat = units.celsius(cycle.bath.celsius)
+  total = job.bath_liters(cycle.bath)
+
+  <p class="detail">
+    if cycle.before.liters == 0 {
+      {say(:dry_cloth(heat))}
+    } else {
+      {say(:wet_cloth(heat, units.liters(cycle.before.liters), units.liters(total)))}
+    }
+    if job.ratio_liters(cycle.bath) < total {
+      " {say(:lowest_level(units.liters(job.ratio_liters(cycle.bath))))}"
+    }
+  </p>
+  if batch.wash.next_bath() is some(wanted) {
+    for i, limit in cycle.before.broken_limits(job, wanted) key i {
+      amount = cycle.before.residue.mg_per_kg(limit.substance, job.kg)
+      <p class="caution">
+        {say(:has_to_wait(wanted.name, words.substance(limit.substance), amount, limit.mg_per_kg))}
+      </p>
+    }
+  }
+  <Done batch={batch} step={:filled} label={:filled}/>
+}
+
+view DosePrompt(batch: Batch, cycle: Cycle) {
+  job = batch.wash.job
+  dose = cycle.next_dose() else return
+  base = match dose.basis {
+    :per_liter => units.liters(job.bath_liters(cycle.bath))
+    :per_kg => units.kg(job.kg)
+  }
+
+  <p class="product">{dose.product}</p>
+  <p class="detail">"{units.rate(dose)} × {base}"</p>
+  <Done batch={batch} step={:dosed(job.dose_grams(cycle.bath, dose))} label={:added}/>
+}
+
+view RunningPrompt(batch: Batch, cycle: Cycle) {
+  action stop_early(seen: Batch) {
+    skip if running
+
+    if await dialog.confirm(
+      say(:ask_to_stop),
+      detail: say(:stop_is_recorded),
+      accept: say(:stop_now),
+    ) {
+      batches.take_step(seen, :stopped)
+    }
+  }
+
+  run = batch.wash.runs.last() else return
+
+  <p class="detail">{say(:hold_heat(units.celsius(cycle.bath.celsius)))}</p>
+  <progress
+    aria-label={words.bath_name(cycle)}
+    max={run.minutes * 60}
+    value={batch.seconds_run(run, batches.now)}
+  ></progress>
+  if batch.is_due(batches.now) {
+    <Done batch={batch} step={:stopped} label={:stopped}/>
+  } else {
+    <div class="row buttons">
+      <button class="large quiet" on.click={stop_early(batch)}>{say(:stop_early)}</button>
+    </div>
+  }
+}

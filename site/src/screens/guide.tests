@@ -1,0 +1,79 @@
+import test_tabs { css, wait }
+import ./operator { follow, follow_until, judge, load_washer, press, prompt }
+
+with test_tabs
+
+test "every fill, dose, run and drain is prompted in order" {
+  tab = load_washer(recipe: "Dark rinse wash")
+  expect follow_until(tab, "Unload") == [
+    "Fill 640 L", "Add 640 g", "Add 320 g", "Run 15 min", "Drain",
+    "Fill 560 L", "Run 3 min", "Drain",
+    "Fill 320 L", "Add 1,600 g", "Run 15 min", "Drain and spin",
+  ]
+  tab.click("Floor")
+  expect tab.is_visible("Load Washer 1")
+}
+
+test "a prompt shows its working" {
+  tab = load_washer()
+  _ = follow_until(tab, "Fill 320 L")
+  expect tab.is_visible("Bath 3 of 7 · Enzyme wash")
+  expect tab.texts(css("li.done h3")) == ["Desize", "Rinse"]
+  expect tab.texts(css("li[aria-current] h3")) == ["Enzyme wash"]
+  expect tab.is_visible("Water at 50 °C. The cloth already holds 80 L, which makes 400 L.")
+  follow(tab)
+  expect tab.texts(css(".product, .detail")) == ["Acetic acid", "0.5 g/L × 400 L"]
+  follow(tab)
+  expect tab.texts(css(".product, .detail")) == ["Cellulase", "10 g/kg × 80 kg"]
+}
+
+test "an added rinse says which limit called for it" {
+  tab = load_washer(recipe: "Dark rinse wash")
+  _ = follow_until(tab, "Fill 560 L")
+  expect tab.texts(css(".caution"))
+    == ["“Soften” has to wait. Detergent is at 500 mg/kg, and its limit is 100."]
+  _ = follow_until(tab, "Fill 320 L")
+  expect tab.count(css(".caution")) == 0
+}
+
+test "a shade that stays dark gets 5, 5 and 2 minutes, and is then drained" {
+  tab = load_washer()
+  _ = follow_until(tab, "Check the shade")
+  for minutes in [5, 5, 2] {
+    expect tab.is_visible("Run {minutes} min more")
+    judge(tab, "too_dark")
+    expect follow_until(tab, "Check the shade") == ["Run {minutes} min"]
+  }
+
+  tab.reload()
+  expect tab.has_text(css(".detail"), "Extensions so far: 12 of 12 min.")
+  judge(tab, "too_dark")
+  expect prompt(tab) == "Drain" and tab.has_text(css(".caution"), "still dark")
+}
+
+test "the timer goes by the clock, through a reload and past its end" {
+  tab = load_washer(is_practice: false)
+  _ = follow_until(tab, "Run 15 min")
+  tab.click("Start the timer")
+  expect prompt(tab) == "15:00"
+  wait(90.5s)
+  tab.reload()
+  expect prompt(tab) == "13:30"
+  wait(815.2s)
+  expect prompt(tab) == "Stop the drum +0:05"
+}
+
+test "stopping early takes a second answer" {
+  tab = load_washer()
+  _ = follow_until(tab, "Run 15 min")
+  for label in ["Start the timer", "Stop early", "Cancel"] { press(tab, label) }
+  for label in ["Stop early", "Stop now"] { press(tab, label) }
+  expect prompt(tab) == "Drain"
+}
+
+test "a double tap takes only one step" {
+  tab = load_washer()
+  tab.click("Filled")
+  tab.click("Added")
+  expect prompt(tab) == "Add 640 g"
+}
