@@ -1,6 +1,7 @@
 // What the operator has to do next, in a few words that can be read from across the aisle.
 import messages
 import ../rules/batch { Batch }
+import ../rules/wash { Wash }
 import ./units
 
 table Say             | text: Literal? {
@@ -12,13 +13,14 @@ table Say             | text: Literal? {
   drain               | `Drain`
   drain_and_spin      | `Drain and spin`
   unload              | `Unload`
+  abandoned           | `Abandoned`
 }
 
 Say is translated
 
 pub fn instruction(batch: Batch, now: Moment) -> Text {
   wash = batch.wash
-  cycle = wash.current() else return say(:unload)
+  cycle = wash.current() else return ending(wash)
   match wash.stage {
     :fill => say(:fill(units.liters(cycle.fresh_liters)))
     :dose => {
@@ -32,6 +34,10 @@ pub fn instruction(batch: Batch, now: Moment) -> Text {
     }
     :shade => say(:shade)
     :drain => say(if cycle.bath.ends_with_spin { :drain_and_spin } else { :drain })
-    :finished | :abandoned => say(:unload)
+    :finished | :abandoned => ending(wash)
   }
+}
+
+fn ending(wash: Wash) -> Text {
+  say(if wash.stage is :finished { :unload } else { :abandoned })
 }

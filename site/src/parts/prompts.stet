@@ -5,6 +5,7 @@ import ../rules/batch { Batch }
 import ../rules/cycle { Cycle }
 import ../rules/wash { Action }
 import ../state/batches
+import ./corrections { OtherAmount }
 import ./shade { ShadePrompt, ShadeWarning }
 import ./units
 import ./words
@@ -93,7 +94,9 @@ view DosePrompt(batch: Batch, cycle: Cycle) {
 
   <p class="product">{dose.product}</p>
   <p class="detail">"{units.rate(dose)} × {base}"</p>
-  <Done batch={batch} step={:dosed(job.dose_grams(cycle.bath, dose))} label={:added}/>
+  <Done batch={batch} step={:dosed(job.dose_grams(cycle.bath, dose))} label={:added}>
+    <OtherAmount batch={batch} product={dose.product}/>
+  </Done>
 }
 
 view RunningPrompt(batch: Batch, cycle: Cycle) {

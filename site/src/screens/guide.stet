@@ -1,5 +1,6 @@
 // The screen that stands beside a machine while a batch is in it.
 import messages
+import ../parts/corrections { UndoAndAbandon }
 import ../parts/drum { LoadedDrum }
 import ../parts/instruction { instruction }
 import ../parts/prompts { Prompt }
@@ -32,6 +33,7 @@ view BatchGuide(batch: Batch) {
   <title>"{instruction(batch, batches.now)} · {wash.job.machine.name}"</title>
   <header>
     <hgroup><h1>{wash.job.machine.name}</h1><p>{words.summary(batch)}</p></hgroup>
+    if not wash.is_over() { <UndoAndAbandon batch={batch}/> }
   </header>
   <div class="panel dark">
     <div class="drum"><LoadedDrum wash={wash}/></div>

@@ -37,15 +37,25 @@ pub fn next_number() -> Int {
 
 pub fn start(ticket: Ticket, job: Job) { @store.set("{ticket.number}", Batch(ticket, job)) }
 
-// `seen` is the batch as the operator saw it. If another tab has moved it on since, the step is
+pub fn take_step(seen: Batch, step: Action) { move(seen, :forward(step)) }
+
+pub fn undo(seen: Batch) { move(seen, :back) }
+
+type Move = forward(Action) | back
+
+// `seen` is the batch as the operator saw it. If another tab has moved it on since, the move is
 // dropped, as it may not be the one that's wanted now.
-pub action take_step(seen: Batch, step: Action) {
+action move(seen: Batch, direction: Move) {
   skip if running
 
   at = Clock.now()
   @now = at
   @store.change("{seen.ticket.number}", batch => {
-    if batch.journal == seen.journal { batch.record(step, at) }
+    if batch.journal != seen.journal { return }
+    match direction {
+      :forward(step) => batch.record(step, at)
+      :back => batch.undo()
+    }
   })
 
   // The next step's button appears under the same finger, so a double tap has to count as one.

@@ -1,0 +1,68 @@
+// For when the floor doesn't go as the prompts say.
+import icons { Icon }
+import messages
+import widgets/dialog
+import ../rules/batch { Batch }
+import ../rules/job { Grams }
+import ../state/batches
+
+table Say         | text: Literal? {
+  other_amount    | `I added a different amount`
+  grams_added     | `Grams added`
+  rinses_follow   | `The residue and the rinses are worked out from what really went in.`
+  record          | `Record it`
+  cancel          | `Cancel`
+  undo            | `Undo last step`
+  abandon         | `Abandon batch`
+  ask_to_abandon  | `Abandon this batch?`
+  abandon_detail  | `It can’t be resumed. Its record is kept, and the machine is shown as free.`
+  confirm_abandon | `Abandon`
+}
+
+Say is translated
+
+pub view OtherAmount(batch: Batch, product: Str) {
+  var is_open = false
+
+  fn record(grams: Grams) { batches.take_step(batch, :dosed(grams)) }
+
+  <button class="large quiet" on.click={@is_open = true}>{say(:other_amount)}</button>
+  if @is_open {
+    <dialog.Dialog aria-label={product} on.close={@is_open = false}>
+      <h2>{product}</h2>
+      <form on.submit={record(form)}>
+        <label>
+          {say(:grams_added)} <input name="grams" inputmode="numeric" autocomplete="off" autofocus/>
+        </label>
+        <p class="muted">{say(:rinses_follow)}</p>
+        <footer>
+          <button type="button" on.click={@is_open = false}>{say(:cancel)}</button>
+          <button class="primary">{say(:record)}</button>
+        </footer>
+      </form>
+    </dialog.Dialog>
+  }
+}
+
+pub view UndoAndAbandon(batch: Batch) {
+  action abandon(seen: Batch) {
+    skip if running
+
+    is_sure = await dialog.confirm(
+      say(:ask_to_abandon),
+      detail: say(:abandon_detail),
+      accept: say(:confirm_abandon),
+      is_destructive: true,
+    )
+    if is_sure { batches.take_step(seen, :abandoned) }
+  }
+
+  <div class="row">
+    <button class="ghost" disabled={not batch.can_undo()} on.click={batches.undo(batch)}>
+      <Icon name={icons.undo_2}/>{say(:undo)}
+    </button>
+    <button class="ghost" on.click={abandon(batch)}>
+      <Icon name={icons.octagon_x}/>{say(:abandon)}
+    </button>
+  </div>
+}

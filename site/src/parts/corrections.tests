@@ -1,0 +1,52 @@
+import test_tabs { css, open_tab, role, wait }
+import ../screens/operator { follow, follow_until, load_washer, press, prompt }
+
+with test_tabs
+
+test "an overdose brings another rinse, and undoing it takes that away" {
+  tab = load_washer(recipe: "Dark rinse wash")
+  _ = follow_until(tab, "Add 320 g")
+  tab.click("I added a different amount")
+  tab.type("Grams added", "3200")
+  press(tab, "Record it")
+  expect tab.texts(css(".route h3")) == ["Desize", "Added rinse", "Added rinse", "Soften"]
+  expect tab.texts(css(".doses b")) == ["640 g", "3,200 g", "1,600 g"]
+  tab.double_click("Undo last step")
+  expect prompt(tab) == "Add 320 g"
+  expect tab.texts(css(".route h3")) == ["Desize", "Added rinse", "Soften"]
+}
+
+test "an amount that isn't one is not recorded" {
+  tab = load_washer()
+  follow(tab)
+  tab.click("I added a different amount")
+  tab.type("Grams added", each("", "-1", "lots"))
+  tab.click("Record it")
+  tab.click("Cancel")
+  expect prompt(tab) == "Add 640 g"
+}
+
+test "abandoning a batch frees its machine" {
+  tab = load_washer()
+  for label in ["Filled", "Abandon batch", "Cancel"] { press(tab, label) }
+  expect prompt(tab) == "Add 640 g"
+  for label in ["Abandon batch", "Abandon"] { press(tab, label) }
+  expect prompt(tab) == "Abandoned"
+  tab.click("Floor")
+  expect tab.is_visible("Load Washer 1")
+}
+
+test "two tabs share a batch, and an answer to a stale question does nothing" {
+  first = load_washer()
+  _ = follow_until(first, "Run 15 min")
+  for label in ["Start the timer", "Stop early"] { press(first, label) }
+
+  second = open_tab("/batches/1")
+  for label in ["Stop early", "Stop now", "Drained", "Filled", "Start the timer"] {
+    press(second, label)
+  }
+
+  if first.count(role(:button, "Stop now")) > 0 { first.click("Stop now") }
+  wait(3s)
+  expect first.is_visible("Drum stopped") and second.is_visible("Drum stopped")
+}
