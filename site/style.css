@@ -25,9 +25,10 @@
   .shell > header a:is([aria-current], :hover):not(.brand) { background: #ffffff1f }
 }
 
-.shell > header { min-height: 4rem }
+.shell > header { --muted-foreground: #c3cdea; min-height: 4rem }
 .brand svg { color: var(--thread) }
 main.flow { max-width: 78rem }
+main :where(.stack, .row, .prompt, .state) > :where(h2, h3, p, ul) { margin-block: 0 }
 main > .columns { --gap: 1.5rem; align-items: start }
 h1 { font-size: 1.9rem; letter-spacing: -0.02em }
 h1, h2, h3 { overflow-wrap: anywhere }
@@ -38,7 +39,7 @@ h1, h2, h3 { overflow-wrap: anywhere }
 /* These are for the denim panel that has the prompts. */
 .go { border-color: transparent; background: var(--thread); color: #201303; font-size: 1.35rem }
 .go:hover { background: #f5b657 }
-.quiet { border-color: #fff5; background: #ffffff10; font-weight: 500 }
+.quiet { border: 1px solid #fff5; background: #ffffff10; font-weight: 500 }
 .quiet:hover { background: #fff2 }
 .detail { color: #d5ddf2; font-size: 1.15rem }
 
