@@ -42,6 +42,8 @@ pub fn Cycle.fill(job: Job, wanted: Bath, cloth: Contents) -> Cycle {
   }
 }
 
+pub fn Cycle.is_drained(self) -> Bool { @after.liters < @before.liters + @fresh_liters }
+
 pub fn Cycle.next_dose(self) -> Dose? { @bath.doses.get(@grams.size) }
 
 pub fn Cycle.add_dose(edit self, grams: Grams) {

@@ -98,9 +98,7 @@ pub fn Wash.current(self) -> Cycle? {
 }
 
 // How many baths come before that one.
-pub fn Wash.position(self) -> Int {
-  if @stage is :fill or @is_over() { @cycles.size } else { @cycles.size - 1 }
-}
+pub fn Wash.position(self) -> Int { @cycles.count(cycle => cycle.is_drained()) }
 
 // Whether there's a bath in the drum, and not just wet cloth.
 pub fn Wash.is_filled(self) -> Bool { @position() < @cycles.size }

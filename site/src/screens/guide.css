@@ -11,6 +11,7 @@
   background: var(--twill);
 }
 
+.columns { --column-width: 26rem }
 .prompt { display: grid; gap: 0.6rem }
 .progress { color: var(--thread); font-size: 1.15rem; font-weight: 600; overflow-wrap: anywhere }
 

@@ -4,6 +4,7 @@ import ../parts/corrections { UndoAndAbandon }
 import ../parts/drum { LoadedDrum }
 import ../parts/instruction { instruction }
 import ../parts/prompts { Prompt }
+import ../parts/residue_chart { ResidueChart }
 import ../parts/route { Route }
 import ../parts/words
 import ../rules/batch { Batch }
@@ -51,5 +52,8 @@ view BatchGuide(batch: Batch) {
       }
     </div>
   </div>
-  <Route plan={@plan} current={wash.position()}/>
+  <div class="columns">
+    <Route plan={@plan} current={wash.position()}/>
+    <ResidueChart plan={@plan} drained={wash.position()}/>
+  </div>
 }

@@ -1,6 +1,7 @@
 // The operator enters the load, and sees the whole wash scaled to it before starting.
 import messages
 import router
+import ../parts/residue_chart { ResidueChart }
 import ../parts/route { Route }
 import ../parts/units
 import ../rules/batch { Ticket }
@@ -130,6 +131,7 @@ view Plan(job: Job) {
       <div><dt>{say(:added_rinses)}</dt><dd>{totals.added_rinses(plan)}</dd></div>
     </dl>
     <Route plan={plan}/>
+    <ResidueChart plan={plan} drained={plan.cycles.size}/>
   }
 }
 

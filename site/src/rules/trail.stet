@@ -1,0 +1,31 @@
+// How each substance rises and falls from bath to bath, for the chart.
+import ./recipe { Substance }
+import ./wash { Wash }
+
+// What the cloth has after one drain, and the limit of the recipe's next bath.
+pub data Point { mg_per_kg: Int, limit: Int? }
+
+pub fn Point.is_over(self) -> Bool { @limit is some(limit) and @mg_per_kg > limit }
+
+pub data Trail { key substance: Substance, points: List<Point> }
+
+// Substances that the wash never has are left out.
+pub fn trails(wash: Wash) -> List<Trail> {
+  all = Substance.all.map(substance => Trail { substance, points: points_of(wash, substance) })
+  all.filter(trail => trail.points.any(point => point.mg_per_kg > 0))
+}
+
+fn points_of(wash: Wash, substance: Substance) -> List<Point> {
+  var points = List<Point>(), next_bath = 0
+  for cycle in wash.cycles {
+    if not cycle.is_drained() { break }
+    if not cycle.is_added_rinse { next_bath += 1 }
+    limits = wash.job.recipe.baths.get(next_bath)?.limits else []
+    points.push(Point {
+      mg_per_kg: cycle.after.residue.mg_per_kg(substance, wash.job.kg),
+      limit: limits.filter(it => it.substance == substance).map(it => Int(it.mg_per_kg)).min(),
+    })
+  }
+
+  points
+}
