@@ -10,6 +10,8 @@
   --copper: light-dark(#9a4f0c, #f0b45e);
   --fresh-water: #58b4e6;
   --held-water: light-dark(#2b4590, #6f83e0);
+  --residue: light-dark(#7f9be0, #4660b8);
+  --residue-over: light-dark(#eda644, #96590f);
   --twill: repeating-linear-gradient(120deg, #ffffff0b 0 2px, #0000 2px 5px) var(--denim);
 }
 
