@@ -46,11 +46,14 @@ pub fn Batch.ended(self) -> Moment? {
   if @wash.is_over() { @journal.last()?.at } else { none }
 }
 
-// How long a run has lasted. In a practice batch, each second counts as a minute.
+// In a practice batch, each second counts as a minute.
+pub fn Batch.seconds_in(self, time: Duration) -> Int {
+  time.ms() * (if @ticket.is_practice { 60 } else { 1 }) / 1000
+}
+
 pub fn Batch.seconds_run(self, run: Run, now: Moment) -> Int {
   // The device's clock may have been set back.
-  milliseconds = max(0, ((run.stopped else now) - run.started).ms())
-  milliseconds * (if @ticket.is_practice { 60 } else { 1 }) / 1000
+  max(0, @seconds_in((run.stopped else now) - run.started))
 }
 
 // This is none unless the drum is running, and negative once it should have been stopped.
