@@ -52,3 +52,11 @@ h1, h2, h3 { overflow-wrap: anywhere }
   color: #4a2a02;
   font-weight: 500;
 }
+
+@page { margin: 12mm }
+
+/* A usual batch record fits on one sheet. */
+@media print {
+  :root { --font-size: 10.5px; --spacing: 2.5px; font-size: 10.5px }
+  .shell > header { display: none }
+}

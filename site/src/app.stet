@@ -3,5 +3,6 @@ import ./screens/floor
 import ./screens/guide
 import ./screens/layout { Layout, Missing }
 import ./screens/load
+import ./screens/record
 
 view NotFound() at else in Layout { <Missing/> }

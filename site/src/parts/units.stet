@@ -17,6 +17,8 @@ pub fn liters(volume: Int) -> Text { "{locale.number(volume)} L" }
 // Even a large dose is in grams, so that nobody mistakes 1.600 kg for 1,600 kg.
 pub fn grams(weight: Int) -> Text { "{locale.number(weight)} g" }
 
+pub fn mg_per_kg(amount: Int) -> Text { "{locale.number(amount)} mg/kg" }
+
 pub fn celsius(degrees: Int) -> Text { "{degrees} °C" }
 
 pub fn minutes(count: Int) -> Text { say(:minutes(count)) }

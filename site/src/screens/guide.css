@@ -13,6 +13,7 @@
 
 .columns { --column-width: 26rem }
 .prompt { display: grid; gap: 0.6rem }
+.go { justify-self: start; margin-top: 1rem }
 .progress { color: var(--thread); font-size: 1.15rem; font-weight: 600; overflow-wrap: anywhere }
 
 .instruction {

@@ -3,17 +3,20 @@ import messages
 import ../parts/corrections { UndoAndAbandon }
 import ../parts/drum { LoadedDrum }
 import ../parts/instruction { instruction }
+import ../parts/outcome { OutcomeBadge }
 import ../parts/prompts { Prompt }
 import ../parts/residue_chart { ResidueChart }
 import ../parts/route { Route }
 import ../parts/words
 import ../rules/batch { Batch }
 import ../rules/forecast { forecast }
+import ../rules/review
 import ../state/batches
 import ./layout { Layout, Missing }
 
 table Say                                       | text: Literal? {
   progress(number: Int, count: Int, bath: Text) | `Bath {number} of {count} · {bath}`
+  open_record                                   | `Open the batch record`
 }
 
 Say is translated
@@ -49,6 +52,9 @@ view BatchGuide(batch: Batch) {
       </h2>
       if wash.current() is some(cycle) {
         <Prompt key={batch.journal.size} batch={batch} cycle={cycle}/>
+      } else {
+        <p><OutcomeBadge outcome={review.outcome(batch)}/></p>
+        <a class="button large go" href="/records/{batch.ticket.number}">{say(:open_record)}</a>
       }
     </div>
   </div>

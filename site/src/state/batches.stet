@@ -37,6 +37,10 @@ pub fn next_number() -> Int {
 
 pub fn start(ticket: Ticket, job: Job) { @store.set("{ticket.number}", Batch(ticket, job)) }
 
+pub fn set_remarks(number: Int, remarks: Str) {
+  @store.change("{number}", batch => batch.remarks = remarks)
+}
+
 pub fn take_step(seen: Batch, step: Action) { move(seen, :forward(step)) }
 
 pub fn undo(seen: Batch) { move(seen, :back) }

@@ -1,0 +1,60 @@
+import test_tabs { css, wait }
+import ./operator { follow_until, judge, load_washer, press }
+
+with test_tabs
+
+test "a finished batch's record has what was done in each bath" {
+  tab = load_washer()
+  _ = follow_until(tab, "Check the shade")
+  judge(tab, "too_dark")
+  _ = follow_until(tab, "Unload")
+  tab.click("Open the batch record")
+  expect tab.texts(css(".badge, .deviations p")) == ["To recipe", "None recorded."]
+  expect tab.texts(css(".facts dd")) == [
+    "Mid-blue enzyme wash", "Washer 1", "80 kg", "L-204", "Emre",
+    "Mar 1, 2027, 9:00 AM", "Mar 1, 2027, 9:02 AM", "3,520 L", "1", "5 of 12 min",
+  ]
+  expect tab.texts(css("[data-column]"))[10..15] == [
+    "3. Enzyme wash 1:5 · 50 °C · 40 min · shade check",
+    "80 L + 320 L",
+    "Detergent 63 ≤ 100 mg/kg",
+    "Acetic acid 200 g Cellulase 800 g",
+    "40:00 of 40 min, from 9:00 AM Shade: Too dark 5:00 of 5 min, from 9:01 AM Shade: Matches",
+  ]
+  expect tab.texts(css("[data-column=residue]")).last()
+    == "Enzyme 4 ≤ 10 mg/kg Alkali 32 ≤ 100 mg/kg"
+}
+
+test "an abandoned batch's record has its deviations, and only the baths that began" {
+  tab = load_washer()
+  for label in ["Filled", "I added a different amount"] { press(tab, label) }
+  tab.type("Grams added", "700")
+  for label in ["Record it", "Added", "Start the timer", "Stop early", "Stop now"] {
+    press(tab, label)
+  }
+
+  _ = follow_until(tab, "Check the shade")
+  judge(tab, "too_light")
+  expect tab.has_text(css(".caution"), "only make it lighter")
+  for label in ["Abandon batch", "Abandon", "Open the batch record"] { press(tab, label) }
+  expect tab.texts(css(".badge, .deviations p")) == [
+    "Abandoned",
+    "1. Desize · Amylase was 700 g, in place of 640 g.",
+    "1. Desize · The drum ran 2:00, in place of 15 min.",
+    "3. Enzyme wash · Last shade check: Too light.",
+  ]
+  expect tab.texts(css("[data-column=water]")) == ["0 L + 640 L", "80 L + 560 L", "80 L + 320 L"]
+  expect tab.texts(css("[data-substance=enzyme] .amount")) == ["1,094", "137"]
+}
+
+test "the remarks are kept, and the paper has them and the lines to sign" {
+  tab = load_washer()
+  tab.visit("/records/1")
+  tab.type("Remarks", "Two pairs were torn.")
+  wait(1s)
+  tab.reload()
+  expect tab.is_visible("Print") and not tab.is_visible("Supervisor")
+  tab.set_printing(true)
+  expect tab.texts(css(".remarks")) == ["Two pairs were torn."]
+  expect tab.is_visible("Supervisor") and not tab.is_visible("Print")
+}
