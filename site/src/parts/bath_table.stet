@@ -35,11 +35,11 @@ pub view BathTable(batch: Batch) {
   ]
   live table = data_table.table(@rows, row => "{row.position}", @columns, is_paged: false)
 
-  <data_table.Table table={@table} label={say(:bath)} class="baths">
-    view cell(row, field) {
-      <Cell batch={batch} position={row.position} field={field}/>
-    }
-  </data_table.Table>
+  <div class="card">
+    <data_table.Table table={@table} label={say(:bath)}>
+      view cell(row, field) { <Cell batch={batch} position={row.position} field={field}/> }
+    </data_table.Table>
+  </div>
 }
 
 view Cell(batch: Batch, position: Size, field: Str) {

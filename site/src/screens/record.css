@@ -1,3 +1,4 @@
+.end { margin-inline-start: auto }
 .columns { --column-width: 24rem }
 
 /* This is the leather patch from the back of a pair of jeans. */

@@ -49,7 +49,7 @@ view BatchRecord(batch: Batch) {
     <div class="row">
       <h1>{words.batch_name(batch)}</h1><OutcomeBadge outcome={review.outcome(batch)}/>
     </div>
-    <div class="row screen-only">
+    <div class="row end screen-only">
       if not batch.wash.is_over() {
         <a class="button" href="/batches/{number}">{say(:resume)}</a>
       }
