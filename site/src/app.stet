@@ -4,5 +4,6 @@ import ./screens/guide
 import ./screens/layout { Layout, Missing }
 import ./screens/load
 import ./screens/record
+import ./screens/records
 
 view NotFound() at else in Layout { <Missing/> }

@@ -37,7 +37,9 @@ pub view BathTable(batch: Batch) {
 
   <div class="card">
     <data_table.Table table={@table} label={say(:bath)}>
-      view cell(row, field) { <Cell batch={batch} position={row.position} field={field}/> }
+      view cell(row, field) {
+        <Cell batch={batch} position={row.position} field={field}/>
+      }
     </data_table.Table>
   </div>
 }

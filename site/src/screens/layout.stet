@@ -9,6 +9,7 @@ table Say       | text: Literal? {
   floor         | `Floor`
   not_found     | `There’s nothing here. It may have been deleted.`
   back_to_floor | `Back to the floor`
+  records       | `Records`
 }
 
 Say is translated
@@ -20,8 +21,11 @@ pub view Layout(children: view()) {
     <header class="dark">
       <a class="brand" href="/"><Icon name={icons.washing_machine}/>{say(:brand)}</a>
       <nav>
-        <a href="/" aria-current={if @section == "" { "page" }}>
+        <a href="/" aria-current={if @section is "" | "load" | "batches" { "page" }}>
           <Icon name={icons.factory}/>{say(:floor)}
+        </a>
+        <a href="/records" aria-current={if @section == "records" { "page" }}>
+          <Icon name={icons.clipboard_list}/>{say(:records)}
         </a>
       </nav>
     </header>

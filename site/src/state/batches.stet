@@ -8,6 +8,7 @@ import ../rules/wash { Action }
 live store = storage.records<Batch>("batches")
 
 pub live is_loading = @store.is_loading
+pub live unreadable_count = @store.unreadable.size
 pub live all = @store.all.values()
 pub live active = @all.filter(batch => not batch.wash.is_over())
 
