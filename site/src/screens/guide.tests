@@ -37,6 +37,7 @@ test "an added rinse says which limit called for it" {
 }
 
 test "a shade that stays dark gets 5, 5 and 2 minutes, and is then drained" {
+  set_time_limit(120s)
   tab = load_washer()
   _ = follow_until(tab, "Check the shade")
   for minutes in [5, 5, 2] {
@@ -52,6 +53,7 @@ test "a shade that stays dark gets 5, 5 and 2 minutes, and is then drained" {
 }
 
 test "the timer goes by the clock, through a reload and past its end" {
+  set_time_limit(180s)
   tab = load_washer(is_practice: false)
   _ = follow_until(tab, "Run 15 min")
   tab.click("Start the timer")

@@ -3,6 +3,7 @@ import icons { Icon }
 import messages
 import router
 import widgets/dialog
+import ../parts/alarm { Alarms }
 
 table Say       | text: Literal? {
   brand         | `Denim Wash`
@@ -17,7 +18,7 @@ Say is translated
 pub view Layout(children: view()) {
   live section = router.segments().first() else ""
 
-  <div class="shell">
+  <div class="shell" on.pointerup={alarm.allow_sound()} on.keydown={alarm.allow_sound()}>
     <header class="dark">
       <a class="brand" href="/"><Icon name={icons.washing_machine}/>{say(:brand)}</a>
       <nav>
@@ -30,6 +31,7 @@ pub view Layout(children: view()) {
       </nav>
     </header>
     <main class="flow">children()</main>
+    <Alarms/>
     <dialog.ConfirmDialog/>
   </div>
 }

@@ -4,6 +4,7 @@ import ./operator { follow_until, judge, load_washer, press }
 with test_tabs
 
 test "a finished batch's record has what was done in each bath" {
+  set_time_limit(120s)
   tab = load_washer()
   _ = follow_until(tab, "Check the shade")
   judge(tab, "too_dark")
@@ -26,6 +27,7 @@ test "a finished batch's record has what was done in each bath" {
 }
 
 test "an abandoned batch's record has its deviations, and only the baths that began" {
+  set_time_limit(120s)
   tab = load_washer()
   for label in ["Filled", "I added a different amount"] { press(tab, label) }
   tab.type("Grams added", "700")

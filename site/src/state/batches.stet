@@ -11,12 +11,13 @@ pub live is_loading = @store.is_loading
 pub live unreadable_count = @store.unreadable.size
 pub live all = @store.all.values()
 pub live active = @all.filter(batch => not batch.wash.is_over())
+pub live is_any_running = @active.any(batch => batch.wash.stage is :running)
 
 // Timers are worked out from this, so they stay right through a reload or a sleeping screen.
 pub var now = Clock.now()
 
 task tick {
-  run while @active.any(batch => batch.wash.stage is :running)
+  run while @is_any_running
 
   loop {
     @now = Clock.now()

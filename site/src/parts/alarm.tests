@@ -1,0 +1,17 @@
+import test_tabs { css, wait }
+import ../screens/operator { follow_until, load_washer, prompt }
+
+test "a machine whose time is up calls the operator from another screen" with test_tabs {
+  first = load_washer()
+  _ = follow_until(first, "Run 15 min")
+  first.click("Start the timer")
+  tab = load_washer(machine: 2)
+  wait(14s)
+  expect tab.count(css(".alarms a")) == 0
+  wait(2s)
+  tab.click("Time is up at Washer 1.")
+  expect prompt(tab) == "Stop the drum +1:00" and tab.count(css(".alarms a")) == 0
+  tab.click("Drum stopped")
+  tab.click("Floor")
+  expect tab.count(css(".alarms a")) == 0
+}
