@@ -35,6 +35,13 @@ main > .columns { --gap: 1.5rem; align-items: start }
 h1 { font-size: 1.9rem; letter-spacing: -0.02em }
 h1, h2, h3 { overflow-wrap: anywhere }
 
+.fields {
+  display: grid;
+  grid-template-columns: repeat(auto-fit, minmax(min(var(--field-width, 12rem), 100%), 1fr));
+  align-items: end;
+  gap: 0.75rem 1rem;
+}
+
 /* These are pressed with a wet glove. */
 .large { min-height: 3.6rem; padding-inline: 1.5rem; font-size: 1.15rem; font-weight: 600 }
 

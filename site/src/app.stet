@@ -3,6 +3,7 @@ import ./screens/floor
 import ./screens/guide
 import ./screens/layout { Layout, Missing }
 import ./screens/load
+import ./screens/machines
 import ./screens/record
 import ./screens/records
 

@@ -17,6 +17,7 @@ table Say                             | text: Literal? {
   capacity(weight: Text, water: Text) | `Up to {weight} and {water}`
   load(machine: Text)                 | `Load {machine}`
   go_to(machine: Text)                | `Go to {machine}`
+  no_machines                         | `There are no machines yet. Add one under Machines.`
 }
 
 Say is translated
@@ -25,6 +26,7 @@ view Floor() at "/" in Layout {
   <title>{say(:title)}</title>
   <header><hgroup><h1>{say(:title)}</h1><p>{say(:introduction)}</p></hgroup></header>
   if batches.is_loading { return }
+  if laundry.machines.is_empty() { <p class="card empty">{say(:no_machines)}</p> }
   <div class="machines">
     for id, machine in laundry.machines key id {
       if batches.in_machine(id) is some(batch) {

@@ -11,6 +11,7 @@ table Say       | text: Literal? {
   not_found     | `There’s nothing here. It may have been deleted.`
   back_to_floor | `Back to the floor`
   records       | `Records`
+  machines      | `Machines`
 }
 
 Say is translated
@@ -27,6 +28,9 @@ pub view Layout(children: view()) {
         </a>
         <a href="/records" aria-current={if @section == "records" { "page" }}>
           <Icon name={icons.clipboard_list}/>{say(:records)}
+        </a>
+        <a href="/machines" aria-current={if @section == "machines" { "page" }}>
+          <Icon name={icons.washing_machine}/>{say(:machines)}
         </a>
       </nav>
     </header>

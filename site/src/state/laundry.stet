@@ -33,3 +33,15 @@ fn Laundry.take_id(edit self) -> Int {
   @next_id += 1
   @next_id - 1
 }
+
+// With no id, the machine is a new one.
+pub fn save_machine(id: Int?, machine: Machine) {
+  @store.change(saved => {
+    key = id else saved.take_id()
+    saved.machines[key] = machine
+  })
+}
+
+pub fn remove_machine(id: Int) {
+  @store.change(saved => saved.machines.retain((key, _) => key != id))
+}

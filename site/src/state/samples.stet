@@ -24,6 +24,7 @@ table Say             | text: Literal? {
   hypochlorite        | `Sodium hypochlorite`
   metabisulfite       | `Sodium metabisulfite`
   softener            | `Silicone softener`
+  new_machine         | `New washer`
 }
 
 Say is translated
@@ -35,6 +36,8 @@ pub fn machines() -> List<Machine> {
     machine(:sample_washer, 15, 30, 150),
   ]
 }
+
+pub fn new_machine() -> Machine { machine(:new_machine, 150, 250, 1500) }
 
 fn machine(name: Say, max_kg: Kilograms, min_liters: Capacity, max_liters: Capacity) -> Machine {
   Machine { name: say(name), max_kg, min_liters, max_liters, drained_pickup: 100, spun_pickup: 55 }

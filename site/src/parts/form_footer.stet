@@ -1,0 +1,16 @@
+// The buttons at the end of each editing form.
+import messages
+
+table Say | text: Literal? {
+  cancel  | `Cancel`
+  save    | `Save`
+}
+
+Say is translated
+
+pub view SaveOrCancel(on.cancel) {
+  <footer>
+    <button type="button" on.click={on.cancel()}>{say(:cancel)}</button>
+    <button class="primary">{say(:save)}</button>
+  </footer>
+}
