@@ -4,6 +4,8 @@ import ./screens/guide
 import ./screens/layout { Layout, Missing }
 import ./screens/load
 import ./screens/machines
+import ./screens/recipe_editor
+import ./screens/recipes
 import ./screens/record
 import ./screens/records
 

@@ -8,9 +8,9 @@ table Say | text: Literal? {
 
 Say is translated
 
-pub view SaveOrCancel(on.cancel) {
+pub view SaveOrCancel(label: Text? = none, on.cancel) {
   <footer>
     <button type="button" on.click={on.cancel()}>{say(:cancel)}</button>
-    <button class="primary">{say(:save)}</button>
+    <button class="primary">{label else say(:save)}</button>
   </footer>
 }

@@ -39,6 +39,10 @@ pub data Bath {
   ends_with_spin: Bool = false,
 }
 
+pub fn Bath.limit_on(self, substance: Substance) -> MgPerKg? {
+  @limits.filter(limit => limit.substance == substance).min_by(limit => limit.mg_per_kg)?.mg_per_kg
+}
+
 // The plain water that's put before a bath for as long as the jeans are over its limits.
 pub data Rinse { ratio: Ratio, celsius: Celsius, minutes: Minutes }
 

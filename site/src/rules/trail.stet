@@ -20,10 +20,9 @@ fn points_of(wash: Wash, substance: Substance) -> List<Point> {
   for cycle in wash.cycles {
     if not cycle.is_drained() { break }
     if not cycle.is_added_rinse { next_bath += 1 }
-    limits = wash.job.recipe.baths.get(next_bath)?.limits else []
     points.push(Point {
       mg_per_kg: cycle.after.residue.mg_per_kg(substance, wash.job.kg),
-      limit: limits.filter(it => it.substance == substance).map(it => Int(it.mg_per_kg)).min(),
+      limit: wash.job.recipe.baths.get(next_bath)?.limit_on(substance),
     })
   }
 

@@ -12,6 +12,7 @@ table Say       | text: Literal? {
   back_to_floor | `Back to the floor`
   records       | `Records`
   machines      | `Machines`
+  recipes       | `Recipes`
 }
 
 Say is translated
@@ -28,6 +29,9 @@ pub view Layout(children: view()) {
         </a>
         <a href="/records" aria-current={if @section == "records" { "page" }}>
           <Icon name={icons.clipboard_list}/>{say(:records)}
+        </a>
+        <a href="/recipes" aria-current={if @section == "recipes" { "page" }}>
+          <Icon name={icons.flask_conical}/>{say(:recipes)}
         </a>
         <a href="/machines" aria-current={if @section == "machines" { "page" }}>
           <Icon name={icons.washing_machine}/>{say(:machines)}

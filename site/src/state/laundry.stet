@@ -45,3 +45,10 @@ pub fn save_machine(id: Int?, machine: Machine) {
 pub fn remove_machine(id: Int) {
   @store.change(saved => saved.machines.retain((key, _) => key != id))
 }
+
+pub fn save_recipe(id: Int?, recipe: Recipe) {
+  @store.change(saved => {
+    key = id else saved.take_id()
+    saved.recipes[key] = recipe
+  })
+}

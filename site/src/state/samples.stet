@@ -25,6 +25,7 @@ table Say             | text: Literal? {
   metabisulfite       | `Sodium metabisulfite`
   softener            | `Silicone softener`
   new_machine         | `New washer`
+  new_recipe          | `New recipe`
 }
 
 Say is translated
@@ -43,7 +44,7 @@ fn machine(name: Say, max_kg: Kilograms, min_liters: Capacity, max_liters: Capac
   Machine { name: say(name), max_kg, min_liters, max_liters, drained_pickup: 100, spun_pickup: 55 }
 }
 
-pub const usual_rinse = Rinse { ratio: 8, celsius: 30, minutes: 3 }
+const usual_rinse = Rinse { ratio: 8, celsius: 30, minutes: 3 }
 
 pub fn recipes() -> List<Recipe> {
   [
@@ -78,6 +79,16 @@ pub fn recipes() -> List<Recipe> {
   ]
 }
 
+pub fn new_recipe() -> Recipe {
+  Recipe {
+    name: say(:new_recipe),
+    baths: [],
+    rinse: usual_rinse,
+    extension_minutes: 5,
+    max_extension_minutes: 10,
+  }
+}
+
 fn desize() -> Bath {
   Bath {
     name: say(:desize),
@@ -88,7 +99,7 @@ fn desize() -> Bath {
   }
 }
 
-fn rinse() -> Bath {
+pub fn rinse() -> Bath {
   Bath { name: say(:rinse), ratio: 8, celsius: 40, minutes: 4 }
 }
 

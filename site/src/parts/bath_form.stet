@@ -1,0 +1,125 @@
+// The dialog that edits one of a recipe's baths.
+import icons { Icon }
+import messages
+import widgets/dialog
+import ../rules/bath_draft { BathDraft, DoseDraft }
+import ../rules/recipe { Bath, Substance }
+import ./form_footer { SaveOrCancel }
+import ./words
+
+table Say                  | text: Literal? {
+  title                    | `Bath`
+  name                     | `Bath name`
+  ratio                    | `Water (L per kg)`
+  celsius                  | `Temperature (°C)`
+  minutes                  | `Time (min)`
+  shade_check              | `Check the shade before draining`
+  spin                     | `Spin after draining`
+  doses                    | `Doses, in the order they’re added`
+  product(number: Int)     | `Product {number}`
+  rate                     | `Amount`
+  basis                    | `Unit`
+  leaves                   | `Leaves`
+  untracked                | `Not tracked`
+  remove_dose(number: Int) | `Remove product {number}`
+  add_dose                 | `Add a dose`
+  limits                   | `Most residue allowed at the start (mg/kg), or blank for no limit`
+  incomplete               | `The bath and each of its products need a name.`
+  keep                     | `Keep this bath`
+}
+
+Say is translated
+
+pub view BathForm(bath: Bath, on.keep: Bath, on.close) {
+  var draft = BathDraft.of(bath)
+  var is_incomplete = false
+
+  fn submit() {
+    if @draft.bath() is some(entered) { on.keep(entered) } else { @is_incomplete = true }
+  }
+
+  <dialog.AlertDialog class="roomy" aria-label={say(:title)} on.close={on.close()}>
+    <h2>{say(:title)}</h2>
+    <form on.submit={submit()}>
+      <Settings draft={edit @draft}/>
+      <fieldset class="stack">
+        <legend>{say(:doses)}</legend>
+        for i in 0..@draft.doses.size {
+          <DoseFields
+            number={i + 1}
+            dose={edit @draft.doses[i]}
+            on.remove={_ = @draft.doses.remove(i)}
+          />
+        }
+        <div>
+          <button type="button" on.click={@draft.doses.push(DoseDraft {})}>
+            <Icon name={icons.plus}/>{say(:add_dose)}
+          </button>
+        </div>
+      </fieldset>
+      <fieldset class="fields limits">
+        <legend>{say(:limits)}</legend>
+        for substance in Substance.all {
+          <label>
+            {words.substance(substance)} <input
+              inputmode="numeric"
+              value={edit @draft.limits[Int(substance)]}
+            />
+          </label>
+        }
+      </fieldset>
+      if @is_incomplete {
+        <p class="alert danger" role="alert">{say(:incomplete)}</p>
+      }
+      <SaveOrCancel label={say(:keep)} on.cancel={on.close()}/>
+    </form>
+  </dialog.AlertDialog>
+}
+
+view Settings(edit draft: BathDraft) {
+  <div class="fields">
+    <label>{say(:name)} <input required value={edit @draft.name}/></label>
+    <label>{say(:ratio)} <input required inputmode="decimal" value={edit @draft.ratio}/></label>
+    <label>{say(:celsius)} <input required inputmode="numeric" value={edit @draft.celsius}/></label>
+    <label>{say(:minutes)} <input required inputmode="numeric" value={edit @draft.minutes}/></label>
+  </div>
+  <div class="row">
+    <label>
+      <input type="checkbox" checked={edit @draft.has_shade_check}/> {say(:shade_check)}
+    </label>
+    <label><input type="checkbox" checked={edit @draft.ends_with_spin}/> {say(:spin)}</label>
+  </div>
+}
+
+view DoseFields(number: Int, edit dose: DoseDraft, on.remove) {
+  <div class="dose" role="group">
+    <label class="product">
+      {say(:product(number))} <input required value={edit @dose.product}/>
+    </label>
+    <label>{say(:rate)} <input required inputmode="decimal" value={edit @dose.rate}/></label>
+    <label>
+      {say(:basis)}
+      <select value={edit @dose.basis}>
+        <option value="per_liter">"g/L"</option>
+        <option value="per_kg">"g/kg"</option>
+      </select>
+    </label>
+    <label class="leaves">
+      {say(:leaves)}
+      <select value={edit @dose.leaves}>
+        <option value="">{say(:untracked)}</option>
+        for substance in Substance.all {
+          <option value={substance.name}>{words.substance(substance)}</option>
+        }
+      </select>
+    </label>
+    <button
+      type="button"
+      class="icon ghost"
+      aria-label={say(:remove_dose(number))}
+      on.click={on.remove()}
+    >
+      <Icon name={icons.x}/>
+    </button>
+  </div>
+}

@@ -1,0 +1,64 @@
+// A bath while it's being typed, when any of its fields may be blank.
+import ./recipe {
+  Basis, Bath, Celsius, Dose, Limit, MgPerKg, Minutes, Name, Rate, Ratio, Substance,
+}
+
+pub data DoseDraft {
+  product: Text = "",
+  rate: Rate? = none,
+  basis: Basis = :per_liter,
+  leaves: Substance? = none,
+}
+
+pub data BathDraft {
+  name: Text,
+  ratio: Ratio?,
+  celsius: Celsius?,
+  minutes: Minutes?,
+  doses: List<DoseDraft>,
+  // There's one for each substance, in their order.
+  limits: List<MgPerKg?>,
+  has_shade_check: Bool,
+  ends_with_spin: Bool,
+}
+
+pub fn BathDraft.of(bath: Bath) -> BathDraft {
+  BathDraft {
+    name: bath.name,
+    ratio: bath.ratio,
+    celsius: bath.celsius,
+    minutes: bath.minutes,
+    doses: bath.doses.map(it => DoseDraft {
+      product: it.product,
+      rate: it.rate,
+      basis: it.basis,
+      leaves: it.leaves,
+    }),
+    limits: Substance.all.map(substance => bath.limit_on(substance)),
+    has_shade_check: bath.has_shade_check,
+    ends_with_spin: bath.ends_with_spin,
+  }
+}
+
+// Returns none if anything that a bath needs is blank.
+pub fn BathDraft.bath(self) -> Bath? {
+  var bath = Bath {
+    name: try Name.of(@name.trim()),
+    ratio: try @ratio,
+    celsius: try @celsius,
+    minutes: try @minutes,
+    has_shade_check: @has_shade_check,
+    ends_with_spin: @ends_with_spin,
+  }
+
+  for dose in @doses {
+    product = try Name.of(dose.product.trim())
+    bath.doses.push(Dose { product, rate: try dose.rate, basis: dose.basis, leaves: dose.leaves })
+  }
+
+  for i, substance in Substance.all {
+    if @limits[i] is some(mg_per_kg) { bath.limits.push(Limit { substance, mg_per_kg }) }
+  }
+
+  bath
+}

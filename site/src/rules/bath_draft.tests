@@ -1,0 +1,12 @@
+import ./fixtures { enzyme_bath, softener_bath }
+
+test "a bath that's opened and kept is unchanged" {
+  bath = each(enzyme_bath(), softener_bath())
+  expect BathDraft.of(bath).bath() == bath
+}
+
+test "a dose that's half filled in isn't dropped quietly" {
+  var draft = BathDraft.of(enzyme_bath())
+  draft.doses.push(each(DoseDraft { product: "Salt" }, DoseDraft { product: " ", rate: 1 }))
+  expect draft.bath() is none
+}

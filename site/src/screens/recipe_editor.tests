@@ -1,0 +1,66 @@
+import test_tabs { BrowserTab, css, in_row, open_tab }
+
+with test_tabs
+
+const dark_rinse = "/recipes/6"
+
+fn plan_for(tab: BrowserTab, recipe: Str) -> List<Text> {
+  tab.visit("/load/1")
+  tab.type("Recipe", recipe)
+  tab.type("Dry weight (kg)", "80")
+  tab.texts(css(".route h3"))
+}
+
+test "a tighter limit brings more rinses, and a blank one brings none" {
+  (limit, rinses) = each(("7", 3), ("", 0))
+  tab = open_tab(dark_rinse)
+  tab.click("Edit Soften")
+  tab.type("Detergent", limit)
+  for label in ["Keep this bath", "Save"] { tab.click(label) }
+  expect plan_for(tab, "Dark rinse wash").count(name => name == "Added rinse") == rinses
+  expect tab.browser_messages() == []
+}
+
+test "a mistyped limit isn't taken for no limit" {
+  tab = open_tab(dark_rinse)
+  tab.click("Edit Soften")
+  tab.type("Detergent", each("1o0", "0"))
+  tab.click("Keep this bath")
+  expect tab.is_visible("Keep this bath")
+  tab.press("escape")
+  expect tab.texts(css(".badge")) == ["Detergent ≤ 100 mg/kg"]
+}
+
+test "a recipe is written from nothing" {
+  tab = open_tab("/recipes/new")
+  tab.type("Recipe name", "Salt soak")
+  tab.type("Most in a batch (min)", "7")
+  for label in ["Add a bath", "Add a dose", "Add a dose"] { tab.click(label) }
+  tab.type("Product 2", "Salt")
+  tab.click("Remove product 1")
+  tab.type("Bath name", "Soak")
+  tab.type("Amount", "2.5")
+  tab.type("Unit", "g/kg")
+  for label in ["Keep this bath", "Save"] { tab.click(label) }
+  expect plan_for(tab, "Salt soak") == ["Soak"]
+  expect tab.texts(css(".doses")) == ["Salt 200 g"]
+  tab.visit("/recipes/7")
+  expect (tab.value("One extension (min)"), tab.value("Most in a batch (min)")) == ("5", "7")
+}
+
+test "baths are put in order with the keys" {
+  tab = open_tab(dark_rinse)
+  tab.press_in(in_row("Desize", css("button:not(.icon)")), "space")
+  tab.press("down")
+  tab.press("space")
+  tab.click("Save")
+  expect plan_for(tab, "Dark rinse wash") == ["Soften", "Desize"]
+}
+
+test "leaving with changes asks first, and Cancel throws them away" {
+  tab = open_tab(dark_rinse)
+  for label in ["Remove Desize", "Floor"] { tab.click(label) }
+  expect tab.browser_messages() == ["Leave without saving this recipe?"]
+  tab.click("Cancel")
+  expect plan_for(tab, "Dark rinse wash") == ["Desize", "Added rinse", "Soften"]
+}
