@@ -34,6 +34,7 @@ pub view MachineForm(machine: Machine, on.save: Machine, on.close) {
 
   <dialog.AlertDialog aria-label={say(:title)} on.close={on.close()}>
     <h2>{say(:title)}</h2>
+    // allow(unchecked-edit): Only this browser has the machine, so the last save is the one wanted.
     <form on.submit={submit(form)}>
       <div class="fields">
         <label>{say(:name)} <input name="name" value={machine.name}/></label>

@@ -4,6 +4,7 @@ import messages
 import router
 import widgets/dialog
 import ../parts/alarm { Alarms }
+import ../state/laundry
 
 table Say       | text: Literal? {
   brand         | `Denim Wash`
@@ -13,6 +14,7 @@ table Say       | text: Literal? {
   records       | `Records`
   machines      | `Machines`
   recipes       | `Recipes`
+  unreadable | `Your saved recipes and machines can’t be read, so these are the examples.`
 }
 
 Say is translated
@@ -38,7 +40,10 @@ pub view Layout(children: view()) {
         </a>
       </nav>
     </header>
-    <main class="flow">children()</main>
+    <main class="flow">
+      if laundry.is_unreadable { <p class="alert danger">{say(:unreadable)}</p> }
+      children()
+    </main>
     <Alarms/>
     <dialog.ConfirmDialog/>
   </div>

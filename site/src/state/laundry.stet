@@ -11,6 +11,7 @@ Laundry is Json
 
 live store = storage.slot("laundry", sample_laundry(), area: :unsent)
 
+pub live is_unreadable = @store.is_unreadable
 pub live machines = @store.value.machines
 pub live recipes = @store.value.recipes
 
@@ -52,3 +53,5 @@ pub fn save_recipe(id: Int?, recipe: Recipe) {
     saved.recipes[key] = recipe
   })
 }
+
+pub fn remove_recipe(id: Int) { @store.change(saved => saved.recipes.retain((key, _) => key != id)) }
