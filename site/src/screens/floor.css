@@ -28,3 +28,5 @@ h2 { font-size: 1.3rem }
 .state { display: grid; flex: 1; align-content: start; gap: 0.25rem; padding: 1.25rem }
 .state strong { font-size: 1.4rem; font-variant-numeric: tabular-nums }
 article > a { margin: 0 1.25rem 1.25rem; white-space: normal }
+.invitation { --gap: 1rem 2rem; justify-content: space-between }
+.invitation p { flex: 1 1 20rem }

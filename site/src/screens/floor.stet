@@ -18,6 +18,8 @@ table Say                             | text: Literal? {
   load(machine: Text)                 | `Load {machine}`
   go_to(machine: Text)                | `Go to {machine}`
   no_machines                         | `There are no machines yet. Add one under Machines.`
+  invitation                          | `New here? Wet jeans carry water and chemicals from one bath into the next. This guide takes that water off each fill, and adds rinses until the jeans are clean enough to go on.`
+  practice                            | `Try a practice batch`
 }
 
 Say is translated
@@ -36,6 +38,12 @@ view Floor() at "/" in Layout {
       }
     }
   </div>
+  if batches.all.is_empty() and laundry.machines.keys().first() is some(id) {
+    <div class="card row invitation">
+      <p>{say(:invitation)}</p>
+      <a class="button primary large" href="/load/{id}?practice=true">{say(:practice)}</a>
+    </div>
+  }
 }
 
 view FreeMachine(id: Int, machine: Machine) {

@@ -23,3 +23,10 @@ test "a machine that's loaded in another tab can't be loaded again" {
   _ = load_washer()
   expect late.is_visible("This machine has a batch in it.") and late.count(css("form")) == 0
 }
+
+test "a first visit is two presses from a practice batch" {
+  tab = open_tab("/")
+  for label in ["Try a practice batch", "Start the batch", "Floor"] { tab.click(label) }
+  expect tab.is_visible("Practice batch 1 · Mid-blue enzyme wash · 150 kg")
+  expect not tab.is_visible("Try a practice batch")
+}

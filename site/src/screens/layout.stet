@@ -14,7 +14,7 @@ table Say       | text: Literal? {
   records       | `Records`
   machines      | `Machines`
   recipes       | `Recipes`
-  unreadable | `Your saved recipes and machines can’t be read, so these are the examples.`
+  unreadable    | `Your saved recipes and machines can’t be read, so these are the examples.`
 }
 
 Say is translated

@@ -36,7 +36,7 @@ table Say                                  | text: Literal? {
 
 Say is translated
 
-view Load(machine_id: Int) at "/load/{machine_id}" in Layout {
+view Load(machine_id: Int, practice: Bool = false) at "/load/{machine_id}" in Layout {
   if laundry.machines.get(machine_id) is some(machine) {
     <title>{say(:title(machine.name))}</title>
     <h1>{say(:title(machine.name))}</h1>
@@ -46,17 +46,17 @@ view Load(machine_id: Int) at "/load/{machine_id}" in Layout {
         <a class="button" href="/batches/{batch.ticket.number}">{say(:go_to_batch)}</a>
       </div>
     } else if not batches.is_loading {
-      <LoadForm machine_id={machine_id} machine={machine}/>
+      <LoadForm machine_id={machine_id} machine={machine} begins_as_practice={practice}/>
     }
   } else {
     <Missing/>
   }
 }
 
-view LoadForm(machine_id: Int, machine: Machine) {
+view LoadForm(machine_id: Int, machine: Machine, begins_as_practice: Bool) {
   var recipe_id = laundry.recipes.keys().first()
-  var kg: Kilograms? = none
-  var is_practice = false
+  var kg: Kilograms? = if begins_as_practice { machine.max_kg } else { none }
+  var is_practice = begins_as_practice
   var lot = ""
   var operator = batches.all.max_by(batch => batch.ticket.number)?.ticket.operator else ""
 

@@ -54,4 +54,6 @@ pub fn save_recipe(id: Int?, recipe: Recipe) {
   })
 }
 
-pub fn remove_recipe(id: Int) { @store.change(saved => saved.recipes.retain((key, _) => key != id)) }
+pub fn remove_recipe(id: Int) {
+  @store.change(saved => saved.recipes.retain((key, _) => key != id))
+}
