@@ -1,4 +1,4 @@
-import test_tabs { css, open_tab }
+import test_tabs { css, open_blank_tab, open_tab, wait }
 
 with test_tabs
 
@@ -12,4 +12,29 @@ test "an unknown address leads back to the floor" {
   tab = open_tab("/nowhere")
   tab.click("Back to the floor")
   expect tab.address() == "/"
+}
+
+test "a Turkish browser gets Turkish, with its decimal comma" {
+  tab = open_blank_tab()
+  tab.set_language("tr")
+  tab.visit("/")
+  tab.click("Yükle: Makine 1")
+  tab.type("Kuru ağırlık (kg)", "137,5")
+  tab.click("Partiyi başlat")
+  expect tab.texts(css(".instruction")) == ["1.100 L su al"]
+  tab.click("English")
+  expect tab.texts(css(".instruction")) == ["Fill 1,100 L"]
+}
+
+test "in Turkish, a dose typed as 1.000 is never taken for one gram" {
+  tab = open_tab("/")
+  for label in ["Türkçe", "Deneme partisi yıka", "Partiyi başlat", "Su alındı"] { tab.click(label) }
+  wait(1s)
+  tab.click("Farklı miktar verdim")
+  tab.type("Verilen miktar (g)", "1.000")
+  tab.click("Kaydet")
+  expect tab.is_visible("Bu iki farklı sayı olabilir. 1000 ya da 1 yazın.")
+  tab.type("Verilen miktar (g)", "1000")
+  tab.click("Kaydet")
+  expect tab.texts(css(".doses b"))[0] == "1.000 g"
 }

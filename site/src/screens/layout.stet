@@ -1,5 +1,6 @@
 // The frame around every screen.
 import icons { Icon }
+import locale
 import messages
 import router
 import widgets/dialog
@@ -39,6 +40,7 @@ pub view Layout(children: view()) {
           <Icon name={icons.washing_machine}/>{say(:machines)}
         </a>
       </nav>
+      <OtherLanguage/>
     </header>
     <main class="flow">
       if laundry.is_unreadable { <p class="alert danger">{say(:unreadable)}</p> }
@@ -47,6 +49,14 @@ pub view Layout(children: view()) {
     <Alarms/>
     <dialog.ConfirmDialog/>
   </div>
+}
+
+view OtherLanguage() {
+  if locale.language() == "tr" {
+    <a class="button ghost" href="?lang=en" lang="en"><Icon name={icons.languages}/>"English"</a>
+  } else {
+    <a class="button ghost" href="?lang=tr" lang="tr"><Icon name={icons.languages}/>"Türkçe"</a>
+  }
 }
 
 pub view Missing() {
