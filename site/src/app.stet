@@ -1,4 +1,5 @@
 // A bath-by-bath guide for washing jeans. README.md says how the files are arranged.
+import site
 import ./screens/floor
 import ./screens/guide
 import ./screens/layout { Layout, Missing }
@@ -8,5 +9,8 @@ import ./screens/recipe_editor
 import ./screens/recipes
 import ./screens/record
 import ./screens/records
+
+// The network doesn't always reach a wash floor.
+const config = site.Config { offline: site.Offline {} }
 
 view NotFound() at else in Layout { <Missing/> }
