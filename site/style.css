@@ -1,6 +1,6 @@
 @import "stet/look";
 
-@palette { color: #2b4590; gray: warm }
+@palette { color: #2b4590 }
 
 :root {
   --font-size: 16px;
@@ -16,7 +16,7 @@
 }
 
 @media screen {
-  .shell { background: light-dark(#f6f3ec, #11141c) }
+  .shell { background: light-dark(#f6f3ec, #0b0f1a) }
 
   /* The bar is a waistband, with a row of stitches along its edge. */
   .shell > header {
@@ -24,11 +24,13 @@
     background: var(--stitches) 0 calc(100% - 4px) / 100% 2px no-repeat, var(--twill);
   }
 
+  /* On a phone the links are a bar of their own. */
+  .shell > header nav { --background: var(--denim); --card: var(--denim) }
   .shell > header a:is([aria-current], :hover):not(.brand) { background: #ffffff1f }
 }
 
 .shell > header { --muted-foreground: #c3cdea; min-height: 4rem }
-.brand svg { color: var(--thread) }
+.brand svg, nav [aria-current] svg { color: var(--thread) }
 main.flow { max-width: 78rem }
 main :where(.stack, .row, .prompt, .state) > :where(h2, h3, p, ul) { margin-block: 0 }
 main > .columns { --gap: 1.5rem; align-items: start }
@@ -44,6 +46,8 @@ h1, h2, h3 { overflow-wrap: anywhere }
 
 /* These are pressed with a wet glove. */
 .large { min-height: 3.6rem; padding-inline: 1.5rem; font-size: 1.15rem; font-weight: 600 }
+
+form > button.large { width: 100% }
 
 /* These are for the denim panel that has the prompts. */
 .go { border-color: transparent; background: var(--thread); color: #201303; font-size: 1.35rem }

@@ -17,6 +17,7 @@
   "add_dose: Add a dose": "Doz ekle",
   "limits: Most residue allowed at the start (mg/kg), or blank for no limit": "Başlangıçta izin verilen en yüksek kalıntı (mg/kg); sınır yoksa boş bırakın",
   "incomplete: The bath and each of its products need a name.": "Banyonun ve her ürünün bir adı olmalı.",
+  "ranges: Water can be 3 to 30 L per kg, heat 5 to 95 °C, time 1 to 240 min, an amount 0.01 to 1,000 g, and a limit 1 to 100,000 mg/kg.": "Flotte 3–30 L/kg, sıcaklık 5–95 °C, süre 1–240 dk, miktar 0,01–1.000 g, sınır 1–100.000 mg/kg olabilir.",
   "keep: Keep this bath": "Banyoyu onayla",
   "title: Baths": "Banyolar",
   "add: Add a bath": "Banyo ekle",

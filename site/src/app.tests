@@ -1,4 +1,5 @@
 import test_tabs { css, open_blank_tab, open_tab, wait }
+import ./screens/operator { follow_until, load_washer }
 
 with test_tabs
 
@@ -37,4 +38,25 @@ test "in Turkish, a dose typed as 1.000 is never taken for one gram" {
   tab.type("Verilen miktar (g)", "1000")
   tab.click("Kaydet")
   expect tab.texts(css(".doses b"))[0] == "1.000 g"
+}
+
+test "every screen fits a phone" {
+  set_time_limit(120s)
+  tab = load_washer(recipe: "Light bleach wash")
+  tab.resize(360, 740)
+  _ = follow_until(tab, "Check the shade")
+  for address in [
+    "/", "/load/2?practice=true", "/batches/1", "/records", "/records/1", "/recipes", "/recipes/5",
+    "/machines",
+  ] {
+    tab.visit(address)
+    expect (address, tab.overflows_horizontally(css("html"))) == (address, false)
+  }
+}
+
+test "pressing at random never breaks the page" {
+  set_time_limit(120s)
+  tab = load_washer()
+  tab.visit(each("/batches/1", "/recipes/5"))
+  expect tab.run_random_steps(60) succeeds
 }

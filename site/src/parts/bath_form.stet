@@ -26,6 +26,7 @@ table Say                  | text: Literal? {
   limits                   | `Most residue allowed at the start (mg/kg), or blank for no limit`
   incomplete               | `The bath and each of its products need a name.`
   keep                     | `Keep this bath`
+  ranges                   | `Water can be 3 to 30 L per kg, heat 5 to 95 °C, time 1 to 240 min, an amount 0.01 to 1,000 g, and a limit 1 to 100,000 mg/kg.`
 }
 
 Say is translated
@@ -68,6 +69,7 @@ pub view BathForm(bath: Bath, on.keep: Bath, on.close) {
           </label>
         }
       </fieldset>
+      <small class="muted">{say(:ranges)}</small>
       if @is_incomplete {
         <p class="alert danger" role="alert">{say(:incomplete)}</p>
       }
