@@ -2,7 +2,7 @@
 // it only by `apply`, so its claims hold whatever the page does.
 import ./cycle { Contents, Cycle }
 import ./job { Grams, Job }
-import ./recipe { Allowance, Bath, Minutes }
+import ./recipe { Allowance, Bath, Minutes, Substance }
 
 // What the operator is being asked to do.
 pub type Stage = fill | dose | ready(Minutes) | running | shade | drain | finished | abandoned
@@ -113,6 +113,21 @@ pub fn Wash.next_extension(self) -> Allowance {
 pub fn Wash.apply(edit self, action: Action, at: Moment) {
   claim @job == old @job
   claim if fails { identical(self, old self) }
+
+  // Only a dose adds residue, and only a drain takes any away.
+  spec was = (old self).contents()
+  spec leaves = (old @cycles).last()?.next_dose()?.leaves
+  claim if action is not :dosed(_) | :drained { @contents().residue == was.residue }
+  claim if succeeds and action is :dosed(grams) {
+    every substance: Substance {
+      @contents().residue.amount(substance) - was.residue.amount(substance)
+        == if leaves == substance { grams * 1_000_000 } else { 0 }
+    }
+  }
+
+  claim if succeeds and action is :drained {
+    @contents().residue == was.residue.drained(@contents().liters, was.liters)
+  }
 
   match (@stage, action) {
     (:fill, :filled) => @fill()
