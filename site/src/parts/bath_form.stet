@@ -62,10 +62,8 @@ pub view BathForm(bath: Bath, on.keep: Bath, on.close) {
         <legend>{say(:limits)}</legend>
         for substance in Substance.all {
           <label>
-            {words.substance(substance)} <input
-              inputmode="numeric"
-              value={edit @draft.limits[Int(substance)]}
-            />
+            {words.substance(substance)}
+            <input inputmode="numeric" value={edit @draft.limits[Int(substance)]}/>
           </label>
         }
       </fieldset>

@@ -42,32 +42,20 @@ pub view MachineForm(machine: Machine, on.save: Machine, on.close) {
           {say(:max_kg)} <input name="max_kg" inputmode="decimal" value={machine.max_kg}/>
         </label>
         <label>
-          {say(:min_liters)} <input
-            name="min_liters"
-            inputmode="numeric"
-            value={machine.min_liters}
-          />
+          {say(:min_liters)}
+          <input name="min_liters" inputmode="numeric" value={machine.min_liters}/>
         </label>
         <label>
-          {say(:max_liters)} <input
-            name="max_liters"
-            inputmode="numeric"
-            value={machine.max_liters}
-          />
+          {say(:max_liters)}
+          <input name="max_liters" inputmode="numeric" value={machine.max_liters}/>
         </label>
         <label>
-          {say(:drained_pickup)} <input
-            name="drained_pickup"
-            inputmode="numeric"
-            value={machine.drained_pickup}
-          />
+          {say(:drained_pickup)}
+          <input name="drained_pickup" inputmode="numeric" value={machine.drained_pickup}/>
         </label>
         <label>
-          {say(:spun_pickup)} <input
-            name="spun_pickup"
-            inputmode="numeric"
-            value={machine.spun_pickup}
-          />
+          {say(:spun_pickup)}
+          <input name="spun_pickup" inputmode="numeric" value={machine.spun_pickup}/>
         </label>
       </div>
       <p class="muted">{say(:how_to_measure)}</p>

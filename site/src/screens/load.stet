@@ -93,13 +93,8 @@ view LoadForm(machine_id: Int, machine: Machine, begins_as_practice: Bool) {
         </select>
       </label>
       <label>
-        {say(:weight)} <input
-          class="large"
-          inputmode="decimal"
-          autocomplete="off"
-          autofocus
-          value={edit @kg}
-        />
+        {say(:weight)}
+        <input class="large" inputmode="decimal" autocomplete="off" autofocus value={edit @kg}/>
       </label>
       <label>{say(:lot)} <input autocomplete="off" value={edit @lot}/></label>
       <label>{say(:operator)} <input value={edit @operator}/></label>

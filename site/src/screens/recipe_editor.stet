@@ -87,14 +87,12 @@ view Editor(id: Int?, original: Recipe) {
       <label>{say(:name)} <input name="name" value={original.name}/></label>
       <h2>{say(:extensions)}</h2>
       <label>
-        {say(:extension_minutes)} <input
-          name="extension_minutes"
-          inputmode="numeric"
-          value={original.extension_minutes}
-        />
+        {say(:extension_minutes)}
+        <input name="extension_minutes" inputmode="numeric" value={original.extension_minutes}/>
       </label>
       <label>
-        {say(:max_extension_minutes)} <input
+        {say(:max_extension_minutes)}
+        <input
           name="max_extension_minutes"
           inputmode="numeric"
           value={original.max_extension_minutes}
