@@ -1,4 +1,4 @@
-import test_tabs { css, open_tab, role, wait }
+import test_tabs { css, open_tab, wait }
 import ../screens/operator { follow, follow_until, load_washer, press, prompt }
 
 with test_tabs
@@ -46,7 +46,7 @@ test "two tabs share a batch, and an answer to a stale question does nothing" {
     press(second, label)
   }
 
-  if first.count(role(:button, "Stop now")) > 0 { first.click("Stop now") }
+  first.click("Stop now")
   wait(3s)
   expect first.is_visible("Drum stopped") and second.is_visible("Drum stopped")
 }

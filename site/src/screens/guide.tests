@@ -1,4 +1,4 @@
-import test_tabs { css, wait }
+import test_tabs { css, open_tab, wait }
 import ./operator { follow, follow_until, judge, load_washer, press, prompt }
 
 with test_tabs
@@ -25,6 +25,17 @@ test "a prompt shows its working" {
   expect tab.texts(css(".product, .detail")) == ["Acetic acid", "0.5 g/L × 400 L"]
   follow(tab)
   expect tab.texts(css(".product, .detail")) == ["Cellulase", "10 g/kg × 80 kg"]
+}
+
+test "a small load is told why it gets more water than its ratio, and the drum shows the level" {
+  tab = open_tab("/load/2")
+  tab.type("Dry weight (kg)", "20")
+  tab.click("Start the batch")
+  expect prompt(tab) == "Fill 400 L"
+  expect tab.has_text(css(".detail"), "The recipe’s ratio alone would give 160 L.")
+  expect tab.attribute(css("svg .water"), "style") == "transform: translateY(92px);"
+  tab.click("Filled")
+  expect tab.attribute(css("svg .water"), "style") == "transform: translateY(68px);"
 }
 
 test "an added rinse says which limit called for it" {
@@ -61,6 +72,8 @@ test "the timer goes by the clock, through a reload and past its end" {
   wait(90.5s)
   tab.reload()
   expect prompt(tab) == "13:30"
+  expect tab.attribute(css("progress"), "value") == "90"
+  expect tab.attribute(css("progress"), "max") == "900"
   wait(815.2s)
   expect prompt(tab) == "Stop the drum +0:05"
 }
