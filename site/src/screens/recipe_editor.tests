@@ -64,3 +64,34 @@ test "leaving with changes asks first, and Cancel throws them away" {
   tab.click("Cancel")
   expect plan_for(tab, "Dark rinse wash") == ["Desize", "Added rinse", "Soften"]
 }
+
+test "each setting of a bath and of the added rinse reaches the plan" {
+  tab = open_tab(dark_rinse)
+  tab.type("Rinse water (L per kg)", "9.5")
+  tab.type("Rinse heat (°C)", "25")
+  tab.type("Rinse time (min)", "6")
+  for label in ["Edit Desize", "Spin after draining"] { tab.click(label) }
+  tab.type("Water (L per kg)", "7")
+  tab.type("Temperature (°C)", "65")
+  tab.type("Time (min)", "18")
+  tab.click("Keep this bath")
+  for label in ["Edit Soften", "Check the shade before draining", "Keep this bath", "Save"] {
+    tab.click(label)
+  }
+
+  expect plan_for(tab, "Dark rinse wash") == ["Desize", "Added rinse", "Soften"]
+  expect tab.texts(css(".settings")) == [
+    "1:7 · 65 °C · 18 min · spin",
+    "1:9.5 · 25 °C · 6 min",
+    "1:5 · 40 °C · 15 min · shade check · spin",
+  ]
+}
+
+test "a product counts toward the residue that's chosen for it" {
+  tab = open_tab(dark_rinse)
+  for label in ["Edit Desize", "Remove product 1"] { tab.click(label) }
+  tab.type("Leaves", "Alkali")
+  for label in ["Keep this bath", "Save"] { tab.click(label) }
+  expect plan_for(tab, "Dark rinse wash") == ["Desize", "Soften"]
+  expect tab.texts(css(".chart h3")) == ["Alkali"]
+}
