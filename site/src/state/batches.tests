@@ -1,0 +1,103 @@
+// The files in golden/ are just as the first release saved them. A batch is loaded by taking its
+// steps again, so if one of these tests fails, a change has altered or lost records that people
+// have signed. Don't edit the files or the figures. Give the saved type a new version.
+import test_tabs { BrowserTab, css, open_tab, wait }
+import ../screens/operator { follow_until, press }
+
+with test_tabs
+
+const finished: [u8] = embed "golden/finished.json"
+const abandoned: [u8] = embed "golden/abandoned.json"
+const running: [u8] = embed "golden/running.json"
+
+fn open_with_old_batches(address: Str) -> BrowserTab {
+  tab = open_tab(address)
+  tab.store_file("batches/1", finished)
+  tab.store_file("batches/2", abandoned)
+  tab.store_file("batches/3", running)
+  tab.reload()
+  tab
+}
+
+fn trail(tab: BrowserTab, substance: Str) -> Text {
+  tab.texts(css("[data-substance={substance}] .amount")).join(" ")
+}
+
+test "an old finished record says what it did when it was signed" {
+  tab = open_with_old_batches("/records/1")
+  expect tab.texts(css("h1, .badge, .deviations p")) == [
+    "Batch 1",
+    "Off shade",
+    "6. Bleach · Sodium hypochlorite was 13,000 g, in place of 12,375 g.",
+    "6. Bleach · Last shade check: Too dark.",
+    "9. Neutralize · The drum ran 11:30, in place of 10 min.",
+  ]
+  expect tab.texts(css(".facts dd")) == [
+    "Light bleach wash", "Washer 1", "82.5 kg", "L-204", "Çağrı",
+    "Mar 1, 2027, 9:00 AM", "Mar 1, 2027, 11:05 AM", "6,678 L", "7", "9 of 9 min",
+  ]
+  rinse = "Added rinse 1:8 · 30 °C · 3 min 83 L + 577 L 3:05 of 3 min"
+  expect tab.texts(css("tbody tr")) == [
+    "1. Desize 1:8 · 60 °C · 15 min 0 L + 660 L Amylase 660 g Detergent 330 g"
+      + " 15:05 of 15 min, from 9:00 AM",
+    "2. {rinse}, from 9:15 AM",
+    "3. Enzyme wash 1:5 · 50 °C · 40 min · shade check 83 L + 330 L Detergent 64 ≤ 100 mg/kg"
+      + " Acetic acid 207 g Cellulase 825 g 40:05 of 40 min, from 9:18 AM Shade: Matches",
+    "4. {rinse}, from 9:58 AM",
+    "5. {rinse}, from 10:01 AM",
+    "6. Bleach 1:10 · 45 °C · 12 min · shade check 83 L + 742 L Acid 8 ≤ 20 mg/kg"
+      + " Soda ash 825 g Sodium hypochlorite 13,000 g"
+      + " 12:05 of 12 min, from 10:04 AM Shade: Too dark"
+      + " 3:05 of 3 min, from 10:16 AM Shade: Too dark"
+      + " 3:05 of 3 min, from 10:20 AM Shade: Too dark"
+      + " 3:05 of 3 min, from 10:23 AM Shade: Too dark",
+    "7. {rinse}, from 10:26 AM",
+    "8. {rinse}, from 10:29 AM",
+    "9. Neutralize 1:8 · 40 °C · 10 min 83 L + 577 L Chlorine 251 ≤ 500 mg/kg"
+      + " Sodium metabisulfite 1,320 g 11:30 of 10 min, from 10:32 AM",
+    "10. {rinse}, from 10:44 AM",
+    "11. {rinse}, from 10:47 AM",
+    "12. Soften 1:5 · 40 °C · 15 min · spin 83 L + 330 L Sulfite 32 ≤ 50 mg/kg"
+      + " Silicone softener 1,650 g 15:05 of 15 min, from 10:50 AM",
+  ]
+  expect trail(tab, "chlorine") == "0 0 0 0 0 15,854 1,994 251 32 4 1 1"
+  expect tab.value("Remarks") == "İki pantolon yırtık."
+}
+
+test "so does an old practice batch, of a small load that was abandoned" {
+  tab = open_with_old_batches("/records/2")
+  expect tab.texts(css("h1, .badge, .deviations p"))
+    == ["Practice batch 2", "Abandoned", "3. Enzyme wash · Last shade check: Too light."]
+  expect tab.texts(css(".facts dd"))[6..]
+    == ["Mar 1, 2027, 11:07 AM", "1,537 L", "0", "12 of 12 min"]
+  expect tab.texts(css("tbody tr")) == [
+    "1. Desize 1:8 · 60 °C · 15 min 0 L + 400 L Amylase 400 g Detergent 200 g"
+      + " 15:00 of 15 min, from 11:05 AM",
+    "2. Rinse 1:8 · 40 °C · 4 min 21 L + 379 L 4:00 of 4 min, from 11:05 AM",
+    "3. Enzyme wash 1:5 · 50 °C · 40 min · shade check 21 L + 379 L Detergent 27 ≤ 100 mg/kg"
+      + " Acetic acid 200 g Cellulase 205 g"
+      + " 40:00 of 40 min, from 11:06 AM Shade: Too dark"
+      + " 5:00 of 5 min, from 11:06 AM Shade: Too dark"
+      + " 5:00 of 5 min, from 11:06 AM Shade: Too dark"
+      + " 2:00 of 2 min, from 11:06 AM Shade: Too light",
+    "4. Enzyme stop 1:8 · 80 °C · 10 min 21 L + 379 L",
+  ]
+  expect trail(tab, "enzyme") == "1,025 54 528"
+}
+
+// Its second rinse is there only because drains round up, so the least change would lose it.
+test "an old batch that was left running can be finished" {
+  tab = open_with_old_batches("/batches/3")
+  expect tab.texts(css(".route h3")) == ["Desize", "Added rinse", "Added rinse", "Soften"]
+  expect trail(tab, "enzyme") == "667 41 3 1"
+  for label in ["Stop early", "Stop now"] { press(tab, label) }
+  expect follow_until(tab, "Unload") == ["Drain and spin"]
+}
+
+test "saving an old record's remarks changes nothing else in it" {
+  tab = open_with_old_batches("/records/1")
+  tab.type("Remarks", "Mended.")
+  wait(1s)
+  expect tab.stored_file("batches/1")?.text()
+    == finished.utf8_lossy().trim().replace("İki pantolon yırtık.", "Mended.")
+}

@@ -1,0 +1,25 @@
+import test_tabs { css, open_tab }
+
+// This is just as the first release saved it, so don't edit it.
+const old_laundry: [u8] = embed "golden/laundry.json"
+
+test "old machines and recipes give the plan that they did" with test_tabs {
+  tab = open_tab("/")
+  tab.store(:unsent, "laundry", old_laundry.utf8_lossy())
+  tab.reload()
+  expect tab.texts(css("article h2")) == ["Washer 1", "Washer 2"]
+  tab.click("Load Washer 1")
+  tab.type("Recipe", "Enzyme and soften")
+  tab.type("Dry weight (kg)", "100")
+  expect tab.texts(css(".water")) == ["900 L", "60 L + 940 L", "60 L + 940 L", "60 L + 440 L"]
+  expect tab.texts(css(".doses b")) == ["1,000 g", "2,000 g"]
+  expect tab.count(css(".alert")) == 0
+}
+
+test "the samples never stand in for damaged recipes without a warning" with test_tabs {
+  tab = open_tab("/")
+  tab.store(:unsent, "laundry", old_laundry[..500].utf8_lossy())
+  tab.visit("/load/1")
+  expect tab.texts(css(".alert"))
+    == ["Your saved recipes and machines can’t be read, so these are the examples."]
+}
