@@ -5,6 +5,9 @@ import ./recipe { Limit, Substance }
 
 pub type Micrograms = Int where it >= 0
 
+// The largest bath that can be worked out is for 1,000 kg at 1:30.
+pub type Liters = Int where 1 <= it <= 30_000
+
 const substance_count = Substance.all.size
 
 pub type Residue { micrograms: [Micrograms; substance_count] }
@@ -27,15 +30,18 @@ pub fn Residue.add(edit self, substance: Substance, grams: Grams) {
 }
 
 // The cloth keeps the same share of each substance as it does of the water, rounded up.
-pub fn Residue.drained(self, held_liters: Int, bath_liters: Int) -> Residue {
-  require 0 < held_liters <= bath_liters
+pub fn Residue.drained(self, held_liters: Liters, bath_liters: Liters) -> Residue {
+  require held_liters <= bath_liters
+  claim never panics
   claim every substance: Substance {
     0 <= result.amount(substance) * bath_liters - @amount(substance) * held_liters < bath_liters
   }
 
   var left = Residue.clean()
   for index in 0..substance_count {
-    left.micrograms[index] = (@micrograms[index] * held_liters).ceil_div(bath_liters)
+    // Dividing first means that no amount can overflow.
+    (per_liter, rest) = (@micrograms[index] / bath_liters, @micrograms[index] % bath_liters)
+    left.micrograms[index] = per_liter * held_liters + (rest * held_liters).ceil_div(bath_liters)
   }
 
   left
@@ -60,6 +66,11 @@ test "a drain leaves the share that the cloth holds, of each substance" {
   residue.add(:acid, 250)
   left = residue.drained(100, 500)
   expect Substance.all.map(substance => left.mg_per_kg(substance, 100)) == [2000, 0, 500, 0, 0, 0]
+}
+
+test "even the largest amount can be drained" {
+  most = Residue { micrograms: [Int.max_value(); substance_count] }
+  expect most.drained(1500, 3000).amount(:enzyme) == Int.max_value() / 2 + 1
 }
 
 test "a residue that's exactly at its limit is allowed, and a trace more isn't" {
