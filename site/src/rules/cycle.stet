@@ -42,7 +42,16 @@ pub fn Cycle.fill(job: Job, wanted: Bath, cloth: Contents) -> Cycle {
   }
 }
 
-pub fn Cycle.is_drained(self) -> Bool { @after.liters < @before.liters + @fresh_liters }
+// Claims use this in place of `is_drained`, since its sum can't overflow.
+pub spec fn was_drained(cycle: Cycle) -> Bool {
+  cycle.after.liters < cycle.before.liters + cycle.fresh_liters
+}
+
+pub fn Cycle.is_drained(self) -> Bool {
+  claim result == was_drained(self)
+
+  @after.liters < @before.liters + @fresh_liters
+}
 
 pub fn Cycle.next_dose(self) -> Dose? { @bath.doses.get(@grams.size) }
 

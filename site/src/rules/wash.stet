@@ -1,8 +1,9 @@
 // Takes a load through its recipe, one step at a time. Other files can read a Wash, but can change
 // it only by `apply`, so its claims hold whatever the page does.
-import ./cycle { Contents, Cycle }
+import ./cycle { Contents, Cycle, was_drained }
 import ./job { Grams, Job }
 import ./recipe { Allowance, Bath, Minutes, Substance }
+import ./residue
 
 // What the operator is being asked to do.
 pub type Stage = fill | dose | ready(Minutes) | running | shade | drain | finished | abandoned
@@ -59,8 +60,29 @@ pub type Wash {
   // Nor is there any other way to be told to run the drum for longer.
   claim @runs.sum(run => run.minutes) + minutes_to_start(@stage, @cycles)
     <= @cycles.sum(cycle => cycle.bath.minutes) + @checks.sum(check => check.extra_minutes)
+  // No drain is asked for or recorded until its bath has had all that the recipe gives it.
+  claim every position, cycle in @cycles {
+    if was_drained(cycle) or @stage is :drain { is_complete(cycle, position, @runs, @checks) }
+  }
+  // No bath begins until the last has been drained.
+  claim every position in 0..@cycles.size - 1 { was_drained(@cycles[position]) }
+  claim if @stage is :fill | :finished {
+    every cycle in @cycles { was_drained(cycle) }
+  }
+  // While the drum is running, nothing else is asked for.
+  claim every i, run in @runs {
+    run.stopped is not none or (i == @runs.size - 1 and @stage is :running | :abandoned)
+  }
   // The steps below rely on these.
   claim @job.misfit() is none
+  claim every run in @runs { run.cycle < @cycles.size }
+  claim every check in @checks { check.cycle < @cycles.size }
+  claim if @stage is :fill { @baths_begun < @job.recipe.baths.size }
+  claim if @stage is not :fill | :finished | :abandoned {
+    @cycles.last() is some(cycle)
+      and cycle.after.liters == @job.bath_liters(cycle.bath)
+      and has_reached(@stage, cycle, @cycles.size - 1, @runs, @checks)
+  }
   claim if @stage is :fill and @cycles.last() is some(last) {
     last.after.liters == @job.held_liters(last.bath)
   }
@@ -74,6 +96,56 @@ spec fn minutes_to_start(stage: Stage, cycles: [Cycle]) -> Int {
     :dose => cycles.last()?.bath.minutes else 0
     :ready(minutes) => minutes
     else => 0
+  }
+}
+
+// The minutes that a bath and its extensions call for, less those that its timer has been set to.
+spec fn minutes_owed(bath: Bath, position: Int, runs: [Run], checks: [ShadeCheck]) -> Int {
+  bath.minutes
+    + checks.sum(check => if check.cycle == position { check.extra_minutes } else { 0 })
+    - runs.sum(run => if run.cycle == position { run.minutes } else { 0 })
+}
+
+// A bath that has shade checks calls for one after each run, and any other bath for none.
+spec fn checks_owed(bath: Bath, position: Int, runs: [Run], checks: [ShadeCheck]) -> Int {
+  called_for = if bath.has_shade_check { runs.count(run => run.cycle == position) } else { 0 }
+  called_for - checks.count(check => check.cycle == position)
+}
+
+spec fn is_complete(cycle: Cycle, position: Int, runs: [Run], checks: [ShadeCheck]) -> Bool {
+  cycle.grams.size == cycle.bath.doses.size
+    and minutes_owed(cycle.bath, position, runs, checks) == 0
+    and checks_owed(cycle.bath, position, runs, checks) == 0
+}
+
+// Whether the bath in the drum has had just the steps that come before this stage.
+spec fn has_reached(
+  stage: Stage,
+  cycle: Cycle,
+  position: Int,
+  runs: [Run],
+  checks: [ShadeCheck],
+) -> Bool {
+  bath = cycle.bath
+  is_check_due = bath.has_shade_check and stage is :running | :shade
+  cycle.grams.size <= bath.doses.size
+    and (stage is :dose) == (cycle.grams.size < bath.doses.size)
+    and minutes_owed(bath, position, runs, checks) == minutes_to_start(stage, [cycle])
+    and checks_owed(bath, position, runs, checks) == (if is_check_due { 1 } else { 0 })
+    and (stage is not :shade or bath.has_shade_check)
+    and (stage is not :running or (runs.last() is some(run) and run.stopped is none))
+}
+
+// Whether an action answers the prompt. A wash that isn't over can always be abandoned.
+pub spec fn is_in_turn(stage: Stage, action: Action) -> Bool {
+  match action {
+    :filled => stage is :fill
+    :dosed(_) => stage is :dose
+    :started => stage is :ready(_)
+    :stopped => stage is :running
+    :judged(_) => stage is :shade
+    :drained => stage is :drain
+    :abandoned => stage is not :finished | :abandoned
   }
 }
 
@@ -111,6 +183,10 @@ pub fn Wash.next_extension(self) -> Allowance {
 }
 
 pub fn Wash.apply(edit self, action: Action, at: Moment) {
+  // The step that's asked for is accepted, and no other is. It takes over 9 million tonnes of one
+  // substance for a dose to overflow.
+  claim succeeds == is_in_turn(old @stage, action)
+  claim never panics except [residue.Residue.add]
   claim @job == old @job
   claim if fails { identical(self, old self) }
 
@@ -170,11 +246,15 @@ fn Wash.start(edit self, minutes: Minutes, at: Moment) {
 }
 
 fn Wash.stop(edit self, at: Moment) {
+  require @stage is :running
+
   @runs[@runs.size - 1].stopped = at
   @stage = if @cycles[@cycles.size - 1].bath.has_shade_check { :shade } else { :drain }
 }
 
 fn Wash.judge(edit self, shade: Shade) {
+  require @stage is :shade
+
   // A dark shade always gets more time while there's any left, and no other shade does.
   spec has_time_left = (old self).extended_minutes() < (old @job).recipe.max_extension_minutes
   claim (@stage is :ready(_)) == (shade is :too_dark and has_time_left)
@@ -185,6 +265,8 @@ fn Wash.judge(edit self, shade: Shade) {
 }
 
 fn Wash.drain(edit self) {
+  require @stage is :drain
+
   @cycles[@cycles.size - 1].drain(@job)
   @stage = if @baths_begun < @job.recipe.baths.size { :fill } else { :finished }
 }
