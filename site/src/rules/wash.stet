@@ -165,12 +165,28 @@ pub fn Wash.next_bath(self) -> Bath? { @job.recipe.baths.get(@baths_begun) }
 
 // The bath that the operator is working on, which at a fill is the one that's about to begin.
 pub fn Wash.current(self) -> Cycle? {
+  claim never panics
+  claim (result is none) == (@stage is :finished | :abandoned)
+  claim if @stage is not :fill and result is some(told) { @cycles.last() == told }
+  claim if @stage is :fill and result is some(told) {
+    wanted = @job.recipe.baths[@baths_begun]
+    needs_rinse = any limit in wanted.limits { @contents().residue.exceeds(limit, @job.kg) }
+    told.is_added_rinse == needs_rinse
+      and told.bath == (if needs_rinse { @job.recipe.rinse.bath() } else { wanted })
+      and told.fresh_liters == @job.bath_liters(told.bath) - @contents().liters
+  }
+
   if @is_over() { return none }
   if @stage is :fill { Cycle.fill(@job, try @next_bath(), @contents()) } else { @cycles.last() }
 }
 
 // How many baths come before that one.
-pub fn Wash.position(self) -> Int { @cycles.count(cycle => cycle.is_drained()) }
+pub fn Wash.position(self) -> Int {
+  claim if @stage is :fill | :finished { result == @cycles.size }
+  claim if @stage is not :fill | :finished | :abandoned { result == @cycles.size - 1 }
+
+  @cycles.count(cycle => cycle.is_drained())
+}
 
 // Whether there's a bath in the drum, and not just wet cloth.
 pub fn Wash.is_filled(self) -> Bool { @position() < @cycles.size }
@@ -179,7 +195,47 @@ pub fn Wash.extended_minutes(self) -> Int { @checks.sum(check => check.extra_min
 
 // What a shade that's too dark would add now. The last extension is cut to what's left.
 pub fn Wash.next_extension(self) -> Allowance {
+  spec usual = @job.recipe.extension_minutes
+  spec left = @job.recipe.max_extension_minutes - @checks.sum(check => check.extra_minutes)
+  claim result == if usual <= left { usual } else { left }
+
   min(@job.recipe.extension_minutes, @job.recipe.max_extension_minutes - @extended_minutes())
+}
+
+// What a step records is what the operator was told, or what he said that he did.
+spec fn has_recorded(was: Wash, now: Wash, action: Action, at: Moment) -> Bool {
+  told = was.current() else return false
+  cycle = max(was.cycles.size - 1, 0)
+  if now.stage is :abandoned { return action is :abandoned }
+
+  match action {
+    :filled => now.cycles == was.cycles + [told] and told.grams.is_empty()
+    :dosed(grams) => now.cycles.last() is some(dosed) and dosed.grams == told.grams + [grams]
+    :started =>
+      was.stage is :ready(minutes) and now.runs == was.runs + [Run { cycle, minutes, started: at }]
+    :stopped => was.runs.last() is some(run)
+      and now.runs == was.runs.with_item_at(was.runs.size - 1, Run { ..run, stopped: at })
+    :judged(shade) => {
+      extra_minutes = if shade is :too_dark { was.next_extension() } else { 0 }
+      now.checks == was.checks + [ShadeCheck { cycle, shade, extra_minutes }]
+    }
+    :drained => now.contents().liters == was.job.held_liters(told.bath)
+    :abandoned => false
+  }
+}
+
+// No step alters what another one recorded.
+spec fn keeps_other_steps(was: Wash, now: Wash, action: Action) -> Bool {
+  last = was.cycles.size - 1
+  (now.runs == was.runs or action is :started | :stopped)
+    and (now.checks == was.checks or action is :judged(_))
+    and (now.cycles.size == was.cycles.size or action is :filled)
+    and every i, cycle in was.cycles {
+      now.cycles.get(i) is some(kept)
+        and kept == Cycle { ..cycle, grams: kept.grams, after: kept.after }
+        and (kept.grams == cycle.grams or (i == last and action is :dosed(_)))
+        and (kept.after == cycle.after or (i == last and action is :dosed(_) | :drained))
+    }
 }
 
 pub fn Wash.apply(edit self, action: Action, at: Moment) {
@@ -189,6 +245,8 @@ pub fn Wash.apply(edit self, action: Action, at: Moment) {
   claim never panics except [residue.Residue.add]
   claim @job == old @job
   claim if fails { identical(self, old self) }
+  claim if succeeds { has_recorded(old self, self, action, at) }
+  claim keeps_other_steps(old self, self, action)
 
   // Only a dose adds residue, and only a drain takes any away.
   spec was = (old self).contents()
