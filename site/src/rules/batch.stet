@@ -1,7 +1,8 @@
 // A wash with its paperwork: whose it is, and a journal of each step and when it was taken.
 import json { Json }
 import ./job { Job }
-import ./wash { Action, OutOfTurn, Run, Wash }
+import ./residue
+import ./wash { Action, OutOfTurn, Run, Wash, is_in_turn }
 
 pub data Ticket {
   number: Int,
@@ -20,10 +21,51 @@ pub type Batch {
   pub readonly journal: List<Entry> = [],
   pub remarks: Text = "",
 }
+  // The wash is just what the journal leads to.
+  claim replayed(@wash.job, @journal) == some(@wash)
+  // Nothing changes a batch's ticket, load or recipe, or gives back minutes that were run.
+  claim every method {
+    @ticket == old @ticket and @wash.job == old @wash.job and keeps_runs(old @wash.runs, @wash.runs)
+  }
 
-pub fn Batch.new(ticket: Ticket, job: Job) -> Batch { Batch { ticket, wash: Wash(job) } }
+// This is none if the job doesn't fit, or a step is out of turn or overflows.
+spec fn replayed(job: Job, journal: [Entry]) -> Wash? {
+  last = journal.last() else return unwashed(job)
+  before = try replayed(job, journal[..journal.size - 1])
+  if stepped(before, last) returns some(wash) { return wash }
+  none
+}
+
+fn unwashed(job: Job) -> Wash? {
+  some(Wash(job)) catch _ { none }
+}
+
+fn stepped(take wash: Wash, entry: Entry) -> Wash? {
+  wash.apply(entry.action, entry.at) catch _ { return none }
+  wash
+}
+
+// Each run is as it was, except that one which hadn't been stopped may have been.
+spec fn keeps_runs(was: [Run], now: [Run]) -> Bool {
+  every i, run in was {
+    now.get(i) is some(kept) and (kept == run or Run { ..kept, stopped: none } == run)
+  }
+}
+
+pub fn Batch.new(ticket: Ticket, job: Job) -> Batch {
+  claim succeeds == (job.misfit() is none)
+  claim if succeeds {
+    result.ticket == ticket and result.wash.job == job and result.journal.is_empty()
+  }
+
+  Batch { ticket, wash: Wash(job) }
+}
 
 pub fn Batch.record(edit self, action: Action, at: Moment) {
+  claim succeeds == is_in_turn(old @wash.stage, action)
+  claim if succeeds { @journal == old @journal + [Entry { action, at }] }
+  claim if fails { identical(self, old self) }
+
   @wash.apply(action, at)
   @journal.push(Entry { action, at })
 }
@@ -35,6 +77,18 @@ pub fn Batch.can_undo(self) -> Bool {
 }
 
 pub fn Batch.undo(edit self) {
+  claim succeeds == (old self).can_undo()
+  claim never panics except [residue.Residue.add]
+  claim if fails { identical(self, old self) }
+  claim if succeeds {
+    (old @journal).last() is some(last) and @journal + [last] == old @journal
+  }
+
+  claim @wash.runs == old @wash.runs and @remarks == old @remarks
+
+  // A batch that has ended is never opened again.
+  claim if (old @wash).is_over() { fails }
+
   if not @can_undo() { fail OutOfTurn {} }
 
   var saved = @stand_in()
@@ -77,6 +131,14 @@ pub Batch is StandIn {
   }
 
   fn from_stand_in(take saved: SavedBatch) -> Batch? {
+    claim (result is none) == (replayed(saved.job, saved.journal) is none)
+    claim if result is some(batch) {
+      batch.ticket == saved.ticket
+        and batch.wash.job == saved.job
+        and batch.journal == saved.journal
+        and batch.remarks == saved.remarks
+    }
+
     var batch = Batch(saved.ticket, saved.job) catch _ { return none }
     for entry in saved.journal {
       batch.record(entry.action, entry.at) catch _ { return none }
@@ -84,5 +146,12 @@ pub Batch is StandIn {
 
     batch.remarks = saved.remarks
     batch
+  }
+}
+
+// Whatever has been done to a batch, what's saved of it is enough to get it back.
+pub proof fn reads_back(batch: Batch) {
+  claim if batch.stand_in() returns saved {
+    if Batch.from_stand_in(saved) returns loaded { loaded == some(batch) }
   }
 }

@@ -1,4 +1,5 @@
 import ./fixtures { small_job }
+import ./forecast { expected_action }
 
 const loaded = Moment.epoch()
 const to_running: List<Action> = [:filled, :dosed(250), :dosed(1000), :started]
@@ -40,6 +41,27 @@ test "a run can't be undone, and nor can the end of a batch" {
   expect not after(to_running + [:stopped]).can_undo()
   expect not after([:filled, :abandoned]).can_undo()
   expect after(to_running + [:stopped, :judged(:too_dark)]).can_undo()
+}
+
+test "undoing and saving at every step changes nothing, though the shade stays dark" {
+  var batch = after([]), undone = 0
+  while expected_action(batch.wash) is some(expected) {
+    action: Action = if expected is :judged(_) { :judged(:too_dark) } else { expected }
+    at = loaded + 1m * batch.journal.size
+    before = copy batch
+    batch.record(action, at)
+    expect json.try_decode<Batch>(json.encode(batch)) == batch
+    if batch.can_undo() {
+      batch.undo()
+      expect batch == before
+      batch.record(action, at)
+      undone += 1
+    }
+  }
+
+  // There are three fills, three doses, four shade checks, and two drains before the last.
+  expect undone == 12
+  expect batch.wash.runs.map(run => run.minutes) == [40, 5, 5, 2, 4, 15]
 }
 
 test "a run counts down from its start, sixty times as fast in practice" {
