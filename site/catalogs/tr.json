@@ -152,6 +152,7 @@
   "lot: Lot or order": "Lot veya sipariş",
   "operator: Operator": "Operatör",
   "is_busy: This machine has a batch in it.": "Bu makinede bir parti var.",
+  "no_storage: The batch wasn’t started, because this browser can’t save it. Free some space or allow storage, and reload.": "Bu tarayıcı partiyi kaydedemediği için parti başlatılmadı. Yer açın ya da depolamaya izin verin ve sayfayı yenileyin.",
   "go_to_batch: Go to the batch": "Partiye git",
   "title: Machines": "Makineler",
   "add: Add a machine": "Makine ekle",

@@ -96,6 +96,10 @@ pub fn Batch.undo(edit self) {
   self = Batch.from_stand_in(saved) else panic("these steps have been taken once already")
 }
 
+pub fn Batch.is_in(self, machine_id: Int) -> Bool {
+  @ticket.machine_id == machine_id and not @wash.is_over()
+}
+
 pub fn Batch.ended(self) -> Moment? {
   if @wash.is_over() { @journal.last()?.at } else { none }
 }

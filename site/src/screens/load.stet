@@ -4,7 +4,6 @@ import router
 import ../parts/residue_chart { ResidueChart }
 import ../parts/route { Route }
 import ../parts/units
-import ../rules/batch { Ticket }
 import ../rules/forecast { forecast }
 import ../rules/job { Job, Kilograms, Machine, Misfit }
 import ../rules/totals
@@ -30,6 +29,7 @@ table Say                                  | text: Literal? {
   operator                                 | `Operator`
   start                                    | `Start the batch`
   is_busy                                  | `This machine has a batch in it.`
+  no_storage                               | `The batch wasn’t started, because this browser can’t save it. Free some space or allow storage, and reload.`
   go_to_batch                              | `Go to the batch`
   practice                                 | `Practice, with a second for each minute`
 }
@@ -57,6 +57,7 @@ view LoadForm(machine_id: Int, machine: Machine, begins_as_practice: Bool) {
   var recipe_id = laundry.recipes.keys().first()
   var kg: Kilograms? = if begins_as_practice { machine.max_kg } else { none }
   var is_practice = begins_as_practice
+  var lacks_storage = false
   var lot = ""
   var operator = batches.all.max_by(batch => batch.ticket.number)?.ticket.operator else ""
 
@@ -70,18 +71,20 @@ view LoadForm(machine_id: Int, machine: Machine, begins_as_practice: Bool) {
   live can_start = @job is some(job) and job.misfit() is none
 
   fn start() {
-    ticket = Ticket {
-      number: batches.next_number(),
+    chosen = @job else return
+    number = batches.start(
+      chosen,
       machine_id,
-      lot: @lot.trim(),
-      operator: @operator.trim(),
-      is_practice: @is_practice,
-      loaded: Clock.now(),
+      @lot.trim(),
+      @operator.trim(),
+      @is_practice,
+    ) catch e {
+      // If the job doesn't fit or the machine is busy, the screen is already saying so.
+      @lacks_storage = e is batches.NoStorage(_)
+      return
     }
 
-    // If the job doesn't fit, the plan is already saying why.
-    batches.start(ticket, @job else return) catch _ { return }
-    router.replace("/batches/{ticket.number}")
+    router.replace("/batches/{number}")
   }
 
   <div class="columns">
@@ -102,6 +105,9 @@ view LoadForm(machine_id: Int, machine: Machine, begins_as_practice: Bool) {
         <input type="checkbox" role="switch" checked={edit @is_practice}/> {say(:practice)}
       </label>
       <button class="primary large" disabled={not @can_start}>{say(:start)}</button>
+      if @lacks_storage {
+        <p class="alert danger" role="alert">{say(:no_storage)}</p>
+      }
     </form>
     <div class="wide stack">
       if @job is some(job) {

@@ -1,6 +1,7 @@
 // Every batch, whether it's in a machine or done. Each step is saved as it's taken.
 import storage
 import ../rules/batch { Batch, Ticket }
+import ../rules/intake
 import ../rules/job { Job }
 import ../rules/wash { Action }
 
@@ -12,6 +13,9 @@ pub live unreadable_count = @store.unreadable.size
 pub live all = @store.all.values()
 pub live active = @all.filter(batch => not batch.wash.is_over())
 pub live is_any_running = @active.any(batch => batch.wash.stage is :running)
+
+// Page tests check this after every event, whichever screen it came from.
+tested claim @active.all(batch => @active.count(other => other.is_in(batch.ticket.machine_id)) == 1)
 
 // Timers are worked out from this, so they stay right through a reload or a sleeping screen.
 pub var now = Clock.now()
@@ -28,16 +32,38 @@ task tick {
 pub fn find(number: Int) -> Batch? { @store.all.get("{number}") }
 
 pub fn in_machine(machine_id: Int) -> Batch? {
-  @active.first_where(batch => batch.ticket.machine_id == machine_id)
+  @active.first_where(batch => batch.is_in(machine_id))
 }
 
-// A record that can't be read keeps its number, so that it isn't written over.
-pub fn next_number() -> Int {
-  taken = (@store.all.keys() + @store.unreadable).filter_map(key => key.to_int())
-  (taken.max() else 0) + 1
+// The browser won't read or write, so there's no telling which numbers and machines are free.
+pub data NoStorage {}
+
+// Returns the new batch's number.
+pub fn start(job: Job, machine_id: Int, lot: Str, operator: Str, is_practice: Bool) -> Int {
+  // No batch that this tab knows of has that number, or is in that machine.
+  claim if succeeds { not (old @store.all).has("{result}") }
+  claim if succeeds {
+    every _, other in old @store.all { not other.is_in(machine_id) }
+  }
+
+  if @store.is_loading or @store.is_unavailable { fail NoStorage {} }
+
+  number = reserve_number()
+  ticket = Ticket { number, machine_id, lot, operator, is_practice, loaded: Clock.now() }
+  @store.set("{number}", intake.admit(@store.all, @store.unreadable, ticket, job))
+  number
 }
 
-pub fn start(ticket: Ticket, job: Job) { @store.set("{ticket.number}", Batch(ticket, job)) }
+const last_number_key = "last_batch_number"
+
+// Other tabs don't see a batch until it's on disk, and its save may be slow or fail. They see this
+// at once, so they don't give its number to another batch meanwhile.
+fn reserve_number() -> Int {
+  last = Storage.get(:local, last_number_key)
+  number = intake.next_number(@store.all.keys() + @store.unreadable + [last else "0"])
+  if not Storage.set_if_unchanged(:local, last_number_key, last, "{number}") { fail NoStorage {} }
+  number
+}
 
 pub fn set_remarks(number: Int, remarks: Str) {
   @store.change("{number}", batch => batch.remarks = remarks)

@@ -2,7 +2,7 @@
 // steps again, so if one of these tests fails, a change has altered or lost records that people
 // have signed. Don't edit the files or the figures. Give the saved type a new version.
 import test_tabs { BrowserTab, css, open_tab, wait }
-import ../screens/operator { follow_until, press }
+import ../screens/operator { follow_until, load_washer, press }
 
 with test_tabs
 
@@ -100,4 +100,35 @@ test "saving an old record's remarks changes nothing else in it" {
   wait(1s)
   expect tab.stored_file("batches/1")?.text()
     == finished.utf8_lossy().trim().replace("İki pantolon yırtık.", "Mended.")
+}
+
+test "a new batch is numbered after the old ones, and leaves them alone" {
+  old_tab = open_with_old_batches("/")
+  expect load_washer(machine: 2).address() == "/batches/4"
+  wait(1s)
+  for i, saved in [finished, abandoned, running] {
+    expect old_tab.stored_file("batches/{i + 1}")?.text() == saved.utf8_lossy()
+  }
+}
+
+test "a batch that can't be saved isn't started, so it can't write over another tab's later" {
+  (first, second) = (open_tab("/load/1?practice=true"), open_tab("/load/2?practice=true"))
+  first.set_storage_full(true)
+  first.click("Start the batch")
+  expect first.has_text(css("form .alert"), "this browser can’t save it")
+  first.set_storage_full(false)
+  second.click("Start the batch")
+  for label in ["Start the batch", "Filled", "Floor"] { press(first, label) }
+  first.reload()
+  expect first.texts(css(".state"))[..2] == [
+    "Add 1,200 g Desize Practice batch 2 · Mid-blue enzyme wash · 150 kg",
+    "Fill 2,000 L Desize Practice batch 1 · Mid-blue enzyme wash · 250 kg",
+  ]
+}
+
+test "a number isn't given again, though its batch hasn't reached the disk" {
+  first = load_washer()
+  wait(1s)
+  first.store_file("batches/1", none)
+  expect load_washer(machine: 2).address() == "/batches/2"
 }
