@@ -53,6 +53,30 @@ pub fn Cycle.is_drained(self) -> Bool {
   @after.liters < @before.liters + @fresh_liters
 }
 
+// All the micrograms of a substance that a bath has had, from the cloth and from its doses.
+pub spec fn received(cycle: Cycle, substance: Substance) -> Int {
+  cycle.before.residue.amount(substance) + dosed(cycle.bath, cycle.grams, substance) * 1_000_000
+}
+
+spec fn dosed(bath: Bath, grams: [Grams], substance: Substance) -> Int {
+  last = grams.last() else return 0
+  earlier = dosed(bath, grams[..grams.size - 1], substance)
+  if bath.doses.get(grams.size - 1)?.leaves == substance { earlier + last } else { earlier }
+}
+
+// The drum has the same share of each substance left as it has of the water, rounded up.
+pub spec fn is_balanced(cycle: Cycle) -> Bool {
+  full = cycle.before.liters + cycle.fresh_liters
+  every substance: Substance {
+    (left, all) = (cycle.after.residue.amount(substance), received(cycle, substance))
+    if was_drained(cycle) {
+      0 <= left * full - all * cycle.after.liters < full
+    } else {
+      left == all
+    }
+  }
+}
+
 pub fn Cycle.next_dose(self) -> Dose? { @bath.doses.get(@grams.size) }
 
 pub fn Cycle.add_dose(edit self, grams: Grams) {

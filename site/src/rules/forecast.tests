@@ -10,6 +10,17 @@ test "the forecast has the rinses that will be needed" {
   expect cycles.map(cycle => cycle.before.residue.mg_per_kg(:enzyme, 100)) == [0, 2000, 200, 20, 2]
 }
 
+test "a residue that's exactly at its limit gets another rinse, if a drain rounded it up" {
+  // 1,000 g × 60/900 × 60/1,000 is just 4 g, or 40 mg/kg, but the first share isn't whole.
+  (limit, residues) = each((40, "0 667 41 3"), (41, "0 667 41"))
+  var job = small_job()
+  job.machine.drained_pickup = 60
+  job.recipe.baths[0].ratio = 9
+  job.recipe.baths[1].limits[0].mg_per_kg = limit
+  cycles = forecast(Wash(job)).cycles
+  expect cycles.map(it => "{it.before.residue.mg_per_kg(:enzyme, 100)}").join(" ") == residues
+}
+
 // This model shares no code with the rules. It follows each substance's strength in the water, as a
 // float, where they follow its weight in whole micrograms.
 test "any recipe ends, and agrees with a model of dilution" (

@@ -1,6 +1,6 @@
 // Takes a load through its recipe, one step at a time. Other files can read a Wash, but can change
 // it only by `apply`, so its claims hold whatever the page does.
-import ./cycle { Contents, Cycle, was_drained }
+import ./cycle { Contents, Cycle, is_balanced, was_drained }
 import ./job { Grams, Job }
 import ./recipe { Allowance, Bath, Minutes, Substance }
 import ./residue
@@ -43,7 +43,9 @@ pub type Wash {
     @cycles[i].before == @cycles[i - 1].after
       and @cycles[i].before.liters == @job.held_liters(@cycles[i - 1].bath)
   }
-  // That water counts toward the fill.
+  // The residue that a bath leaves follows from the doses on its record.
+  claim every cycle in @cycles { is_balanced(cycle) }
+  // The water that the cloth brought counts toward the fill.
   claim every cycle in @cycles {
     cycle.before.liters + cycle.fresh_liters == @job.bath_liters(cycle.bath)
   }
@@ -83,8 +85,8 @@ pub type Wash {
       and cycle.after.liters == @job.bath_liters(cycle.bath)
       and has_reached(@stage, cycle, @cycles.size - 1, @runs, @checks)
   }
-  claim if @stage is :fill and @cycles.last() is some(last) {
-    last.after.liters == @job.held_liters(last.bath)
+  claim every cycle in @cycles {
+    if was_drained(cycle) { cycle.after.liters == @job.held_liters(cycle.bath) }
   }
 
 spec fn recipe_baths(cycles: [Cycle]) -> [Bath] {
