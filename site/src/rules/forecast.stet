@@ -1,8 +1,12 @@
 // Looks ahead by running the real rules on a copy, so a plan can't disagree with the prompts.
-import ./wash { Action, Wash }
+import ./residue
+import ./wash { Action, Wash, is_in_turn }
 
 // The step that the wash is waiting for, if doses are as prompted and the shade matches.
 pub fn expected_action(wash: Wash) -> Action? {
+  claim (result is none) == wash.is_over()
+  claim if result is some(action) { is_in_turn(wash.stage, action) and action is not :abandoned }
+
   match wash.stage {
     :fill => :filled
     :dose => {
@@ -19,6 +23,10 @@ pub fn expected_action(wash: Wash) -> Action? {
 
 // The wash as it will end if all goes as expected. The times of its future runs mean nothing.
 pub fn forecast(take wash: Wash) -> Wash {
+  claim never panics except [residue.Residue.add]
+  claim result.job == wash.job
+  claim result.stage is :finished or wash.stage is :abandoned
+
   while expected_action(wash) is some(action) {
     wash.apply(action, Moment.epoch()) catch _ { panic("the expected action is never out of turn") }
   }

@@ -1,6 +1,8 @@
 // Finds where a batch strayed from its recipe, for the supervisor who signs its record.
 import ./batch { Batch }
-import ./wash { Shade }
+import ./job { Grams, Job }
+import ./recipe { Bath }
+import ./wash { Run, Shade }
 
 // Nobody gets to the machine in the very second that its time is up.
 const allowed_overrun = 1m
@@ -12,17 +14,49 @@ pub type Deviation =
 
 pub type Outcome = in_progress | as_written | with_deviations | off_shade | abandoned
 
+// Whether each dose was as prompted, each run was on time, and any last shade check matched.
+spec fn kept_to_recipe(batch: Batch, position: Size) -> Bool {
+  wash = batch.wash
+  cycle = wash.cycles.get(position) else return false
+  shade = wash.checks.last_where(it => it.cycle == position)?.shade
+  shade is none | some(:matches)
+    and are_as_prompted(wash.job, cycle.bath, cycle.grams)
+    and every run in wash.runs { run.cycle != position or is_on_time(batch, run) }
+}
+
+spec fn are_as_prompted(job: Job, bath: Bath, grams: [Grams]) -> Bool {
+  every i, added in grams {
+    bath.doses.get(i) is some(dose) and added == job.dose_grams(bath, dose)
+  }
+}
+
+spec fn is_on_time(batch: Batch, run: Run) -> Bool {
+  end = run.stopped else return true
+  speed = if batch.ticket.is_practice { 60 } else { 1 }
+  seconds = (end - run.started).ms() * speed / 1000
+  run.minutes * 60 <= seconds <= run.minutes * 60 + 60 * speed
+}
+
 // The deviations in the bath at this position.
 pub fn deviations(batch: Batch, position: Size) -> List<Deviation> {
+  claim result.is_empty() == kept_to_recipe(batch, position)
+
   wash = batch.wash
   cycle = wash.cycles[position]
   var found = List<Deviation>()
   for i, added in cycle.grams {
+    invariant found.is_empty() == are_as_prompted(wash.job, cycle.bath, cycle.grams[..i])
+
     asked = wash.job.dose_grams(cycle.bath, cycle.bath.doses[i])
     if added != asked { found.push(:dose(cycle.bath.doses[i].product, asked, added)) }
   }
 
-  for run in wash.runs.filter(it => it.cycle == position) {
+  runs = wash.runs.filter(it => it.cycle == position)
+  for done, run in runs {
+    invariant found.is_empty()
+      == (are_as_prompted(wash.job, cycle.bath, cycle.grams)
+        and every earlier in runs[..done] { is_on_time(batch, earlier) })
+
     seconds = batch.seconds_run(run, run.stopped else continue)
     overrun = seconds - run.minutes * 60
     if overrun < 0 or overrun > batch.seconds_in(allowed_overrun) {
@@ -39,6 +73,10 @@ pub fn deviations(batch: Batch, position: Size) -> List<Deviation> {
 }
 
 pub fn outcome(batch: Batch) -> Outcome {
+  claim (result is :as_written)
+    == (batch.wash.stage is :finished
+      and every position in 0..batch.wash.cycles.size { kept_to_recipe(batch, position) })
+
   if batch.wash.stage is :abandoned { return :abandoned }
   if batch.wash.stage is not :finished { return :in_progress }
 
