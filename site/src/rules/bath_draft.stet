@@ -23,6 +23,11 @@ pub data BathDraft {
 }
 
 pub fn BathDraft.of(bath: Bath) -> BathDraft {
+  // Opening a bath never loses or loosens a limit.
+  claim every limit in bath.limits {
+    result.limits.get(Int(limit.substance)) is some(some(shown)) and shown <= limit.mg_per_kg
+  }
+
   BathDraft {
     name: bath.name,
     ratio: bath.ratio,
@@ -42,6 +47,13 @@ pub fn BathDraft.of(bath: Bath) -> BathDraft {
 
 // Returns none if anything that a bath needs is blank.
 pub fn BathDraft.bath(self) -> Bath? {
+  // The bath has just the limits that were typed.
+  claim if result is some(bath) {
+    every limit: Limit {
+      bath.limits.has(limit) == (@limits.get(Int(limit.substance)) == some(some(limit.mg_per_kg)))
+    }
+  }
+
   var bath = Bath {
     name: try Name.of(@name.trim()),
     ratio: try @ratio,

@@ -10,3 +10,10 @@ test "a dose that's half filled in isn't dropped quietly" {
   draft.doses.push(each(DoseDraft { product: "Salt" }, DoseDraft { product: " ", rate: 1 }))
   expect draft.bath() is none
 }
+
+test "a bath keeps a limit for each substance, and the tighter of two" {
+  var bath = softener_bath()
+  bath.limits = Substance.all.map(substance => Limit { substance, mg_per_kg: 10 + Int(substance) })
+  doubled = Bath { ..bath, limits: [Limit { substance: :acid, mg_per_kg: 99 }] + bath.limits }
+  expect BathDraft.of(doubled).bath() == bath
+}

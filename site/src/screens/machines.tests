@@ -57,3 +57,22 @@ test "a load whose water wouldn't fit is refused" {
   expect tab.texts(css(".alert"))
     == ["A bath would need 640 L, and this machine holds 600 L. Lighten the load."]
 }
+
+test "a machine's largest load and its water after a spin can be changed" {
+  tab = open_tab("/machines")
+  tab.click("Edit Washer 1")
+  tab.type("Largest load (kg)", "120.5")
+  tab.type("Water held after a spin (%)", "40")
+  tab.click("Save")
+  tab.reload()
+  expect tab.texts(css(".list small"))[0]
+    == "Up to 120.5 kg · 250 L to 1,500 L · cloth holds 100% drained, 40% spun"
+}
+
+test "a machine isn't removed if another tab loads it while the question is open" {
+  tab = open_tab("/machines")
+  tab.click("Remove Washer 1")
+  _ = load_washer()
+  tab.click("Remove")
+  expect tab.texts(css(".list b")) == ["Washer 1", "Washer 2", "Sample washer"]
+}

@@ -1,4 +1,5 @@
 import test_tabs { BrowserTab, css, in_row, open_tab }
+import ./operator { follow_until, judge, load_washer }
 
 with test_tabs
 
@@ -94,4 +95,23 @@ test "a product counts toward the residue that's chosen for it" {
   for label in ["Keep this bath", "Save"] { tab.click(label) }
   expect plan_for(tab, "Dark rinse wash") == ["Desize", "Soften"]
   expect tab.texts(css(".chart h3")) == ["Alkali"]
+}
+
+test "the extensions that are typed are the ones that a dark shade gets" {
+  set_time_limit(120s)
+  editor = open_tab(dark_rinse)
+  editor.type("One extension (min)", "4")
+  editor.type("Most in a batch (min)", "7")
+  for label in ["Edit Desize", "Check the shade before draining", "Keep this bath", "Save"] {
+    editor.click(label)
+  }
+
+  tab = load_washer(recipe: "Dark rinse wash")
+  _ = follow_until(tab, "Check the shade")
+  for minutes in [4, 3] {
+    judge(tab, "too_dark")
+    expect follow_until(tab, "Check the shade") == ["Run {minutes} min"]
+  }
+
+  expect tab.texts(css("[data-shade] span")) == ["No time left, so drain", "Drain", "Drain"]
 }
