@@ -50,3 +50,16 @@ test "two tabs share a batch, and an answer to a stale question does nothing" {
   wait(3s)
   expect first.is_visible("Drum stopped") and second.is_visible("Drum stopped")
 }
+
+test "a question is stale too if another tab has replaced the last step" {
+  first = load_washer()
+  for label in ["Filled", "I added a different amount"] { press(first, label) }
+  first.type("Grams added", "6400")
+  for label in ["Record it", "Abandon batch"] { press(first, label) }
+
+  second = open_tab("/batches/1")
+  for label in ["Undo last step", "Added"] { press(second, label) }
+
+  press(first, "Abandon")
+  expect (prompt(first), prompt(second)) == ("Add 320 g", "Add 320 g")
+}

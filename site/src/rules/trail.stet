@@ -7,6 +7,9 @@ pub data Point { mg_per_kg: Int, limit: Int? }
 
 pub fn Point.is_over(self) -> Bool { @limit is some(limit) and @mg_per_kg > limit }
 
+expect not Point { mg_per_kg: 40, limit: 40 }.is_over()
+expect Point { mg_per_kg: 41, limit: 40 }.is_over()
+
 pub data Trail { key substance: Substance, points: List<Point> }
 
 // Substances that the wash never has are left out.

@@ -92,3 +92,27 @@ test "a double tap takes only one step" {
   tab.click("Added")
   expect prompt(tab) == "Add 640 g"
 }
+
+test "a run is told its own bath's heat, and a drain the water that the cloth will keep" {
+  tab = load_washer(recipe: "Dark rinse wash")
+  _ = follow_until(tab, "Run 15 min")
+  expect tab.texts(css(".detail")) == ["Hold the bath at 60 °C."]
+  tab.click("Start the timer")
+  wait(15s)
+  expect tab.texts(css(".detail")) == ["Hold the bath at 60 °C."]
+  press(tab, "Drum stopped")
+  expect tab.texts(css(".detail")) == ["The cloth will keep about 80 L."]
+  _ = follow_until(tab, "Drain and spin")
+  expect tab.texts(css(".detail")) == ["The cloth will keep about 44 L."]
+}
+
+test "a warning about the shade is only for the bath that was checked" {
+  set_time_limit(120s)
+  tab = load_washer()
+  _ = follow_until(tab, "Check the shade")
+  judge(tab, "too_light")
+  expect tab.count(css(".caution")) == 1
+  follow(tab)
+  _ = follow_until(tab, "Drain")
+  expect tab.count(css(".caution")) == 0
+}

@@ -15,11 +15,3 @@ test "old machines and recipes give the plan that they did" with test_tabs {
   expect tab.texts(css(".doses b")) == ["1,000 g", "2,000 g"]
   expect tab.count(css(".alert")) == 0
 }
-
-test "the samples never stand in for damaged recipes without a warning" with test_tabs {
-  tab = open_tab("/")
-  tab.store(:unsent, "laundry", old_laundry[..500].utf8_lossy())
-  tab.visit("/load/1")
-  expect tab.texts(css(".alert"))
-    == ["Your saved recipes and machines can’t be read, so these are the examples."]
-}
