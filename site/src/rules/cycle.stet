@@ -6,7 +6,11 @@ import ./residue { Residue }
 // The water and the chemicals that are in the drum, cloth included.
 pub data Contents { liters: Int, residue: Residue }
 
-pub fn Contents.dry() -> Contents { Contents { liters: 0, residue: Residue.clean() } }
+pub fn Contents.dry() -> Contents {
+  claim result.liters == 0 and every substance: Substance { result.residue.amount(substance) == 0 }
+
+  Contents { liters: 0, residue: Residue.clean() }
+}
 
 pub fn Contents.broken_limits(self, job: Job, bath: Bath) -> List<Limit> {
   bath.limits.filter(limit => @residue.exceeds(limit, job.kg))

@@ -47,6 +47,9 @@ pub fn Bath.limit_on(self, substance: Substance) -> MgPerKg? {
 pub data Rinse { ratio: Ratio, celsius: Celsius, minutes: Minutes }
 
 pub fn Rinse.bath(self) -> Bath {
+  claim result.ratio == @ratio and result.celsius == @celsius and result.minutes == @minutes
+  claim result.doses.is_empty() and not result.has_shade_check and not result.ends_with_spin
+
   Bath { name: "Added rinse", ratio: @ratio, celsius: @celsius, minutes: @minutes }
 }
 
