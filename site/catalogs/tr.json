@@ -135,6 +135,7 @@
   "machines: Machines": "Makineler",
   "recipes: Recipes": "Reçeteler",
   "unreadable: Your saved recipes and machines can’t be read, so these are the examples.": "Kayıtlı reçeteleriniz ve makineleriniz okunamadığı için örnekler gösteriliyor.",
+  "other_tab: Another tab has changes that it couldn’t save, so this one can’t change a batch. Carry on in that tab, or free some space.": "Başka bir sekmede kaydedilemeyen değişiklikler olduğu için bu sekmede parti değiştirilemez. O sekmeden devam edin ya da yer açın.",
   "title: Load {machine}": "Yükleme: {machine}",
   "no_baths: This recipe has no baths yet.": "Bu reçetede henüz banyo yok.",
   "start: Start the batch": "Partiyi başlat",

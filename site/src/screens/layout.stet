@@ -5,6 +5,7 @@ import messages
 import router
 import widgets/dialog
 import ../parts/alarm { Alarms }
+import ../state/batches
 import ../state/laundry
 
 table Say       | text: Literal? {
@@ -16,6 +17,7 @@ table Say       | text: Literal? {
   machines      | `Machines`
   recipes       | `Recipes`
   unreadable    | `Your saved recipes and machines can’t be read, so these are the examples.`
+  other_tab     | `Another tab has changes that it couldn’t save, so this one can’t change a batch. Carry on in that tab, or free some space.`
 }
 
 Say is translated
@@ -44,6 +46,7 @@ pub view Layout(children: view()) {
     </header>
     <main class="flow">
       if laundry.is_unreadable { <p class="alert danger">{say(:unreadable)}</p> }
+      if batches.is_unsaved_elsewhere { <p class="alert danger" role="alert">{say(:other_tab)}</p> }
       children()
     </main>
     <Alarms/>

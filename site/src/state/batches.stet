@@ -1,4 +1,5 @@
 // Every batch, whether it's in a machine or done. Each step is saved as it's taken.
+import browser
 import storage
 import ../rules/batch { Batch, Ticket }
 import ../rules/intake
@@ -16,6 +17,38 @@ pub live is_any_running = @active.any(batch => batch.wash.stage is :running)
 
 // Page tests check this after every event, whichever screen it came from.
 tested claim @active.all(batch => @active.count(other => other.is_in(batch.ticket.machine_id)) == 1)
+
+// A tab whose save has failed keeps its own copy of the batch, and will write it over whatever is
+// there. So it holds this lock until it has saved or is closed, and other tabs change nothing.
+const unsaved_lock = "unsaved batches"
+
+pub var is_unsaved_elsewhere = false
+
+task save_again {
+  run while @store.has_failed
+
+  if not navigator.supports("locks") { return }
+  _ = await navigator.locks.request(unsaved_lock, _ => {
+    while @store.has_failed {
+      // Any save includes the changes that are waiting.
+      if @store.all.keys().last() is some(key) {
+        @store.change(key, _ => {})
+      }
+
+      await sleep(2s)
+    }
+  })
+}
+
+task watch_other_tabs {
+  run while not @store.has_failed
+
+  while navigator.supports("locks") {
+    await sleep(500ms)
+    locks = await navigator.locks.query() catch _ { continue }
+    @is_unsaved_elsewhere = (locks.held else []).any(lock => lock.name == unsaved_lock)
+  }
+}
 
 // Timers are worked out from this, so they stay right through a reload or a sleeping screen.
 pub var now = Clock.now()
@@ -46,7 +79,7 @@ pub fn start(job: Job, machine_id: Int, lot: Str, operator: Str, is_practice: Bo
     every _, other in old @store.all { not other.is_in(machine_id) }
   }
 
-  if @store.is_loading or @store.is_unavailable { fail NoStorage {} }
+  if @store.is_loading or @store.is_unavailable or @is_unsaved_elsewhere { fail NoStorage {} }
 
   number = reserve_number()
   ticket = Ticket { number, machine_id, lot, operator, is_practice, loaded: Clock.now() }
@@ -66,6 +99,7 @@ fn reserve_number() -> Int {
 }
 
 pub fn set_remarks(number: Int, remarks: Str) {
+  if @is_unsaved_elsewhere { return }
   @store.change("{number}", batch => batch.remarks = remarks)
 }
 
@@ -79,6 +113,8 @@ type Move = forward(Action) | back
 // dropped, as it may not be the one that's wanted now.
 action move(seen: Batch, direction: Move) {
   skip if running
+
+  if @is_unsaved_elsewhere { return }
 
   at = Clock.now()
   @now = at

@@ -15,6 +15,15 @@ pub live is_unreadable = @store.is_unreadable
 pub live machines = @store.value.machines
 pub live recipes = @store.value.recipes
 
+task save_again {
+  run while @store.has_failed
+
+  loop {
+    await sleep(2s)
+    @store.change(_ => {})
+  }
+}
+
 fn sample_laundry() -> Laundry {
   var sample = Laundry { machines: Map(), recipes: Map(), next_id: 1 }
   for machine in samples.machines() {

@@ -1,5 +1,5 @@
 // What happens to the batches when the browser can't save them for a while.
-import test_tabs { BrowserTab, css, open_tab, wait }
+import test_tabs { BrowserTab, becomes_true, css, open_tab, wait }
 import ../screens/operator { follow_until, judge, load_washer, press, prompt }
 
 with test_tabs
@@ -64,9 +64,10 @@ fn attempt(tab: BrowserTab, change: Change) -> Bool {
   made(tab, change) > before
 }
 
-test "whatever either tab took is kept, and no machine is loaded twice" {
+// A load is refused while storage is full, which batches.tests covers.
+test "whatever either tab took is kept" {
   set_time_limit(5m)
-  unsaved = each(Change.remark, Change.step, Change.load)
+  unsaved = each(Change.remark, Change.step)
   other = each(Change.remark, Change.step, Change.load)
   (first, second) = (load_washer(), open_tab("/"))
   wait(1s)
@@ -84,7 +85,6 @@ test "whatever either tab took is kept, and no machine is loaded twice" {
   reopened = open_tab("/")
   expect Change.all.map(kind => made(reopened, kind))
     == Change.all.map(kind => taken.count(it => it == kind))
-  expect made(reopened, :load) <= 1
 }
 
 test "what couldn't be saved is saved once there's room, with no further press" {
@@ -97,4 +97,17 @@ test "what couldn't be saved is saved once there's room, with no further press" 
   tab.set_storage_full(false)
   wait(5s)
   expect open_tab("/").texts(css("article")) == tab.texts(css("article"))
+}
+
+test "a tab says why it's waiting, and goes on if the other is closed" {
+  (first, second) = (load_washer(), open_tab("/batches/1"))
+  wait(1s)
+  first.set_storage_full(true)
+  press(first, "Filled")
+  expect second.has_text(css(".alert"), "Carry on in that tab")
+  first.close()
+  second.set_storage_full(false)
+  expect becomes_true(1m, () => second.count(css(".alert")) == 0)
+  press(second, "Filled")
+  expect prompt(second) == "Add 640 g"
 }
