@@ -115,3 +115,14 @@ test "the extensions that are typed are the ones that a dark shade gets" {
 
   expect tab.texts(css("[data-shade] span")) == ["No time left, so drain", "Drain", "Drain"]
 }
+
+test "an editor that was left open doesn't loosen a limit that has been tightened since" {
+  (forgotten, tab) = (open_tab(dark_rinse), open_tab(dark_rinse))
+  tab.click("Edit Soften")
+  tab.type("Detergent", "7")
+  for label in ["Keep this bath", "Save"] { tab.click(label) }
+  forgotten.type("Rinse time (min)", "4")
+  forgotten.click("Save")
+  tab.visit(dark_rinse)
+  expect tab.texts(css(".badge")) == ["Detergent ≤ 7 mg/kg"]
+}
