@@ -15,3 +15,29 @@ test "old machines and recipes give the plan that they did" with test_tabs {
   expect tab.texts(css(".doses b")) == ["1,000 g", "2,000 g"]
   expect tab.count(css(".alert")) == 0
 }
+
+test "no editor saves over what it hasn't seen, or loses its typing" with test_tabs {
+  set_time_limit(120s)
+  (address, name, field) =
+    each(("/recipes", "Dark rinse wash", "Recipe name"), ("/machines", "Washer 2", "Name"))
+  (mine, other) = (open_tab(address), open_tab(address))
+  mine.click("Edit {name}")
+  mine.type(field, "Mine")
+  if each("change", "remove") == "change" {
+    other.click("Edit {name}")
+    other.type(field, "Theirs")
+    other.click("Save")
+  } else {
+    other.click("Remove {name}")
+    other.click("Remove")
+  }
+
+  theirs = other.stored(:unsent, "laundry")
+  mine.click("Save")
+  expect other.stored(:unsent, "laundry") == theirs
+  mine.press("escape")
+  expect other.stored(:unsent, "laundry") == theirs and mine.value(field) == "Mine"
+  for label in ["Save", "Save mine"] { mine.click(label) }
+  other.reload()
+  expect other.count(css(".list b")) == 3 and other.texts(css(".list b")).has("Mine")
+}
