@@ -43,6 +43,9 @@
   "abandon_detail: It can’t be resumed. Its record is kept, and the machine is shown as free.": "Partiye devam edilemez. Kaydı saklanır ve makine boş görünür.",
   "confirm_abandon: Abandon": "İptal et",
   "save: Save": "Kaydet",
+  "has_changed: This has been changed or removed in another tab since you opened it.": "Siz açtıktan sonra bu kayıt başka bir sekmede değiştirildi ya da silindi.",
+  "will_be_lost: If you save yours, that change is lost.": "Sizinkini kaydederseniz o değişiklik kaybolur.",
+  "save_mine: Save mine": "Benimkini kaydet",
   "run: Run {time}": "{time} çalıştır",
   "shade: Check the shade": "Rengi kontrol et",
   "fill: Fill {water}": "{water} su al",

@@ -4,7 +4,7 @@ import messages
 import widgets/dialog
 import ../rules/bath_draft { BathDraft, DoseDraft }
 import ../rules/recipe { Bath, Substance }
-import ./form_footer { SaveOrCancel }
+import ./editing { SaveOrCancel }
 import ./words
 
 table Say                  | text: Literal? {

@@ -2,7 +2,7 @@
 import messages
 import widgets/dialog
 import ../rules/job { Machine }
-import ./form_footer { SaveOrCancel }
+import ./editing { SaveOrCancel }
 
 table Say         | text: Literal? {
   title           | `Machine`
@@ -34,7 +34,7 @@ pub view MachineForm(machine: Machine, on.save: Machine, on.close) {
 
   <dialog.AlertDialog aria-label={say(:title)} on.close={on.close()}>
     <h2>{say(:title)}</h2>
-    // allow(unchecked-edit): Only this browser has the machine, so the last save is the one wanted.
+    // allow(unchecked-edit): `laundry.save_machine` is given the machine as it was opened.
     <form on.submit={submit(form)}>
       <div class="fields">
         <label>{say(:name)} <input name="name" value={machine.name}/></label>

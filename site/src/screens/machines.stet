@@ -2,6 +2,7 @@
 import icons { Icon }
 import messages
 import widgets/dialog
+import ../parts/editing { confirm_overwrite }
 import ../parts/machine_form { MachineForm }
 import ../parts/units
 import ../rules/job { Machine }
@@ -27,6 +28,17 @@ view Machines() at "/machines" in Layout {
   // The id is none for a machine that's being added.
   var editing: (Int?, Machine)? = none
 
+  action save(id: Int?, edited: Machine, original: Machine) {
+    skip if running
+
+    if not laundry.save_machine(id, edited, original) {
+      if not await confirm_overwrite() { return }
+      _ = laundry.save_machine(id, edited, none)
+    }
+
+    @editing = none
+  }
+
   <title>{say(:title)}</title>
   <header>
     <hgroup><h1>{say(:title)}</h1><p>{say(:explanation)}</p></hgroup>
@@ -44,14 +56,7 @@ view Machines() at "/machines" in Layout {
     </div>
   }
   if @editing is some((id, machine)) {
-    <MachineForm
-      machine={machine}
-      on.save={
-        laundry.save_machine(id, value)
-        @editing = none
-      }
-      on.close={@editing = none}
-    />
+    <MachineForm machine={machine} on.save={save(id, value, machine)} on.close={@editing = none}/>
   }
 }
 

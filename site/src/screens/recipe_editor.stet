@@ -2,7 +2,7 @@
 import messages
 import router
 import ../parts/bath_list { BathList, BathRow }
-import ../parts/form_footer { SaveOrCancel }
+import ../parts/editing { SaveOrCancel }
 import ../rules/recipe { Allowance, Celsius, Minutes, Name, Ratio, Recipe, Rinse }
 import ../state/laundry
 import ../state/samples
@@ -24,8 +24,11 @@ table Say               | text: Literal? {
 Say is translated
 
 view EditRecipe(id: Int) at "/recipes/{id}" in Layout {
-  if laundry.recipes.get(id) is some(saved) {
-    <Editor id={id} original={saved}/>
+  // This doesn't follow other tabs, so that a save can tell whether it would undo their work.
+  var opened = laundry.recipes.get(id)
+
+  if @opened is some(original) {
+    <Editor id={id} original={original}/>
   } else {
     <Missing/>
   }
@@ -62,14 +65,21 @@ view Editor(id: Int?, original: Recipe) {
     await router.ask_before_leaving(say(:ask_to_leave))
   }
 
-  fn save(settings: Settings) {
-    laundry.save_recipe(id, Recipe {
+  action save(settings: Settings) {
+    skip if running
+
+    edited = Recipe {
       name: settings.name,
       baths: @baths,
       rinse: Rinse { ratio: settings.ratio, celsius: settings.celsius, minutes: settings.minutes },
       extension_minutes: settings.extension_minutes,
       max_extension_minutes: settings.max_extension_minutes,
-    })
+    }
+
+    if not laundry.save_recipe(id, edited, original) {
+      if not await editing.confirm_overwrite() { return }
+      _ = laundry.save_recipe(id, edited, none)
+    }
 
     leave()
   }

@@ -44,11 +44,18 @@ fn Laundry.take_id(edit self) -> Int {
   @next_id - 1
 }
 
-// With no id, the machine is a new one.
-pub fn save_machine(id: Int?, machine: Machine) {
+// Returns false if the value that was `seen` has since been changed or removed.
+fn put<T: Equal + Copy + Owned>(edit saved: Map<Int, T>, id: Int, value: T, seen: T?) -> Bool {
+  if seen is not none and saved.get(id) != seen { return false }
+  saved[id] = value
+  true
+}
+
+// With no id, the machine is a new one. With nothing `seen`, it replaces whatever is there.
+pub fn save_machine(id: Int?, machine: Machine, seen: Machine?) -> Bool {
   @store.change(saved => {
     key = id else saved.take_id()
-    saved.machines[key] = machine
+    put(edit saved.machines, key, machine, if id is none { none } else { seen })
   })
 }
 
@@ -56,10 +63,10 @@ pub fn remove_machine(id: Int) {
   @store.change(saved => saved.machines.retain((key, _) => key != id))
 }
 
-pub fn save_recipe(id: Int?, recipe: Recipe) {
+pub fn save_recipe(id: Int?, recipe: Recipe, seen: Recipe?) -> Bool {
   @store.change(saved => {
     key = id else saved.take_id()
-    saved.recipes[key] = recipe
+    put(edit saved.recipes, key, recipe, if id is none { none } else { seen })
   })
 }
 
