@@ -46,6 +46,9 @@
   "has_changed: This has been changed or removed in another tab since you opened it.": "Siz açtıktan sonra bu kayıt başka bir sekmede değiştirildi ya da silindi.",
   "will_be_lost: If you save yours, that change is lost.": "Sizinkini kaydederseniz o değişiklik kaybolur.",
   "save_mine: Save mine": "Benimkini kaydet",
+  "ask_to_discard: Throw away what you typed?": "Yazdıklarınız silinsin mi?",
+  "discard: Throw it away": "Sil",
+  "keep_editing: Keep editing": "Düzenlemeye devam et",
   "run: Run {time}": "{time} çalıştır",
   "shade: Check the shade": "Rengi kontrol et",
   "fill: Fill {water}": "{water} su al",

@@ -1,10 +1,9 @@
 // The dialog that edits one of a recipe's baths.
 import icons { Icon }
 import messages
-import widgets/dialog
 import ../rules/bath_draft { BathDraft, DoseDraft }
 import ../rules/recipe { Bath, Substance }
-import ./editing { SaveOrCancel }
+import ./editing { EditDialog, SaveOrCancel }
 import ./words
 
 table Say                  | text: Literal? {
@@ -39,7 +38,7 @@ pub view BathForm(bath: Bath, on.keep: Bath, on.close) {
     if @draft.bath() is some(entered) { on.keep(entered) } else { @is_incomplete = true }
   }
 
-  <dialog.AlertDialog class="roomy" aria-label={say(:title)} on.close={on.close()}>
+  <EditDialog class="roomy" aria-label={say(:title)} on.close={on.close()}>
     <h2>{say(:title)}</h2>
     <form on.submit={submit()}>
       <Settings draft={edit @draft}/>
@@ -73,7 +72,7 @@ pub view BathForm(bath: Bath, on.keep: Bath, on.close) {
       }
       <SaveOrCancel label={say(:keep)} on.cancel={on.close()}/>
     </form>
-  </dialog.AlertDialog>
+  </EditDialog>
 }
 
 view Settings(edit draft: BathDraft) {

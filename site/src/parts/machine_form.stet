@@ -1,8 +1,7 @@
 // The dialog that adds a machine or changes one.
 import messages
-import widgets/dialog
 import ../rules/job { Machine }
-import ./editing { SaveOrCancel }
+import ./editing { EditDialog, SaveOrCancel }
 
 table Say         | text: Literal? {
   title           | `Machine`
@@ -32,7 +31,7 @@ pub view MachineForm(machine: Machine, on.save: Machine, on.close) {
     }
   }
 
-  <dialog.AlertDialog aria-label={say(:title)} on.close={on.close()}>
+  <EditDialog aria-label={say(:title)} on.close={on.close()}>
     <h2>{say(:title)}</h2>
     // allow(unchecked-edit): `laundry.save_machine` is given the machine as it was opened.
     <form on.submit={submit(form)}>
@@ -62,5 +61,5 @@ pub view MachineForm(machine: Machine, on.save: Machine, on.close) {
       if @problem is some(problem) { <p class="alert danger" role="alert">{say(problem)}</p> }
       <SaveOrCancel on.cancel={on.close()}/>
     </form>
-  </dialog.AlertDialog>
+  </EditDialog>
 }

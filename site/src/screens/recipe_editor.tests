@@ -29,6 +29,7 @@ test "a mistyped limit isn't taken for no limit" {
   tab.click("Keep this bath")
   expect tab.is_visible("Keep this bath")
   tab.press("escape")
+  tab.click("Throw it away")
   expect tab.texts(css(".badge")) == ["Detergent ≤ 100 mg/kg"]
 }
 
