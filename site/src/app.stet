@@ -9,6 +9,9 @@ import ./screens/recipe_editor
 import ./screens/recipes
 import ./screens/record
 import ./screens/records
+import ./state/timing { DeviceClock, RealClock }
+
+with DeviceClock = RealClock {}
 
 // The network doesn't always reach a wash floor.
 const config = site.Config { offline: site.Offline {} }

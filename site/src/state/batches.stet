@@ -5,6 +5,7 @@ import ../rules/batch { Batch, Ticket }
 import ../rules/intake
 import ../rules/job { Job }
 import ../rules/wash { Action }
+import ./timing { DeviceClock }
 
 // A batch's key is its number.
 live store = storage.records<Batch>("batches")
@@ -51,13 +52,13 @@ task watch_other_tabs {
 }
 
 // Timers are worked out from this, so they stay right through a reload or a sleeping screen.
-pub var now = Clock.now()
+pub var now = DeviceClock.now()
 
 task tick {
   run while @is_any_running
 
   loop {
-    @now = Clock.now()
+    @now = DeviceClock.now()
     await sleep(500ms)
   }
 }
@@ -82,7 +83,7 @@ pub fn start(job: Job, machine_id: Int, lot: Str, operator: Str, is_practice: Bo
   if @store.is_loading or @store.is_unavailable or @is_unsaved_elsewhere { fail NoStorage {} }
 
   number = reserve_number()
-  ticket = Ticket { number, machine_id, lot, operator, is_practice, loaded: Clock.now() }
+  ticket = Ticket { number, machine_id, lot, operator, is_practice, loaded: DeviceClock.now() }
   @store.set("{number}", intake.admit(@store.all, @store.unreadable, ticket, job))
   number
 }
@@ -116,7 +117,7 @@ action move(seen: Batch, direction: Move) {
 
   if @is_unsaved_elsewhere { return }
 
-  at = Clock.now()
+  at = DeviceClock.now()
   @now = at
   @store.change("{seen.ticket.number}", batch => {
     if batch.journal != seen.journal { return }
