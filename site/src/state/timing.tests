@@ -1,5 +1,7 @@
-import test_tabs { wait }
-import ../screens/operator { follow_until, load_washer, prompt }
+import test_tabs { css, open_tab, wait }
+import ../screens/operator { follow_until, load_washer, press, prompt }
+
+with test_tabs
 
 type WrongClock { error: Duration = 0s }
 
@@ -7,12 +9,52 @@ WrongClock is DeviceClock {
   fn now(self) -> Moment { Clock.now() + @error }
 }
 
-test "a run ends on time though the clock is set back" with test_tabs, DeviceClock = WrongClock {} {
+test "a run ends on time though the clock is set back" with DeviceClock = WrongClock {} {
   tab = load_washer()
   _ = follow_until(tab, "Run 15 min")
   tab.click("Start the timer")
   wait(3s)
   DeviceClock.error = -1h
-  wait(12s)
+  wait(12.1s)
   expect prompt(tab) == "Stop the drum +0:00"
+}
+
+test "the timer and the record go by the time that passed" with DeviceClock = WrongClock {} {
+  set_time_limit(180s)
+  var tab = load_washer()
+  _ = follow_until(tab, "Run 15 min")
+  tab.click("Start the timer")
+  wait(5s)
+  DeviceClock.error = each(-2s, -1h)
+  wait(5s)
+  match each("stay", "reload", "new tab", "put right") {
+    "reload" => tab.reload()
+    "new tab" => tab = open_tab("/batches/1")
+    "put right" => DeviceClock.error = 0s
+    else => {}
+  }
+
+  // The countdown moves every half second, so this reads it just after that.
+  wait(2.1s)
+  expect prompt(tab) == "3:00"
+  wait(3s)
+  press(tab, "Drum stopped")
+  tab.visit("/records/1")
+  expect tab.texts(css("[data-column=runs]")) == ["15:06 of 15 min, from 9:00 AM"]
+}
+
+test "sleep counts, and the next run goes by the device again" with DeviceClock = WrongClock {} {
+  tab = load_washer(is_practice: false)
+  _ = follow_until(tab, "Run 15 min")
+  tab.click("Start the timer")
+  DeviceClock.error = 20m
+  wait(1.1s)
+  expect prompt(tab) == "Stop the drum +5:01"
+  DeviceClock.error = -1h
+  for label in ["Drum stopped", "Drained", "Filled", "Start the timer"] { press(tab, label) }
+  tab.reload()
+  expect prompt(tab) == "3:59"
+  tab.visit("/records/1")
+  expect tab.texts(css("[data-column=runs]"))
+    == ["20:01 of 15 min, from 9:00 AM", "from 8:00 AM, with no stop recorded"]
 }
