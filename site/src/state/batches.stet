@@ -51,14 +51,14 @@ task watch_other_tabs {
   }
 }
 
-// Timers are worked out from this, so they stay right through a reload or a sleeping screen.
-pub var now = DeviceClock.now()
+pub live now = timing.now
 
 task tick {
   run while @is_any_running
 
+  timing.resume()
   loop {
-    @now = DeviceClock.now()
+    timing.advance()
     await sleep(500ms)
   }
 }
@@ -117,8 +117,8 @@ action move(seen: Batch, direction: Move) {
 
   if @is_unsaved_elsewhere { return }
 
-  at = DeviceClock.now()
-  @now = at
+  if @is_any_running { timing.advance() } else { timing.follow_device() }
+  at = timing.now
   @store.change("{seen.ticket.number}", batch => {
     if batch.journal != seen.journal { return }
     match direction {

@@ -1,3 +1,8 @@
+// The time that steps and timers go by. It's the device's, so it stays right through a reload or a
+// sleeping screen. But while a drum is running it never falls behind the time that has passed, or
+// setting the clock back would lengthen the run.
+import json { Json }
+
 // A page test can't move `Clock`, so the timers read it through this.
 pub port DeviceClock {
   now() -> Moment
@@ -7,4 +12,34 @@ pub data RealClock {}
 
 pub RealClock is DeviceClock {
   fn now(self) -> Moment { Clock.now() }
+}
+
+pub var now = DeviceClock.now()
+var read_at = Clock.monotonic()
+
+// The latest is saved, for a tab that's opened or reloaded during a run.
+data Reading { now: Moment, device: Moment }
+Reading is Json
+
+const reading_key = "clock_reading"
+
+pub fn advance() {
+  (device, previous) = (DeviceClock.now(), replace(edit @read_at, Clock.monotonic()))
+  @now = max(device, @now + (@read_at - previous))
+
+  // If this can't be saved, this tab's timers are still right.
+  _ = Storage.set(:local, reading_key, json.encode(Reading { now: @now, device }))
+}
+
+pub fn resume() {
+  device = DeviceClock.now()
+  (@now, @read_at) = (device, Clock.monotonic())
+  last = json.try_decode<Reading>(Storage.get(:local, reading_key) else return) else return
+  @now = max(device, last.now + max(0s, device - last.device))
+}
+
+// This is for when no drum is running.
+pub fn follow_device() {
+  _ = Storage.set(:local, reading_key, none)
+  resume()
 }

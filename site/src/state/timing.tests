@@ -3,6 +3,7 @@ import ../screens/operator { follow_until, load_washer, press, prompt }
 
 with test_tabs
 
+// At a timer, the time that this gives is that of the timer before, so up to half a second behind.
 type WrongClock { error: Duration = 0s }
 
 WrongClock is DeviceClock {
@@ -21,26 +22,28 @@ test "a run ends on time though the clock is set back" with DeviceClock = WrongC
 
 test "the timer and the record go by the time that passed" with DeviceClock = WrongClock {} {
   set_time_limit(180s)
-  var tab = load_washer()
+  var tab = load_washer(is_practice: false)
   _ = follow_until(tab, "Run 15 min")
   tab.click("Start the timer")
   wait(5s)
   DeviceClock.error = each(-2s, -1h)
-  wait(5s)
-  match each("stay", "reload", "new tab", "put right") {
+  wait(1s)
+  next = each("stay", "reload", "new tab", "reopen", "put right")
+  if next == "reopen" { tab.close() }
+  wait(4s)
+  match next {
     "reload" => tab.reload()
-    "new tab" => tab = open_tab("/batches/1")
+    "new tab" | "reopen" => tab = open_tab("/batches/1")
     "put right" => DeviceClock.error = 0s
     else => {}
   }
 
   // The countdown moves every half second, so this reads it just after that.
   wait(2.1s)
-  expect prompt(tab) == "3:00"
-  wait(3s)
-  press(tab, "Drum stopped")
+  expect prompt(tab) == "14:48"
+  for label in ["Stop early", "Stop now"] { press(tab, label) }
   tab.visit("/records/1")
-  expect tab.texts(css("[data-column=runs]")) == ["15:06 of 15 min, from 9:00 AM"]
+  expect tab.texts(css("[data-column=runs]")) == ["0:13 of 15 min, from 9:00 AM"]
 }
 
 test "sleep counts, and the next run goes by the device again" with DeviceClock = WrongClock {} {
@@ -48,7 +51,7 @@ test "sleep counts, and the next run goes by the device again" with DeviceClock 
   _ = follow_until(tab, "Run 15 min")
   tab.click("Start the timer")
   DeviceClock.error = 20m
-  wait(1.1s)
+  wait(1.6s)
   expect prompt(tab) == "Stop the drum +5:01"
   DeviceClock.error = -1h
   for label in ["Drum stopped", "Drained", "Filled", "Start the timer"] { press(tab, label) }
