@@ -116,3 +116,12 @@ test "a warning about the shade is only for the bath that was checked" {
   _ = follow_until(tab, "Drain")
   expect tab.count(css(".caution")) == 0
 }
+
+test "Enter pressed twice at the weight doesn't record the first fill" {
+  tab = open_tab("/load/1")
+  tab.type("Dry weight (kg)", "80")
+  tab.press("enter")
+  wait(150ms)
+  tab.press("enter")
+  expect prompt(tab) == "Fill 640 L"
+}
