@@ -125,3 +125,23 @@ test "Enter pressed twice at the weight doesn't record the first fill" {
   tab.press("enter")
   expect prompt(tab) == "Fill 640 L"
 }
+
+test "no double press that opens a batch takes its step, and a later press does" {
+  set_time_limit(120s)
+  (address, label) = each(
+    ("/load/2?practice=true", "Start the batch"),
+    ("/", "Go to Washer 1"),
+    ("/load/1", "Go to the batch"),
+    ("/records/1", "Back to the prompts"),
+  )
+  tab = load_washer()
+  tab.visit(address)
+  key = each("enter", "space")
+  tab.press_in(label, "enter")
+  wait(400ms)
+  tab.press(key)
+  expect prompt(tab).starts_with("Fill")
+  wait(200ms)
+  tab.press(key)
+  expect prompt(tab).starts_with("Add")
+}
