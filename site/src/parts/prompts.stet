@@ -50,8 +50,17 @@ pub view Prompt(batch: Batch, cycle: Cycle) {
 }
 
 view Done(batch: Batch, step: Action, label: Say, children: view()) {
+  var appeared = Clock.monotonic()
+
+  // This takes the focus, so it gets the second half of a double press on whatever led here.
+  fn ignore_double_press(event: KeyEvent) {
+    if event.key is "Enter" | " " and Clock.monotonic() - @appeared < batches.double_press {
+      event.prevent_default()
+    }
+  }
+
   <div class="row buttons">
-    <button class="large go" autofocus on.click={batches.take_step(batch, step)}>
+    <button class="large go" autofocus on.keydown={ignore_double_press(event)} on.click={batches.take_step(batch, step)}>
       {say(label)}
     </button>
     children()

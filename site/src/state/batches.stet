@@ -108,6 +108,9 @@ pub fn take_step(seen: Batch, step: Action) { move(seen, :forward(step)) }
 
 pub fn undo(seen: Batch) { move(seen, :back) }
 
+// Two presses within this time count as one.
+pub const double_press = 500ms
+
 type Move = forward(Action) | back
 
 // `seen` is the batch as the operator saw it. If another tab has moved it on since, the move is
@@ -128,5 +131,5 @@ action move(seen: Batch, direction: Move) {
   })
 
   // The next step's button appears under the same finger, so a double tap has to count as one.
-  await sleep(500ms)
+  await sleep(double_press)
 }
