@@ -15,3 +15,14 @@ test "a machine whose time is up calls the operator from another screen" with te
   tab.click("Floor")
   expect tab.count(css(".alarms a")) == 0
 }
+
+const sound_is_off = "The alarm is silent. Press to turn it on."
+
+test "a page that can't ring after a reload says so" with test_tabs {
+  tab = load_washer()
+  _ = follow_until(tab, "Run 15 min")
+  tab.click("Start the timer")
+  wait(1s)
+  tab.reload()
+  expect tab.is_visible(sound_is_off)
+}
