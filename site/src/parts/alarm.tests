@@ -1,4 +1,4 @@
-import test_tabs { css, wait }
+import test_tabs { css, open_tab, wait }
 import ../screens/operator { follow_until, load_washer, prompt }
 
 test "a machine whose time is up calls the operator from another screen" with test_tabs {
@@ -25,4 +25,25 @@ test "a page that can't ring after a reload says so" with test_tabs {
   wait(1s)
   tab.reload()
   expect tab.is_visible(sound_is_off)
+}
+
+test "every screen warns just while a drum runs with no sound" with test_tabs {
+  set_time_limit(120s)
+  used = load_washer()
+  _ = follow_until(used, "Run 15 min")
+  untouched = open_tab(each("/", "/batches/1", "/records/1", "/recipes"))
+  expect not untouched.is_visible(sound_is_off)
+  used.click("Start the timer")
+  wait(1s)
+  expect untouched.is_visible(sound_is_off) and not used.is_visible(sound_is_off)
+
+  // A browser doesn't count these keys as presses.
+  for key in ["escape", "shift"] {
+    untouched.key_down(key)
+    untouched.key_up(key)
+  }
+
+  expect untouched.is_visible(sound_is_off)
+  untouched.click(sound_is_off)
+  expect not untouched.is_visible(sound_is_off)
 }
