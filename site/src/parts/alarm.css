@@ -9,7 +9,7 @@
   margin-inline: auto;
 }
 
-a { min-height: 2.8rem; box-shadow: 0 6px 24px #0006; font-size: 1.1rem; white-space: normal }
+a, button { min-height: 2.8rem; box-shadow: 0 6px 24px #0006; font-size: 1.1rem; white-space: normal }
 
 @media print {
   .alarms { display: none }

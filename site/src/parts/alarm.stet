@@ -7,6 +7,7 @@ import ../state/batches
 
 table Say                   | text: Literal? {
   time_is_up(machine: Text) | `Time is up at {machine}.`
+  sound_is_off              | `The alarm is silent. Press to turn it on.`
 }
 
 Say is translated
@@ -22,6 +23,12 @@ pub view Alarms() {
         <Icon name={icons.bell_ring}/>{say(:time_is_up(batch.wash.job.machine.name))}
       </a>
     }
+    if @audio is none and batches.is_any_running {
+      // If this went as a finger was lifted, the tap would land on the link beneath it.
+      <button class="go" on.pointerup={event.stop_propagation()} on.click={allow_sound()}>
+        <Icon name={icons.bell_off}/>{say(:sound_is_off)}
+      </button>
+    }
   </div>
 }
 
@@ -30,6 +37,11 @@ var audio: AudioContext? = none
 // A browser allows sound only after a click or a key press, so the layout calls this at each one.
 pub fn allow_sound() {
   if @audio is none and window.supports("AudioContext") { @audio = AudioContext() }
+}
+
+// Escape, Shift and the like don't count.
+pub fn allow_sound_at(event: KeyEvent) {
+  if event.key is "Enter" | "Tab" or event.key.char_count() == 1 { allow_sound() }
 }
 
 task ring {

@@ -60,7 +60,12 @@ view Done(batch: Batch, step: Action, label: Say, children: view()) {
   }
 
   <div class="row buttons">
-    <button class="large go" autofocus on.keydown={ignore_double_press(event)} on.click={batches.take_step(batch, step)}>
+    <button
+      class="large go"
+      autofocus
+      on.keydown={ignore_double_press(event)}
+      on.click={batches.take_step(batch, step)}
+    >
       {say(label)}
     </button>
     children()

@@ -25,7 +25,7 @@ Say is translated
 pub view Layout(children: view()) {
   live section = router.segments().first() else ""
 
-  <div class="shell" on.pointerup={alarm.allow_sound()} on.keydown={alarm.allow_sound()}>
+  <div class="shell" on.pointerup={alarm.allow_sound()} on.keydown={alarm.allow_sound_at(event)}>
     <header class="dark">
       <a class="brand" href="/"><Icon name={icons.washing_machine}/>{say(:brand)}</a>
       <nav>
