@@ -1,4 +1,8 @@
-import test_tabs { css, wait }
+import json
+import test_tabs { BrowserTab, css, open_tab, wait }
+import ../rules/batch { Ticket }
+import ../rules/fixtures { enzyme_bath, small_job }
+import ../rules/forecast { expected_action }
 import ./operator { follow_until, judge, load_washer, press }
 
 with test_tabs
@@ -59,4 +63,34 @@ test "the remarks are kept, and the paper has them and the lines to sign" {
   tab.set_printing(true)
   expect tab.texts(css(".remarks")) == ["Two pairs were torn."]
   expect tab.is_visible("Supervisor") and not tab.is_visible("Print")
+}
+
+// Shows the record of a finished wash, as wide as a sheet of A4 is between its margins.
+fn on_paper(baths: Int, product: Str = "Cellulase") -> BrowserTab {
+  var job = small_job(), bath = enzyme_bath()
+  (bath.doses[1].product, bath.doses[1].rate) = (product, 100)
+  job.recipe.baths = List.filled(baths, bath)
+  now = Clock.now()
+  ticket = Ticket {
+    number: 1,
+    machine_id: 1,
+    lot: "",
+    operator: "",
+    is_practice: false,
+    loaded: now,
+  }
+
+  var batch = Batch(ticket, job)
+  while expected_action(batch.wash) is some(step) { batch.record(step, now) }
+
+  tab = open_tab("/records/1")
+  tab.store_file("batches/1", json.encode(batch).bytes)
+  tab.resize(703, 1030)
+  tab.reload()
+  tab.set_printing(true)
+  tab
+}
+
+test "the printed chart has all of sixteen baths" {
+  expect not on_paper(16).overflows_horizontally(css(".chart .rows"))
 }
