@@ -94,3 +94,12 @@ fn on_paper(baths: Int, product: Str = "Cellulase") -> BrowserTab {
 test "the printed chart has all of sixteen baths" {
   expect not on_paper(16).overflows_horizontally(css(".chart .rows"))
 }
+
+test "nothing on a printed record is cut off, however long the wash or its names" {
+  set_time_limit(180s)
+  baths = each(1, 12, 16, 17, 45)
+  tab = on_paper(baths, product: "Cellulase".repeat(each(1, 15)))
+  expect not tab.overflows_horizontally(css("html, main, main div, main li"))
+  expect tab.count(css("[data-substance=enzyme] .amount")) == baths
+  expect tab.texts(css(".axis li")) == List.filled_by(baths, i => "{i + 1}")
+}
