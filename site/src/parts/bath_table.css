@@ -2,3 +2,7 @@
 .lines:empty::after { content: "–" }
 small { color: var(--muted-foreground) }
 [data-column="water"], [data-column="doses"] b { white-space: nowrap }
+
+@media print {
+  [data-column="bath"], [data-column="doses"] { overflow-wrap: anywhere }
+}

@@ -23,5 +23,8 @@ li { flex: 1 0 0; min-width: 2.2rem; margin: 0; text-align: center }
 .limit { position: absolute; inset-inline: 0; border-bottom: 2px solid; font-weight: 700; line-height: 1.15 }
 
 @media print {
+  .chart { min-width: min-content }
+  .rows { overflow-x: visible }
+  li { min-width: 3rem }
   .plot { height: 2rem }
 }

@@ -16,6 +16,9 @@ table Say            | text: Literal? {
 
 Say is translated
 
+// This many fit across a sheet of paper. A longer wash goes on underneath.
+const bars_across = 16
+
 // The bars that come after the first `drained` are pale.
 pub view ResidueChart(plan: Wash, drained: Int) {
   live rows = trails(plan)
@@ -29,20 +32,23 @@ pub view ResidueChart(plan: Wash, drained: Int) {
         {say(:explanation)}
         if drained < first.points.size { " {say(:forecast)}" }
       </p>
-      <div class="rows">
-        for row in @rows {
-          <h3>{words.substance(row.substance)}</h3>
-          <ol data-substance={row.substance}>
-            for i, point in row.points key i {
-              <Bar point={point} top={@top} is_ahead={i >= drained}/>
-            }
+      for start in 0..first.points.size by bars_across {
+        end = min(start + bars_across, first.points.size)
+        <div class="rows">
+          for row in @rows {
+            <h3>{words.substance(row.substance)}</h3>
+            <ol data-substance={row.substance}>
+              for i in start..end {
+                <Bar point={row.points[i]} top={@top} is_ahead={i >= drained}/>
+              }
+            </ol>
+          }
+          <small>{say(:after_bath)}</small>
+          <ol class="axis" aria-hidden="true">
+            for i in start..end { <li>{i + 1}</li> }
           </ol>
-        }
-        <small>{say(:after_bath)}</small>
-        <ol class="axis" aria-hidden="true">
-          for number in 1..=first.points.size { <li>{number}</li> }
-        </ol>
-      </div>
+        </div>
+      }
     } else {
       <p class="muted">{say(:nothing)}</p>
     }
