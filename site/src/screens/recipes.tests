@@ -29,3 +29,11 @@ test "the examples never stand in for damaged recipes unannounced" {
   tab.store(:unsent, "laundry", "damaged")
   expect tab.has_text(css(".alert"), "these are the examples")
 }
+
+test "a copy keeps its baths when the language is changed" {
+  tab = open_tab("/recipes")
+  for label in ["Copy Dark rinse wash", "Türkçe", "English"] {
+    tab.click(label)
+    expect tab.count(css(".summary")) == 2
+  }
+}
