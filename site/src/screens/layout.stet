@@ -56,9 +56,9 @@ pub view Layout(children: view()) {
 
 view OtherLanguage() {
   if locale.language() == "tr" {
-    <a class="button ghost" href="?lang=en" lang="en"><Icon name={icons.languages}/>"English"</a>
+    <a class="button ghost" href={router.with_current_query("?lang=en")} lang="en"><Icon name={icons.languages}/>"English"</a>
   } else {
-    <a class="button ghost" href="?lang=tr" lang="tr"><Icon name={icons.languages}/>"Türkçe"</a>
+    <a class="button ghost" href={router.with_current_query("?lang=tr")} lang="tr"><Icon name={icons.languages}/>"Türkçe"</a>
   }
 }
 
