@@ -51,5 +51,8 @@ def shown(address):
     return " ".join(re.sub("<[^>]*>", " ", re.search("<main.*</main>", page, re.S)[0]).split())
 
 
-floor = shown("/")
-assert "Wash floor" in floor and "Free" not in floor, floor
+for address in ["/", "/load/1", "/batches/1", "/records", "/records/1", "/machines"]:
+    text = shown(address)
+    assert "can’t read the saved batches" in text, (address, text)
+    for guess in ["Free", "New here?", "no batches yet", "deleted", "Start the batch"]:
+        assert guess not in text, (address, text)

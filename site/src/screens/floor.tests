@@ -1,4 +1,4 @@
-import test_tabs { css, open_tab }
+import test_tabs { css, open_tab, wait }
 import ./operator { load_washer, prompt }
 
 with test_tabs
@@ -29,4 +29,14 @@ test "a first visit is two presses from a practice batch" {
   for label in ["Try a practice batch", "Start the batch", "Floor"] { tab.click(label) }
   expect tab.is_visible("Practice batch 1 · Mid-blue enzyme wash · 150 kg")
   expect not tab.is_visible("Try a practice batch")
+}
+
+test "every batch that isn't over is on the floor, whatever has become of the machines" {
+  tab = open_tab("/machines")
+  for label in ["Add a machine", "Save"] { tab.click(label) }
+  for id in [1, 7] { load_washer(machine: id).click("Floor") }
+  wait(1s)
+  tab.store(:unsent, "laundry", each("damaged", `{"machines":[],"recipes":[],"next_id":8}`))
+  tab.visit("/")
+  expect tab.texts(css("article .primary")) == ["Go to Washer 1", "Go to New washer"]
 }
