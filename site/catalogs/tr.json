@@ -142,6 +142,7 @@
   "machines: Machines": "Makineler",
   "recipes: Recipes": "Reçeteler",
   "unreadable: Your saved recipes and machines can’t be read, so these are the examples.": "Kayıtlı reçeteleriniz ve makineleriniz okunamadığı için örnekler gösteriliyor.",
+  "no_batches: This browser can’t read the saved batches, so there’s no telling which machines are in use. Allow storage, and reload.": "Bu tarayıcı kayıtlı partileri okuyamadığı için hangi makinelerin dolu olduğu bilinmiyor. Depolamaya izin verin ve sayfayı yenileyin.",
   "other_tab: Another tab has changes that it couldn’t save, so this one can’t change a batch. Carry on in that tab, or free some space.": "Başka bir sekmede kaydedilemeyen değişiklikler olduğu için bu sekmede parti değiştirilemez. O sekmeden devam edin ya da yer açın.",
   "title: Load {machine}": "Yükleme: {machine}",
   "no_baths: This recipe has no baths yet.": "Bu reçetede henüz banyo yok.",
@@ -279,6 +280,8 @@
   "text: The form was busy, so your last press didn't count.": "Form meşgul olduğu için son basışınız sayılmadı.",
   "text: This is required.": "Bu alan zorunlu.",
   "text: Something went wrong.": "Bir sorun oluştu.",
+  "text: Part of it may have been done, so please check.": "Bir bölümü yapılmış olabilir, lütfen kontrol edin.",
+  "text: This may or may not have been saved. Please check.": "Kaydedilip kaydedilmediği belli değil. Lütfen kontrol edin.",
   "text: This page did not load fully.": "Sayfa tam yüklenmedi.",
   "text: Reload": "Yeniden yükle",
   "text: (what you haven't saved will be lost)": "(kaydetmedikleriniz kaybolur)",

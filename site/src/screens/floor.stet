@@ -27,15 +27,19 @@ Say is translated
 view Floor() at "/" in Layout {
   <title>{say(:title)}</title>
   <header><hgroup><h1>{say(:title)}</h1><p>{say(:introduction)}</p></hgroup></header>
-  if batches.is_loading { return }
+  if batches.may_be_missing and batches.all.is_empty() { return }
   if laundry.machines.is_empty() { <p class="card empty">{say(:no_machines)}</p> }
   <div class="machines">
     for id, machine in laundry.machines key id {
       if batches.in_machine(id) is some(batch) {
         <BusyMachine name={machine.name} batch={batch}/>
-      } else {
+      } else if not batches.may_be_missing {
         <FreeMachine id={id} machine={machine}/>
       }
+    }
+    for batch in batches.active key batch.ticket.number {
+      if laundry.machines.has(batch.ticket.machine_id) { continue }
+      <BusyMachine name={batch.wash.job.machine.name} batch={batch}/>
     }
   </div>
   if batches.all.is_empty() and laundry.machines.keys().first() is some(id) {

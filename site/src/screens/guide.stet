@@ -24,7 +24,7 @@ Say is translated
 view Guide(number: Int) at "/batches/{number}" in Layout {
   if batches.find(number) is some(batch) {
     <BatchGuide batch={batch}/>
-  } else if not batches.is_loading {
+  } else if not batches.may_be_missing {
     <Missing/>
   }
 }

@@ -17,6 +17,7 @@ table Say       | text: Literal? {
   machines      | `Machines`
   recipes       | `Recipes`
   unreadable    | `Your saved recipes and machines can’t be read, so these are the examples.`
+  no_batches    | `This browser can’t read the saved batches, so there’s no telling which machines are in use. Allow storage, and reload.`
   other_tab     | `Another tab has changes that it couldn’t save, so this one can’t change a batch. Carry on in that tab, or free some space.`
 }
 
@@ -46,6 +47,9 @@ pub view Layout(children: view()) {
     </header>
     <main class="flow">
       if laundry.is_unreadable { <p class="alert danger">{say(:unreadable)}</p> }
+      if batches.is_unavailable {
+        <p class="alert danger" role="alert">{say(:no_batches)}</p>
+      }
       if batches.is_unsaved_elsewhere { <p class="alert danger" role="alert">{say(:other_tab)}</p> }
       children()
     </main>
@@ -56,9 +60,13 @@ pub view Layout(children: view()) {
 
 view OtherLanguage() {
   if locale.language() == "tr" {
-    <a class="button ghost" href={router.with_current_query("?lang=en")} lang="en"><Icon name={icons.languages}/>"English"</a>
+    <a class="button ghost" href={router.with_current_query("?lang=en")} lang="en">
+      <Icon name={icons.languages}/>"English"
+    </a>
   } else {
-    <a class="button ghost" href={router.with_current_query("?lang=tr")} lang="tr"><Icon name={icons.languages}/>"Türkçe"</a>
+    <a class="button ghost" href={router.with_current_query("?lang=tr")} lang="tr">
+      <Icon name={icons.languages}/>"Türkçe"
+    </a>
   }
 }
 

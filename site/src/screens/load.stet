@@ -45,7 +45,7 @@ view Load(machine_id: Int, practice: Bool = false) at "/load/{machine_id}" in La
         <p>{say(:is_busy)}</p>
         <a class="button" href="/batches/{batch.ticket.number}">{say(:go_to_batch)}</a>
       </div>
-    } else if not batches.is_loading {
+    } else if not batches.may_be_missing {
       <LoadForm machine_id={machine_id} machine={machine} begins_as_practice={practice}/>
     }
   } else {

@@ -61,7 +61,7 @@ view Machines() at "/machines" in Layout {
 }
 
 view MachineRow(id: Int, machine: Machine, on.open) {
-  live is_busy = batches.is_loading or batches.in_machine(id) is not none
+  live is_busy = batches.may_be_missing or batches.in_machine(id) is not none
 
   action remove() {
     skip if running

@@ -36,7 +36,7 @@ Say is translated
 view Record(number: Int) at "/records/{number}" in Layout {
   if batches.find(number) is some(batch) {
     <BatchRecord batch={batch}/>
-  } else if not batches.is_loading {
+  } else if not batches.may_be_missing {
     <Missing/>
   }
 }

@@ -66,7 +66,12 @@ fn columns() -> List<data_table.Column> {
 }
 
 view Records() at "/records" in Layout {
-  live rows = if batches.is_loading { none } else { some(batches.all.map(row_of)) }
+  live rows = if batches.may_be_missing and batches.all.is_empty() {
+    none
+  } else {
+    some(batches.all.map(row_of))
+  }
+
   live table = data_table.table(@rows, row => "{row.number}", columns(), default_sort: "-loaded")
 
   <title>{say(:title)}</title>

@@ -10,7 +10,8 @@ import ./timing { DeviceClock }
 // A batch's key is its number.
 live store = storage.records<Batch>("batches")
 
-pub live is_loading = @store.is_loading
+pub live is_unavailable = @store.is_unavailable
+pub live may_be_missing = @store.is_loading or @is_unavailable
 pub live unreadable_count = @store.unreadable.size
 pub live all = @store.all.values()
 pub live active = @all.filter(batch => not batch.wash.is_over())
@@ -80,7 +81,7 @@ pub fn start(job: Job, machine_id: Int, lot: Str, operator: Str, is_practice: Bo
     every _, other in old @store.all { not other.is_in(machine_id) }
   }
 
-  if @store.is_loading or @store.is_unavailable or @is_unsaved_elsewhere { fail NoStorage {} }
+  if @may_be_missing or @is_unsaved_elsewhere { fail NoStorage {} }
 
   number = reserve_number()
   ticket = Ticket { number, machine_id, lot, operator, is_practice, loaded: DeviceClock.now() }
