@@ -5,7 +5,7 @@ import ../rules/batch { Batch, Ticket }
 import ../rules/intake
 import ../rules/job { Job }
 import ../rules/wash { Action }
-import ./timing { DeviceClock }
+import ./timing
 
 // A batch's key is its number.
 live store = storage.records<Batch>("batches")
@@ -78,13 +78,15 @@ pub fn start(job: Job, machine_id: Int, lot: Str, operator: Str, is_practice: Bo
   // No batch that this tab knows of has that number, or is in that machine.
   claim if succeeds { not (old @store.all).has("{result}") }
   claim if succeeds {
-    every _, other in old @store.all { not other.is_in(machine_id) }
+    every _, other in old @store.all {
+      other.ticket.machine_id != machine_id or other.wash.stage is :finished | :abandoned
+    }
   }
 
   if @may_be_missing or @is_unsaved_elsewhere { fail NoStorage {} }
 
   number = reserve_number()
-  ticket = Ticket { number, machine_id, lot, operator, is_practice, loaded: DeviceClock.now() }
+  ticket = Ticket { number, machine_id, lot, operator, is_practice, loaded: Clock.now() }
   @store.set("{number}", intake.admit(@store.all, @store.unreadable, ticket, job))
   number
 }
