@@ -121,7 +121,15 @@ pub fn Batch.seconds_left(self, now: Moment) -> Int? {
   run.minutes * 60 - @seconds_run(run, now)
 }
 
-pub fn Batch.is_due(self, now: Moment) -> Bool { @seconds_left(now) is some(left) and left <= 0 }
+pub fn Batch.is_due(self, now: Moment) -> Bool {
+  spec ms_in_minute = if @ticket.is_practice { 1000 } else { 60_000 }
+  claim result
+    == (@wash.stage is :running
+      and @wash.runs.last() is some(run)
+      and (now - run.started).ms() >= run.minutes * ms_in_minute)
+
+  @seconds_left(now) is some(left) and left <= 0
+}
 
 pub data SavedBatch { ticket: Ticket, job: Job, journal: List<Entry>, remarks: Text }
 

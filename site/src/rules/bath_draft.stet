@@ -22,7 +22,24 @@ pub data BathDraft {
   ends_with_spin: Bool,
 }
 
+// Whether they agree on everything but names and limits.
+spec fn has_figures_of(draft: BathDraft, bath: Bath) -> Bool {
+  draft.ratio == bath.ratio
+    and draft.celsius == bath.celsius
+    and draft.minutes == bath.minutes
+    and draft.has_shade_check == bath.has_shade_check
+    and draft.ends_with_spin == bath.ends_with_spin
+    and draft.doses.size == bath.doses.size
+    and every i, dose in bath.doses { is_same_dose(draft.doses[i], dose) }
+}
+
+spec fn is_same_dose(draft: DoseDraft, dose: Dose) -> Bool {
+  draft.rate == dose.rate and draft.basis == dose.basis and draft.leaves == dose.leaves
+}
+
 pub fn BathDraft.of(bath: Bath) -> BathDraft {
+  claim has_figures_of(result, bath)
+
   // Opening a bath never loses or loosens a limit.
   claim every limit in bath.limits {
     result.limits.get(Int(limit.substance)) is some(some(shown)) and shown <= limit.mg_per_kg
@@ -47,6 +64,8 @@ pub fn BathDraft.of(bath: Bath) -> BathDraft {
 
 // Returns none if anything that a bath needs is blank.
 pub fn BathDraft.bath(self) -> Bath? {
+  claim if result is some(bath) { has_figures_of(self, bath) }
+
   // The bath has just the limits that were typed.
   claim if result is some(bath) {
     every limit: Limit {

@@ -6,6 +6,11 @@ import ./wash { Action, Wash, is_in_turn }
 pub fn expected_action(wash: Wash) -> Action? {
   claim (result is none) == wash.is_over()
   claim if result is some(action) { is_in_turn(wash.stage, action) and action is not :abandoned }
+  claim if result is some(:dosed(grams)) {
+    wash.cycles.last() is some(cycle)
+      and cycle.bath.doses.get(cycle.grams.size) is some(dose)
+      and grams == wash.job.dose_grams(cycle.bath, dose)
+  }
 
   match wash.stage {
     :fill => :filled
