@@ -25,7 +25,7 @@ Everything is saved in this browser as you go, and nowhere else, so print the re
 These are proved in site/src/rules, for any recipe, load and order of steps, within the limits under "Where the proofs stop".
 
 - **A bath never begins while the calculated residue exceeds the recipe's limit for it.** A rinse is added just when the calculated residue exceeds a limit. Each one removes at least a quarter of a substance that's over its limit, and none of the recipe's baths is skipped. Only a dose adds residue, and only a drain removes any, in proportion to the water.
-- **Each drain rounds the residue up, to a microgram.** After any number of drains it's never below the exact figure, and is less than 3 micrograms above it in the whole load. So rounding never misses a rinse, but it can add a needless one if the exact figure is at a limit, or within 3 micrograms of it.
+- **Each drain rounds the residue up, to a microgram.** After any number of drains it's never below the exact figure, and is less than 3 micrograms above it in the whole load. So this rounding never misses a rinse, but it can add a needless one if the exact figure is at a limit, or within 3 micrograms of it. The exact figure takes the page's whole liters as given, and their rounding isn't covered.
 - **Water held in the cloth counts toward the next fill.** Held and fresh water add up to just the bath's volume. No fill is empty or negative, or overflows the machine.
 - **Extensions together never exceed the recipe's maximum minutes.** A dark shade gets one extension, or what's left if that's less, and no other shade gets any. All the timers together never come to more than the baths' own minutes and those extensions.
 - **Amounts follow the load.** A bath's water is the recipe's ratio, rounded up to a liter, or the machine's lowest level if that's more. A dose is its rate times the whole bath or the dry weight, to the nearest gram, and at least 1 g. A load doesn't fit just when it or its water is too much for the machine, or the recipe has no baths.

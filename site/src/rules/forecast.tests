@@ -1,4 +1,4 @@
-import ./fixtures { small_job }
+import ./fixtures { small_job, softener_bath }
 import ./job { Job, Kilograms, Pickup }
 import ./recipe { Bath, Rinse, Substance }
 
@@ -19,6 +19,26 @@ test "a residue that's exactly at its limit gets another rinse, if a drain round
   job.recipe.baths[1].limits[0].mg_per_kg = limit
   cycles = forecast(Wash(job)).cycles
   expect cycles.map(it => "{it.before.residue.mg_per_kg(:enzyme, 100)}").join(" ") == residues
+}
+
+fn enzyme_at_each_fill(job: Job) -> List<Int> {
+  forecast(Wash(job)).cycles.map(it => it.before.residue.mg_per_kg(:enzyme, job.kg))
+}
+
+test "whole liters overstate the residue of a small load" {
+  // The cloth holds 2.1 L, which is taken as 3. One rinse would really leave 191 mg/kg.
+  var job = small_job(kg: 2.1)
+  job.machine.min_liters = 1
+  expect enzyme_at_each_fill(job) == [0, 2728, 390, 56]
+}
+
+test "whole liters can understate the residue after a spin" {
+  // The spun cloth holds 5.5 L, which is taken as 6. The next bath would really leave 2,021 mg/kg.
+  var job = small_job(kg: 10)
+  job.machine.min_liters = 1
+  job.recipe.baths[1].limits[0].mg_per_kg = 2000
+  job.recipe.baths.insert(0, softener_bath())
+  expect enzyme_at_each_fill(job) == [0, 0, 2000]
 }
 
 // This model shares no code with the rules. It follows each substance's strength in the water, as a

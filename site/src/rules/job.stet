@@ -34,7 +34,7 @@ pub fn Job.bath_liters(self, bath: Bath) -> Int {
 
 pub fn Job.ratio_liters(self, bath: Bath) -> Int { (@kg.units * bath.ratio.units).ceil_div(100) }
 
-// The water that the cloth keeps after a bath, rounded up so that its residue is never understated.
+// The water that the cloth keeps after a bath, rounded up to a liter.
 pub fn Job.held_liters(self, bath: Bath) -> Int {
   spec percent = if bath.ends_with_spin { @machine.spun_pickup } else { @machine.drained_pickup }
   claim (result - 1) * 1000 < @kg.units * percent <= result * 1000

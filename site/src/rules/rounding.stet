@@ -1,5 +1,5 @@
 // Each drain rounds the residue up to a microgram. This file is all proof, and compares the result
-// with a balance that's never rounded.
+// with a balance of the same whole liters and grams, whose residue is never rounded.
 import ./cycle { Cycle, received, was_drained }
 import ./recipe { Limit, Substance }
 import ./wash { Wash }
@@ -64,7 +64,7 @@ spec fn is_more_than(exactly: Fraction, micrograms: Int) -> Bool {
   exactly.numerator > micrograms * exactly.denominator
 }
 
-// Rounding never lets a bath begin over a limit.
+// That rounding never lets a bath begin over a limit.
 pub proof fn no_rinse_is_missed(wash: Wash, position: Size, limit: Limit) {
   require position < wash.cycles.size and wash.cycles[position].bath.limits.has(limit)
 
