@@ -41,3 +41,11 @@ test "no editor saves over what it hasn't seen, or loses its typing" with test_t
   other.reload()
   expect other.count(css(".list b")) == 3 and other.texts(css(".list b")).has("Mine")
 }
+
+test "a change of language isn't taken for another tab's change" with test_tabs {
+  tab = open_tab("/recipes")
+  labels = each(["Türkçe", "Düzenle: Koyu rinse yıkama"], ["Edit Dark rinse wash", "Türkçe"])
+  for label in labels { tab.click(label) }
+  tab.click("Kaydet")
+  expect tab.address() == "/recipes"
+}
