@@ -44,6 +44,9 @@ fn Laundry.take_id(edit self) -> Int {
   @next_id - 1
 }
 
+// Until something is saved there are only the examples, whose names follow the page's language.
+fn could_have_changed(id: Int?) -> Bool { id is not none and @store.found is not none }
+
 // Returns false if the value that was `seen` has since been changed or removed.
 fn put<T: Equal + Copy + Owned>(edit saved: Map<Int, T>, id: Int, value: T, seen: T?) -> Bool {
   if seen is not none and saved.get(id) != seen { return false }
@@ -53,9 +56,10 @@ fn put<T: Equal + Copy + Owned>(edit saved: Map<Int, T>, id: Int, value: T, seen
 
 // With no id, the machine is a new one. With nothing `seen`, it replaces whatever is there.
 pub fn save_machine(id: Int?, machine: Machine, seen: Machine?) -> Bool {
+  expected = if could_have_changed(id) { seen } else { none }
   @store.change(saved => {
     key = id else saved.take_id()
-    put(edit saved.machines, key, machine, if id is none { none } else { seen })
+    put(edit saved.machines, key, machine, expected)
   })
 }
 
@@ -64,9 +68,10 @@ pub fn remove_machine(id: Int) {
 }
 
 pub fn save_recipe(id: Int?, recipe: Recipe, seen: Recipe?) -> Bool {
+  expected = if could_have_changed(id) { seen } else { none }
   @store.change(saved => {
     key = id else saved.take_id()
-    put(edit saved.recipes, key, recipe, if id is none { none } else { seen })
+    put(edit saved.recipes, key, recipe, expected)
   })
 }
 
