@@ -1,4 +1,4 @@
-// The files in golden/ are just as the first release saved them. A batch is loaded by taking its
+// The files in golden/ are just as earlier releases saved them. A batch is loaded by taking its
 // steps again, so if one of these tests fails, a change has altered or lost records that people
 // have signed. Don't edit the files or the figures. Give the saved type a new version.
 import test_tabs { BrowserTab, css, open_tab, wait }
@@ -131,4 +131,32 @@ test "a number isn't given again, though its batch hasn't reached the disk" {
   wait(1s)
   first.store_file("batches/1", none)
   expect load_washer(machine: 2).address() == "/batches/2"
+}
+
+// These were saved before standing time and late runs counted, and when any bath's shade could make
+// a batch "Off shade".
+const stood: [u8] = embed "golden/stood.json"
+const ran_late: [u8] = embed "golden/ran_late.json"
+const dark_then_matched: [u8] = embed "golden/dark_then_matched.json"
+
+test "a record that was signed under the first rules keeps its outcome" {
+  set_time_limit(120s)
+  tab = open_tab("/")
+  for i, saved in [stood, ran_late, dark_then_matched] { tab.store_file("batches/{i + 1}", saved) }
+
+  // This one stood for an hour in the bleach.
+  tab.visit("/records/1")
+  expect tab.texts(css(".badge, .deviations p")) == ["To recipe", "None recorded."]
+
+  tab.visit("/records/2")
+  expect tab.texts(css(".facts dd")).last() == "12 of 12 min"
+  expect tab.texts(css(".badge, .deviations p")) == [
+    "Off shade",
+    "3. Enzyme wash · The drum ran 20:00, in place of 5 min.",
+    "3. Enzyme wash · Last shade check: Too dark.",
+  ]
+
+  tab.visit("/records/3")
+  expect tab.texts(css(".badge, .deviations p"))
+    == ["Off shade", "3. Enzyme wash · Last shade check: Too dark."]
 }
