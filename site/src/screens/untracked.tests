@@ -1,5 +1,11 @@
 // A limit can work only if an earlier bath's product counts toward it.
+import json
 import test_tabs { BrowserTab, css, open_tab }
+import ../rules/batch { Batch, Ticket }
+import ../rules/fixtures { small_job }
+import ../rules/forecast { expected_action }
+import ../rules/job { Job }
+import ../rules/recipe { Bath, Dose, Limit, Substance }
 
 with test_tabs
 
@@ -22,4 +28,81 @@ test "a bath isn't kept until it's been said what its product leaves" {
   expect tab.texts(css("dialog .alert"))
     == ["Choose what each product leaves, even if that’s “Not tracked”."]
   expect tab.count(css(".summary")) == 0
+}
+
+fn warning(bath: Str, family: Str) -> Text {
+  "“{bath}” limits {family}, but no earlier bath’s product leaves it. That limit can’t bring a rinse."
+}
+
+// The product is 10 g/kg, of which the cloth keeps a fifth at each drain.
+fn bath(name: Str, leaves: Substance?, limited: [Substance]) -> Bath {
+  Bath {
+    name,
+    ratio: 5,
+    celsius: 40,
+    minutes: 5,
+    doses: [Dose { product: "Product", rate: 10, basis: :per_kg, leaves }],
+    limits: limited.map(substance => Limit { substance, mg_per_kg: 5000 }),
+  }
+}
+
+// Saves the job's machine as 1 and its recipe as 2, and a finished batch of it as 1.
+fn open_with(job: Job) -> BrowserTab {
+  now = Clock.now()
+  ticket = Ticket {
+    number: 1,
+    machine_id: 1,
+    lot: "",
+    operator: "",
+    is_practice: false,
+    loaded: now,
+  }
+
+  var batch = Batch(ticket, job)
+  while expected_action(batch.wash) is some(step) { batch.record(step, now) }
+
+  saved = json.parse(json.encode(batch))
+  (machine, recipe) = (saved.at("job").at("machine").json(), saved.at("job").at("recipe").json())
+  tab = open_tab("/")
+  tab.store(
+    :unsent,
+    "laundry",
+    "\{\"machines\":[[1,{machine}]],\"recipes\":[[2,{recipe}]],\"next_id\":3}",
+  )
+  tab.store_file("batches/1", json.encode(batch).bytes)
+  tab
+}
+
+test "every screen tells a limit that a product counts toward from one that none does" {
+  set_time_limit(180s)
+  turn = each(0..6)
+  names = ["Enzyme", "Alkali", "Acid", "Chlorine", "Sulfite", "Detergent"]
+  (first, last, absent) = (turn, (turn + 1) % 6, (turn + 2) % 6)
+  all = Substance.all
+
+  // A family's product is in the same bath, the one before, an earlier one, a later one, or none.
+  var job = small_job()
+  job.recipe.baths = [
+    bath("A", all[first], [all[first]]),
+    bath("B", none, [all[first], all[last]]),
+    bath("C", all[last], [all[first], all[absent]]),
+  ]
+  warnings = [warning("A", names[first]), warning("B", names[last]), warning("C", names[absent])]
+
+  tab = open_with(job)
+  tab.visit("/recipes/2")
+  expect tab.texts(css(".alert")) == warnings
+  tab.visit("/load/1")
+  tab.type("Dry weight (kg)", "100")
+  expect tab.texts(css(".alert")) == warnings
+  tab.visit("/records/1")
+  expect tab.texts(css("[data-column=residue] div")) == [
+    "{names[first]} not tracked ≤ 5,000 mg/kg",
+    "{names[first]} 2,000 ≤ 5,000 mg/kg",
+    "{names[last]} not tracked ≤ 5,000 mg/kg",
+    "{names[first]} 400 ≤ 5,000 mg/kg",
+    "{names[absent]} not tracked ≤ 5,000 mg/kg",
+  ]
+  expect tab.texts(css("[data-substance={all[last].name}] li"))
+    == ["not tracked ≤5,000", "0", "2,000"]
 }
