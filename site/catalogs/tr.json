@@ -18,6 +18,7 @@
   "add_dose: Add a dose": "Doz ekle",
   "limits: Most residue allowed at the start (mg/kg), or blank for no limit": "Başlangıçta izin verilen en yüksek kalıntı (mg/kg); sınır yoksa boş bırakın",
   "incomplete: The bath and each of its products need a name.": "Banyonun ve her ürünün bir adı olmalı.",
+  "leaves_is_blank: Choose what each product leaves, even if that’s “Not tracked”.": "Her ürünün kalıntısını seçin; “İzlenmiyor” da seçilebilir.",
   "ranges: Water can be 3 to 30 L per kg, heat 5 to 95 °C, time 1 to 240 min, an amount 0.01 to 1,000 g, and a limit 1 to 100,000 mg/kg.": "Flotte 3–30 L/kg, sıcaklık 5–95 °C, süre 1–240 dk, miktar 0,01–1.000 g, sınır 1–100.000 mg/kg olabilir.",
   "keep: Keep this bath": "Banyoyu onayla",
   "title: Baths": "Banyolar",
@@ -25,6 +26,7 @@
   "change: Edit {name}": "Düzenle: {name}",
   "remove: Remove {name}": "Sil: {name}",
   "no_baths: A recipe needs at least one bath before it can be run.": "Reçetenin çalışması için en az bir banyo gerekir.",
+  "untracked_limit: “{bath}” limits {substance}, but no earlier bath’s product leaves it. That limit can’t bring a rinse.": "“{bath}” için {substance} sınırı var, ancak önceki banyolardaki hiçbir ürün bu kalıntıyı bırakmıyor. Bu sınır durulama ekletemez.",
   "doses: Added": "Verilen",
   "bath: Bath": "Banyo",
   "water: Held + fresh": "Tutulan + taze",
@@ -114,6 +116,7 @@
   "added_rinse: Added rinse": "Ek durulama",
   "batch: Batch {number}": "Parti {number}",
   "practice_batch: Practice batch {number}": "Deneme partisi {number}",
+  "not_tracked: not tracked": "izlenmiyor",
   "enzyme: Enzyme": "Enzim",
   "alkali: Alkali": "Alkali",
   "acid: Acid": "Asit",

@@ -24,6 +24,7 @@ table Say                  | text: Literal? {
   add_dose                 | `Add a dose`
   limits                   | `Most residue allowed at the start (mg/kg), or blank for no limit`
   incomplete               | `The bath and each of its products need a name.`
+  leaves_is_blank          | `Choose what each product leaves, even if that’s “Not tracked”.`
   keep                     | `Keep this bath`
   ranges                   | `Water can be 3 to 30 L per kg, heat 5 to 95 °C, time 1 to 240 min, an amount 0.01 to 1,000 g, and a limit 1 to 100,000 mg/kg.`
 }
@@ -32,10 +33,15 @@ Say is translated
 
 pub view BathForm(bath: Bath, on.keep: Bath, on.close) {
   var draft = BathDraft.of(bath)
-  var is_incomplete = false
+  var problem: Say? = none
 
   fn submit() {
-    if @draft.bath() is some(entered) { on.keep(entered) } else { @is_incomplete = true }
+    if @draft.bath() is some(entered) { return on.keep(entered) }
+    @problem = if @draft.doses.any(dose => dose.leaves is none) {
+      :leaves_is_blank
+    } else {
+      :incomplete
+    }
   }
 
   <EditDialog class="roomy" aria-label={say(:title)} on.close={on.close()}>
@@ -67,8 +73,8 @@ pub view BathForm(bath: Bath, on.keep: Bath, on.close) {
         }
       </fieldset>
       <small class="muted">{say(:ranges)}</small>
-      if @is_incomplete {
-        <p class="alert danger" role="alert">{say(:incomplete)}</p>
+      if @problem is some(problem) {
+        <p class="alert danger" role="alert">{say(problem)}</p>
       }
       <SaveOrCancel label={say(:keep)} on.cancel={on.close()}/>
     </form>
@@ -105,8 +111,9 @@ view DoseFields(number: Int, edit dose: DoseDraft, on.remove) {
     </label>
     <label class="leaves">
       {say(:leaves)}
-      <select value={edit @dose.leaves}>
-        <option value="">{say(:untracked)}</option>
+      <select value={option_for(@dose.leaves)} on.change={@dose.leaves = leaves_of(value)}>
+        <option value=""></option>
+        <option value="untracked">{say(:untracked)}</option>
         for substance in Substance.all {
           <option value={substance.name}>{words.substance(substance)}</option>
         }
@@ -121,4 +128,13 @@ view DoseFields(number: Int, edit dose: DoseDraft, on.remove) {
       <Icon name={icons.x}/>
     </button>
   </div>
+}
+
+fn option_for(leaves: Substance??) -> Text {
+  chosen = leaves else return ""
+  chosen?.name else "untracked"
+}
+
+fn leaves_of(option: Str) -> Substance?? {
+  if option.is_empty() { none } else { some(Substance.from_name(option)) }
 }

@@ -5,6 +5,7 @@ import extra/sortable { Sortable }
 import ../rules/recipe { Bath }
 import ../state/samples
 import ./bath_form { BathForm }
+import ./limit_warnings { LimitWarnings }
 import ./units
 import ./words
 
@@ -55,6 +56,7 @@ pub view BathList(edit rows: List<BathRow>) {
       />
     }
   </Sortable>
+  <LimitWarnings baths={@rows.map(row => row.bath)}/>
   <div><button on.click={add()}><Icon name={icons.plus}/>{say(:add)}</button></div>
   if @editing is some(row) {
     <BathForm

@@ -55,9 +55,9 @@ view Cell(batch: Batch, position: Size, field: Str) {
       }
       "water" => "{units.liters(cycle.before.liters)} + {units.liters(cycle.fresh_liters)}"
       "residue" => for i, limit in cycle.bath.limits key i {
-        amount = cycle.before.residue.mg_per_kg(limit.substance, batch.wash.job.kg)
+        amount = batch.wash.residue_before(position, limit.substance)
         <div>
-          "{words.substance(limit.substance)} {locale.number(amount)} ≤ {units.mg_per_kg(limit.mg_per_kg)}"
+          "{words.substance(limit.substance)} {words.residue(amount)} ≤ {units.mg_per_kg(limit.mg_per_kg)}"
         </div>
       }
       "doses" => for i, grams in cycle.grams key i {

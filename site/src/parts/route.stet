@@ -2,6 +2,7 @@
 import messages
 import ../rules/cycle { Cycle }
 import ../rules/wash { Wash }
+import ./limit_warnings { LimitWarnings }
 import ./units
 import ./words
 
@@ -23,6 +24,7 @@ pub view Route(plan: Wash, current: Int? = none) {
       <small class="end"><span class="key held"></span>{say(:held)}</small>
       <small><span class="key fresh"></span>{say(:fresh)}</small>
     </div>
+    <LimitWarnings baths={plan.job.recipe.baths}/>
     <ol class="route">
       for i, cycle in plan.cycles key i {
         <li

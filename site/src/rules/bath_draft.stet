@@ -7,7 +7,8 @@ pub data DoseDraft {
   product: Text = "",
   rate: Rate? = none,
   basis: Basis = :per_liter,
-  leaves: Substance? = none,
+  // This is none until it's chosen, and `some(none)` for a product that isn't tracked.
+  leaves: Substance?? = none,
 }
 
 pub data BathDraft {
@@ -34,7 +35,7 @@ spec fn has_figures_of(draft: BathDraft, bath: Bath) -> Bool {
 }
 
 spec fn is_same_dose(draft: DoseDraft, dose: Dose) -> Bool {
-  draft.rate == dose.rate and draft.basis == dose.basis and draft.leaves == dose.leaves
+  draft.rate == dose.rate and draft.basis == dose.basis and draft.leaves == some(dose.leaves)
 }
 
 pub fn BathDraft.of(bath: Bath) -> BathDraft {
@@ -54,7 +55,7 @@ pub fn BathDraft.of(bath: Bath) -> BathDraft {
       product: it.product,
       rate: it.rate,
       basis: it.basis,
-      leaves: it.leaves,
+      leaves: some(it.leaves),
     }),
     limits: Substance.all.map(substance => bath.limit_on(substance)),
     has_shade_check: bath.has_shade_check,
@@ -84,7 +85,12 @@ pub fn BathDraft.bath(self) -> Bath? {
 
   for dose in @doses {
     product = try Name.of(dose.product.trim())
-    bath.doses.push(Dose { product, rate: try dose.rate, basis: dose.basis, leaves: dose.leaves })
+    bath.doses.push(Dose {
+      product,
+      rate: try dose.rate,
+      basis: dose.basis,
+      leaves: try dose.leaves,
+    })
   }
 
   for i, substance in Substance.all {

@@ -7,7 +7,14 @@ test "a bath that's opened and kept is unchanged" {
 
 test "a dose that's half filled in isn't dropped quietly" {
   var draft = BathDraft.of(enzyme_bath())
-  draft.doses.push(each(DoseDraft { product: "Salt" }, DoseDraft { product: " ", rate: 1 }))
+  whole = DoseDraft { product: "Salt", rate: 1, leaves: some(none) }
+  draft.doses.push(
+    each(
+      DoseDraft { ..whole, rate: none },
+      DoseDraft { ..whole, product: " " },
+      DoseDraft { ..whole, leaves: none },
+    )
+  )
   expect draft.bath() is none
 }
 

@@ -43,6 +43,26 @@ pub fn Bath.limit_on(self, substance: Substance) -> MgPerKg? {
   @limits.filter(limit => limit.substance == substance).min_by(limit => limit.mg_per_kg)?.mg_per_kg
 }
 
+// Whether a product in one of the `earlier` baths leaves this substance. If none does, the page
+// can't tell how much of it the jeans carry.
+pub fn is_tracked(substance: Substance, earlier: [Bath]) -> Bool {
+  earlier.any(bath => bath.doses.any(dose => dose.leaves == substance))
+}
+
+// The limits of the bath at this position that no product counts toward. They never bring a rinse.
+pub fn untracked_limits(baths: [Bath], position: Size) -> List<Limit> {
+  require position < baths.size
+  claim every limit: Limit {
+    is_left = any i in 0..position {
+      any dose in baths[i].doses { dose.leaves == limit.substance }
+    }
+
+    result.has(limit) == (baths[position].limits.has(limit) and not is_left)
+  }
+
+  baths[position].limits.filter(limit => not is_tracked(limit.substance, baths[..position]))
+}
+
 // The plain water that's put before a bath for as long as the jeans are over its limits.
 pub data Rinse { ratio: Ratio, celsius: Celsius, minutes: Minutes }
 

@@ -1,9 +1,9 @@
 // How each substance rises and falls from bath to bath, for the chart.
-import ./recipe { Substance }
+import ./recipe { Substance, is_tracked }
 import ./wash { Wash }
 
 // What the cloth has after one drain, and the limit of the recipe's next bath.
-pub data Point { mg_per_kg: Int, limit: Int? }
+pub data Point { mg_per_kg: Int, limit: Int?, is_tracked: Bool = true }
 
 pub fn Point.is_over(self) -> Bool { @limit is some(limit) and @mg_per_kg > limit }
 
@@ -26,6 +26,7 @@ fn points_of(wash: Wash, substance: Substance) -> List<Point> {
     points.push(Point {
       mg_per_kg: cycle.after.residue.mg_per_kg(substance, wash.job.kg),
       limit: wash.job.recipe.baths.get(next_bath)?.limit_on(substance),
+      is_tracked: is_tracked(substance, wash.job.recipe.baths[..next_bath]),
     })
   }
 

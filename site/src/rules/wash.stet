@@ -2,7 +2,7 @@
 // it only by `apply`, so its claims hold whatever the page does.
 import ./cycle { Contents, Cycle, is_balanced, was_drained }
 import ./job { Grams, Job }
-import ./recipe { Allowance, Bath, Minutes, Substance }
+import ./recipe { Allowance, Bath, Minutes, Substance, is_tracked }
 import ./residue
 
 // What the operator is being asked to do.
@@ -192,6 +192,12 @@ pub fn Wash.position(self) -> Int {
 
 // Whether there's a bath in the drum, and not just wet cloth.
 pub fn Wash.is_filled(self) -> Bool { @position() < @cycles.size }
+
+// The mg/kg that the jeans brought into a bath, or none if no earlier product counted toward it.
+pub fn Wash.residue_before(self, position: Size, substance: Substance) -> Int? {
+  if not is_tracked(substance, @cycles[..position].map(cycle => cycle.bath)) { return none }
+  @cycles[position].before.residue.mg_per_kg(substance, @job.kg)
+}
 
 pub fn Wash.extended_minutes(self) -> Int { @checks.sum(check => check.extra_minutes) }
 

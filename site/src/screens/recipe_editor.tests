@@ -43,6 +43,7 @@ test "a recipe is written from nothing" {
   tab.type("Bath name", "Soak")
   tab.type("Amount", "2.5")
   tab.type("Unit", "g/kg")
+  tab.type("Leaves", "Not tracked")
   for label in ["Keep this bath", "Save"] { tab.click(label) }
   expect plan_for(tab, "Salt soak") == ["Soak"]
   expect tab.texts(css(".doses")) == ["Salt 200 g"]

@@ -1,11 +1,12 @@
 // A limit can work only if an earlier bath's product counts toward it.
 import json
-import test_tabs { BrowserTab, css, open_tab }
+import test_tabs { BrowserTab, css, in_row, open_tab }
 import ../rules/batch { Batch, Ticket }
 import ../rules/fixtures { small_job }
 import ../rules/forecast { expected_action }
 import ../rules/job { Job }
 import ../rules/recipe { Bath, Dose, Limit, Substance }
+import ./operator { follow_until, load_washer }
 
 with test_tabs
 
@@ -32,6 +33,59 @@ test "a bath isn't kept until it's been said what its product leaves" {
 
 fn warning(bath: Str, family: Str) -> Text {
   "“{bath}” limits {family}, but no earlier bath’s product leaves it. That limit can’t bring a rinse."
+}
+
+// Keeps the enzyme wash, and adds a bath after it with an enzyme limit of 10.
+fn type_recipe(leaves: Str) -> BrowserTab {
+  tab = type_enzyme_wash()
+  tab.type("Leaves", leaves)
+  for label in ["Keep this bath", "Add a bath"] { tab.click(label) }
+  tab.type("Bath name", "Soften")
+  tab.type("Water (L per kg)", "5")
+  tab.type("Enzyme", "10")
+  tab.click("Keep this bath")
+  tab
+}
+
+test "an enzyme limit brings rinses, or else warnings and a record that says it wasn't tracked" {
+  set_time_limit(120s)
+  (leaves, warning_count, rinses, residue) =
+    each(("Enzyme", 0, 3, "4"), ("Not tracked", 1, 0, "not tracked"))
+  warnings = List.filled(warning_count, warning("Soften", "Enzyme"))
+  editor = type_recipe(leaves)
+  expect editor.texts(css(".alert")) == warnings
+  editor.click("Save")
+
+  // The choice is still there when the bath is opened again.
+  editor.visit("/recipes/7")
+  editor.click("Edit Enzyme wash")
+  expect editor.value("Leaves") == if leaves == "Enzyme" { "enzyme" } else { "untracked" }
+
+  editor.visit("/load/1")
+  editor.type("Recipe", "New recipe")
+  editor.type("Dry weight (kg)", "80")
+  expect editor.texts(css(".alert")) == warnings
+  expect editor.count(css(".route .added")) == rinses
+
+  tab = load_washer(recipe: "New recipe")
+  _ = follow_until(tab, "Unload")
+  tab.click("Open the batch record")
+  expect tab.texts(css("[data-column=residue] div")) == ["Enzyme {residue} ≤ 10 mg/kg"]
+}
+
+test "moving a bath ahead of the product that it limits brings the warning" {
+  tab = type_recipe("Enzyme")
+  tab.drag(
+    in_row("Soften", css("button:not(.icon)")),
+    in_row("Enzyme wash", css("button:not(.icon)")),
+  )
+  expect tab.texts(css(".summary b")) == ["Soften", "Enzyme wash"]
+  expect tab.texts(css(".alert")) == [warning("Soften", "Enzyme")]
+}
+
+test "no example recipe has a warning" {
+  tab = open_tab("/recipes/{each(4, 5, 6)}")
+  expect tab.is_visible("Edit Soften") and tab.count(css(".alert")) == 0
 }
 
 // The product is 10 g/kg, of which the cloth keeps a fifth at each drain.
