@@ -1,0 +1,52 @@
+// Runs a batch that isn't for practice, on a device whose clock skips the long waits.
+import test_tabs { BrowserTab, css, wait }
+import ../state/timing { DeviceClock }
+import ./operator { follow, judge, press, prompt }
+
+with DeviceClock = SkippingClock {}
+
+pub shared type SkippingClock { pub skipped: Duration = 0s }
+
+pub SkippingClock is DeviceClock {
+  fn now(self) -> Moment { Clock.now() + @skipped }
+}
+
+pub fn pass(time: Duration) {
+  DeviceClock.skipped += time - 1s
+  wait(1s)
+}
+
+// Starts the timer, and stops it after `length`, or else on time.
+pub fn run(tab: BrowserTab, length: Duration? = none) {
+  minutes = prompt(tab).words().list()[1].to_int() else panic("a run has a number of minutes")
+  tab.click("Start the timer")
+  pass(length else (1m * minutes))
+  press(tab, "Drum stopped")
+}
+
+// Does as prompted, and finds that each shade matches, until `wanted` is the prompt.
+pub fn wash_until(tab: BrowserTab, wanted: Str) {
+  while prompt(tab) != wanted {
+    if prompt(tab).starts_with("Run") { run(tab) } else { follow(tab) }
+  }
+}
+
+// Finds the shade too dark until it's drained, and returns the extensions that were prompted.
+pub fn stay_dark(tab: BrowserTab) -> List<Text> {
+  var extensions = List<Text>()
+  judge(tab, "too_dark")
+  while prompt(tab) != "Drain" {
+    extensions.push(prompt(tab))
+    run(tab)
+    judge(tab, "too_dark")
+  }
+
+  extensions
+}
+
+// Finishes the batch and opens its record. Returns the outcome, and then each deviation.
+pub fn finish(tab: BrowserTab) -> List<Text> {
+  wash_until(tab, "Unload")
+  tab.click("Open the batch record")
+  tab.texts(css(".badge, .deviations p"))
+}
