@@ -38,3 +38,47 @@ test "only a bath's last shade check decides whether it's off shade" {
   expect outcome(washed(shades: [:too_dark, :too_dark, :too_dark, :too_dark])) == :off_shade
   expect outcome(washed(shades: [:too_dark, :too_light])) == :off_shade
 }
+
+table Pause | length: Duration {
+  brief     | 0s
+  half      | 6m
+  limit     | 10m + 999ms
+  over      | 10m + 1s
+  hour      | 1h
+}
+
+// The wash has up to 22 steps.
+type Step = Int where 0 <= it < 22
+
+// This follows the drum, and shares no code with the rules. Each run is on time, and each pause
+// comes before the step that it names.
+test "a batch is to recipe just if its jeans never stood too long in chemicals" (
+  pauses: List<(Step, Pause)>,
+  dark_checks: (Bool, Bool),
+  is_practice: Bool,
+) {
+  var now = Moment.epoch()
+  ticket = Ticket { number: 1, machine_id: 1, lot: "", operator: "", is_practice, loaded: now }
+  var batch = Batch(ticket, small_job())
+  var has_chemicals = false, stood = 0s, longest = 0s
+  while expected_action(batch.wash) is some(expected) {
+    if batch.seconds_left(now) is some(left) {
+      now += 1s * left / (if is_practice { 60 } else { 1 })
+      stood = 0s
+    } else if pauses.first_where(it => it.0 == batch.journal.size) is some((_, pause)) {
+      now += pause.length
+      if has_chemicals { stood += pause.length }
+      longest = max(longest, stood)
+    }
+
+    if expected is :dosed(_) { has_chemicals = true }
+    if expected is :drained { (has_chemicals, stood) = (false, 0s) }
+    is_dark = [dark_checks.0, dark_checks.1].get(batch.wash.checks.size) else false
+    batch.record(
+      if expected is :judged(_) and is_dark { :judged(:too_dark) } else { expected },
+      now,
+    )
+  }
+
+  expect outcome(batch) == if longest < 10m + 1s { :as_written } else { :with_deviations }
+}
