@@ -80,6 +80,7 @@
   "off_shade: Off shade": "Renk tutmadı",
   "no_deviations: None recorded.": "Kayıtlı sapma yok.",
   "time: The drum ran {length}, in place of {minutes} min.": "Tambur {minutes} dk yerine {length} çalıştı.",
+  "stand: The jeans stood {length}, over the limit of {minutes} min.": "Kotlar banyoda {length} bekledi; sınır {minutes} dk.",
   "dry_cloth: Water at {heat}. The cloth is dry, so this is the whole bath.": "Su sıcaklığı {heat}. Kumaş kuru olduğu için banyonun tamamı bu.",
   "wet_cloth: Water at {heat}. The cloth already holds {held}, which makes {total}.": "Su sıcaklığı {heat}. Kumaşta zaten {held} var, toplam {total} olacak.",
   "lowest_level: That’s the machine’s lowest level. The recipe’s ratio alone would give {water}.": "Bu, makinenin en düşük seviyesi. Yalnızca reçetenin flottesiyle {water} olurdu.",
@@ -181,6 +182,8 @@
   "extensions: If the shade is too dark": "Renk fazla koyuysa",
   "extension_minutes: One extension (min)": "Bir uzatma (dk)",
   "max_extension_minutes: Most in a batch (min)": "Bir partide en fazla (dk)",
+  "stands: In a bath that has doses": "Doz verilen bir banyoda",
+  "longest_stand_minutes: Longest stand (min)": "En uzun bekleme (dk)",
   "ask_to_leave: Leave without saving this recipe?": "Reçete kaydedilmeden çıkılsın mı?",
   "title: Recipes": "Reçeteler",
   "add: Add a recipe": "Reçete ekle",

@@ -15,6 +15,7 @@ table Say                                       | text: Literal? {
   no_deviations                                 | `None recorded.`
   dose(product: Text, added: Text, asked: Text) | `{product} was {added}, in place of {asked}.`
   time(length: Text, minutes: Int)              | `The drum ran {length}, in place of {minutes} min.`
+  stand(length: Text, minutes: Int)             | `The jeans stood {length}, over the limit of {minutes} min.`
   shade(verdict: Text)                          | `Last shade check: {verdict}.`
 }
 
@@ -66,6 +67,7 @@ fn describe(deviation: Deviation) -> Text {
   match deviation {
     :dose(product, asked, added) => say(:dose(product, units.grams(added), units.grams(asked)))
     :time(minutes, seconds_run) => say(:time(units.stopwatch(seconds_run), minutes))
+    :stand(minutes, seconds_stood) => say(:stand(units.stopwatch(seconds_stood), minutes))
     :shade(shade) => say(:shade(words.shade(shade)))
   }
 }

@@ -2,7 +2,7 @@
 import json { Json }
 import ./job { Job }
 import ./residue
-import ./wash { Action, OutOfTurn, Run, Wash, is_in_turn }
+import ./wash { Action, Edition, OutOfTurn, Run, Stand, Wash, is_in_turn }
 
 pub data Ticket {
   number: Int,
@@ -22,22 +22,25 @@ pub type Batch {
   pub remarks: Text = "",
 }
   // The wash is just what the journal leads to.
-  claim replayed(@wash.job, @journal) == some(@wash)
-  // Nothing changes a batch's ticket, load or recipe, or gives back minutes that were run.
+  claim replayed(@wash.job, @wash.edition, @journal) == some(@wash)
+  // Nothing changes a batch's ticket, load, recipe or rules, or gives back minutes that were run.
   claim every method {
-    @ticket == old @ticket and @wash.job == old @wash.job and keeps_runs(old @wash.runs, @wash.runs)
+    @ticket == old @ticket
+      and @wash.job == old @wash.job
+      and @wash.edition == old @wash.edition
+      and keeps_runs(old @wash.runs, @wash.runs)
   }
 
 // This is none if the job doesn't fit, or a step is out of turn or overflows.
-spec fn replayed(job: Job, journal: [Entry]) -> Wash? {
-  last = journal.last() else return unwashed(job)
-  before = try replayed(job, journal[..journal.size - 1])
+spec fn replayed(job: Job, edition: Edition, journal: [Entry]) -> Wash? {
+  last = journal.last() else return unwashed(job, edition)
+  before = try replayed(job, edition, journal[..journal.size - 1])
   if stepped(before, last) returns some(wash) { return wash }
   none
 }
 
-fn unwashed(job: Job) -> Wash? {
-  some(Wash(job)) catch _ { none }
+fn unwashed(job: Job, edition: Edition) -> Wash? {
+  some(Wash(job, edition: edition)) catch _ { none }
 }
 
 fn stepped(take wash: Wash, entry: Entry) -> Wash? {
@@ -57,6 +60,9 @@ pub fn Batch.new(ticket: Ticket, job: Job) -> Batch {
   claim if succeeds {
     result.ticket == ticket and result.wash.job == job and result.journal.is_empty()
   }
+
+  // Only a batch that was saved under the first rules can have them.
+  claim if succeeds { result.wash.edition is :second }
 
   Batch { ticket, wash: Wash(job) }
 }
@@ -131,7 +137,24 @@ pub fn Batch.is_due(self, now: Moment) -> Bool {
   @seconds_left(now) is some(left) and left <= 0
 }
 
-pub data SavedBatch { ticket: Ticket, job: Job, journal: List<Entry>, remarks: Text }
+// Stands go by real time, even in practice.
+pub fn Batch.seconds_stood(self, stand: Stand, now: Moment) -> Int {
+  max(0, ((stand.ended else now) - stand.began).seconds())
+}
+
+pub fn Batch.is_too_long(self, stand: Stand, now: Moment) -> Bool {
+  @seconds_stood(stand, now) > @wash.job.recipe.longest_stand_minutes * 60
+}
+
+pub data SavedBatch {
+  ticket: Ticket,
+  job: Job,
+  journal: List<Entry>,
+  remarks: Text,
+  edition: Edition = :first,
+}
+
+pub SavedBatch is Json { omits_defaults = true }
 
 pub Batch is Json
 
@@ -139,19 +162,26 @@ pub Batch is Json
 // be loaded.
 pub Batch is StandIn {
   fn stand_in(self) -> SavedBatch {
-    SavedBatch { ticket: @ticket, job: @wash.job, journal: @journal, remarks: @remarks }
+    SavedBatch {
+      ticket: @ticket,
+      job: @wash.job,
+      journal: @journal,
+      remarks: @remarks,
+      edition: @wash.edition,
+    }
   }
 
   fn from_stand_in(take saved: SavedBatch) -> Batch? {
-    claim (result is none) == (replayed(saved.job, saved.journal) is none)
+    claim (result is none) == (replayed(saved.job, saved.edition, saved.journal) is none)
     claim if result is some(batch) {
       batch.ticket == saved.ticket
         and batch.wash.job == saved.job
+        and batch.wash.edition == saved.edition
         and batch.journal == saved.journal
         and batch.remarks == saved.remarks
     }
 
-    var batch = Batch(saved.ticket, saved.job) catch _ { return none }
+    var batch = Batch { ticket: saved.ticket, wash: try unwashed(saved.job, saved.edition) }
     for entry in saved.journal {
       batch.record(entry.action, entry.at) catch _ { return none }
     }

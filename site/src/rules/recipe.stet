@@ -1,4 +1,5 @@
 // A recipe says what to do for any load. job.stet turns its ratios and rates into amounts.
+import json { Json }
 
 // The families of chemicals whose residue is tracked.
 pub type Substance = enzyme | alkali | acid | chlorine | sulfite | detergent
@@ -80,4 +81,9 @@ pub data Recipe {
   extension_minutes: Minutes,
   // All of a batch's extensions share this, whichever baths they're in.
   max_extension_minutes: Allowance,
+  // How long the jeans may stand in a bath that has doses, while the drum isn't running.
+  longest_stand_minutes: Minutes = 10,
 }
+
+// This lets a signed record be saved again with no field that it didn't have.
+pub Recipe is Json { omits_defaults = true }

@@ -2,7 +2,7 @@
 import ./batch { Batch }
 import ./job { Grams, Job }
 import ./recipe { Bath }
-import ./wash { Run, Shade }
+import ./wash { Run, Shade, Stand }
 
 // Nobody gets to the machine in the very second that its time is up.
 const allowed_overrun = 1m
@@ -10,11 +10,13 @@ const allowed_overrun = 1m
 pub type Deviation =
   | dose(product: Text, asked: Int, added: Int)
   | time(minutes: Int, seconds_run: Int)
+  | stand(most_minutes: Int, seconds_stood: Int)
   | shade(Shade)
 
 pub type Outcome = in_progress | as_written | with_deviations | off_shade | abandoned
 
-// Whether each dose was as prompted, each run was on time, and any last shade check matched.
+// Whether each dose was as prompted, each run was on time, no stand was too long, and any last
+// shade check matched.
 spec fn kept_to_recipe(batch: Batch, position: Size) -> Bool {
   wash = batch.wash
   cycle = wash.cycles.get(position) else return false
@@ -22,6 +24,7 @@ spec fn kept_to_recipe(batch: Batch, position: Size) -> Bool {
   shade is none | some(:matches)
     and are_as_prompted(wash.job, cycle.bath, cycle.grams)
     and every run in wash.runs { run.cycle != position or is_on_time(batch, run) }
+    and every stand in wash.stands { stand.cycle != position or is_brief(batch, stand) }
 }
 
 spec fn are_as_prompted(job: Job, bath: Bath, grams: [Grams]) -> Bool {
@@ -35,6 +38,11 @@ spec fn is_on_time(batch: Batch, run: Run) -> Bool {
   speed = if batch.ticket.is_practice { 60 } else { 1 }
   seconds = (end - run.started).ms() * speed / 1000
   run.minutes * 60 <= seconds <= run.minutes * 60 + 60 * speed
+}
+
+spec fn is_brief(batch: Batch, stand: Stand) -> Bool {
+  end = stand.ended else return true
+  end - stand.began < 1m * batch.wash.job.recipe.longest_stand_minutes + 1s
 }
 
 // The deviations in the bath at this position.
@@ -64,9 +72,27 @@ pub fn deviations(batch: Batch, position: Size) -> List<Deviation> {
     }
   }
 
+  found += long_stands(batch, position)
+
   // A dark shade that an extension put right isn't a deviation.
   if wash.checks.last_where(it => it.cycle == position) is some(last) and last.shade != :matches {
     found.push(:shade(last.shade))
+  }
+
+  found
+}
+
+fn long_stands(batch: Batch, position: Size) -> List<Deviation> {
+  claim result.is_empty()
+    == every stand in batch.wash.stands { stand.cycle != position or is_brief(batch, stand) }
+
+  var found = List<Deviation>()
+  for stand in batch.wash.stands {
+    if stand.cycle == position and stand.ended is some(end) and batch.is_too_long(stand, end) {
+      found.push(
+        :stand(batch.wash.job.recipe.longest_stand_minutes, batch.seconds_stood(stand, end))
+      )
+    }
   }
 
   found

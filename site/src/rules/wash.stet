@@ -17,14 +17,22 @@ pub data OutOfTurn {}
 // A timed turn of the drum. `cycle` is its bath's position in `Wash.cycles`.
 pub data Run { cycle: Size, minutes: Minutes, started: Moment, stopped: Moment? = none }
 
+// A time that the jeans spent in chemicals, with the drum still.
+pub data Stand { cycle: Size, began: Moment, ended: Moment? = none }
+
 // How a piece from the drum compares with the approved sample.
 pub type Shade = too_dark | matches | too_light
 
 // `extra_minutes` is the extension that the check led to, or 0.
 pub data ShadeCheck { cycle: Size, shade: Shade, extra_minutes: Allowance }
 
+// A wash keeps the rules that it was started under, so that a signed record never changes. The
+// first edition doesn't time stands.
+pub type Edition = first | second
+
 pub type Wash {
   pub readonly job: Job,
+  pub readonly edition: Edition,
   pub readonly stage: Stage = :fill,
   // Every bath that has begun, added rinses included.
   pub readonly cycles: List<Cycle> = [],
@@ -32,6 +40,7 @@ pub type Wash {
   pub readonly baths_begun: Size = 0,
   pub readonly runs: List<Run> = [],
   pub readonly checks: List<ShadeCheck> = [],
+  pub readonly stands: List<Stand> = [],
 }
   // No bath began while the cloth was over one of its limits.
   claim every cycle in @cycles {
@@ -75,10 +84,19 @@ pub type Wash {
   claim every i, run in @runs {
     run.stopped is not none or (i == @runs.size - 1 and @stage is :running | :abandoned)
   }
+  // A stand is being timed just while there's a dose in a drum that isn't running.
+  claim if @edition is :first {
+    @stands.is_empty()
+  } else {
+    (@stands.last() is some(stand) and stand.ended is none)
+      == is_still_in_chemicals(@stage, @cycles)
+  }
+  claim every i in 0..@stands.size - 1 { @stands[i].ended is not none }
   // The steps below rely on these.
   claim @job.misfit() is none
   claim every run in @runs { run.cycle < @cycles.size }
   claim every check in @checks { check.cycle < @cycles.size }
+  claim every stand in @stands { stand.cycle < @cycles.size }
   claim if @stage is :fill { @baths_begun < @job.recipe.baths.size }
   claim if @stage is not :fill | :finished | :abandoned {
     @cycles.last() is some(cycle)
@@ -91,6 +109,12 @@ pub type Wash {
 
 spec fn recipe_baths(cycles: [Cycle]) -> [Bath] {
   cycles.filter(cycle => not cycle.is_added_rinse).map(cycle => cycle.bath)
+}
+
+spec fn is_still_in_chemicals(stage: Stage, cycles: [Cycle]) -> Bool {
+  stage is :dose | :ready(_) | :shade | :drain
+    and cycles.last() is some(cycle)
+    and not cycle.grams.is_empty()
 }
 
 spec fn minutes_to_start(stage: Stage, cycles: [Cycle]) -> Int {
@@ -151,11 +175,11 @@ pub spec fn is_in_turn(stage: Stage, action: Action) -> Bool {
   }
 }
 
-pub fn Wash.new(job: Job) -> Wash {
+pub fn Wash.new(job: Job, edition: Edition = :second) -> Wash {
   claim succeeds == (job.misfit() is none)
 
   if job.misfit() is some(misfit) { fail misfit }
-  Wash { job }
+  Wash { job, edition }
 }
 
 pub fn Wash.is_over(self) -> Bool { @stage is :finished | :abandoned }
@@ -192,6 +216,12 @@ pub fn Wash.position(self) -> Int {
 
 // Whether there's a bath in the drum, and not just wet cloth.
 pub fn Wash.is_filled(self) -> Bool { @position() < @cycles.size }
+
+// The stand that hasn't ended, if there is one.
+pub fn Wash.standing(self) -> Stand? {
+  last = try @stands.last()
+  if last.ended is none { last } else { none }
+}
 
 // The mg/kg that the jeans brought into a bath, or none if no earlier product counted toward it.
 pub fn Wash.residue_before(self, position: Size, substance: Substance) -> Int? {
@@ -232,6 +262,23 @@ spec fn has_recorded(was: Wash, now: Wash, action: Action, at: Moment) -> Bool {
   }
 }
 
+// A stand begins at the step that leaves the jeans still in chemicals, and ends at the next step
+// that doesn't.
+spec fn has_timed_stands(was: Wash, now: Wash, at: Moment) -> Bool {
+  if was.edition is :first { return now.stands == was.stands }
+
+  match (
+    is_still_in_chemicals(was.stage, was.cycles),
+    is_still_in_chemicals(now.stage, now.cycles),
+  ) {
+    (false, true) =>
+      now.stands == was.stands + [Stand { cycle: max(was.cycles.size - 1, 0), began: at }]
+    (true, false) => was.stands.last() is some(stand)
+      and now.stands == was.stands.with_item_at(was.stands.size - 1, Stand { ..stand, ended: at })
+    else => now.stands == was.stands
+  }
+}
+
 // No step alters what another one recorded.
 spec fn keeps_other_steps(was: Wash, now: Wash, action: Action) -> Bool {
   last = was.cycles.size - 1
@@ -251,9 +298,10 @@ pub fn Wash.apply(edit self, action: Action, at: Moment) {
   // substance for a dose to overflow.
   claim succeeds == is_in_turn(old @stage, action)
   claim never panics except [residue.Residue.add]
-  claim @job == old @job
+  claim @job == old @job and @edition == old @edition
   claim if fails { identical(self, old self) }
   claim if succeeds { has_recorded(old self, self, action, at) }
+  claim has_timed_stands(old self, self, at)
   claim keeps_other_steps(old self, self, action)
 
   // Only a dose adds residue, and only a drain takes any away.
@@ -273,12 +321,12 @@ pub fn Wash.apply(edit self, action: Action, at: Moment) {
 
   match (@stage, action) {
     (:fill, :filled) => @fill()
-    (:dose, :dosed(grams)) => @dose(grams)
+    (:dose, :dosed(grams)) => @dose(grams, at)
     (:ready(minutes), :started) => @start(minutes, at)
     (:running, :stopped) => @stop(at)
     (:shade, :judged(shade)) => @judge(shade)
-    (:drain, :drained) => @drain()
-    (_, :abandoned) if not @is_over() => @stage = :abandoned
+    (:drain, :drained) => @drain(at)
+    (_, :abandoned) if not @is_over() => @abandon(at)
     else => fail OutOfTurn {}
   }
 }
@@ -292,12 +340,14 @@ fn Wash.fill(edit self) {
   @cycles.push(cycle)
 }
 
-fn Wash.dose(edit self, grams: Grams) {
+fn Wash.dose(edit self, grams: Grams, at: Moment) {
   require @stage is :dose
 
   edit cycle = @cycles[@cycles.size - 1]
+  is_first = cycle.grams.is_empty()
   cycle.add_dose(grams)
   @stage = dose_or_run(cycle)
+  if is_first { begin_stand(edit @stands, @edition, @cycles.size - 1, at) }
 }
 
 fn dose_or_run(cycle: Cycle) -> Stage {
@@ -309,13 +359,16 @@ fn Wash.start(edit self, minutes: Minutes, at: Moment) {
 
   @runs.push(Run { cycle: @cycles.size - 1, minutes, started: at })
   @stage = :running
+  end_stand(edit @stands, at)
 }
 
 fn Wash.stop(edit self, at: Moment) {
   require @stage is :running
 
   @runs[@runs.size - 1].stopped = at
-  @stage = if @cycles[@cycles.size - 1].bath.has_shade_check { :shade } else { :drain }
+  bath = @cycles[@cycles.size - 1].bath
+  @stage = if bath.has_shade_check { :shade } else { :drain }
+  if not bath.doses.is_empty() { begin_stand(edit @stands, @edition, @cycles.size - 1, at) }
 }
 
 fn Wash.judge(edit self, shade: Shade) {
@@ -330,9 +383,23 @@ fn Wash.judge(edit self, shade: Shade) {
   @stage = if extra_minutes > 0 { :ready(extra_minutes) } else { :drain }
 }
 
-fn Wash.drain(edit self) {
+fn Wash.drain(edit self, at: Moment) {
   require @stage is :drain
 
   @cycles[@cycles.size - 1].drain(@job)
   @stage = if @baths_begun < @job.recipe.baths.size { :fill } else { :finished }
+  end_stand(edit @stands, at)
+}
+
+fn Wash.abandon(edit self, at: Moment) {
+  @stage = :abandoned
+  end_stand(edit @stands, at)
+}
+
+fn begin_stand(edit stands: List<Stand>, edition: Edition, cycle: Size, at: Moment) {
+  if edition is not :first { stands.push(Stand { cycle, began: at }) }
+}
+
+fn end_stand(edit stands: List<Stand>, at: Moment) {
+  if stands.last() is some(stand) and stand.ended is none { stands[stands.size - 1].ended = at }
 }

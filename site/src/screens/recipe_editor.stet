@@ -14,6 +14,8 @@ table Say               | text: Literal? {
   extensions            | `If the shade is too dark`
   extension_minutes     | `One extension (min)`
   max_extension_minutes | `Most in a batch (min)`
+  stands                | `In a bath that has doses`
+  longest_stand_minutes | `Longest stand (min)`
   added_rinses          | `Each added rinse`
   ratio                 | `Rinse water (L per kg)`
   celsius               | `Rinse heat (°C)`
@@ -47,6 +49,7 @@ data Settings {
   name: Name,
   extension_minutes: Minutes,
   max_extension_minutes: Allowance,
+  longest_stand_minutes: Minutes,
   ratio: Ratio,
   celsius: Celsius,
   minutes: Minutes,
@@ -74,6 +77,7 @@ view Editor(id: Int?, original: Recipe) {
       rinse: Rinse { ratio: settings.ratio, celsius: settings.celsius, minutes: settings.minutes },
       extension_minutes: settings.extension_minutes,
       max_extension_minutes: settings.max_extension_minutes,
+      longest_stand_minutes: settings.longest_stand_minutes,
     }
 
     if not laundry.save_recipe(id, edited, original) {
@@ -106,6 +110,15 @@ view Editor(id: Int?, original: Recipe) {
           name="max_extension_minutes"
           inputmode="numeric"
           value={original.max_extension_minutes}
+        />
+      </label>
+      <h2>{say(:stands)}</h2>
+      <label>
+        {say(:longest_stand_minutes)}
+        <input
+          name="longest_stand_minutes"
+          inputmode="numeric"
+          value={original.longest_stand_minutes}
         />
       </label>
       <h2>{say(:added_rinses)}</h2>

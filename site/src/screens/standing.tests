@@ -1,7 +1,7 @@
 // Jeans that stand in a dosed bath go on being worked on by it.
-import test_tabs { BrowserTab, css, wait }
+import test_tabs { BrowserTab, css, open_tab, wait }
 import ../state/timing { DeviceClock }
-import ./operator { judge, load_washer }
+import ./operator { judge, load_washer, press, prompt }
 import ./real_time { SkippingClock, finish, pass, run, wash_until }
 
 with test_tabs, DeviceClock = SkippingClock {}
@@ -40,4 +40,72 @@ test "an hour's stand in the bleach calls the operator from 10:01, and is a devi
   wait(1s)
   expect finish(tab)
     == ["With deviations", "6. Bleach · The jeans stood 60:00, over the limit of 10 min."]
+}
+
+test "a recipe that allows an hour's stand is silent for it, and to recipe" {
+  set_time_limit(180s)
+  editor = open_tab("/recipes/5")
+  editor.type("Longest stand (min)", "60")
+  editor.click("Save")
+  editor.close()
+
+  tab = stop_the_bleach()
+  pass(5m - 1s)
+  judge(tab, "matches")
+  pass(55m - 1s)
+  expect alarms(tab) == []
+  expect finish(tab) == ["To recipe", "None recorded."]
+}
+
+test "the longest stand is 10 in a new recipe, and can be 1 to 240" {
+  (typed, is_saved) = each(("", false), ("0", false), ("1", true), ("240", true), ("241", false))
+  tab = open_tab("/recipes/new")
+  expect tab.value("Longest stand (min)") == "10"
+  tab.type("Longest stand (min)", typed)
+  tab.click("Save")
+  expect (tab.address() == "/recipes") == is_saved
+  if is_saved {
+    tab.visit("/recipes/7")
+    expect tab.value("Longest stand (min)") == typed
+  }
+}
+
+test "each stand is judged alone, from the first dose, and a plain rinse has none" {
+  set_time_limit(180s)
+  starts_late = each(false, true)
+  tab = load_washer(is_practice: false)
+  for label in ["Filled", "Added"] { press(tab, label) }
+  if starts_late { pass(10m - 1s) }
+  wash_until(tab, "Run 4 min")
+  run(tab)
+  pass(1h)
+  expect alarms(tab) == []
+
+  wash_until(tab, "Check the shade")
+  for minutes in [5, 5, 2] {
+    pass(8m - 2s)
+    judge(tab, "too_dark")
+    expect prompt(tab) == "Run {minutes} min"
+    run(tab)
+  }
+
+  pass(8m - 2s)
+  record: List<Text> = if starts_late {
+    ["With deviations", "1. Desize · The jeans stood 10:01, over the limit of 10 min."]
+  } else {
+    ["To recipe", "None recorded."]
+  }
+
+  expect finish(tab) == record
+}
+
+test "abandoning ends a stand, which goes by real time in practice too" {
+  tab = load_washer()
+  for label in ["Filled", "Added"] { press(tab, label) }
+  pass(20m - 2s)
+  for label in ["Abandon batch", "Abandon", "Open the batch record"] { press(tab, label) }
+  pass(1h)
+  expect alarms(tab) == []
+  expect tab.texts(css(".badge, .deviations p"))
+    == ["Abandoned", "1. Desize · The jeans stood 20:00, over the limit of 10 min."]
 }

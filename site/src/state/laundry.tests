@@ -14,6 +14,8 @@ test "old machines and recipes give the plan that they did" with test_tabs {
   expect tab.texts(css(".water")) == ["900 L", "60 L + 940 L", "60 L + 940 L", "60 L + 440 L"]
   expect tab.texts(css(".doses b")) == ["1,000 g", "2,000 g"]
   expect tab.count(css(".alert")) == 0
+  for label in ["Recipes", "Edit Enzyme and soften"] { tab.click(label) }
+  expect tab.value("Longest stand (min)") == "10"
 }
 
 test "no editor saves over what it hasn't seen, or loses its typing" with test_tabs {
