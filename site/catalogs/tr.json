@@ -1,5 +1,6 @@
 {
   "time_is_up: Time is up at {machine}.": "{machine}: süre doldu.",
+  "stood_too_long: Standing too long in {machine}.": "{machine}: bekleme süresi aşıldı.",
   "sound_is_off: The alarm is silent. Press to turn it on.": "Alarm sessiz. Açmak için basın.",
   "title: Bath": "Banyo",
   "name: Bath name": "Banyo adı",

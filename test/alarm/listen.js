@@ -88,16 +88,18 @@ async function wash() {
   await sleep(second);
   expect("the screen may sleep before the first dose", locks.length === 0);
 
-  for (const label of ["Added", "Added"]) await press(label);
+  await press("Added");
+  await soon("the screen is kept awake from the first dose", isAwake);
+  await press("Added");
   const started = await press("Start the timer");
-  await soon("the screen is kept awake", isAwake);
+  const stopped = await expectRinging(started + 15 * minute, "Drum stopped");
+  expect("the screen has been awake all along", locks.length === 1 && isAwake());
 
   // The browser takes the lock away whenever the tab is hidden.
   locks[0].released = true;
   await soon("the screen is kept awake again", isAwake);
 
-  await expectRinging(started + 15 * minute, "Drum stopped");
-  await press("Drained");
+  await expectRinging(stopped + 10 * minute + second, "Drained");
   await soon("the screen may sleep after the drain", () => !isAwake());
 }
 

@@ -1,29 +1,36 @@
-// Calls the operator to any machine whose time is up, whichever screen is showing.
+// Calls the operator to any machine whose time is up or whose jeans have stood too long, whichever
+// screen is showing.
 import browser
 import icons { Icon }
 import messages
 import router
 import ../state/batches
 
-table Say                   | text: Literal? {
-  time_is_up(machine: Text) | `Time is up at {machine}.`
-  sound_is_off              | `The alarm is silent. Press to turn it on.`
+table Say                       | text: Literal? {
+  time_is_up(machine: Text)     | `Time is up at {machine}.`
+  stood_too_long(machine: Text) | `Standing too long in {machine}.`
+  sound_is_off                  | `The alarm is silent. Press to turn it on.`
 }
 
 Say is translated
 
-live due = batches.active.filter(batch => batch.is_due(batches.now))
+live due = batches.active.filter(
+  batch => batch.is_due(batches.now) or batch.is_standing_too_long(batches.now)
+)
 
 pub view Alarms() {
   <div class="alarms" role="alert">
     for batch in @due key batch.ticket.number {
-      // The batch's own screen says so already.
-      if router.segments() == ["batches", "{batch.ticket.number}"] { continue }
+      (machine, is_running) = (batch.wash.job.machine.name, batch.wash.stage is :running)
+
+      // The batch's own screen says already that its time is up.
+      if is_running and router.segments() == ["batches", "{batch.ticket.number}"] { continue }
       <a class="button large go" href="/batches/{batch.ticket.number}">
-        <Icon name={icons.bell_ring}/>{say(:time_is_up(batch.wash.job.machine.name))}
+        <Icon name={icons.bell_ring}/>
+        {say(if is_running { :time_is_up(machine) } else { :stood_too_long(machine) })}
       </a>
     }
-    if @audio is none and batches.is_any_running {
+    if @audio is none and batches.is_any_timed {
       // If this went as a finger was lifted, the tap would land on the link beneath it.
       <button class="go" on.pointerup={event.stop_propagation()} on.click={allow_sound()}>
         <Icon name={icons.bell_off}/>{say(:sound_is_off)}
@@ -72,10 +79,10 @@ fn chime(frequency: F64, delay_seconds: F64) {
 var screen_lock: WakeLockSentinel? = none
 
 task keep_screen_on {
-  restart on batches.is_any_running
+  restart on batches.is_any_timed
 
   if not navigator.supports("wakeLock") { return }
-  while batches.is_any_running {
+  while batches.is_any_timed {
     if @screen_lock?.released else true {
       @screen_lock = some(await navigator.wake_lock.request()) catch _ { none }
     }

@@ -1,5 +1,5 @@
 import test_tabs { css, open_tab, wait }
-import ../screens/operator { follow_until, load_washer, prompt }
+import ../screens/operator { follow_until, load_washer, press, prompt }
 
 test "a machine whose time is up calls the operator from another screen" with test_tabs {
   first = load_washer()
@@ -27,14 +27,15 @@ test "a page that can't ring after a reload says so" with test_tabs {
   expect tab.is_visible(sound_is_off)
 }
 
-test "every screen warns just while a drum runs with no sound" with test_tabs {
+test "every screen warns just while a run or a stand is timed with no sound" with test_tabs {
   set_time_limit(120s)
   used = load_washer()
-  _ = follow_until(used, "Run 15 min")
+  _ = follow_until(used, "Add 640 g")
   untouched = open_tab(each("/", "/batches/1", "/records/1", "/recipes"))
   expect not untouched.is_visible(sound_is_off)
-  used.click("Start the timer")
-  wait(1s)
+  press(used, "Added")
+  expect untouched.is_visible(sound_is_off) and not used.is_visible(sound_is_off)
+  for label in ["Added", "Start the timer"] { press(used, label) }
   expect untouched.is_visible(sound_is_off) and not used.is_visible(sound_is_off)
 
   // A browser doesn't count these keys as presses.

@@ -146,6 +146,13 @@ pub fn Batch.is_too_long(self, stand: Stand, now: Moment) -> Bool {
   @seconds_stood(stand, now) > @wash.job.recipe.longest_stand_minutes * 60
 }
 
+pub fn Batch.is_standing_too_long(self, now: Moment) -> Bool {
+  @wash.standing() is some(stand) and @is_too_long(stand, now)
+}
+
+// Whether time is passing that could call the operator.
+pub fn Batch.is_timed(self) -> Bool { @wash.stage is :running or @wash.standing() is not none }
+
 pub data SavedBatch {
   ticket: Ticket,
   job: Job,

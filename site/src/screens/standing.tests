@@ -6,7 +6,7 @@ import ./real_time { SkippingClock, finish, pass, run, wash_until }
 
 with test_tabs, DeviceClock = SkippingClock {}
 
-const call = "The jeans have stood too long in Washer 1."
+const call = "Standing too long in Washer 1."
 
 fn alarms(tab: BrowserTab) -> List<Text> { tab.texts(css(".alarms a")) }
 
@@ -27,8 +27,8 @@ test "an hour's stand in the bleach calls the operator from 10:01, and is a devi
   expect alarms(tab) == []
   wait(0.1s)
   expect alarms(tab) == [call]
-  for screen in ["Floor", "Records", "Recipes", "Machines"] {
-    tab.click(screen)
+  for address in ["/", "/records", "/records/1", "/recipes", "/machines"] {
+    tab.visit(address)
     expect alarms(tab) == [call]
   }
 
@@ -108,4 +108,27 @@ test "abandoning ends a stand, which goes by real time in practice too" {
   expect alarms(tab) == []
   expect tab.texts(css(".badge, .deviations p"))
     == ["Abandoned", "1. Desize · The jeans stood 20:00, over the limit of 10 min."]
+}
+
+test "a stand keeps its time through a reload, and if the clock is set back" {
+  tab = load_washer(is_practice: false)
+  for label in ["Filled", "Added"] { press(tab, label) }
+  pass(9m + 50s)
+  DeviceClock.skipped -= 1h
+  press(tab, "Added")
+  tab.reload()
+  wait(5s)
+  expect alarms(tab) == []
+  wait(5s)
+  expect alarms(tab) == [call]
+}
+
+test "each machine that needs the operator is named, for its own reason" {
+  first = load_washer()
+  for label in ["Filled", "Added"] { press(first, label) }
+  tab = load_washer(machine: 2)
+  wash_until(tab, "Run 15 min")
+  for label in ["Start the timer", "Floor"] { press(tab, label) }
+  pass(10m)
+  expect alarms(tab) == [call, "Time is up at Washer 2."]
 }

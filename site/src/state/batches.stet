@@ -15,7 +15,7 @@ pub live may_be_missing = @store.is_loading or @is_unavailable
 pub live unreadable_count = @store.unreadable.size
 pub live all = @store.all.values()
 pub live active = @all.filter(batch => not batch.wash.is_over())
-pub live is_any_running = @active.any(batch => batch.wash.stage is :running)
+pub live is_any_timed = @active.any(batch => batch.is_timed())
 
 // Page tests check this after every event, whichever screen it came from.
 tested claim @active.all(batch => @active.count(other => other.is_in(batch.ticket.machine_id)) == 1)
@@ -55,7 +55,7 @@ task watch_other_tabs {
 pub live now = timing.now
 
 task tick {
-  run while @is_any_running
+  run while @is_any_timed
 
   timing.resume()
   loop {
@@ -123,7 +123,7 @@ action move(seen: Batch, direction: Move) {
 
   if @is_unsaved_elsewhere { return }
 
-  if @is_any_running { timing.advance() } else { timing.follow_device() }
+  if @is_any_timed { timing.advance() } else { timing.follow_device() }
   at = timing.now
   @store.change("{seen.ticket.number}", batch => {
     if batch.journal != seen.journal { return }

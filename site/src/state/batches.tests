@@ -2,7 +2,9 @@
 // steps again, so if one of these tests fails, a change has altered or lost records that people
 // have signed. Don't edit the files or the figures. Give the saved type a new version.
 import test_tabs { BrowserTab, css, open_tab, wait }
-import ../screens/operator { follow_until, load_washer, press }
+import ../screens/operator { follow_until, load_washer, press, prompt }
+import ../screens/real_time { SkippingClock, finish, pass }
+import ./timing { DeviceClock }
 
 with test_tabs
 
@@ -92,6 +94,15 @@ test "an old batch that was left running can be finished" {
   expect trail(tab, "enzyme") == "667 41 3 1"
   for label in ["Stop early", "Stop now"] { press(tab, label) }
   expect follow_until(tab, "Unload") == ["Drain and spin"]
+}
+
+test "an old batch that's still in its machine may stand" with DeviceClock = SkippingClock {} {
+  tab = open_with_old_batches("/batches/3")
+  pass(3h)
+  press(tab, "Drum stopped")
+  pass(1h)
+  expect prompt(tab) == "Drain and spin" and tab.count(css(".alarms a")) == 0
+  expect not finish(tab).any(line => line.contains("stood"))
 }
 
 test "saving an old record's remarks changes nothing else in it" {

@@ -1,6 +1,6 @@
 // The time that steps and timers go by. It's the device's, so it stays right through a reload or a
-// sleeping screen. But while a drum is running it never falls behind the time that has passed, or
-// setting the clock back would lengthen the run.
+// sleeping screen. But during a run or a stand it never falls behind the time that has passed, or
+// setting the clock back would lengthen the run and hide the stand.
 import json { Json }
 
 // A page test can't move `Clock`, so the timers read it through this.
@@ -17,7 +17,7 @@ pub RealClock is DeviceClock {
 pub var now = DeviceClock.now()
 var read_at = Clock.monotonic()
 
-// The latest is saved, for a tab that's opened or reloaded during a run.
+// The latest is saved, for a tab that's opened or reloaded meanwhile.
 data Reading { now: Moment, device: Moment }
 Reading is Json
 
@@ -38,7 +38,7 @@ pub fn resume() {
   @now = max(device, last.now + max(0s, device - last.device))
 }
 
-// This is for when no drum is running.
+// This is for when nothing is being timed.
 pub fn follow_device() {
   _ = Storage.set(:local, reading_key, none)
   resume()
