@@ -132,3 +132,19 @@ test "each machine that needs the operator is named, for its own reason" {
   pass(10m)
   expect alarms(tab) == [call, "Time is up at Washer 2."]
 }
+
+test "correcting the first dose doesn't wipe out its stand, and a dose that's undone has none" {
+  set_time_limit(120s)
+  tab = load_washer(recipe: "Dark rinse wash", is_practice: false)
+  for label in ["Filled", "Added"] { press(tab, label) }
+  pass(1h - 1s)
+  press(tab, "Undo last step")
+  pass(20m)
+  expect alarms(tab) == []
+
+  tab.reload()
+  press(tab, "Added")
+  expect alarms(tab) == [call]
+  expect finish(tab)
+    == ["With deviations", "1. Desize · The jeans stood 60:02, over the limit of 10 min."]
+}
