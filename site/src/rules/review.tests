@@ -1,3 +1,4 @@
+import json
 import ./batch { Ticket }
 import ./fixtures { small_job }
 import ./forecast { expected_action }
@@ -51,9 +52,9 @@ table Pause | length: Duration {
 type Step = Int where 0 <= it < 22
 
 // This follows the drum, and shares no code with the rules. Each run is on time, and each pause
-// comes before the step that it names.
+// comes before the step that it names. After a pause, the last step may be undone and taken again.
 test "a batch is to recipe just if its jeans never stood too long in chemicals" (
-  pauses: List<(Step, Pause)>,
+  pauses: List<(Step, Pause, Bool)>,
   dark_checks: (Bool, Bool),
   is_practice: Bool,
 ) {
@@ -65,10 +66,19 @@ test "a batch is to recipe just if its jeans never stood too long in chemicals" 
     if batch.seconds_left(now) is some(left) {
       now += 1s * left / (if is_practice { 60 } else { 1 })
       stood = 0s
-    } else if pauses.first_where(it => it.0 == batch.journal.size) is some((_, pause)) {
+    } else if pauses.first_where(it => it.0 == batch.journal.size)
+        is some((_, pause, is_corrected)) {
       now += pause.length
       if has_chemicals { stood += pause.length }
       longest = max(longest, stood)
+      if is_corrected
+          and batch.can_undo()
+          and batch.journal.last()?.action is some(last)
+          and last is not :drained {
+        batch.undo()
+        batch.record(last, now)
+        expect json.try_decode<Batch>(json.encode(batch)) == batch
+      }
     }
 
     if expected is :dosed(_) { has_chemicals = true }
