@@ -15,10 +15,14 @@ pub data Ticket {
 
 pub data Entry { action: Action, at: Moment }
 
+// A bath's first dose that was taken back, as it is to correct the amount.
+pub data UndoneDose { cycle: Size, dosed: Moment, undone: Moment }
+
 pub type Batch {
   pub readonly ticket: Ticket,
   pub readonly wash: Wash,
   pub readonly journal: List<Entry> = [],
+  pub readonly undone_doses: List<UndoneDose> = [],
   pub remarks: Text = "",
 }
   // The wash is just what the journal leads to.
@@ -70,6 +74,7 @@ pub fn Batch.new(ticket: Ticket, job: Job) -> Batch {
 pub fn Batch.record(edit self, action: Action, at: Moment) {
   claim succeeds == is_in_turn(old @wash.stage, action)
   claim if succeeds { @journal == old @journal + [Entry { action, at }] }
+  claim @undone_doses == old @undone_doses
   claim if fails { identical(self, old self) }
 
   @wash.apply(action, at)
@@ -82,7 +87,7 @@ pub fn Batch.can_undo(self) -> Bool {
   not @wash.is_over() and last.action is not :started | :stopped
 }
 
-pub fn Batch.undo(edit self) {
+pub fn Batch.undo(edit self, at: Moment) {
   claim succeeds == (old self).can_undo()
   claim never panics except [residue.Residue.add]
   claim if fails { identical(self, old self) }
@@ -92,14 +97,26 @@ pub fn Batch.undo(edit self) {
 
   claim @wash.runs == old @wash.runs and @remarks == old @remarks
 
+  // The time of a stand that's taken back is kept.
+  claim if (old @wash).standing() is some(stand) and @wash.standing() is none and at > stand.began {
+    @undone_doses
+      == old @undone_doses + [UndoneDose { cycle: stand.cycle, dosed: stand.began, undone: at }]
+  } else {
+    @undone_doses == old @undone_doses
+  }
+
   // A batch that has ended is never opened again.
   claim if (old @wash).is_over() { fails }
 
   if not @can_undo() { fail OutOfTurn {} }
 
+  was_standing = @wash.standing()
   var saved = @stand_in()
   saved.journal.pop()
   self = Batch.from_stand_in(saved) else panic("these steps have been taken once already")
+  if was_standing is some(stand) and @wash.standing() is none and at > stand.began {
+    @undone_doses.push(UndoneDose { cycle: stand.cycle, dosed: stand.began, undone: at })
+  }
 }
 
 pub fn Batch.is_in(self, machine_id: Int) -> Bool {
@@ -137,9 +154,19 @@ pub fn Batch.is_due(self, now: Moment) -> Bool {
   @seconds_left(now) is some(left) and left <= 0
 }
 
-// Stands go by real time, even in practice.
+// Stands go by real time, even in practice. A dose that's entered again carries on from the time
+// that it had stood when it was undone.
 pub fn Batch.seconds_stood(self, stand: Stand, now: Moment) -> Int {
-  max(0, ((stand.ended else now) - stand.began).seconds())
+  max(0, ((stand.ended else now) - stand.began + @time_undone(stand)).seconds())
+}
+
+pub fn Batch.time_undone(self, stand: Stand) -> Duration {
+  var time = 0s
+  for dose in @undone_doses {
+    if stand.follows_dose and dose.cycle == stand.cycle { time += dose.undone - dose.dosed }
+  }
+
+  time
 }
 
 pub fn Batch.is_too_long(self, stand: Stand, now: Moment) -> Bool {
@@ -159,6 +186,7 @@ pub data SavedBatch {
   journal: List<Entry>,
   remarks: Text,
   edition: Edition = :first,
+  undone_doses: List<UndoneDose> = [],
 }
 
 pub SavedBatch is Json { omits_defaults = true }
@@ -175,6 +203,7 @@ pub Batch is StandIn {
       journal: @journal,
       remarks: @remarks,
       edition: @wash.edition,
+      undone_doses: @undone_doses,
     }
   }
 
@@ -185,6 +214,7 @@ pub Batch is StandIn {
         and batch.wash.job == saved.job
         and batch.wash.edition == saved.edition
         and batch.journal == saved.journal
+        and batch.undone_doses == saved.undone_doses
         and batch.remarks == saved.remarks
     }
 
@@ -193,6 +223,7 @@ pub Batch is StandIn {
       batch.record(entry.action, entry.at) catch _ { return none }
     }
 
+    batch.undone_doses = saved.undone_doses
     batch.remarks = saved.remarks
     batch
   }

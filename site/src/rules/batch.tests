@@ -31,8 +31,20 @@ test "a saved batch that skips a step isn't loaded" {
 
 test "undoing a dose takes its residue back too" {
   var batch = after([:filled, :dosed(9000)])
-  batch.undo()
+  batch.undo(loaded)
   expect batch == after([:filled])
+}
+
+test "an undone dose's time goes to its own bath's first stand, and to no other" {
+  var batch = after([:filled])
+  for minute in [0, 5] {
+    batch.record(:dosed(250), loaded + 1m * minute)
+    batch.undo(loaded + 1m * minute + 2m)
+  }
+
+  end = loaded + 1h
+  while expected_action(batch.wash) is some(action) { batch.record(action, end) }
+  expect batch.wash.stands.map(stand => batch.seconds_stood(stand, end)) == [240, 0, 0, 0]
 }
 
 test "a run can't be undone, and nor can the end of a batch" {
@@ -52,7 +64,7 @@ test "undoing and saving at every step changes nothing, though the shade stays d
     batch.record(action, at)
     expect json.try_decode<Batch>(json.encode(batch)) == batch
     if batch.can_undo() {
-      batch.undo()
+      batch.undo(at)
       expect batch == before
       batch.record(action, at)
       undone += 1

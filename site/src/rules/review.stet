@@ -42,7 +42,8 @@ spec fn is_on_time(batch: Batch, run: Run) -> Bool {
 
 spec fn is_brief(batch: Batch, stand: Stand) -> Bool {
   end = stand.ended else return true
-  end - stand.began < 1m * batch.wash.job.recipe.longest_stand_minutes + 1s
+  end - stand.began + batch.time_undone(stand)
+    < 1m * batch.wash.job.recipe.longest_stand_minutes + 1s
 }
 
 // The deviations in the bath at this position.

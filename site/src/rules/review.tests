@@ -75,7 +75,7 @@ test "a batch is to recipe just if its jeans never stood too long in chemicals" 
           and batch.can_undo()
           and batch.journal.last()?.action is some(last)
           and last is not :drained {
-        batch.undo()
+        batch.undo(now)
         batch.record(last, now)
         expect json.try_decode<Batch>(json.encode(batch)) == batch
       }

@@ -17,8 +17,9 @@ pub data OutOfTurn {}
 // A timed turn of the drum. `cycle` is its bath's position in `Wash.cycles`.
 pub data Run { cycle: Size, minutes: Minutes, started: Moment, stopped: Moment? = none }
 
-// A time that the jeans spent in chemicals, with the drum still.
-pub data Stand { cycle: Size, began: Moment, ended: Moment? = none }
+// A time that the jeans spent in chemicals, with the drum still. It follows either a bath's first
+// dose or a stop.
+pub data Stand { cycle: Size, follows_dose: Bool, began: Moment, ended: Moment? = none }
 
 // How a piece from the drum compares with the approved sample.
 pub type Shade = too_dark | matches | too_light
@@ -271,8 +272,10 @@ spec fn has_timed_stands(was: Wash, now: Wash, at: Moment) -> Bool {
     is_still_in_chemicals(was.stage, was.cycles),
     is_still_in_chemicals(now.stage, now.cycles),
   ) {
-    (false, true) =>
-      now.stands == was.stands + [Stand { cycle: max(was.cycles.size - 1, 0), began: at }]
+    (false, true) => now.stands
+      == was.stands + [
+        Stand { cycle: max(was.cycles.size - 1, 0), follows_dose: was.stage is :dose, began: at },
+      ]
     (true, false) => was.stands.last() is some(stand)
       and now.stands == was.stands.with_item_at(was.stands.size - 1, Stand { ..stand, ended: at })
     else => now.stands == was.stands
@@ -344,10 +347,12 @@ fn Wash.dose(edit self, grams: Grams, at: Moment) {
   require @stage is :dose
 
   edit cycle = @cycles[@cycles.size - 1]
-  is_first = cycle.grams.is_empty()
+  is_first_dose = cycle.grams.is_empty()
   cycle.add_dose(grams)
   @stage = dose_or_run(cycle)
-  if is_first { begin_stand(edit @stands, @edition, @cycles.size - 1, at) }
+  if is_first_dose and @edition is not :first {
+    @stands.push(Stand { cycle: @cycles.size - 1, follows_dose: true, began: at })
+  }
 }
 
 fn dose_or_run(cycle: Cycle) -> Stage {
@@ -368,7 +373,9 @@ fn Wash.stop(edit self, at: Moment) {
   @runs[@runs.size - 1].stopped = at
   bath = @cycles[@cycles.size - 1].bath
   @stage = if bath.has_shade_check { :shade } else { :drain }
-  if not bath.doses.is_empty() { begin_stand(edit @stands, @edition, @cycles.size - 1, at) }
+  if not bath.doses.is_empty() and @edition is not :first {
+    @stands.push(Stand { cycle: @cycles.size - 1, follows_dose: false, began: at })
+  }
 }
 
 fn Wash.judge(edit self, shade: Shade) {
@@ -394,10 +401,6 @@ fn Wash.drain(edit self, at: Moment) {
 fn Wash.abandon(edit self, at: Moment) {
   @stage = :abandoned
   end_stand(edit @stands, at)
-}
-
-fn begin_stand(edit stands: List<Stand>, edition: Edition, cycle: Size, at: Moment) {
-  if edition is not :first { stands.push(Stand { cycle, began: at }) }
 }
 
 fn end_stand(edit stands: List<Stand>, at: Moment) {

@@ -129,7 +129,7 @@ action move(seen: Batch, direction: Move) {
     if batch.journal != seen.journal { return }
     match direction {
       :forward(step) => batch.record(step, at)
-      :back => batch.undo()
+      :back => batch.undo(at)
     }
   })
 
