@@ -71,11 +71,32 @@ pub fn Batch.new(ticket: Ticket, job: Job) -> Batch {
   Batch { ticket, wash: Wash(job) }
 }
 
+// How many whole minutes a run in a bath with a shade check went over, if that was by more than a
+// real minute.
+spec fn minutes_run_late(wash: Wash, run: Run, is_practice: Bool) -> Int {
+  end = run.stopped else return 0
+  if wash.cycles.get(run.cycle)?.bath.has_shade_check != true { return 0 }
+
+  speed = if is_practice { 60 } else { 1 }
+  seconds_over = (end - run.started).ms() * speed / 1000 - run.minutes * 60
+  if seconds_over > 60 * speed { seconds_over / 60 } else { 0 }
+}
+
 pub fn Batch.record(edit self, action: Action, at: Moment) {
   claim succeeds == is_in_turn(old @wash.stage, action)
   claim if succeeds { @journal == old @journal + [Entry { action, at }] }
   claim @undone_doses == old @undone_doses
   claim if fails { identical(self, old self) }
+
+  // No extension is offered that would take the jeans past the recipe's maximum.
+  claim if succeeds
+      and action is :judged(_)
+      and @wash.stage is :ready(_)
+      and @wash.edition is not :first {
+    @wash.checks.sum(check => check.extra_minutes)
+        + @wash.runs.sum(run => minutes_run_late(@wash, run, @ticket.is_practice))
+      <= @wash.job.recipe.max_extension_minutes
+  }
 
   @wash.apply(action, at)
   @journal.push(Entry { action, at })
