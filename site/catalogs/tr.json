@@ -107,6 +107,7 @@
   "fresh: Fresh water": "Taze su",
   "compare: Dry a piece, and hold it beside the approved sample.": "Bir parçayı kurutup onaylı numuneyle karşılaştırın.",
   "used: Extensions so far: {used} of {most} min.": "Şimdiye kadarki uzatma: {used} / {most} dk.",
+  "run_late: Run late: {minutes} min.": "Geç durdurma: {minutes} dk.",
   "run_more: Run {minutes} min more": "{minutes} dk daha çalıştır",
   "no_time_left: No time left, so drain": "Süre kalmadı, boşalt",
   "then_drain: Drain": "Suyu boşalt",
@@ -199,6 +200,7 @@
   "loaded: Loaded": "Yükleme",
   "ended: Ended": "Bitiş",
   "minutes_of: {used} of {most} min": "{used} / {most} dk",
+  "minutes_and_late: {used} of {most} min, and {late} min run late": "{used} / {most} dk, ayrıca {late} dk geç durdurma",
   "remarks: Remarks": "Notlar",
   "supervisor: Supervisor": "Vardiya amiri",
   "title: Batch records": "Parti kayıtları",

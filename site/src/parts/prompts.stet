@@ -132,7 +132,7 @@ view RunningPrompt(batch: Batch, cycle: Cycle) {
   <progress
     aria-label={words.bath_name(cycle)}
     max={run.minutes * 60}
-    value={batch.seconds_run(run, batches.now)}
+    value={batch.wash.seconds_run(run, batches.now)}
   ></progress>
   if batch.is_due(batches.now) {
     <Done batch={batch} step={:stopped} label={:stopped}/>

@@ -8,6 +8,7 @@ import ./words
 table Say                    | text: Literal? {
   compare                    | `Dry a piece, and hold it beside the approved sample.`
   used(used: Int, most: Int) | `Extensions so far: {used} of {most} min.`
+  run_late(minutes: Int)     | `Run late: {minutes} min.`
   run_more(minutes: Int)     | `Run {minutes} min more`
   no_time_left               | `No time left, so drain`
   then_drain                 | `Drain`
@@ -22,6 +23,7 @@ pub view ShadePrompt(batch: Batch) {
 
   <p class="detail">
     "{say(:compare)} {say(:used(wash.extended_minutes(), wash.job.recipe.max_extension_minutes))}"
+    if wash.late_minutes() > 0 { " {say(:run_late(Int(wash.late_minutes())))}" }
   </p>
   <div class="swatches">
     for shade in Shade.all {

@@ -2,7 +2,7 @@
 import json { Json }
 import ./job { Job }
 import ./residue
-import ./wash { Action, Edition, OutOfTurn, Run, Stand, Wash, is_in_turn }
+import ./wash { Action, Edition, OutOfTurn, Run, Stand, Wash, is_in_turn, minutes_run_late }
 
 pub data Ticket {
   number: Int,
@@ -26,7 +26,8 @@ pub type Batch {
   pub remarks: Text = "",
 }
   // The wash is just what the journal leads to.
-  claim replayed(@wash.job, @wash.edition, @journal) == some(@wash)
+  claim replayed(@ticket, @wash.job, @wash.edition, @journal) == some(@wash)
+  claim @wash.is_practice == @ticket.is_practice
   // Nothing changes a batch's ticket, load, recipe or rules, or gives back minutes that were run.
   claim every method {
     @ticket == old @ticket
@@ -36,15 +37,15 @@ pub type Batch {
   }
 
 // This is none if the job doesn't fit, or a step is out of turn or overflows.
-spec fn replayed(job: Job, edition: Edition, journal: [Entry]) -> Wash? {
-  last = journal.last() else return unwashed(job, edition)
-  before = try replayed(job, edition, journal[..journal.size - 1])
+spec fn replayed(ticket: Ticket, job: Job, edition: Edition, journal: [Entry]) -> Wash? {
+  last = journal.last() else return unwashed(ticket, job, edition)
+  before = try replayed(ticket, job, edition, journal[..journal.size - 1])
   if stepped(before, last) returns some(wash) { return wash }
   none
 }
 
-fn unwashed(job: Job, edition: Edition) -> Wash? {
-  some(Wash(job, edition: edition)) catch _ { none }
+fn unwashed(ticket: Ticket, job: Job, edition: Edition) -> Wash? {
+  some(Wash(job, is_practice: ticket.is_practice, edition: edition)) catch _ { none }
 }
 
 fn stepped(take wash: Wash, entry: Entry) -> Wash? {
@@ -68,18 +69,7 @@ pub fn Batch.new(ticket: Ticket, job: Job) -> Batch {
   // Only a batch that was saved under the first rules can have them.
   claim if succeeds { result.wash.edition is :second }
 
-  Batch { ticket, wash: Wash(job) }
-}
-
-// How many whole minutes a run in a bath with a shade check went over, if that was by more than a
-// real minute.
-spec fn minutes_run_late(wash: Wash, run: Run, is_practice: Bool) -> Int {
-  end = run.stopped else return 0
-  if wash.cycles.get(run.cycle)?.bath.has_shade_check != true { return 0 }
-
-  speed = if is_practice { 60 } else { 1 }
-  seconds_over = (end - run.started).ms() * speed / 1000 - run.minutes * 60
-  if seconds_over > 60 * speed { seconds_over / 60 } else { 0 }
+  Batch { ticket, wash: Wash(job, is_practice: ticket.is_practice) }
 }
 
 pub fn Batch.record(edit self, action: Action, at: Moment) {
@@ -94,7 +84,7 @@ pub fn Batch.record(edit self, action: Action, at: Moment) {
       and @wash.stage is :ready(_)
       and @wash.edition is not :first {
     @wash.checks.sum(check => check.extra_minutes)
-        + @wash.runs.sum(run => minutes_run_late(@wash, run, @ticket.is_practice))
+        + @wash.runs.sum(run => minutes_run_late(@wash, run))
       <= @wash.job.recipe.max_extension_minutes
   }
 
@@ -148,21 +138,11 @@ pub fn Batch.ended(self) -> Moment? {
   if @wash.is_over() { @journal.last()?.at } else { none }
 }
 
-// In a practice batch, each second counts as a minute.
-pub fn Batch.seconds_in(self, time: Duration) -> Int {
-  time.ms() * (if @ticket.is_practice { 60 } else { 1 }) / 1000
-}
-
-pub fn Batch.seconds_run(self, run: Run, now: Moment) -> Int {
-  // The device's clock may have been set back.
-  max(0, @seconds_in((run.stopped else now) - run.started))
-}
-
 // This is none unless the drum is running, and negative once it should have been stopped.
 pub fn Batch.seconds_left(self, now: Moment) -> Int? {
   if @wash.stage is not :running { return none }
   run = try @wash.runs.last()
-  run.minutes * 60 - @seconds_run(run, now)
+  run.minutes * 60 - @wash.seconds_run(run, now)
 }
 
 pub fn Batch.is_due(self, now: Moment) -> Bool {
@@ -229,7 +209,8 @@ pub Batch is StandIn {
   }
 
   fn from_stand_in(take saved: SavedBatch) -> Batch? {
-    claim (result is none) == (replayed(saved.job, saved.edition, saved.journal) is none)
+    claim (result is none)
+      == (replayed(saved.ticket, saved.job, saved.edition, saved.journal) is none)
     claim if result is some(batch) {
       batch.ticket == saved.ticket
         and batch.wash.job == saved.job
@@ -239,7 +220,11 @@ pub Batch is StandIn {
         and batch.remarks == saved.remarks
     }
 
-    var batch = Batch { ticket: saved.ticket, wash: try unwashed(saved.job, saved.edition) }
+    var batch = Batch {
+      ticket: saved.ticket,
+      wash: try unwashed(saved.ticket, saved.job, saved.edition),
+    }
+
     for entry in saved.journal {
       batch.record(entry.action, entry.at) catch _ { return none }
     }

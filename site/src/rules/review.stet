@@ -4,9 +4,6 @@ import ./job { Grams, Job }
 import ./recipe { Bath }
 import ./wash { Run, Shade, Stand }
 
-// Nobody gets to the machine in the very second that its time is up.
-const allowed_overrun = 1m
-
 pub type Deviation =
   | dose(product: Text, asked: Int, added: Int)
   | time(minutes: Int, seconds_run: Int)
@@ -66,9 +63,9 @@ pub fn deviations(batch: Batch, position: Size) -> List<Deviation> {
       == (are_as_prompted(wash.job, cycle.bath, cycle.grams)
         and every earlier in runs[..done] { is_on_time(batch, earlier) })
 
-    seconds = batch.seconds_run(run, run.stopped else continue)
-    overrun = seconds - run.minutes * 60
-    if overrun < 0 or overrun > batch.seconds_in(allowed_overrun) {
+    end = run.stopped else continue
+    seconds = wash.seconds_run(run, end)
+    if seconds < run.minutes * 60 or wash.is_late(run, end) {
       found.push(:time(run.minutes, seconds))
     }
   }

@@ -5,6 +5,9 @@ import ./job { Grams, Job }
 import ./recipe { Allowance, Bath, Minutes, Substance, is_tracked }
 import ./residue
 
+// Nobody gets to the machine in the very second that its time is up.
+const allowed_overrun = 1m
+
 // What the operator is being asked to do.
 pub type Stage = fill | dose | ready(Minutes) | running | shade | drain | finished | abandoned
 
@@ -28,11 +31,12 @@ pub type Shade = too_dark | matches | too_light
 pub data ShadeCheck { cycle: Size, shade: Shade, extra_minutes: Allowance }
 
 // A wash keeps the rules that it was started under, so that a signed record never changes. The
-// first edition doesn't time stands.
+// first edition doesn't time stands, and lets a run be late for free.
 pub type Edition = first | second
 
 pub type Wash {
   pub readonly job: Job,
+  pub readonly is_practice: Bool,
   pub readonly edition: Edition,
   pub readonly stage: Stage = :fill,
   // Every bath that has begun, added rinses included.
@@ -176,11 +180,11 @@ pub spec fn is_in_turn(stage: Stage, action: Action) -> Bool {
   }
 }
 
-pub fn Wash.new(job: Job, edition: Edition = :second) -> Wash {
+pub fn Wash.new(job: Job, is_practice: Bool = false, edition: Edition = :second) -> Wash {
   claim succeeds == (job.misfit() is none)
 
   if job.misfit() is some(misfit) { fail misfit }
-  Wash { job, edition }
+  Wash { job, is_practice, edition }
 }
 
 pub fn Wash.is_over(self) -> Bool { @stage is :finished | :abandoned }
@@ -232,13 +236,55 @@ pub fn Wash.residue_before(self, position: Size, substance: Substance) -> Int? {
 
 pub fn Wash.extended_minutes(self) -> Int { @checks.sum(check => check.extra_minutes) }
 
+// In a practice batch, each second counts as a minute.
+pub fn Wash.seconds_in(self, time: Duration) -> Int {
+  time.ms() * (if @is_practice { 60 } else { 1 }) / 1000
+}
+
+pub fn Wash.seconds_run(self, run: Run, now: Moment) -> Int {
+  // The device's clock may have been set back.
+  max(0, @seconds_in((run.stopped else now) - run.started))
+}
+
+pub fn Wash.is_late(self, run: Run, now: Moment) -> Bool {
+  @seconds_run(run, now) - run.minutes * 60 > @seconds_in(allowed_overrun)
+}
+
+// How many whole minutes a run in a bath with a shade check went over, if that was by more than a
+// real minute.
+pub spec fn minutes_run_late(wash: Wash, run: Run) -> Int {
+  end = run.stopped else return 0
+  if wash.cycles.get(run.cycle)?.bath.has_shade_check != true { return 0 }
+
+  speed = if wash.is_practice { 60 } else { 1 }
+  seconds_over = (end - run.started).ms() * speed / 1000 - run.minutes * 60
+  if seconds_over > 60 * speed { seconds_over / 60 } else { 0 }
+}
+
+// The minutes that late runs have taken from the allowance. They may be more than it had.
+pub fn Wash.late_minutes(self) -> i128 {
+  claim result == if @edition is :first { 0 } else { @runs.sum(run => minutes_run_late(self, run)) }
+
+  if @edition is :first { return 0 }
+  var minutes: i128 = 0
+  for run in @runs {
+    if @cycles[run.cycle].bath.has_shade_check and run.stopped is some(end) and @is_late(run, end) {
+      minutes += @seconds_run(run, end) / 60 - run.minutes
+    }
+  }
+
+  minutes
+}
+
 // What a shade that's too dark would add now. The last extension is cut to what's left.
 pub fn Wash.next_extension(self) -> Allowance {
   spec usual = @job.recipe.extension_minutes
-  spec left = @job.recipe.max_extension_minutes - @checks.sum(check => check.extra_minutes)
-  claim result == if usual <= left { usual } else { left }
+  spec left =
+    @job.recipe.max_extension_minutes - @checks.sum(check => check.extra_minutes) - @late_minutes()
+  claim result == if usual <= left { usual } else if left > 0 { left } else { 0 }
 
-  min(@job.recipe.extension_minutes, @job.recipe.max_extension_minutes - @extended_minutes())
+  unused = @job.recipe.max_extension_minutes - @extended_minutes() - @late_minutes()
+  Int(min(@job.recipe.extension_minutes, max(0, unused)))
 }
 
 // What a step records is what the operator was told, or what he said that he did.
@@ -301,7 +347,7 @@ pub fn Wash.apply(edit self, action: Action, at: Moment) {
   // substance for a dose to overflow.
   claim succeeds == is_in_turn(old @stage, action)
   claim never panics except [residue.Residue.add]
-  claim @job == old @job and @edition == old @edition
+  claim @job == old @job and @is_practice == old @is_practice and @edition == old @edition
   claim if fails { identical(self, old self) }
   claim if succeeds { has_recorded(old self, self, action, at) }
   claim has_timed_stands(old self, self, at)
@@ -382,7 +428,8 @@ fn Wash.judge(edit self, shade: Shade) {
   require @stage is :shade
 
   // A dark shade always gets more time while there's any left, and no other shade does.
-  spec has_time_left = (old self).extended_minutes() < (old @job).recipe.max_extension_minutes
+  spec has_time_left = (old self).extended_minutes() + (old self).late_minutes()
+    < (old @job).recipe.max_extension_minutes
   claim (@stage is :ready(_)) == (shade is :too_dark and has_time_left)
 
   extra_minutes = if shade is :too_dark { @next_extension() } else { 0 }

@@ -67,3 +67,38 @@ test "two baths with shade checks share one allowance" {
   for action in first + to_shade_check { wash.apply(action, Moment.epoch()) }
   expect wash.next_extension() == 2
 }
+
+// The extensions that a dark shade gets, if its runs take these times and any others are on time.
+fn extensions(
+  times: [Duration],
+  is_practice: Bool = false,
+  edition: Edition = :second,
+) -> List<Int> {
+  var wash = Wash(small_job(), is_practice: is_practice, edition: edition), now = Moment.epoch()
+  for action in to_shade_check[..3] { wash.apply(action, now) }
+  while wash.stage is :ready(minutes) {
+    wash.apply(:started, now)
+    now += times.get(wash.checks.size) else (minutes * (if is_practice { 1s } else { 1m }))
+    for action in [Action.stopped, :judged(:too_dark)] { wash.apply(action, now) }
+  }
+
+  wash.runs[1..].map(run => Int(run.minutes))
+}
+
+test "each late run is rounded down alone, and an early stop gives nothing back" {
+  expect extensions([41m, 6m, 6m]) == [5, 5, 2]
+  expect extensions([41m + 1s]) == [5, 5, 1]
+  expect extensions([41m + 59s, 6m + 59s]) == [5, 5]
+  expect extensions([10m, 1m, 1m]) == [5, 5, 2]
+  expect extensions([10m, 8m]) == [5, 4]
+  expect extensions([each(52m, 1h * 24 * 365 * 1000)]) == []
+}
+
+test "a practice run is late after a real minute, and by the minutes that its timer shows" {
+  expect extensions([40s + 1m], is_practice: true) == [5, 5, 2]
+  expect extensions([41s + 1m], is_practice: true) == []
+}
+
+test "under the first rules, a late run uses up nothing" {
+  expect extensions([1h, 20m], edition: :first) == [5, 5, 2]
+}

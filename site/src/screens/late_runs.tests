@@ -20,3 +20,31 @@ test "an extension that runs 15 min late leaves no time for another" {
   expect finish(tab)[0] == "Off shade"
   expect extensions_on_record(tab) == "5 of 12 min, and 15 min run late"
 }
+
+test "a bath's own run uses up its whole minutes over, if it's late and has a shade check" {
+  set_time_limit(180s)
+  (desize, enzyme, minutes, shown) = each(
+    (30m, 41m, [5, 5, 2][..], "12 of 12 min"),
+    (15m, 43m + 59s, [5, 4][..], "9 of 12 min, and 3 min run late"),
+  )
+  tab = load_washer(is_practice: false)
+  wash_until(tab, "Run 15 min")
+  run(tab, length: desize)
+  wash_until(tab, "Run 40 min")
+  run(tab, length: enzyme)
+  expect stay_dark(tab) == minutes.map(it => "Run {it} min")
+  tab.visit("/records/1")
+  expect extensions_on_record(tab) == shown
+}
+
+test "a late run in one bath leaves less for the next, though its shade matched" {
+  set_time_limit(120s)
+  tab = load_washer(recipe: "Light bleach wash", is_practice: false)
+  wash_until(tab, "Run 40 min")
+  run(tab, length: 47m + 30s)
+  judge(tab, "matches")
+  wash_until(tab, "Check the shade")
+  expect stay_dark(tab) == ["Run 2 min"]
+  expect finish(tab)[0] == "Off shade"
+  expect extensions_on_record(tab) == "2 of 9 min, and 7 min run late"
+}

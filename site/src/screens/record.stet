@@ -10,6 +10,7 @@ import ../parts/words
 import ../rules/batch { Batch }
 import ../rules/review
 import ../rules/totals
+import ../rules/wash { Wash }
 import ../state/batches
 import ./layout { Layout, Missing }
 
@@ -27,6 +28,7 @@ table Say                          | text: Literal? {
   added_rinses                     | `Added rinses`
   extensions                       | `Extensions`
   minutes_of(used: Int, most: Int) | `{used} of {most} min`
+  minutes_and_late(used: Int, most: Int, late: Int) | `{used} of {most} min, and {late} min run late`
   remarks                          | `Remarks`
   supervisor                       | `Supervisor`
 }
@@ -94,11 +96,14 @@ view Facts(batch: Batch) {
     <Fact label={:ended} text={batch.ended().map(end => locale.date_time(end)) else ""}/>
     <Fact label={:fresh_water} text={units.liters(totals.fresh_liters(wash))}/>
     <Fact label={:added_rinses} text="{totals.added_rinses(wash)}"/>
-    <Fact
-      label={:extensions}
-      text={say(:minutes_of(wash.extended_minutes(), wash.job.recipe.max_extension_minutes))}
-    />
+    <Fact label={:extensions} text={allowance_used(wash)}/>
   </dl>
+}
+
+fn allowance_used(wash: Wash) -> Text {
+  (used, most) = (wash.extended_minutes(), wash.job.recipe.max_extension_minutes)
+  late = Int(wash.late_minutes())
+  say(if late > 0 { :minutes_and_late(used, most, late) } else { :minutes_of(used, most) })
 }
 
 view Fact(label: Say, text: Str) {
