@@ -3,7 +3,9 @@ import test_tabs { BrowserTab, css, open_tab, wait }
 import ../rules/batch { Ticket }
 import ../rules/fixtures { enzyme_bath, small_job }
 import ../rules/forecast { expected_action }
+import ../state/timing { DeviceClock }
 import ./operator { follow_until, judge, load_washer, press }
+import ./real_time { SkippingClock, finish, stay_dark, wash_until }
 
 with test_tabs
 
@@ -102,4 +104,21 @@ test "nothing on a printed record is cut off, however long the wash or its names
   expect not tab.overflows_horizontally(css("html, main, main div, main li"))
   expect tab.count(css("[data-substance=enzyme] .amount")) == baths
   expect tab.texts(css(".axis li")) == List.filled_by(baths, i => "{i + 1}")
+}
+
+test "a match after the bleach isn't off shade" with DeviceClock = SkippingClock {} {
+  set_time_limit(120s)
+  tab = load_washer(recipe: "Light bleach wash", is_practice: false)
+  wash_until(tab, "Check the shade")
+  expect stay_dark(tab).size == 3
+  expect finish(tab) == ["With deviations", "3. Enzyme wash · Last shade check: Too dark."]
+}
+
+test "too light after the bleach is off shade" with DeviceClock = SkippingClock {} {
+  set_time_limit(120s)
+  tab = load_washer(recipe: "Light bleach wash", is_practice: false)
+  wash_until(tab, "Run 12 min")
+  wash_until(tab, "Check the shade")
+  judge(tab, "too_light")
+  expect finish(tab) == ["Off shade", "6. Bleach · Last shade check: Too light."]
 }
