@@ -100,6 +100,11 @@ pub fn outcome(batch: Batch) -> Outcome {
   claim (result is :as_written)
     == (batch.wash.stage is :finished
       and every position in 0..batch.wash.cycles.size { kept_to_recipe(batch, position) })
+  claim if batch.wash.edition is not :first {
+    (result is :off_shade)
+      == (batch.wash.stage is :finished
+        and batch.wash.checks.last()?.shade is some(:too_dark | :too_light))
+  }
 
   if batch.wash.stage is :abandoned { return :abandoned }
   if batch.wash.stage is not :finished { return :in_progress }
