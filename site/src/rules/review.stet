@@ -110,8 +110,22 @@ pub fn outcome(batch: Batch) -> Outcome {
   if batch.wash.stage is not :finished { return :in_progress }
 
   var found = List<Deviation>()
-  for position in 0..batch.wash.cycles.size { found += deviations(batch, position) }
+  for position in 0..batch.wash.cycles.size {
+    invariant found.is_empty() == every earlier in 0..position { kept_to_recipe(batch, earlier) }
 
-  if found.any(deviation => deviation is :shade(_)) { return :off_shade }
+    found += deviations(batch, position)
+  }
+
+  // The very last check is also the last in its own bath, so it's a deviation if it didn't match.
+  prove if batch.wash.checks.last() is some(last) and last.shade != :matches {
+    not kept_to_recipe(batch, last.cycle)
+  }
+
+  is_off_shade = match batch.wash.edition {
+    :first => found.any(deviation => deviation is :shade(_))
+    :second => batch.wash.checks.last() is some(last) and last.shade != :matches
+  }
+
+  if is_off_shade { return :off_shade }
   if found.is_empty() { :as_written } else { :with_deviations }
 }

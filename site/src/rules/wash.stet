@@ -31,7 +31,8 @@ pub type Shade = too_dark | matches | too_light
 pub data ShadeCheck { cycle: Size, shade: Shade, extra_minutes: Allowance }
 
 // A wash keeps the rules that it was started under, so that a signed record never changes. The
-// first edition doesn't time stands, and lets a run be late for free.
+// first edition doesn't time stands, takes nothing from the allowance for a late run, and is off
+// shade if any bath ended so.
 pub type Edition = first | second
 
 pub type Wash {
