@@ -31,6 +31,7 @@
   "doses: Added": "Verilen",
   "bath: Bath": "Banyo",
   "water: Held + fresh": "Tutulan + taze",
+  "not_tracked: not tracked": "izlenmiyor",
   "residue: Residue at start": "Başlangıç kalıntısı",
   "runs: Runs": "Çalışma",
   "run: {length} of {minutes} min, from {start}": "{length} / {minutes} dk, başlangıç {start}",
@@ -119,7 +120,6 @@
   "added_rinse: Added rinse": "Ek durulama",
   "batch: Batch {number}": "Parti {number}",
   "practice_batch: Practice batch {number}": "Deneme partisi {number}",
-  "not_tracked: not tracked": "izlenmiyor",
   "enzyme: Enzyme": "Enzim",
   "alkali: Alkali": "Alkali",
   "acid: Acid": "Asit",

@@ -11,6 +11,7 @@ table Say                                      | text: Literal? {
   bath                                         | `Bath`
   water                                        | `Held + fresh`
   residue                                      | `Residue at start`
+  not_tracked                                  | `not tracked`
   doses                                        | `Added`
   runs                                         | `Runs`
   run(start: Text, length: Text, minutes: Int) | `{length} of {minutes} min, from {start}`
@@ -55,9 +56,10 @@ view Cell(batch: Batch, position: Size, field: Str) {
       }
       "water" => "{units.liters(cycle.before.liters)} + {units.liters(cycle.fresh_liters)}"
       "residue" => for i, limit in cycle.bath.limits key i {
-        amount = batch.wash.residue_before(position, limit.substance)
+        residue = batch.wash.residue_before(position, limit.substance)
+        amount = residue.map(it => locale.number(it)) else say(:not_tracked)
         <div>
-          "{words.substance(limit.substance)} {words.residue(amount)} ≤ {units.mg_per_kg(limit.mg_per_kg)}"
+          "{words.substance(limit.substance)} {amount} ≤ {units.mg_per_kg(limit.mg_per_kg)}"
         </div>
       }
       "doses" => for i, grams in cycle.grams key i {

@@ -57,10 +57,14 @@ pub view ResidueChart(plan: Wash, drained: Int) {
 
 view Bar(point: Point, top: Int, is_ahead: Bool) {
   // A 0 under a limit would say that the limit had been met.
-  amount: Int? = if point.is_tracked or point.limit is none { point.mg_per_kg } else { none }
+  amount = if point.is_tracked or point.limit is none {
+    locale.number(point.mg_per_kg)
+  } else {
+    "–"
+  }
 
   <li class="point" class.over={point.is_over()} class.ahead={is_ahead}>
-    <span class="amount">{words.residue(amount)}</span>
+    <span class="amount">{amount}</span>
     <div class="plot">
       <div class="bar" style.height="{percent(point.mg_per_kg, top)}%"></div>
       if point.limit is some(limit) {

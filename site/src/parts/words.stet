@@ -13,7 +13,6 @@ table Say                      | text: Literal? {
   spin                         | `spin`
   batch(number: Text)          | `Batch {number}`
   practice_batch(number: Text) | `Practice batch {number}`
-  not_tracked                  | `not tracked`
   enzyme                       | `Enzyme`
   alkali                       | `Alkali`
   acid                         | `Acid`
@@ -63,9 +62,6 @@ pub fn substance(kind: Substance) -> Text {
     :detergent => :detergent
   })
 }
-
-// `mg_per_kg` is none if no product counts toward it.
-pub fn residue(mg_per_kg: Int?) -> Text { locale.number(mg_per_kg else return say(:not_tracked)) }
 
 pub fn shade(verdict: Shade) -> Text {
   say(match verdict {

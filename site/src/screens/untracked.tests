@@ -157,6 +157,5 @@ test "every screen tells a limit that a product counts toward from one that none
     "{names[first]} 400 ≤ 5,000 mg/kg",
     "{names[absent]} not tracked ≤ 5,000 mg/kg",
   ]
-  expect tab.texts(css("[data-substance={all[last].name}] li"))
-    == ["not tracked ≤5,000", "0", "2,000"]
+  expect tab.texts(css("[data-substance={all[last].name}] li")) == ["– ≤5,000", "0", "2,000"]
 }
