@@ -1,6 +1,6 @@
 // The files in golden/ are just as earlier releases saved them. A batch is loaded by taking its
 // steps again, so if one of these tests fails, a change has altered or lost records that people
-// have signed. Don't edit the files or the figures. Give the saved type a new version.
+// have signed. Don't edit the files or the figures. Give the rules a new edition.
 import test_tabs { BrowserTab, css, open_tab, wait }
 import ../screens/operator { follow_until, load_washer, press, prompt }
 import ../screens/real_time { SkippingClock, finish, pass }
