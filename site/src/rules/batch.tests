@@ -47,6 +47,14 @@ test "an undone dose's time goes to its own bath's first stand, and to no other"
   expect batch.wash.stands.map(stand => batch.seconds_stood(stand, end)) == [240, 0, 0, 0]
 }
 
+test "undoing a drain resumes its stand from the stop" {
+  var batch = after(to_running + [:stopped, :judged(:matches)])
+  batch.record(:drained, loaded + 1m)
+  expect not batch.is_standing_too_long(loaded + 11m)
+  batch.undo(loaded + 9m)
+  expect not batch.is_standing_too_long(loaded + 10m) and batch.is_standing_too_long(loaded + 11m)
+}
+
 test "a run can't be undone, and nor can the end of a batch" {
   expect not after([]).can_undo()
   expect not after(to_running).can_undo()
