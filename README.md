@@ -20,6 +20,15 @@ For a first look, press **Try a practice batch**, where each minute takes a seco
 
 Everything is saved in this browser as you go, and nowhere else, so print the records that you need to keep.
 
+### When the floor doesn't go as prompted
+
+The plan and the chart follow each of these at once, and expect the rest to go as prompted. A batch with any of them isn't "To recipe". A batch that was started before they came is offered none of them, and its rinses count however short they are.
+
+- **I filled a different amount** takes whole liters of fresh water. With the held water, the bath has to reach the machine's lowest level and 3 L for each kilogram, and not pass its highest level. That bath's per-liter doses and its drain go by the real bath. Any amount but the prompted one is a deviation.
+- **I added more** takes 1 to 30,000,000 g of one of the bath's products, as often as needed, from the bath's last dose until its drain. It counts toward the residue as that product's dose does, and changes no prompt in that bath, timer, allowance or stand. Each is a deviation, and has its own line on the record, with its time.
+- **A rinse is too short to count** if its runs come to less than half its own minutes. That goes for any bath with no doses. It takes no residue away, and leaves the usual water in the cloth. It isn't repeated, but rinses are added as the limits require. "Stop early" warns of it, and the record marks it.
+- **Rinse first** puts an "Extra rinse" before one of the recipe's own baths, with the settings of the recipe's added rinse. It can be chosen again afterward. It isn't counted among the added rinses, and is a deviation once it's filled.
+
 ## Limits
 
 - **Water is in whole liters, and doses in whole grams,** which is coarse for a sample load. 2.1 kg of cloth is taken to hold 3 L, so a residue of 191 mg/kg shows as 390. After a spin, 10 kg can show 2,000 for 2,021, and so miss a rinse. A dose of 0.2 g is prompted as 1 g.
@@ -27,7 +36,7 @@ Everything is saved in this browser as you go, and nowhere else, so print the re
 - **Residue is plain dilution.** Chemicals are taken to mix evenly, and never to react, be used up or cling to the fiber. It's a calculation, and not a measurement.
 - **There's one allowance for the whole batch,** even if two baths have shade checks.
 - **A batch isn't started if the browser can't save its number,** or can't read the other batches, since it could then write over one. The page says so.
-- **A dose can't be corrected once the timer has started.** An overdose that's noticed late brings no extra rinse, and can only go in the remarks.
+- **A fill or a dose can't be corrected once the timer has started, and nothing can be added to a bath that's been drained.** An overdose that's noticed before the drain goes in with "I added more". After it, there's only "Rinse first" and the remarks.
 - **There's no backup.** Nothing can be exported, so clearing the browser's data erases every recipe and record.
 - **Two tabs can clash.** Another tab sees a batch only once it's on disk. If a save fails, the other tabs change nothing until it succeeds or its tab is closed, and closing that tab loses its unsaved steps. They take half a second to notice. In that time, or while a save is under way, two tabs could load one machine, and if both change one batch, the later save wins. A batch's number is reserved at once, so two tabs could share one only by starting within a few milliseconds. Reload every tab after an update, since an older page drops what it doesn't know from any batch or recipe that it saves.
 - **A changed clock can lose or add time.** If it's set back while the page is closed or asleep, that much of the time away may not be counted. If it's set forward, that ends a run early, and can make it late or a stand too long.
@@ -84,7 +93,7 @@ No test covers opening offline. No native speaker has checked the Turkish.
 - **The last extension is cut to what's left,** and one that's stopped early counts in full. If the shade is still dark after that, or is too light, the wash goes on. The shade check and the record show all the minutes run late, even if they're more than was left.
 - **A practice run is late after a real minute,** and then by the minutes that its timer shows. So 61 seconds late uses up 61 minutes.
 - **A recipe's longest stand** is 1 to 240 minutes, and 10 unless it's changed. Standing uses no extension minutes.
-- **A deviation** is a different dose, a run that was stopped early or late, a stand that was too long, or a bath whose last shade check wasn't a match.
+- **A deviation** is an extra rinse, a different fill or dose, a further amount of a product, a run that was stopped early or late, a stand that was too long, or a bath whose last shade check wasn't a match.
 - **A batch keeps the rules that it began under.** One from before stands were timed has no stands, loses no minutes for a late run, and is "Off shade" if any bath ended so.
 - **Undo** goes back as far as the last start or stop of the timer. Two presses within half a second count as one. Undoing a bath's first dose pauses its stand, which carries on when the dose is entered again. Undoing a drain resumes the stand as if it had never ended.
 - **A batch keeps its own copy** of its recipe and machine. If two tabs edit the same recipe or machine, the second to save is asked before it replaces the first's change.
