@@ -2,8 +2,8 @@
 // steps again, so if one of these tests fails, a change has altered or lost records that people
 // have signed. Don't edit the files or the figures. Give the rules a new edition.
 import test_tabs { BrowserTab, css, open_tab, wait }
-import ../screens/operator { follow_until, load_washer, press, prompt }
-import ../screens/real_time { SkippingClock, finish, pass }
+import ../screens/operator { follow, follow_until, load_washer, press, prompt }
+import ../screens/real_time { SkippingClock, finish, pass, run }
 import ./timing { DeviceClock }
 
 with test_tabs
@@ -170,4 +170,49 @@ test "a record that was signed under the first rules keeps its outcome" {
   tab.visit("/records/3")
   expect tab.texts(css(".badge, .deviations p"))
     == ["Off shade", "3. Enzyme wash · Last shade check: Too dark."]
+}
+
+// These were saved when every rinse counted, and before a batch could be told of a different fill,
+// more of a product or an extra rinse.
+const short_rinses: [u8] = embed "golden/short_rinses.json"
+const at_the_bleach: [u8] = embed "golden/at_the_bleach.json"
+
+fn open_old_batch(saved: [u8], address: Str) -> BrowserTab {
+  tab = open_tab("/")
+  tab.store_file("batches/1", saved)
+  tab.visit(address)
+  tab
+}
+
+test "two rinses of 0:36 still count in a record that was signed under the second rules" {
+  tab = open_old_batch(short_rinses, "/records/1")
+  expect tab.texts(css(".badge, .deviations p")) == [
+    "With deviations",
+    "7. Added rinse · The drum ran 0:36, in place of 3 min.",
+    "8. Added rinse · The drum ran 0:36, in place of 3 min.",
+  ]
+  expect tab.texts(css(".facts dd"))[7..] == ["6,480 L", "7", "0 of 9 min"]
+  rows = tab.texts(css("tbody tr"))
+  expect rows.size == 12
+  expect rows[6..9] == [
+    "7. Added rinse 1:8 · 30 °C · 3 min 80 L + 560 L 0:36 of 3 min, from 10:16 AM",
+    "8. Added rinse 1:8 · 30 °C · 3 min 80 L + 560 L 0:36 of 3 min, from 10:17 AM",
+    "9. Neutralize 1:8 · 40 °C · 10 min 80 L + 560 L Chlorine 235 ≤ 500 mg/kg"
+      + " Sodium metabisulfite 1,280 g 10:00 of 10 min, from 10:17 AM",
+  ]
+}
+
+test "a batch left at the bleach's fill gets no new buttons" with DeviceClock = SkippingClock {} {
+  set_time_limit(120s)
+  tab = open_old_batch(at_the_bleach, "/batches/1")
+  pass(2h)
+  expect prompt(tab) == "Fill 720 L"
+  var offered = Set<Text>()
+  while prompt(tab) != "Unload" {
+    for label in tab.texts(css(".prompt button.quiet")) { offered.add(label) }
+    if prompt(tab).starts_with("Run") { run(tab) } else { follow(tab) }
+  }
+
+  expect offered == Set.of(["I added a different amount"])
+  expect finish(tab) == ["To recipe", "None recorded."]
 }
