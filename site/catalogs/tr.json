@@ -37,6 +37,9 @@
   "run: {length} of {minutes} min, from {start}": "{length} / {minutes} dk, başlangıç {start}",
   "unfinished_run: from {start}, with no stop recorded": "başlangıç {start}, duruş kaydı yok",
   "shade: Shade: {verdict}": "Renk: {verdict}",
+  "other_fill: I filled a different amount": "Farklı miktar su aldım",
+  "fresh_liters: Liters of fresh water": "Alınan taze su (L)",
+  "fill_range: Enter {least, number} to {most, number} L, in whole liters.": "{least, number} ile {most, number} L arasında, tam litre olarak girin.",
   "other_amount: I added a different amount": "Farklı miktar verdim",
   "grams_added: Grams added": "Verilen miktar (g)",
   "rinses_follow: The residue and the rinses are worked out from what really went in.": "Kalıntı ve durulamalar, gerçekten verilen miktara göre hesaplanır.",
@@ -75,6 +78,7 @@
   "pickups_swapped: A spin can’t leave more water than a drain.": "Sıkma, boşaltmadan daha çok su bırakamaz.",
   "title: Deviations": "Sapmalar",
   "shade: Last shade check: {verdict}.": "Son renk kontrolü: {verdict}.",
+  "fill: The fresh water was {filled}, in place of {asked}.": "Taze su, {asked} yerine {filled} alındı.",
   "dose: {product} was {added}, in place of {asked}.": "{product}, {asked} yerine {added} verildi.",
   "in_progress: In the machine": "Makinede",
   "as_written: To recipe": "Reçeteye uygun",

@@ -6,20 +6,62 @@ import ../rules/batch { Batch }
 import ../rules/job { Grams }
 import ../state/batches
 
-table Say         | text: Literal? {
-  other_amount    | `I added a different amount`
-  grams_added     | `Grams added`
-  rinses_follow   | `The residue and the rinses are worked out from what really went in.`
-  record          | `Record it`
-  cancel          | `Cancel`
-  undo            | `Undo last step`
-  abandon         | `Abandon batch`
-  ask_to_abandon  | `Abandon this batch?`
-  abandon_detail  | `It can’t be resumed. Its record is kept, and the machine is shown as free.`
-  confirm_abandon | `Abandon`
+table Say                           | text: Literal? {
+  other_fill                        | `I filled a different amount`
+  fresh_liters                      | `Liters of fresh water`
+  fill_range(least: Int, most: Int) | `Enter {least, number} to {most, number} L, in whole liters.`
+  other_amount                      | `I added a different amount`
+  grams_added                       | `Grams added`
+  rinses_follow                     | `The residue and the rinses are worked out from what really went in.`
+  record                            | `Record it`
+  cancel                            | `Cancel`
+  undo                              | `Undo last step`
+  abandon                           | `Abandon batch`
+  ask_to_abandon                    | `Abandon this batch?`
+  abandon_detail                    | `It can’t be resumed. Its record is kept, and the machine is shown as free.`
+  confirm_abandon                   | `Abandon`
 }
 
 Say is translated
+
+pub view OtherFill(batch: Batch, bath_name: Str) {
+  var is_open = false
+
+  if batch.wash.fill_range() is some((least, most)) {
+    <button class="large quiet" on.click={@is_open = true}>{say(:other_fill)}</button>
+    if @is_open {
+      <dialog.Dialog aria-label={bath_name} on.close={@is_open = false}>
+        <h2>{bath_name}</h2>
+        <FillForm batch={batch} least={least} most={most} on.cancel={@is_open = false}/>
+      </dialog.Dialog>
+    }
+  }
+}
+
+view FillForm(batch: Batch, least: Int, most: Int, on.cancel) {
+  var liters: Int? = none
+  var is_refused = false
+
+  fn record() {
+    if @liters is some(liters) and batch.wash.can_fill_with(liters) {
+      batches.take_step(batch, :filled_with(liters))
+    } else {
+      @is_refused = true
+    }
+  }
+
+  // Even what isn't a number is refused with the range, and not in the browser's own words.
+  <form novalidate on.submit={record()}>
+    <label>
+      {say(:fresh_liters)}
+      <input inputmode="numeric" autocomplete="off" autofocus value={edit @liters}/>
+    </label>
+    if @is_refused {
+      <p class="alert danger" role="alert">{say(:fill_range(least, most))}</p>
+    }
+    <RecordOrCancel on.cancel={on.cancel()}/>
+  </form>
+}
 
 pub view OtherAmount(batch: Batch, product: Str) {
   var is_open = false
@@ -34,14 +76,18 @@ pub view OtherAmount(batch: Batch, product: Str) {
         <label>
           {say(:grams_added)} <input name="grams" inputmode="numeric" autocomplete="off" autofocus/>
         </label>
-        <p class="muted">{say(:rinses_follow)}</p>
-        <footer>
-          <button type="button" on.click={@is_open = false}>{say(:cancel)}</button>
-          <button class="primary">{say(:record)}</button>
-        </footer>
+        <RecordOrCancel on.cancel={@is_open = false}/>
       </form>
     </dialog.Dialog>
   }
+}
+
+view RecordOrCancel(on.cancel) {
+  <p class="muted">{say(:rinses_follow)}</p>
+  <footer>
+    <button type="button" on.click={on.cancel()}>{say(:cancel)}</button>
+    <button class="primary">{say(:record)}</button>
+  </footer>
 }
 
 pub view UndoAndAbandon(batch: Batch) {

@@ -25,7 +25,7 @@ pub fn instruction(batch: Batch, now: Moment) -> Text {
     :fill => say(:fill(units.liters(cycle.fresh_liters)))
     :dose => {
       dose = cycle.next_dose() else panic("a wash asks only for doses that are left")
-      say(:dose(units.grams(wash.job.dose_grams(cycle.bath, dose))))
+      say(:dose(units.grams(wash.job.dose_grams(cycle.liters(), dose))))
     }
     :ready(minutes) => say(:run(units.minutes(minutes)))
     :running => {

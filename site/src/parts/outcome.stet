@@ -13,6 +13,7 @@ table Say                                       | text: Literal? {
   abandoned                                     | `Abandoned`
   title                                         | `Deviations`
   no_deviations                                 | `None recorded.`
+  fill(filled: Text, asked: Text)               | `The fresh water was {filled}, in place of {asked}.`
   dose(product: Text, added: Text, asked: Text) | `{product} was {added}, in place of {asked}.`
   time(length: Text, minutes: Int)              | `The drum ran {length}, in place of {minutes} min.`
   stand(length: Text, minutes: Int)             | `The jeans stood {length}, over the limit of {minutes} min.`
@@ -65,6 +66,7 @@ fn deviation_lines(batch: Batch) -> List<Text> {
 
 fn describe(deviation: Deviation) -> Text {
   match deviation {
+    :fill(asked, filled) => say(:fill(units.liters(filled), units.liters(asked)))
     :dose(product, asked, added) => say(:dose(product, units.grams(added), units.grams(asked)))
     :time(minutes, seconds_run) => say(:time(units.stopwatch(seconds_run), minutes))
     :stand(minutes, seconds_stood) => say(:stand(units.stopwatch(seconds_stood), minutes))

@@ -5,7 +5,7 @@ import ../rules/batch { Batch }
 import ../rules/cycle { Cycle }
 import ../rules/wash { Action }
 import ../state/batches
-import ./corrections { OtherAmount }
+import ./corrections { OtherAmount, OtherFill }
 import ./shade { ShadePrompt, ShadeWarning }
 import ./units
 import ./words
@@ -95,20 +95,22 @@ view FillPrompt(batch: Batch, cycle: Cycle) {
       </p>
     }
   }
-  <Done batch={batch} step={:filled} label={:filled}/>
+  <Done batch={batch} step={:filled} label={:filled}>
+    <OtherFill batch={batch} bath_name={words.bath_name(cycle)}/>
+  </Done>
 }
 
 view DosePrompt(batch: Batch, cycle: Cycle) {
   job = batch.wash.job
   dose = cycle.next_dose() else return
   base = match dose.basis {
-    :per_liter => units.liters(job.bath_liters(cycle.bath))
+    :per_liter => units.liters(cycle.liters())
     :per_kg => units.kg(job.kg)
   }
 
   <p class="product">{dose.product}</p>
   <p class="detail">"{units.rate(dose)} × {base}"</p>
-  <Done batch={batch} step={:dosed(job.dose_grams(cycle.bath, dose))} label={:added}>
+  <Done batch={batch} step={:dosed(job.dose_grams(cycle.liters(), dose))} label={:added}>
     <OtherAmount batch={batch} product={dose.product}/>
   </Done>
 }

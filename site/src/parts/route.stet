@@ -16,7 +16,7 @@ Say is translated
 
 // `current` is the position of the bath that the operator has reached, if the wash has begun.
 pub view Route(plan: Wash, current: Int? = none) {
-  live largest = plan.cycles.map(cycle => plan.job.bath_liters(cycle.bath)).max() else 1
+  live largest = plan.cycles.map(cycle => cycle.liters()).max() else 1
 
   <div class="card stack">
     <div class="row">

@@ -66,14 +66,14 @@ pub fn Batch.new(ticket: Ticket, job: Job) -> Batch {
     result.ticket == ticket and result.wash.job == job and result.journal.is_empty()
   }
 
-  // Only a batch that was saved under the first rules can have them.
-  claim if succeeds { result.wash.edition is :second }
+  // Only a batch that was saved under earlier rules can have them.
+  claim if succeeds { result.wash.edition is :third }
 
   Batch { ticket, wash: Wash(job, is_practice: ticket.is_practice) }
 }
 
 pub fn Batch.record(edit self, action: Action, at: Moment) {
-  claim succeeds == is_in_turn(old @wash.stage, action)
+  claim succeeds == is_in_turn(old @wash, action)
   claim if succeeds { @journal == old @journal + [Entry { action, at }] }
   claim @undone_doses == old @undone_doses
   claim if fails { identical(self, old self) }

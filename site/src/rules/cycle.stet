@@ -1,7 +1,7 @@
 // One bath as it's run, from its fill to its drain.
 import ./job { Grams, Job }
 import ./recipe { Bath, Dose, Limit, Substance }
-import ./residue { Residue }
+import ./residue { Liters, Residue }
 
 // The water and the chemicals that are in the drum, cloth included.
 pub data Contents { liters: Int, residue: Residue }
@@ -45,6 +45,15 @@ pub fn Cycle.fill(job: Job, wanted: Bath, cloth: Contents) -> Cycle {
     after: Contents { liters, residue: cloth.residue },
   }
 }
+
+// The same bath, if this much fresh water went in.
+pub fn Cycle.filled_with(self, fresh_liters: Int) -> Cycle {
+  liters = @before.liters + fresh_liters
+  Cycle { ..self, fresh_liters, after: Contents { ..@after, liters } }
+}
+
+// All the water that the bath really had.
+pub fn Cycle.liters(self) -> Int { @before.liters + @fresh_liters }
 
 // Claims use this in place of `is_drained`, since its sum can't overflow.
 pub spec fn was_drained(cycle: Cycle) -> Bool {
@@ -96,20 +105,19 @@ pub fn Cycle.add_dose(edit self, grams: Grams) {
 }
 
 pub fn Cycle.drain(edit self, job: Job) {
-  require @after.liters == job.bath_liters(@bath)
+  require job.least_liters() <= @after.liters <= job.machine.max_liters
   claim @after.liters == job.held_liters(@bath)
-  claim @after.residue == (old self).after.residue.drained(@after.liters, job.bath_liters(@bath))
+  claim @after.residue == (old self).after.residue.drained(@after.liters, old @after.liters)
 
   held = job.held_liters(@bath)
   @after = Contents { liters: held, residue: @after.residue.drained(held, @after.liters) }
 }
 
 // Nobody is left rinsing forever: a rinse takes away at least a quarter of whatever is over a
-// limit.
-pub proof fn rinsing_gets_there(job: Job, residue: Residue, limit: Limit) {
-  require residue.exceeds(limit, job.kg)
+// limit, even with the least water that's allowed.
+pub proof fn rinsing_gets_there(job: Job, residue: Residue, limit: Limit, liters: Liters) {
+  require residue.exceeds(limit, job.kg) and liters >= job.least_liters()
 
-  spec rinse = job.recipe.rinse.bath()
-  spec left = residue.drained(job.held_liters(rinse), job.bath_liters(rinse))
+  spec left = residue.drained(job.held_liters(job.recipe.rinse.bath()), liters)
   claim 4 * left.amount(limit.substance) <= 3 * residue.amount(limit.substance)
 }

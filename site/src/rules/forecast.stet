@@ -5,18 +5,18 @@ import ./wash { Action, Wash, is_in_turn }
 // The step that the wash is waiting for, if doses are as prompted and the shade matches.
 pub fn expected_action(wash: Wash) -> Action? {
   claim (result is none) == wash.is_over()
-  claim if result is some(action) { is_in_turn(wash.stage, action) and action is not :abandoned }
+  claim if result is some(action) { is_in_turn(wash, action) and action is not :abandoned }
   claim if result is some(:dosed(grams)) {
     wash.cycles.last() is some(cycle)
       and cycle.bath.doses.get(cycle.grams.size) is some(dose)
-      and grams == wash.job.dose_grams(cycle.bath, dose)
+      and grams == wash.job.dose_grams(wash.contents().liters, dose)
   }
 
   match wash.stage {
     :fill => :filled
     :dose => {
       cycle = try wash.current()
-      :dosed(wash.job.dose_grams(cycle.bath, try cycle.next_dose()))
+      :dosed(wash.job.dose_grams(cycle.liters(), try cycle.next_dose()))
     }
     :ready(_) => :started
     :running => :stopped

@@ -2,7 +2,7 @@ import ./fixtures { enzyme_bath, small_job, softener_bath }
 
 fn grams(job: Job) -> List<Grams> {
   bath = enzyme_bath()
-  bath.doses.map(dose => job.dose_grams(bath, dose))
+  bath.doses.map(dose => job.dose_grams(job.bath_liters(bath), dose))
 }
 
 test "water and both kinds of dose follow the load" {
@@ -31,4 +31,9 @@ test "a job has to fit its machine, rinses included" {
   var empty = small_job()
   empty.recipe.baths.clear()
   expect empty.misfit() == :no_baths
+}
+
+test "the smallest bath is 3 liters a kilogram, rounded up, or the machine's lowest level" {
+  expect small_job(kg: 66.6).least_liters() == 200
+  expect small_job(kg: 66.7).least_liters() == 201
 }

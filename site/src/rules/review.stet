@@ -1,10 +1,11 @@
 // Finds where a batch strayed from its recipe, for the supervisor who signs its record.
 import ./batch { Batch }
+import ./cycle { Cycle }
 import ./job { Grams, Job }
-import ./recipe { Bath }
 import ./wash { Run, Shade, Stand }
 
 pub type Deviation =
+  | fill(asked: Int, filled: Int)
   | dose(product: Text, asked: Int, added: Int)
   | time(minutes: Int, seconds_run: Int)
   | stand(most_minutes: Int, seconds_stood: Int)
@@ -12,21 +13,26 @@ pub type Deviation =
 
 pub type Outcome = in_progress | as_written | with_deviations | off_shade | abandoned
 
-// Whether each dose was as prompted, each run was on time, no stand was too long, and any last
-// shade check matched.
+// Whether the fill and each dose were as prompted, each run was on time, no stand was too long, and
+// any last shade check matched.
 spec fn kept_to_recipe(batch: Batch, position: Size) -> Bool {
   wash = batch.wash
   cycle = wash.cycles.get(position) else return false
   shade = wash.checks.last_where(it => it.cycle == position)?.shade
   shade is none | some(:matches)
-    and are_as_prompted(wash.job, cycle.bath, cycle.grams)
+    and began_as_prompted(wash.job, cycle)
+    and are_as_prompted(wash.job, cycle, cycle.grams)
     and every run in wash.runs { run.cycle != position or is_on_time(batch, run) }
     and every stand in wash.stands { stand.cycle != position or is_brief(batch, stand) }
 }
 
-spec fn are_as_prompted(job: Job, bath: Bath, grams: [Grams]) -> Bool {
+spec fn began_as_prompted(job: Job, cycle: Cycle) -> Bool {
+  cycle.before.liters + cycle.fresh_liters == job.bath_liters(cycle.bath)
+}
+
+spec fn are_as_prompted(job: Job, cycle: Cycle, grams: [Grams]) -> Bool {
   every i, added in grams {
-    bath.doses.get(i) is some(dose) and added == job.dose_grams(bath, dose)
+    cycle.bath.doses.get(i) is some(dose) and added == job.dose_grams(cycle.liters(), dose)
   }
 }
 
@@ -48,20 +54,12 @@ pub fn deviations(batch: Batch, position: Size) -> List<Deviation> {
   claim result.is_empty() == kept_to_recipe(batch, position)
 
   wash = batch.wash
-  cycle = wash.cycles[position]
-  var found = List<Deviation>()
-  for i, added in cycle.grams {
-    invariant found.is_empty() == are_as_prompted(wash.job, cycle.bath, cycle.grams[..i])
-
-    asked = wash.job.dose_grams(cycle.bath, cycle.bath.doses[i])
-    if added != asked { found.push(:dose(cycle.bath.doses[i].product, asked, added)) }
-  }
-
+  var found = other_amounts(wash.job, wash.cycles[position])
+  spec had_its_amounts = found.is_empty()
   runs = wash.runs.filter(it => it.cycle == position)
   for done, run in runs {
     invariant found.is_empty()
-      == (are_as_prompted(wash.job, cycle.bath, cycle.grams)
-        and every earlier in runs[..done] { is_on_time(batch, earlier) })
+      == (had_its_amounts and every earlier in runs[..done] { is_on_time(batch, earlier) })
 
     end = run.stopped else continue
     seconds = wash.seconds_run(run, end)
@@ -75,6 +73,25 @@ pub fn deviations(batch: Batch, position: Size) -> List<Deviation> {
   // A dark shade that an extension put right isn't a deviation.
   if wash.checks.last_where(it => it.cycle == position) is some(last) and last.shade != :matches {
     found.push(:shade(last.shade))
+  }
+
+  found
+}
+
+fn other_amounts(job: Job, cycle: Cycle) -> List<Deviation> {
+  claim result.is_empty()
+    == (began_as_prompted(job, cycle) and are_as_prompted(job, cycle, cycle.grams))
+
+  var found = List<Deviation>()
+  asked_liters = job.bath_liters(cycle.bath) - cycle.before.liters
+  if cycle.fresh_liters != asked_liters { found.push(:fill(asked_liters, cycle.fresh_liters)) }
+
+  for i, added in cycle.grams {
+    invariant found.is_empty()
+      == (began_as_prompted(job, cycle) and are_as_prompted(job, cycle, cycle.grams[..i]))
+
+    asked = job.dose_grams(cycle.liters(), cycle.bath.doses[i])
+    if added != asked { found.push(:dose(cycle.bath.doses[i].product, asked, added)) }
   }
 
   found
@@ -123,7 +140,7 @@ pub fn outcome(batch: Batch) -> Outcome {
 
   is_off_shade = match batch.wash.edition {
     :first => found.any(deviation => deviation is :shade(_))
-    :second => batch.wash.checks.last() is some(last) and last.shade != :matches
+    :second | :third => batch.wash.checks.last() is some(last) and last.shade != :matches
   }
 
   if is_off_shade { return :off_shade }

@@ -12,9 +12,17 @@ const allowed_overrun = 1m
 pub type Stage = fill | dose | ready(Minutes) | running | shade | drain | finished | abandoned
 
 // What the operator says has been done.
-pub type Action = filled | dosed(Grams) | started | stopped | judged(Shade) | drained | abandoned
+pub type Action =
+  | filled
+  | filled_with(fresh_liters: Int)
+  | dosed(Grams)
+  | started
+  | stopped
+  | judged(Shade)
+  | drained
+  | abandoned
 
-// The action isn't the one that was being asked for.
+// The action isn't one that's being offered.
 pub data OutOfTurn {}
 
 // A timed turn of the drum. `cycle` is its bath's position in `Wash.cycles`.
@@ -32,8 +40,8 @@ pub data ShadeCheck { cycle: Size, shade: Shade, extra_minutes: Allowance }
 
 // A wash keeps the rules that it was started under, so that a signed record never changes. The
 // first edition doesn't time stands, takes nothing from the allowance for a late run, and is off
-// shade if any bath ended so.
-pub type Edition = first | second
+// shade if any bath ended so. Only the third can be told of a different fill.
+pub type Edition = first | second | third
 
 pub type Wash {
   pub readonly job: Job,
@@ -62,7 +70,8 @@ pub type Wash {
   claim every cycle in @cycles { is_balanced(cycle) }
   // The water that the cloth brought counts toward the fill.
   claim every cycle in @cycles {
-    cycle.before.liters + cycle.fresh_liters == @job.bath_liters(cycle.bath)
+    liters = cycle.before.liters + cycle.fresh_liters
+    liters >= @job.least_liters() and (@edition is :third or liters == @job.bath_liters(cycle.bath))
   }
   // No fill is empty or negative, and none overflows the machine.
   claim every cycle in @cycles {
@@ -106,7 +115,7 @@ pub type Wash {
   claim if @stage is :fill { @baths_begun < @job.recipe.baths.size }
   claim if @stage is not :fill | :finished | :abandoned {
     @cycles.last() is some(cycle)
-      and cycle.after.liters == @job.bath_liters(cycle.bath)
+      and cycle.after.liters == cycle.before.liters + cycle.fresh_liters
       and has_reached(@stage, cycle, @cycles.size - 1, @runs, @checks)
   }
   claim every cycle in @cycles {
@@ -169,9 +178,12 @@ spec fn has_reached(
 }
 
 // Whether an action answers the prompt. A wash that isn't over can always be abandoned.
-pub spec fn is_in_turn(stage: Stage, action: Action) -> Bool {
+pub spec fn is_in_turn(wash: Wash, action: Action) -> Bool {
+  stage = wash.stage
   match action {
     :filled => stage is :fill
+    :filled_with(fresh_liters) =>
+      stage is :fill and wash.edition is :third and is_fit_fill(wash, fresh_liters)
     :dosed(_) => stage is :dose
     :started => stage is :ready(_)
     :stopped => stage is :running
@@ -181,7 +193,15 @@ pub spec fn is_in_turn(stage: Stage, action: Action) -> Bool {
   }
 }
 
-pub fn Wash.new(job: Job, is_practice: Bool = false, edition: Edition = :second) -> Wash {
+// With the held water, the bath is between the machine's levels, and has 3 liters for each
+// kilogram.
+spec fn is_fit_fill(wash: Wash, fresh_liters: Int) -> Bool {
+  liters = wash.contents().liters + fresh_liters
+  wash.job.machine.min_liters <= liters <= wash.job.machine.max_liters
+    and liters * 10 >= wash.job.kg.units * 3
+}
+
+pub fn Wash.new(job: Job, is_practice: Bool = false, edition: Edition = :third) -> Wash {
   claim succeeds == (job.misfit() is none)
 
   if job.misfit() is some(misfit) { fail misfit }
@@ -210,6 +230,22 @@ pub fn Wash.current(self) -> Cycle? {
 
   if @is_over() { return none }
   if @stage is :fill { Cycle.fill(@job, try @next_bath(), @contents()) } else { @cycles.last() }
+}
+
+// The least and the most fresh liters that the operator may say he filled, if he may say so now.
+pub fn Wash.fill_range(self) -> (Int, Int)? {
+  claim every liters: Int {
+    (result is some((least, most)) and least <= liters <= most)
+      == (@stage is :fill and @edition is :third and is_fit_fill(self, liters))
+  }
+
+  if @stage is not :fill or @edition is not :third { return none }
+  held = @contents().liters
+  (@job.least_liters() - held, @job.machine.max_liters - held)
+}
+
+pub fn Wash.can_fill_with(self, fresh_liters: Int) -> Bool {
+  @fill_range() is some((least, most)) and least <= fresh_liters <= most
 }
 
 // How many baths come before that one.
@@ -296,6 +332,10 @@ spec fn has_recorded(was: Wash, now: Wash, action: Action, at: Moment) -> Bool {
 
   match action {
     :filled => now.cycles == was.cycles + [told] and told.grams.is_empty()
+    :filled_with(fresh_liters) => now.cycles.last() is some(filled)
+      and now.cycles == was.cycles + [filled]
+      and filled == Cycle { ..told, fresh_liters, after: filled.after }
+      and filled.after.liters == was.contents().liters + fresh_liters
     :dosed(grams) => now.cycles.last() is some(dosed) and dosed.grams == told.grams + [grams]
     :started =>
       was.stage is :ready(minutes) and now.runs == was.runs + [Run { cycle, minutes, started: at }]
@@ -334,7 +374,7 @@ spec fn keeps_other_steps(was: Wash, now: Wash, action: Action) -> Bool {
   last = was.cycles.size - 1
   (now.runs == was.runs or action is :started | :stopped)
     and (now.checks == was.checks or action is :judged(_))
-    and (now.cycles.size == was.cycles.size or action is :filled)
+    and (now.cycles.size == was.cycles.size or action is :filled | :filled_with(_))
     and every i, cycle in was.cycles {
       now.cycles.get(i) is some(kept)
         and kept == Cycle { ..cycle, grams: kept.grams, after: kept.after }
@@ -346,7 +386,7 @@ spec fn keeps_other_steps(was: Wash, now: Wash, action: Action) -> Bool {
 pub fn Wash.apply(edit self, action: Action, at: Moment) {
   // The step that's asked for is accepted, and no other is. It takes over 9 million tonnes of one
   // substance for a dose to overflow.
-  claim succeeds == is_in_turn(old @stage, action)
+  claim succeeds == is_in_turn(old self, action)
   claim never panics except [residue.Residue.add]
   claim @job == old @job and @is_practice == old @is_practice and @edition == old @edition
   claim if fails { identical(self, old self) }
@@ -370,7 +410,8 @@ pub fn Wash.apply(edit self, action: Action, at: Moment) {
   }
 
   match (@stage, action) {
-    (:fill, :filled) => @fill()
+    (:fill, :filled) => @fill(none)
+    (:fill, :filled_with(liters)) if @can_fill_with(liters) => @fill(liters)
     (:dose, :dosed(grams)) => @dose(grams, at)
     (:ready(minutes), :started) => @start(minutes, at)
     (:running, :stopped) => @stop(at)
@@ -381,10 +422,12 @@ pub fn Wash.apply(edit self, action: Action, at: Moment) {
   }
 }
 
-fn Wash.fill(edit self) {
-  require @stage is :fill
+// `fresh_liters` is none for the prompted amount.
+fn Wash.fill(edit self, fresh_liters: Int?) {
+  require @stage is :fill and (fresh_liters is not some(liters) or @can_fill_with(liters))
 
-  cycle = Cycle.fill(@job, @job.recipe.baths[@baths_begun], @contents())
+  prompted = Cycle.fill(@job, @job.recipe.baths[@baths_begun], @contents())
+  cycle = prompted.filled_with(fresh_liters else prompted.fresh_liters)
   if not cycle.is_added_rinse { @baths_begun += 1 }
   @stage = dose_or_run(cycle)
   @cycles.push(cycle)

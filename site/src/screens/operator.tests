@@ -26,6 +26,17 @@ pub fn press(tab: BrowserTab, target: Str) {
 
 pub fn judge(tab: BrowserTab, shade: Str) { press(tab, css("[data-shade={shade}]")) }
 
+pub fn fill_with(tab: BrowserTab, liters: Str) {
+  tab.click("I filled a different amount")
+  tab.type("Liters of fresh water", liters)
+  press(tab, "Record it")
+}
+
+// The chart's figures for one substance, a bath at a time.
+pub fn charted(tab: BrowserTab, substance: Str) -> List<Text> {
+  tab.texts(css("[data-substance={substance}] .amount"))
+}
+
 // Does what a practice batch asks for, and finds that the shade matches.
 pub fn follow(tab: BrowserTab) {
   asked = prompt(tab)
