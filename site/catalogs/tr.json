@@ -34,6 +34,7 @@
   "not_tracked: not tracked": "izlenmiyor",
   "residue: Residue at start": "Başlangıç kalıntısı",
   "runs: Runs": "Çalışma",
+  "more_at: more, at {time}": "ilave, saat {time}",
   "run: {length} of {minutes} min, from {start}": "{length} / {minutes} dk, başlangıç {start}",
   "unfinished_run: from {start}, with no stop recorded": "başlangıç {start}, duruş kaydı yok",
   "shade: Shade: {verdict}": "Renk: {verdict}",
@@ -42,6 +43,9 @@
   "fill_range: Enter {least, number} to {most, number} L, in whole liters.": "{least, number} ile {most, number} L arasında, tam litre olarak girin.",
   "other_amount: I added a different amount": "Farklı miktar verdim",
   "grams_added: Grams added": "Verilen miktar (g)",
+  "added_more: I added more": "İlave ürün verdim",
+  "product: Product": "Ürün",
+  "more_grams: Further grams": "İlave miktar (g)",
   "rinses_follow: The residue and the rinses are worked out from what really went in.": "Kalıntı ve durulamalar, gerçekten verilen miktara göre hesaplanır.",
   "record: Record it": "Kaydet",
   "cancel: Cancel": "Vazgeç",
@@ -80,6 +84,7 @@
   "shade: Last shade check: {verdict}.": "Son renk kontrolü: {verdict}.",
   "fill: The fresh water was {filled}, in place of {asked}.": "Taze su, {asked} yerine {filled} alındı.",
   "dose: {product} was {added}, in place of {asked}.": "{product}, {asked} yerine {added} verildi.",
+  "top_up: {added} more of {product} was added, at {time}.": "{product}, {added} ilave verildi (saat {time}).",
   "in_progress: In the machine": "Makinede",
   "as_written: To recipe": "Reçeteye uygun",
   "with_deviations: With deviations": "Sapma var",
@@ -300,6 +305,7 @@
   "text: (what you haven't saved will be lost)": "(kaydetmedikleriniz kaybolur)",
   "text: Enter 1 to 1,000 kg.": "1 ile 1.000 kg arasında girin.",
   "text: Enter 0 to 30,000,000 grams.": "0 ile 30.000.000 gram arasında girin.",
+  "text: Enter 1 to 30,000,000 grams.": "1 ile 30.000.000 gram arasında girin.",
   "text: Enter 1 to 10,000 liters.": "1 ile 10.000 litre arasında girin.",
   "text: Enter 20 to 150%.": "%20 ile %150 arasında girin.",
   "text: Enter 3 to 30 liters per kg.": "Kg başına 3 ile 30 litre arasında girin.",

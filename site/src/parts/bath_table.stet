@@ -13,6 +13,7 @@ table Say                                      | text: Literal? {
   residue                                      | `Residue at start`
   not_tracked                                  | `not tracked`
   doses                                        | `Added`
+  more_at(time: Text) | `more, at {time}`
   runs                                         | `Runs`
   run(start: Text, length: Text, minutes: Int) | `{length} of {minutes} min, from {start}`
   unfinished_run(start: Text)                  | `from {start}, with no stop recorded`
@@ -62,8 +63,16 @@ view Cell(batch: Batch, position: Size, field: Str) {
           "{words.substance(limit.substance)} {amount} ≤ {units.mg_per_kg(limit.mg_per_kg)}"
         </div>
       }
-      "doses" => for i, grams in cycle.grams key i {
-        <div>"{cycle.bath.doses[i].product} " <b>{units.grams(grams)}</b></div>
+      "doses" => {
+        for i, grams in cycle.grams key i {
+          <div>"{cycle.bath.doses[i].product} " <b>{units.grams(grams)}</b></div>
+        }
+        for i, top_up in cycle.top_ups key i {
+          <div>
+            "{cycle.product_of(top_up)} " <b>{units.grams(top_up.grams)}</b>
+            " {say(:more_at(locale.moment_time(top_up.at)))}"
+          </div>
+        }
       }
       else => <Runs batch={batch} position={position}/>
     }

@@ -3,7 +3,7 @@ import icons { Icon }
 import messages
 import widgets/dialog
 import ../rules/batch { Batch }
-import ../rules/job { Grams }
+import ../rules/job { Grams, MoreGrams }
 import ../state/batches
 
 table Say                           | text: Literal? {
@@ -12,6 +12,9 @@ table Say                           | text: Literal? {
   fill_range(least: Int, most: Int) | `Enter {least, number} to {most, number} L, in whole liters.`
   other_amount                      | `I added a different amount`
   grams_added                       | `Grams added`
+  added_more | `I added more`
+  product | `Product`
+  more_grams | `Further grams`
   rinses_follow                     | `The residue and the rinses are worked out from what really went in.`
   record                            | `Record it`
   cancel                            | `Cancel`
@@ -76,6 +79,33 @@ pub view OtherAmount(batch: Batch, product: Str) {
         <label>
           {say(:grams_added)} <input name="grams" inputmode="numeric" autocomplete="off" autofocus/>
         </label>
+        <RecordOrCancel on.cancel={@is_open = false}/>
+      </form>
+    </dialog.Dialog>
+  }
+}
+
+pub view AddedMore(batch: Batch) {
+  var is_open = false
+  live doses = batch.wash.doses_to_top_up()
+
+  fn record(dose: Size, grams: MoreGrams) { batches.take_step(batch, :added_more(dose, grams)) }
+
+  if @doses.is_empty() { return }
+  <button class="large quiet" on.click={@is_open = true}>{say(:added_more)}</button>
+  if @is_open {
+    <dialog.Dialog aria-label={say(:added_more)} on.close={@is_open = false}>
+      <h2>{say(:added_more)}</h2>
+      <form on.submit={record(form)}>
+        <label>
+          {say(:product)}
+          <select name="dose" required>
+            // A product that was chosen for him could put the grams under the wrong residue.
+            if @doses.size > 1 { <option value=""></option> }
+            for i, dose in @doses key i { <option value="{i}">{dose.product}</option> }
+          </select>
+        </label>
+        <label>{say(:more_grams)} <input name="grams" inputmode="numeric" autocomplete="off"/></label>
         <RecordOrCancel on.cancel={@is_open = false}/>
       </form>
     </dialog.Dialog>

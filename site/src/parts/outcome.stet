@@ -1,4 +1,5 @@
 // How a batch came out, in a word and in detail.
+import locale
 import messages
 import ../rules/batch { Batch }
 import ../rules/review { Deviation, Outcome, deviations }
@@ -15,6 +16,7 @@ table Say                                       | text: Literal? {
   no_deviations                                 | `None recorded.`
   fill(filled: Text, asked: Text)               | `The fresh water was {filled}, in place of {asked}.`
   dose(product: Text, added: Text, asked: Text) | `{product} was {added}, in place of {asked}.`
+  top_up(product: Text, added: Text, time: Text) | `{added} more of {product} was added, at {time}.`
   time(length: Text, minutes: Int)              | `The drum ran {length}, in place of {minutes} min.`
   stand(length: Text, minutes: Int)             | `The jeans stood {length}, over the limit of {minutes} min.`
   shade(verdict: Text)                          | `Last shade check: {verdict}.`
@@ -68,6 +70,7 @@ fn describe(deviation: Deviation) -> Text {
   match deviation {
     :fill(asked, filled) => say(:fill(units.liters(filled), units.liters(asked)))
     :dose(product, asked, added) => say(:dose(product, units.grams(added), units.grams(asked)))
+    :top_up(product, grams, at) => say(:top_up(product, units.grams(grams), locale.moment_time(at)))
     :time(minutes, seconds_run) => say(:time(units.stopwatch(seconds_run), minutes))
     :stand(minutes, seconds_stood) => say(:stand(units.stopwatch(seconds_stood), minutes))
     :shade(shade) => say(:shade(words.shade(shade)))

@@ -5,3 +5,4 @@ progress { width: 100%; height: 0.7rem; border-radius: 1rem; background: #ffffff
 progress::-webkit-progress-bar { background: none }
 progress::-webkit-progress-value { height: 100%; background: var(--thread) }
 progress::-moz-progress-bar { background: var(--thread) }
+.buttons:empty { display: none }

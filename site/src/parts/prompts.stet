@@ -5,7 +5,7 @@ import ../rules/batch { Batch }
 import ../rules/cycle { Cycle }
 import ../rules/wash { Action }
 import ../state/batches
-import ./corrections { OtherAmount, OtherFill }
+import ./corrections { AddedMore, OtherAmount, OtherFill }
 import ./shade { ShadePrompt, ShadeWarning }
 import ./units
 import ./words
@@ -36,20 +36,30 @@ pub view Prompt(batch: Batch, cycle: Cycle) {
     :dose => <DosePrompt batch={batch} cycle={cycle}/>
     :ready(_) => {
       <p class="detail">{say(:hold_heat(units.celsius(cycle.bath.celsius)))}</p>
-      <Done batch={batch} step={:started} label={:start}/>
+      <Done batch={batch} step={:started} label={:start}><AddedMore batch={batch}/></Done>
     }
     :running => <RunningPrompt batch={batch} cycle={cycle}/>
-    :shade => <ShadePrompt batch={batch}/>
+    :shade => {
+      <ShadePrompt batch={batch}/>
+      <div class="row buttons"><AddedMore batch={batch}/></div>
+    }
     :drain => {
       <p class="detail">{say(:will_keep(units.liters(batch.wash.job.held_liters(cycle.bath))))}</p>
       <ShadeWarning wash={batch.wash}/>
-      <Done batch={batch} step={:drained} label={:drained}/>
+      <Done batch={batch} step={:drained} label={:drained}><AddedMore batch={batch}/></Done>
     }
     :finished | :abandoned => {}
   }
 }
 
 view Done(batch: Batch, step: Action, label: Say, children: view()) {
+  <div class="row buttons">
+    <BigButton batch={batch} step={step} label={label}/>
+    children()
+  </div>
+}
+
+view BigButton(batch: Batch, step: Action, label: Say) {
   var appeared = Clock.monotonic()
 
   // This takes the focus, so it gets the second half of a double press on whatever led here.
@@ -59,17 +69,14 @@ view Done(batch: Batch, step: Action, label: Say, children: view()) {
     }
   }
 
-  <div class="row buttons">
-    <button
-      class="large go"
-      autofocus
-      on.keydown={ignore_double_press(event)}
-      on.click={batches.take_step(batch, step)}
-    >
-      {say(label)}
-    </button>
-    children()
-  </div>
+  <button
+    class="large go"
+    autofocus
+    on.keydown={ignore_double_press(event)}
+    on.click={batches.take_step(batch, step)}
+  >
+    {say(label)}
+  </button>
 }
 
 view FillPrompt(batch: Batch, cycle: Cycle) {
@@ -136,11 +143,13 @@ view RunningPrompt(batch: Batch, cycle: Cycle) {
     max={run.minutes * 60}
     value={batch.wash.seconds_run(run, batches.now)}
   ></progress>
-  if batch.is_due(batches.now) {
-    <Done batch={batch} step={:stopped} label={:stopped}/>
-  } else {
-    <div class="row buttons">
+  <div class="row buttons">
+    if batch.is_due(batches.now) {
+      <BigButton batch={batch} step={:stopped} label={:stopped}/>
+    } else {
       <button class="large quiet" on.click={stop_early(batch)}>{say(:stop_early)}</button>
-    </div>
-  }
+    }
+    // This is outside the `if`, so that what's being typed isn't lost when the time is up.
+    <AddedMore batch={batch}/>
+  </div>
 }

@@ -48,6 +48,9 @@ view Description(cycle: Cycle) {
       for i, grams in cycle.grams key i {
         <span>"{cycle.bath.doses[i].product} " <b>{units.grams(grams)}</b></span>
       }
+      for i, top_up in cycle.top_ups key i {
+        <span>"{cycle.product_of(top_up)} " <b>"+{units.grams(top_up.grams)}"</b></span>
+      }
     </div>
   </div>
 }

@@ -1,5 +1,5 @@
 // One bath as it's run, from its fill to its drain.
-import ./job { Grams, Job }
+import ./job { Grams, Job, MoreGrams }
 import ./recipe { Bath, Dose, Limit, Substance }
 import ./residue { Liters, Residue }
 
@@ -16,6 +16,9 @@ pub fn Contents.broken_limits(self, job: Job, bath: Bath) -> List<Limit> {
   bath.limits.filter(limit => @residue.exceeds(limit, job.kg))
 }
 
+// More of a product than the prompts asked for. `dose` is that product's position in its bath.
+pub data TopUp { dose: Size, grams: MoreGrams, at: Moment }
+
 pub data Cycle {
   bath: Bath,
   is_added_rinse: Bool,
@@ -24,6 +27,7 @@ pub data Cycle {
   fresh_liters: Int,
   // What was really added, for each of the bath's doses so far.
   grams: List<Grams> = [],
+  top_ups: List<TopUp> = [],
   // What's in the drum now, or what the cloth kept if the bath has been drained.
   after: Contents,
 }
@@ -66,9 +70,14 @@ pub fn Cycle.is_drained(self) -> Bool {
   @after.liters < @before.liters + @fresh_liters
 }
 
-// All the micrograms of a substance that a bath has had, from the cloth and from its doses.
+// All the micrograms of a substance that a bath has had, from the cloth, doses and top-ups.
 pub spec fn received(cycle: Cycle, substance: Substance) -> Int {
-  cycle.before.residue.amount(substance) + dosed(cycle.bath, cycle.grams, substance) * 1_000_000
+  grams = dosed(cycle.bath, cycle.grams, substance) + topped_up(cycle.bath, cycle.top_ups, substance)
+  cycle.before.residue.amount(substance) + grams * 1_000_000
+}
+
+spec fn topped_up(bath: Bath, top_ups: [TopUp], substance: Substance) -> Int {
+  top_ups.sum(it => if bath.doses.get(it.dose)?.leaves == substance { it.grams } else { 0 })
 }
 
 spec fn dosed(bath: Bath, grams: [Grams], substance: Substance) -> Int {
@@ -102,6 +111,18 @@ pub fn Cycle.add_dose(edit self, grams: Grams) {
 
   if @bath.doses[@grams.size].leaves is some(substance) { @after.residue.add(substance, grams) }
   @grams.push(grams)
+}
+
+pub fn Cycle.product_of(self, top_up: TopUp) -> Text { @bath.doses[top_up.dose].product }
+
+pub fn Cycle.add_more(edit self, top_up: TopUp) {
+  require top_up.dose < @bath.doses.size
+
+  if @bath.doses[top_up.dose].leaves is some(substance) {
+    @after.residue.add(substance, top_up.grams)
+  }
+
+  @top_ups.push(top_up)
 }
 
 pub fn Cycle.drain(edit self, job: Job) {

@@ -5,6 +5,7 @@ import ./residue { Liters }
 pub type Kilograms = Tenths where 1 <= it <= 1000, "Enter 1 to 1,000 kg."
 pub type Capacity = Int where 1 <= it <= 10_000, "Enter 1 to 10,000 liters."
 pub type Grams = Int where 0 <= it <= 30_000_000, "Enter 0 to 30,000,000 grams."
+pub type MoreGrams = Int where 1 <= it <= 30_000_000, "Enter 1 to 30,000,000 grams."
 
 // The water that stays in the cloth, as a percentage of its dry weight.
 pub type Pickup = Int where 20 <= it <= 150, "Enter 20 to 150%."

@@ -7,14 +7,15 @@ import ./wash { Run, Shade, Stand }
 pub type Deviation =
   | fill(asked: Int, filled: Int)
   | dose(product: Text, asked: Int, added: Int)
+  | top_up(product: Text, grams: Int, at: Moment)
   | time(minutes: Int, seconds_run: Int)
   | stand(most_minutes: Int, seconds_stood: Int)
   | shade(Shade)
 
 pub type Outcome = in_progress | as_written | with_deviations | off_shade | abandoned
 
-// Whether the fill and each dose were as prompted, each run was on time, no stand was too long, and
-// any last shade check matched.
+// Whether the fill and each dose were as prompted, nothing more was added, each run was on time, no
+// stand was too long, and any last shade check matched.
 spec fn kept_to_recipe(batch: Batch, position: Size) -> Bool {
   wash = batch.wash
   cycle = wash.cycles.get(position) else return false
@@ -22,6 +23,7 @@ spec fn kept_to_recipe(batch: Batch, position: Size) -> Bool {
   shade is none | some(:matches)
     and began_as_prompted(wash.job, cycle)
     and are_as_prompted(wash.job, cycle, cycle.grams)
+    and cycle.top_ups.is_empty()
     and every run in wash.runs { run.cycle != position or is_on_time(batch, run) }
     and every stand in wash.stands { stand.cycle != position or is_brief(batch, stand) }
 }
@@ -80,7 +82,9 @@ pub fn deviations(batch: Batch, position: Size) -> List<Deviation> {
 
 fn other_amounts(job: Job, cycle: Cycle) -> List<Deviation> {
   claim result.is_empty()
-    == (began_as_prompted(job, cycle) and are_as_prompted(job, cycle, cycle.grams))
+    == (began_as_prompted(job, cycle)
+      and are_as_prompted(job, cycle, cycle.grams)
+      and cycle.top_ups.is_empty())
 
   var found = List<Deviation>()
   asked_liters = job.bath_liters(cycle.bath) - cycle.before.liters
@@ -94,7 +98,7 @@ fn other_amounts(job: Job, cycle: Cycle) -> List<Deviation> {
     if added != asked { found.push(:dose(cycle.bath.doses[i].product, asked, added)) }
   }
 
-  found
+  found + cycle.top_ups.map(it => Deviation.top_up(cycle.product_of(it), it.grams, it.at))
 }
 
 fn long_stands(batch: Batch, position: Size) -> List<Deviation> {

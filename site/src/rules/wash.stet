@@ -1,8 +1,8 @@
 // Takes a load through its recipe, one step at a time. Other files can read a Wash, but can change
 // it only by `apply`, so its claims hold whatever the page does.
-import ./cycle { Contents, Cycle, is_balanced, was_drained }
-import ./job { Grams, Job }
-import ./recipe { Allowance, Bath, Minutes, Substance, is_tracked }
+import ./cycle { Contents, Cycle, TopUp, is_balanced, was_drained }
+import ./job { Grams, Job, MoreGrams }
+import ./recipe { Allowance, Bath, Dose, Minutes, Substance, is_tracked }
 import ./residue
 
 // Nobody gets to the machine in the very second that its time is up.
@@ -16,6 +16,7 @@ pub type Action =
   | filled
   | filled_with(fresh_liters: Int)
   | dosed(Grams)
+  | added_more(dose: Size, grams: MoreGrams)
   | started
   | stopped
   | judged(Shade)
@@ -40,7 +41,8 @@ pub data ShadeCheck { cycle: Size, shade: Shade, extra_minutes: Allowance }
 
 // A wash keeps the rules that it was started under, so that a signed record never changes. The
 // first edition doesn't time stands, takes nothing from the allowance for a late run, and is off
-// shade if any bath ended so. Only the third can be told of a different fill.
+// shade if any bath ended so. Only the third can be told of a different fill or of more of a
+// product.
 pub type Edition = first | second | third
 
 pub type Wash {
@@ -66,7 +68,7 @@ pub type Wash {
     @cycles[i].before == @cycles[i - 1].after
       and @cycles[i].before.liters == @job.held_liters(@cycles[i - 1].bath)
   }
-  // The residue that a bath leaves follows from the doses on its record.
+  // The residue that a bath leaves follows from the doses and top-ups on its record.
   claim every cycle in @cycles { is_balanced(cycle) }
   // The water that the cloth brought counts toward the fill.
   claim every cycle in @cycles {
@@ -185,6 +187,10 @@ pub spec fn is_in_turn(wash: Wash, action: Action) -> Bool {
     :filled_with(fresh_liters) =>
       stage is :fill and wash.edition is :third and is_fit_fill(wash, fresh_liters)
     :dosed(_) => stage is :dose
+    :added_more(dose, _) => stage is :ready(_) | :running | :shade | :drain
+      and wash.edition is :third
+      and wash.cycles.last() is some(cycle)
+      and dose < cycle.bath.doses.size
     :started => stage is :ready(_)
     :stopped => stage is :running
     :judged(_) => stage is :shade
@@ -246,6 +252,13 @@ pub fn Wash.fill_range(self) -> (Int, Int)? {
 
 pub fn Wash.can_fill_with(self, fresh_liters: Int) -> Bool {
   @fill_range() is some((least, most)) and least <= fresh_liters <= most
+}
+
+// The doses whose products the operator may say he added more of. That's all of a bath's, from its
+// last dose until its drain.
+pub fn Wash.doses_to_top_up(self) -> List<Dose> {
+  if @edition is not :third or @stage is not :ready(_) | :running | :shade | :drain { return [] }
+  @cycles[@cycles.size - 1].bath.doses
 }
 
 // How many baths come before that one.
@@ -331,12 +344,16 @@ spec fn has_recorded(was: Wash, now: Wash, action: Action, at: Moment) -> Bool {
   if now.stage is :abandoned { return action is :abandoned }
 
   match action {
-    :filled => now.cycles == was.cycles + [told] and told.grams.is_empty()
+    :filled =>
+      now.cycles == was.cycles + [told] and told.grams.is_empty() and told.top_ups.is_empty()
     :filled_with(fresh_liters) => now.cycles.last() is some(filled)
       and now.cycles == was.cycles + [filled]
       and filled == Cycle { ..told, fresh_liters, after: filled.after }
       and filled.after.liters == was.contents().liters + fresh_liters
     :dosed(grams) => now.cycles.last() is some(dosed) and dosed.grams == told.grams + [grams]
+    :added_more(dose, grams) => now.stage == was.stage
+      and now.cycles.last() is some(topped_up)
+      and topped_up.top_ups == told.top_ups + [TopUp { dose, grams, at }]
     :started =>
       was.stage is :ready(minutes) and now.runs == was.runs + [Run { cycle, minutes, started: at }]
     :stopped => was.runs.last() is some(run)
@@ -369,7 +386,7 @@ spec fn has_timed_stands(was: Wash, now: Wash, at: Moment) -> Bool {
   }
 }
 
-// No step alters what another one recorded.
+// No step alters what another one recorded, or anything in a bath that's been drained.
 spec fn keeps_other_steps(was: Wash, now: Wash, action: Action) -> Bool {
   last = was.cycles.size - 1
   (now.runs == was.runs or action is :started | :stopped)
@@ -377,14 +394,17 @@ spec fn keeps_other_steps(was: Wash, now: Wash, action: Action) -> Bool {
     and (now.cycles.size == was.cycles.size or action is :filled | :filled_with(_))
     and every i, cycle in was.cycles {
       now.cycles.get(i) is some(kept)
-        and kept == Cycle { ..cycle, grams: kept.grams, after: kept.after }
+        and kept == Cycle { ..cycle, grams: kept.grams, top_ups: kept.top_ups, after: kept.after }
         and (kept.grams == cycle.grams or (i == last and action is :dosed(_)))
-        and (kept.after == cycle.after or (i == last and action is :dosed(_) | :drained))
+        and (kept.top_ups == cycle.top_ups or (i == last and action is :added_more(_, _)))
+        and (kept.after == cycle.after
+          or (i == last and action is :dosed(_) | :added_more(_, _) | :drained))
+        and (kept == cycle or not was_drained(cycle))
     }
 }
 
 pub fn Wash.apply(edit self, action: Action, at: Moment) {
-  // The step that's asked for is accepted, and no other is. It takes over 9 million tonnes of one
+  // The steps that are offered are accepted, and no other is. It takes over 9 million tonnes of one
   // substance for a dose to overflow.
   claim succeeds == is_in_turn(old self, action)
   claim never panics except [residue.Residue.add]
@@ -394,14 +414,28 @@ pub fn Wash.apply(edit self, action: Action, at: Moment) {
   claim has_timed_stands(old self, self, at)
   claim keeps_other_steps(old self, self, action)
 
-  // Only a dose adds residue, and only a drain takes any away.
+  // Only a dose or a top-up adds residue, and only a drain takes any away.
   spec was = (old self).contents()
   spec leaves = (old @cycles).last()?.next_dose()?.leaves
-  claim if action is not :dosed(_) | :drained { @contents().residue == was.residue }
+  claim if action is not :dosed(_) | :added_more(_, _) | :drained {
+    @contents().residue == was.residue
+  }
+
   claim if succeeds and action is :dosed(grams) {
     every substance: Substance {
       @contents().residue.amount(substance) - was.residue.amount(substance)
         == if leaves == substance { grams * 1_000_000 } else { 0 }
+    }
+  }
+
+  claim if succeeds and action is :added_more(dose, grams) {
+    every substance: Substance {
+      @contents().residue.amount(substance) - was.residue.amount(substance)
+        == if (old @cycles).last()?.bath.doses.get(dose)?.leaves == substance {
+          grams * 1_000_000
+        } else {
+          0
+        }
     }
   }
 
@@ -413,6 +447,8 @@ pub fn Wash.apply(edit self, action: Action, at: Moment) {
     (:fill, :filled) => @fill(none)
     (:fill, :filled_with(liters)) if @can_fill_with(liters) => @fill(liters)
     (:dose, :dosed(grams)) => @dose(grams, at)
+    (_, :added_more(dose, grams)) if dose < @doses_to_top_up().size =>
+      @add_more(TopUp { dose, grams, at })
     (:ready(minutes), :started) => @start(minutes, at)
     (:running, :stopped) => @stop(at)
     (:shade, :judged(shade)) => @judge(shade)
@@ -443,6 +479,12 @@ fn Wash.dose(edit self, grams: Grams, at: Moment) {
   if is_first_dose and @edition is not :first {
     @stands.push(Stand { cycle: @cycles.size - 1, follows_dose: true, began: at })
   }
+}
+
+fn Wash.add_more(edit self, top_up: TopUp) {
+  require top_up.dose < @doses_to_top_up().size
+
+  @cycles[@cycles.size - 1].add_more(top_up)
 }
 
 fn dose_or_run(cycle: Cycle) -> Stage {

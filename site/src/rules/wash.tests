@@ -102,3 +102,20 @@ test "a practice run is late after a real minute, and by the minutes that its ti
 test "under the first rules, a late run uses up nothing" {
   expect extensions([1h, 20m], edition: :first) == [5, 5, 2]
 }
+
+test "more of a product counts as its dose does, from the bath's last dose until its drain" {
+  steps = enzyme_bath()
+  taken = each(0..=steps.size)
+  before = after(steps[..taken])
+  var wash = copy before
+  if taken < 3 or taken == steps.size {
+    expect wash.apply(:added_more(1, 7), Moment.epoch()) fails OutOfTurn {}
+    return
+  }
+
+  expect wash.apply(:added_more(2, 7), Moment.epoch()) fails OutOfTurn {}
+  for dose in [1, 0, 1] { wash.apply(:added_more(dose, 7), Moment.epoch() + 1h) }
+  expect wash.contents().residue.amount(:enzyme) == 1_014_000_000
+  expect wash.contents().residue.amount(:acid) == 257_000_000
+  expect (wash.stage, wash.runs, wash.stands) == (before.stage, before.runs, before.stands)
+}

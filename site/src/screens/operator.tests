@@ -32,6 +32,13 @@ pub fn fill_with(tab: BrowserTab, liters: Str) {
   press(tab, "Record it")
 }
 
+pub fn add_more(tab: BrowserTab, product: Str, grams: Str) {
+  tab.click("I added more")
+  tab.type("Product", product)
+  tab.type("Further grams", grams)
+  press(tab, "Record it")
+}
+
 // The chart's figures for one substance, a bath at a time.
 pub fn charted(tab: BrowserTab, substance: Str) -> List<Text> {
   tab.texts(css("[data-substance={substance}] .amount"))
@@ -47,7 +54,7 @@ pub fn follow(tab: BrowserTab) {
       wait(1s * (minutes.to_int() else panic("a run has a number of minutes")))
       press(tab, "Drum stopped")
     }
-    else => press(tab, css("button.go"))
+    else => press(tab, css(".prompt button.go"))
   }
 }
 
