@@ -104,6 +104,7 @@
   "stop_early: Stop early": "Erken durdur",
   "ask_to_stop: Stop before the time is up?": "Süre dolmadan durdurulsun mu?",
   "stop_is_recorded: The record will show how long the drum ran.": "Tamburun ne kadar çalıştığı kayda geçer.",
+  "will_not_count: This rinse won’t count, or take any residue away, unless it has run for {time}.": "Bu durulama en az {time} çalışmadıkça sayılmaz ve kalıntıyı azaltmaz.",
   "stop_now: Stop now": "Şimdi durdur",
   "will_keep: The cloth will keep about {water}.": "Kumaşta yaklaşık {water} kalacak.",
   "drained: Drained": "Boşaltıldı",
@@ -127,6 +128,7 @@
   "shade_check: shade check": "renk kontrolü",
   "spin: spin": "sıkma",
   "added_rinse: Added rinse": "Ek durulama",
+  "too_short: too short to count": "çok kısa, sayılmadı",
   "batch: Batch {number}": "Parti {number}",
   "practice_batch: Practice batch {number}": "Deneme partisi {number}",
   "enzyme: Enzyme": "Enzim",

@@ -74,7 +74,10 @@ view Cell(batch: Batch, position: Size, field: Str) {
           </div>
         }
       }
-      else => <Runs batch={batch} position={position}/>
+      else => {
+        <Runs batch={batch} position={position}/>
+        if cycle.is_too_short { <div><b>{words.too_short()}</b></div> }
+      }
     }
   </div>
 }

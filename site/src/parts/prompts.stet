@@ -23,6 +23,7 @@ table Say                   | text: Literal? {
   stop_early                | `Stop early`
   ask_to_stop               | `Stop before the time is up?`
   stop_is_recorded          | `The record will show how long the drum ran.`
+  will_not_count(time: Text) | `This rinse won’t count, or take any residue away, unless it has run for {time}.`
   stop_now                  | `Stop now`
   will_keep(water: Text)    | `The cloth will keep about {water}.`
   drained                   | `Drained`
@@ -126,9 +127,15 @@ view RunningPrompt(batch: Batch, cycle: Cycle) {
   action stop_early(seen: Batch) {
     skip if running
 
+    var detail = say(:stop_is_recorded)
+    if seen.wash.is_too_short(batches.now) {
+      // This names the time, so it's still true if the question is left open past that.
+      detail = "{say(:will_not_count(units.stopwatch(cycle.bath.seconds_to_count())))} {detail}"
+    }
+
     if await dialog.confirm(
       say(:ask_to_stop),
-      detail: say(:stop_is_recorded),
+      detail: detail,
       accept: say(:stop_now),
     ) {
       batches.take_step(seen, :stopped)

@@ -44,6 +44,7 @@ view Description(cycle: Cycle) {
   <div class="description">
     <h3>{words.bath_name(cycle)}</h3>
     <small class="settings">{words.settings(cycle.bath)}</small>
+    if cycle.is_too_short { <span class="badge warning">{words.too_short()}</span> }
     <div class="doses">
       for i, grams in cycle.grams key i {
         <span>"{cycle.bath.doses[i].product} " <b>{units.grams(grams)}</b></span>

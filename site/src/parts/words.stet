@@ -9,6 +9,7 @@ import ./units
 
 table Say                      | text: Literal? {
   added_rinse                  | `Added rinse`
+  too_short | `too short to count`
   shade_check                  | `shade check`
   spin                         | `spin`
   batch(number: Text)          | `Batch {number}`
@@ -29,6 +30,8 @@ Say is translated
 pub fn bath_name(cycle: Cycle) -> Text {
   if cycle.is_added_rinse { say(:added_rinse) } else { cycle.bath.name }
 }
+
+pub fn too_short() -> Text { say(:too_short) }
 
 pub fn settings(bath: Bath) -> Text {
   var parts: List<Text> = [

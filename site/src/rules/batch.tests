@@ -1,5 +1,5 @@
 import ./fixtures { small_job }
-import ./forecast { expected_action }
+import ./forecast { expected_action, expected_time }
 
 const loaded = Moment.epoch()
 const to_running: List<Action> = [:filled, :dosed(250), :dosed(1000), :started]
@@ -42,8 +42,12 @@ test "an undone dose's time goes to its own bath's first stand, and to no other"
     batch.undo(loaded + 1m * minute + 2m)
   }
 
-  end = loaded + 1h
-  while expected_action(batch.wash) is some(action) { batch.record(action, end) }
+  var end = loaded + 1h
+  while expected_action(batch.wash) is some(action) {
+    end = expected_time(batch.wash, end)
+    batch.record(action, end)
+  }
+
   expect batch.wash.stands.map(stand => batch.seconds_stood(stand, end)) == [240, 0, 0, 0]
 }
 
@@ -67,7 +71,7 @@ test "undoing and saving at every step changes nothing, though the shade stays d
   var batch = after([]), undone = 0
   while expected_action(batch.wash) is some(expected) {
     action: Action = if expected is :judged(_) { :judged(:too_dark) } else { expected }
-    at = loaded + 1m * batch.journal.size
+    at = expected_time(batch.wash, loaded + 1h * batch.journal.size)
     before = copy batch
     batch.record(action, at)
     expect json.try_decode<Batch>(json.encode(batch)) == batch

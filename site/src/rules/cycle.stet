@@ -28,6 +28,8 @@ pub data Cycle {
   // What was really added, for each of the bath's doses so far.
   grams: List<Grams> = [],
   top_ups: List<TopUp> = [],
+  // Whether it's a rinse whose runs, when it was last stopped, were too short to count.
+  is_too_short: Bool = false,
   // What's in the drum now, or what the cloth kept if the bath has been drained.
   after: Contents,
 }
@@ -86,12 +88,13 @@ spec fn dosed(bath: Bath, grams: [Grams], substance: Substance) -> Int {
   if bath.doses.get(grams.size - 1)?.leaves == substance { earlier + last } else { earlier }
 }
 
-// The drum has the same share of each substance left as it has of the water, rounded up.
+// The drum has the same share of each substance left as it has of the water, rounded up. But a
+// rinse that was too short leaves it all.
 pub spec fn is_balanced(cycle: Cycle) -> Bool {
   full = cycle.before.liters + cycle.fresh_liters
   every substance: Substance {
     (left, all) = (cycle.after.residue.amount(substance), received(cycle, substance))
-    if was_drained(cycle) {
+    if was_drained(cycle) and not cycle.is_too_short {
       0 <= left * full - all * cycle.after.liters < full
     } else {
       left == all
@@ -128,14 +131,16 @@ pub fn Cycle.add_more(edit self, top_up: TopUp) {
 pub fn Cycle.drain(edit self, job: Job) {
   require job.least_liters() <= @after.liters <= job.machine.max_liters
   claim @after.liters == job.held_liters(@bath)
-  claim @after.residue == (old self).after.residue.drained(@after.liters, old @after.liters)
+  spec was = old @after
+  claim @after.residue == if @is_too_short { was.residue } else { was.residue.drained(@after.liters, was.liters) }
 
   held = job.held_liters(@bath)
-  @after = Contents { liters: held, residue: @after.residue.drained(held, @after.liters) }
+  if not @is_too_short { @after.residue = @after.residue.drained(held, @after.liters) }
+  @after.liters = held
 }
 
-// Nobody is left rinsing forever: a rinse takes away at least a quarter of whatever is over a
-// limit, even with the least water that's allowed.
+// Nobody is left rinsing forever: a rinse that counts takes away at least a quarter of whatever is
+// over a limit, even with the least water that's allowed.
 pub proof fn rinsing_gets_there(job: Job, residue: Residue, limit: Limit, liters: Liters) {
   require residue.exceeds(limit, job.kg) and liters >= job.least_liters()
 

@@ -26,14 +26,24 @@ pub fn expected_action(wash: Wash) -> Action? {
   }
 }
 
-// The wash as it will end if all goes as expected. The times of its future runs mean nothing.
+// When the step that the wash is waiting for is taken, if a run is stopped on time and anything
+// else is done at `now`.
+pub fn expected_time(wash: Wash, now: Moment) -> Moment {
+  if wash.stage is not :running { return now }
+  run = wash.runs[wash.runs.size - 1]
+  run.started + (if wash.is_practice { 1s } else { 1m }) * run.minutes
+}
+
+// The wash as it will end if all goes as expected. Its future runs have their full lengths, so that
+// each rinse counts, but their times of day mean nothing.
 pub fn forecast(take wash: Wash) -> Wash {
   claim never panics except [residue.Residue.add]
   claim result.job == wash.job
   claim result.stage is :finished or wash.stage is :abandoned
 
   while expected_action(wash) is some(action) {
-    wash.apply(action, Moment.epoch()) catch _ { panic("the expected action is never out of turn") }
+    at = expected_time(wash, Moment.epoch())
+    wash.apply(action, at) catch _ { panic("the expected action is never out of turn") }
   }
 
   wash

@@ -44,6 +44,9 @@ pub fn Bath.limit_on(self, substance: Substance) -> MgPerKg? {
   @limits.filter(limit => limit.substance == substance).min_by(limit => limit.mg_per_kg)?.mg_per_kg
 }
 
+// A rinse takes no residue away until it has run for half its minutes.
+pub fn Bath.seconds_to_count(self) -> Int { @minutes * 30 }
+
 // Whether a product in one of the `earlier` baths leaves this substance. If none does, the page
 // can't tell how much of it the jeans carry.
 pub fn is_tracked(substance: Substance, earlier: [Bath]) -> Bool {

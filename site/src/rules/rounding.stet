@@ -10,6 +10,8 @@ spec data Fraction { numerator: Int, denominator: Int }
 spec fn exact(cycles: [Cycle], substance: Substance) -> Fraction {
   last = cycles.last() else return Fraction { numerator: 0, denominator: 1 }
   brought = exact(cycles[..cycles.size - 1], substance)
+  if last.is_too_short { return brought }
+
   dosed = received(last, substance) - last.before.residue.amount(substance)
   Fraction {
     numerator: (brought.numerator + dosed * brought.denominator) * last.after.liters,
@@ -32,6 +34,8 @@ pub proof fn rounding_is_slight(wash: Wash, drains: Size, substance: Substance) 
   if drains > 0 {
     rounding_is_slight(wash, drains - 1, substance)
     last = wash.cycles[drains - 1]
+    if last.is_too_short { return }
+
     brought = last.before.residue.amount(substance)
     one_drain(
       exact(wash.cycles[..drains - 1], substance),

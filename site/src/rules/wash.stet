@@ -42,7 +42,7 @@ pub data ShadeCheck { cycle: Size, shade: Shade, extra_minutes: Allowance }
 // A wash keeps the rules that it was started under, so that a signed record never changes. The
 // first edition doesn't time stands, takes nothing from the allowance for a late run, and is off
 // shade if any bath ended so. Only the third can be told of a different fill or of more of a
-// product.
+// product, and only in it can a rinse be too short to count.
 pub type Edition = first | second | third
 
 pub type Wash {
@@ -70,6 +70,13 @@ pub type Wash {
   }
   // The residue that a bath leaves follows from the doses and top-ups on its record.
   claim every cycle in @cycles { is_balanced(cycle) }
+  // Whether a rinse counts follows from the times on its record.
+  claim every position, cycle in @cycles {
+    if was_drained(cycle) or @stage is :shade | :drain {
+      cycle.is_too_short
+        == (@edition is :third and is_short_rinse(cycle.bath, position, @runs, @is_practice))
+    }
+  }
   // The water that the cloth brought counts toward the fill.
   claim every cycle in @cycles {
     liters = cycle.before.liters + cycle.fresh_liters
@@ -99,7 +106,8 @@ pub type Wash {
   }
   // While the drum is running, nothing else is asked for.
   claim every i, run in @runs {
-    run.stopped is not none or (i == @runs.size - 1 and @stage is :running | :abandoned)
+    run.stopped is not none
+      or (i == @runs.size - 1 and run.cycle == @cycles.size - 1 and @stage is :running | :abandoned)
   }
   // A stand is being timed just while there's a dose in a drum that isn't running.
   claim if @edition is :first {
@@ -132,6 +140,19 @@ spec fn is_still_in_chemicals(stage: Stage, cycles: [Cycle]) -> Bool {
   stage is :dose | :ready(_) | :shade | :drain
     and cycles.last() is some(cycle)
     and not cycle.grams.is_empty()
+}
+
+// The whole seconds that a run's timer showed when it was stopped.
+spec fn seconds_recorded(run: Run, is_practice: Bool) -> Int {
+  end = run.stopped else return 0
+  max(0, (end - run.started).ms() * (if is_practice { 60 } else { 1 }) / 1000)
+}
+
+// A bath with no doses, whose runs come to less than half its own minutes.
+spec fn is_short_rinse(bath: Bath, position: Int, runs: [Run], is_practice: Bool) -> Bool {
+  seconds =
+    runs.sum(run => if run.cycle == position { seconds_recorded(run, is_practice) } else { 0 })
+  bath.doses.is_empty() and 2 * seconds < bath.minutes * 60
 }
 
 spec fn minutes_to_start(stage: Stage, cycles: [Cycle]) -> Int {
@@ -296,6 +317,19 @@ pub fn Wash.seconds_run(self, run: Run, now: Moment) -> Int {
   max(0, @seconds_in((run.stopped else now) - run.started))
 }
 
+// Whether the bath in the drum is a rinse that won't count if it runs no longer than this.
+pub fn Wash.is_too_short(self, now: Moment) -> Bool {
+  bath = @cycles.last()?.bath else return false
+  if @edition is not :third or not bath.doses.is_empty() { return false }
+
+  var seconds: i128 = 0
+  for run in @runs {
+    if run.cycle == @cycles.size - 1 { seconds += @seconds_run(run, now) }
+  }
+
+  seconds < bath.seconds_to_count()
+}
+
 pub fn Wash.is_late(self, run: Run, now: Moment) -> Bool {
   @seconds_run(run, now) - run.minutes * 60 > @seconds_in(allowed_overrun)
 }
@@ -394,11 +428,18 @@ spec fn keeps_other_steps(was: Wash, now: Wash, action: Action) -> Bool {
     and (now.cycles.size == was.cycles.size or action is :filled | :filled_with(_))
     and every i, cycle in was.cycles {
       now.cycles.get(i) is some(kept)
-        and kept == Cycle { ..cycle, grams: kept.grams, top_ups: kept.top_ups, after: kept.after }
+        and kept == Cycle {
+          ..cycle,
+          grams: kept.grams,
+          top_ups: kept.top_ups,
+          is_too_short: kept.is_too_short,
+          after: kept.after,
+        }
         and (kept.grams == cycle.grams or (i == last and action is :dosed(_)))
         and (kept.top_ups == cycle.top_ups or (i == last and action is :added_more(_, _)))
         and (kept.after == cycle.after
           or (i == last and action is :dosed(_) | :added_more(_, _) | :drained))
+        and (kept.is_too_short == cycle.is_too_short or (i == last and action is :stopped))
         and (kept == cycle or not was_drained(cycle))
     }
 }
@@ -440,7 +481,15 @@ pub fn Wash.apply(edit self, action: Action, at: Moment) {
   }
 
   claim if succeeds and action is :drained {
-    @contents().residue == was.residue.drained(@contents().liters, was.liters)
+    is_too_short = @edition is :third
+      and @cycles.last() is some(cycle)
+      and is_short_rinse(cycle.bath, @cycles.size - 1, @runs, @is_practice)
+    @contents().residue
+      == if is_too_short {
+        was.residue
+      } else {
+        was.residue.drained(@contents().liters, was.liters)
+      }
   }
 
   match (@stage, action) {
@@ -502,7 +551,9 @@ fn Wash.start(edit self, minutes: Minutes, at: Moment) {
 fn Wash.stop(edit self, at: Moment) {
   require @stage is :running
 
+  is_too_short = @is_too_short(at)
   @runs[@runs.size - 1].stopped = at
+  @cycles[@cycles.size - 1].is_too_short = is_too_short
   bath = @cycles[@cycles.size - 1].bath
   @stage = if bath.has_shade_check { :shade } else { :drain }
   if not bath.doses.is_empty() and @edition is not :first {

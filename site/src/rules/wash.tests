@@ -1,8 +1,9 @@
 import ./fixtures { small_job }
+import ./forecast { expected_time }
 
 fn after(actions: [Action]) -> Wash {
   var wash = Wash(small_job())
-  for action in actions { wash.apply(action, Moment.epoch()) }
+  for action in actions { wash.apply(action, expected_time(wash, Moment.epoch())) }
   wash
 }
 
@@ -118,4 +119,36 @@ test "more of a product counts as its dose does, from the bath's last dose until
   expect wash.contents().residue.amount(:enzyme) == 1_014_000_000
   expect wash.contents().residue.amount(:acid) == 257_000_000
   expect (wash.stage, wash.runs, wash.stands) == (before.stage, before.runs, before.stands)
+}
+
+// The enzyme that's left by a rinse of 4 min, which has shade checks and is run for these times.
+fn left_by_rinse(times: [Duration], is_practice: Bool = false, edition: Edition = :third) -> Int {
+  var job = small_job(), bath = job.recipe.rinse.bath()
+  bath.has_shade_check = true
+  job.recipe.baths.insert(1, bath)
+  var wash = Wash(job, is_practice: is_practice, edition: edition), now = Moment.epoch()
+  for action in enzyme_bath() + [:filled] { wash.apply(action, now) }
+  for i, time in times {
+    wash.apply(:started, now)
+    now += time
+    wash.apply(:stopped, now)
+    wash.apply(:judged(if i < times.size - 1 { :too_dark } else { :matches }), now)
+  }
+
+  wash.apply(:drained, now)
+  expect wash.contents().liters == 100
+  wash.contents().residue.mg_per_kg(:enzyme, 100)
+}
+
+test "a rinse counts once its runs together come to half its own minutes" {
+  expect left_by_rinse([each(-1h, 0s, 2m - 1ms)]) == 2000
+  expect left_by_rinse([each(2m, 1h * 24 * 365 * 1000)]) == 200
+  expect left_by_rinse([1m, 59s]) == 2000
+  expect left_by_rinse([1m, 1m]) == 200
+  expect left_by_rinse([1999ms], is_practice: true) == 2000
+  expect left_by_rinse([2s], is_practice: true) == 200
+}
+
+test "under earlier rules, a rinse counts however short" {
+  expect left_by_rinse([0s], edition: each(Edition.first, Edition.second)) == 200
 }

@@ -24,6 +24,16 @@ pub fn run(tab: BrowserTab, length: Duration? = none) {
   press(tab, "Drum stopped")
 }
 
+// Starts the timer, and stops it early. Returns what the question said.
+pub fn stop_after(tab: BrowserTab, length: Duration) -> Text {
+  tab.click("Start the timer")
+  pass(length)
+  tab.click("Stop early")
+  question = tab.texts(css("dialog p")).join(" ")
+  press(tab, "Stop now")
+  question
+}
+
 // Does as prompted, and finds that each shade matches, until `wanted` is the prompt.
 pub fn wash_until(tab: BrowserTab, wanted: Str) {
   while prompt(tab) != wanted {

@@ -3,7 +3,7 @@
 // have signed. Don't edit the files or the figures. Give the rules a new edition.
 import test_tabs { BrowserTab, css, open_tab, wait }
 import ../screens/operator { follow, follow_until, load_washer, press, prompt }
-import ../screens/real_time { SkippingClock, finish, pass, run }
+import ../screens/real_time { SkippingClock, finish, pass, run, stop_after, wash_until }
 import ./timing { DeviceClock }
 
 with test_tabs
@@ -215,4 +215,13 @@ test "a batch left at the bleach's fill gets no new buttons" with DeviceClock = 
 
   expect offered == Set.of(["I added a different amount"])
   expect finish(tab) == ["To recipe", "None recorded."]
+}
+
+test "an old batch's rinses still count however short" with DeviceClock = SkippingClock {} {
+  set_time_limit(120s)
+  tab = open_old_batch(at_the_bleach, "/batches/1")
+  pass(2h)
+  wash_until(tab, "Run 3 min")
+  expect stop_after(tab, 36s) == "The record will show how long the drum ran."
+  expect trail(tab, "chlorine") == "0 0 0 0 0 15,000 1,875 235 30 4 1 1"
 }
