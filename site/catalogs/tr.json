@@ -38,6 +38,7 @@
   "run: {length} of {minutes} min, from {start}": "{length} / {minutes} dk, başlangıç {start}",
   "unfinished_run: from {start}, with no stop recorded": "başlangıç {start}, duruş kaydı yok",
   "shade: Shade: {verdict}": "Renk: {verdict}",
+  "rinse_first: Rinse first": "Önce durula",
   "other_fill: I filled a different amount": "Farklı miktar su aldım",
   "fresh_liters: Liters of fresh water": "Alınan taze su (L)",
   "fill_range: Enter {least, number} to {most, number} L, in whole liters.": "{least, number} ile {most, number} L arasında, tam litre olarak girin.",
@@ -82,6 +83,7 @@
   "pickups_swapped: A spin can’t leave more water than a drain.": "Sıkma, boşaltmadan daha çok su bırakamaz.",
   "title: Deviations": "Sapmalar",
   "shade: Last shade check: {verdict}.": "Son renk kontrolü: {verdict}.",
+  "extra_rinse: The operator chose this rinse.": "Bu durulamayı operatör istedi.",
   "fill: The fresh water was {filled}, in place of {asked}.": "Taze su, {asked} yerine {filled} alındı.",
   "dose: {product} was {added}, in place of {asked}.": "{product}, {asked} yerine {added} verildi.",
   "top_up: {added} more of {product} was added, at {time}.": "{product}, {added} ilave verildi (saat {time}).",
@@ -128,6 +130,7 @@
   "shade_check: shade check": "renk kontrolü",
   "spin: spin": "sıkma",
   "added_rinse: Added rinse": "Ek durulama",
+  "extra_rinse: Extra rinse": "İsteğe bağlı durulama",
   "too_short: too short to count": "çok kısa, sayılmadı",
   "batch: Batch {number}": "Parti {number}",
   "practice_batch: Practice batch {number}": "Deneme partisi {number}",

@@ -13,7 +13,7 @@ table Say                                      | text: Literal? {
   residue                                      | `Residue at start`
   not_tracked                                  | `not tracked`
   doses                                        | `Added`
-  more_at(time: Text) | `more, at {time}`
+  more_at(time: Text)                          | `more, at {time}`
   runs                                         | `Runs`
   run(start: Text, length: Text, minutes: Int) | `{length} of {minutes} min, from {start}`
   unfinished_run(start: Text)                  | `from {start}, with no stop recorded`

@@ -7,14 +7,15 @@ import ../rules/job { Grams, MoreGrams }
 import ../state/batches
 
 table Say                           | text: Literal? {
+  rinse_first                       | `Rinse first`
   other_fill                        | `I filled a different amount`
   fresh_liters                      | `Liters of fresh water`
   fill_range(least: Int, most: Int) | `Enter {least, number} to {most, number} L, in whole liters.`
   other_amount                      | `I added a different amount`
   grams_added                       | `Grams added`
-  added_more | `I added more`
-  product | `Product`
-  more_grams | `Further grams`
+  added_more                        | `I added more`
+  product                           | `Product`
+  more_grams                        | `Further grams`
   rinses_follow                     | `The residue and the rinses are worked out from what really went in.`
   record                            | `Record it`
   cancel                            | `Cancel`
@@ -26,6 +27,14 @@ table Say                           | text: Literal? {
 }
 
 Say is translated
+
+pub view RinseFirst(batch: Batch) {
+  if batch.wash.can_rinse_first() {
+    <button class="large quiet" on.click={batches.take_step(batch, :chose_rinse)}>
+      {say(:rinse_first)}
+    </button>
+  }
+}
 
 pub view OtherFill(batch: Batch, bath_name: Str) {
   var is_open = false
@@ -105,7 +114,9 @@ pub view AddedMore(batch: Batch) {
             for i, dose in @doses key i { <option value="{i}">{dose.product}</option> }
           </select>
         </label>
-        <label>{say(:more_grams)} <input name="grams" inputmode="numeric" autocomplete="off"/></label>
+        <label>
+          {say(:more_grams)} <input name="grams" inputmode="numeric" autocomplete="off"/>
+        </label>
         <RecordOrCancel on.cancel={@is_open = false}/>
       </form>
     </dialog.Dialog>

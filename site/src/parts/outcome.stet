@@ -14,6 +14,7 @@ table Say                                       | text: Literal? {
   abandoned                                     | `Abandoned`
   title                                         | `Deviations`
   no_deviations                                 | `None recorded.`
+  extra_rinse                                   | `The operator chose this rinse.`
   fill(filled: Text, asked: Text)               | `The fresh water was {filled}, in place of {asked}.`
   dose(product: Text, added: Text, asked: Text) | `{product} was {added}, in place of {asked}.`
   top_up(product: Text, added: Text, time: Text) | `{added} more of {product} was added, at {time}.`
@@ -68,6 +69,7 @@ fn deviation_lines(batch: Batch) -> List<Text> {
 
 fn describe(deviation: Deviation) -> Text {
   match deviation {
+    :extra_rinse => say(:extra_rinse)
     :fill(asked, filled) => say(:fill(units.liters(filled), units.liters(asked)))
     :dose(product, asked, added) => say(:dose(product, units.grams(added), units.grams(asked)))
     :top_up(product, grams, at) => say(:top_up(product, units.grams(grams), locale.moment_time(at)))

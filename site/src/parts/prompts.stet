@@ -5,28 +5,28 @@ import ../rules/batch { Batch }
 import ../rules/cycle { Cycle }
 import ../rules/wash { Action }
 import ../state/batches
-import ./corrections { AddedMore, OtherAmount, OtherFill }
+import ./corrections { AddedMore, OtherAmount, OtherFill, RinseFirst }
 import ./shade { ShadePrompt, ShadeWarning }
 import ./units
 import ./words
 
-table Say                   | text: Literal? {
-  dry_cloth(heat: Text)     | `Water at {heat}. The cloth is dry, so this is the whole bath.`
+table Say                    | text: Literal? {
+  dry_cloth(heat: Text)      | `Water at {heat}. The cloth is dry, so this is the whole bath.`
   wet_cloth(heat: Text, held: Text, total: Text) | `Water at {heat}. The cloth already holds {held}, which makes {total}.`
-  lowest_level(water: Text) | `That’s the machine’s lowest level. The recipe’s ratio alone would give {water}.`
+  lowest_level(water: Text)  | `That’s the machine’s lowest level. The recipe’s ratio alone would give {water}.`
   has_to_wait(bath: Text, substance: Text, amount: Int, limit: Int) | `“{bath}” has to wait. {substance} is at {amount, number} mg/kg, and its limit is {limit, number}.`
-  filled                    | `Filled`
-  added                     | `Added`
-  hold_heat(heat: Text)     | `Hold the bath at {heat}.`
-  start                     | `Start the timer`
-  stopped                   | `Drum stopped`
-  stop_early                | `Stop early`
-  ask_to_stop               | `Stop before the time is up?`
-  stop_is_recorded          | `The record will show how long the drum ran.`
+  filled                     | `Filled`
+  added                      | `Added`
+  hold_heat(heat: Text)      | `Hold the bath at {heat}.`
+  start                      | `Start the timer`
+  stopped                    | `Drum stopped`
+  stop_early                 | `Stop early`
+  ask_to_stop                | `Stop before the time is up?`
+  stop_is_recorded           | `The record will show how long the drum ran.`
   will_not_count(time: Text) | `This rinse won’t count, or take any residue away, unless it has run for {time}.`
-  stop_now                  | `Stop now`
-  will_keep(water: Text)    | `The cloth will keep about {water}.`
-  drained                   | `Drained`
+  stop_now                   | `Stop now`
+  will_keep(water: Text)     | `The cloth will keep about {water}.`
+  drained                    | `Drained`
 }
 
 Say is translated
@@ -105,6 +105,7 @@ view FillPrompt(batch: Batch, cycle: Cycle) {
   }
   <Done batch={batch} step={:filled} label={:filled}>
     <OtherFill batch={batch} bath_name={words.bath_name(cycle)}/>
+    <RinseFirst batch={batch}/>
   </Done>
 }
 
@@ -133,11 +134,7 @@ view RunningPrompt(batch: Batch, cycle: Cycle) {
       detail = "{say(:will_not_count(units.stopwatch(cycle.bath.seconds_to_count())))} {detail}"
     }
 
-    if await dialog.confirm(
-      say(:ask_to_stop),
-      detail: detail,
-      accept: say(:stop_now),
-    ) {
+    if await dialog.confirm(say(:ask_to_stop), detail: detail, accept: say(:stop_now)) {
       batches.take_step(seen, :stopped)
     }
   }

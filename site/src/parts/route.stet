@@ -28,7 +28,7 @@ pub view Route(plan: Wash, current: Int? = none) {
     <ol class="route">
       for i, cycle in plan.cycles key i {
         <li
-          class.added={cycle.is_added_rinse}
+          class.added={cycle.origin is not :recipe}
           class.done={i < (current else 0)}
           aria-current={if current == i { "step" }}
         >

@@ -9,7 +9,8 @@ import ./units
 
 table Say                      | text: Literal? {
   added_rinse                  | `Added rinse`
-  too_short | `too short to count`
+  extra_rinse                  | `Extra rinse`
+  too_short                    | `too short to count`
   shade_check                  | `shade check`
   spin                         | `spin`
   batch(number: Text)          | `Batch {number}`
@@ -28,7 +29,11 @@ table Say                      | text: Literal? {
 Say is translated
 
 pub fn bath_name(cycle: Cycle) -> Text {
-  if cycle.is_added_rinse { say(:added_rinse) } else { cycle.bath.name }
+  match cycle.origin {
+    :recipe => cycle.bath.name
+    :added_rinse => say(:added_rinse)
+    :extra_rinse => say(:extra_rinse)
+  }
 }
 
 pub fn too_short() -> Text { say(:too_short) }

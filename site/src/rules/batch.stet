@@ -164,10 +164,18 @@ pub fn Batch.seconds_stood(self, stand: Stand, now: Moment) -> Int {
 pub fn Batch.time_undone(self, stand: Stand) -> Duration {
   var time = 0s
   for dose in @undone_doses {
-    if stand.follows_dose and dose.cycle == stand.cycle { time += dose.undone - dose.dosed }
+    if stand.follows_dose and @is_entered_again(dose, stand.cycle) {
+      time += dose.undone - dose.dosed
+    }
   }
 
   time
+}
+
+// If the fill was undone too, rinses may have been put before the dose's bath since. They have no
+// stands.
+fn Batch.is_entered_again(self, dose: UndoneDose, cycle: Size) -> Bool {
+  dose.cycle <= cycle and not @wash.stands.any(other => dose.cycle <= other.cycle < cycle)
 }
 
 pub fn Batch.is_too_long(self, stand: Stand, now: Moment) -> Bool {

@@ -95,3 +95,15 @@ test "a run counts down from its start, sixty times as fast in practice" {
   expect after(to_running).seconds_left(loaded - 1h) == 2400
   expect after(to_running, is_practice: true).seconds_left(loaded + 10s) == 1800
 }
+
+test "an undone dose's time stays with its bath, if a rinse is then put before that" {
+  var batch = after([:filled, :dosed(250)]), now = loaded + 1h
+  for _ in 0..2 { batch.undo(now) }
+  batch.record(:chose_rinse, now)
+  while expected_action(batch.wash) is some(action) {
+    now = expected_time(batch.wash, now)
+    batch.record(action, now)
+  }
+
+  expect batch.wash.stands.map(stand => batch.seconds_stood(stand, now)) == [3600, 0, 0, 0]
+}

@@ -19,9 +19,12 @@ pub fn Contents.broken_limits(self, job: Job, bath: Bath) -> List<Limit> {
 // More of a product than the prompts asked for. `dose` is that product's position in its bath.
 pub data TopUp { dose: Size, grams: MoreGrams, at: Moment }
 
+// Who called for a bath. A limit adds a rinse, and the operator chooses an extra one.
+pub type Origin = recipe | added_rinse | extra_rinse
+
 pub data Cycle {
   bath: Bath,
-  is_added_rinse: Bool,
+  origin: Origin,
   // What the cloth brought with it.
   before: Contents,
   fresh_liters: Int,
@@ -34,18 +37,29 @@ pub data Cycle {
   after: Contents,
 }
 
-// Fills the drum for `wanted`, or for a rinse if the cloth isn't clean enough for that yet.
-pub fn Cycle.fill(job: Job, wanted: Bath, cloth: Contents) -> Cycle {
-  claim result.is_added_rinse == any limit in wanted.limits { cloth.residue.exceeds(limit, job.kg) }
-  claim result.bath == if result.is_added_rinse { job.recipe.rinse.bath() } else { wanted }
+// Fills the drum for `wanted`, or for a rinse if the cloth isn't clean enough for that yet, or if
+// the operator has chosen one.
+pub fn Cycle.fill(job: Job, wanted: Bath, cloth: Contents, is_rinse_chosen: Bool) -> Cycle {
+  spec needs_rinse = any limit in wanted.limits { cloth.residue.exceeds(limit, job.kg) }
+  claim (result.origin is :added_rinse) == needs_rinse
+  claim (result.origin is :extra_rinse) == (is_rinse_chosen and not needs_rinse)
+  claim result.bath == if result.origin is :recipe { wanted } else { job.recipe.rinse.bath() }
   claim result.after == Contents { liters: job.bath_liters(result.bath), residue: cloth.residue }
 
-  is_added_rinse = not cloth.broken_limits(job, wanted).is_empty()
-  bath = if is_added_rinse { job.recipe.rinse.bath() } else { wanted }
+  is_clean_enough = cloth.broken_limits(job, wanted).is_empty()
+  origin: Origin = if not is_clean_enough {
+    :added_rinse
+  } else if is_rinse_chosen {
+    :extra_rinse
+  } else {
+    :recipe
+  }
+
+  bath = if origin is :recipe { wanted } else { job.recipe.rinse.bath() }
   liters = job.bath_liters(bath)
   Cycle {
     bath,
-    is_added_rinse,
+    origin,
     before: cloth,
     fresh_liters: liters - cloth.liters,
     after: Contents { liters, residue: cloth.residue },
@@ -74,7 +88,8 @@ pub fn Cycle.is_drained(self) -> Bool {
 
 // All the micrograms of a substance that a bath has had, from the cloth, doses and top-ups.
 pub spec fn received(cycle: Cycle, substance: Substance) -> Int {
-  grams = dosed(cycle.bath, cycle.grams, substance) + topped_up(cycle.bath, cycle.top_ups, substance)
+  grams =
+    dosed(cycle.bath, cycle.grams, substance) + topped_up(cycle.bath, cycle.top_ups, substance)
   cycle.before.residue.amount(substance) + grams * 1_000_000
 }
 
@@ -132,7 +147,8 @@ pub fn Cycle.drain(edit self, job: Job) {
   require job.least_liters() <= @after.liters <= job.machine.max_liters
   claim @after.liters == job.held_liters(@bath)
   spec was = old @after
-  claim @after.residue == if @is_too_short { was.residue } else { was.residue.drained(@after.liters, was.liters) }
+  claim @after.residue
+    == if @is_too_short { was.residue } else { was.residue.drained(@after.liters, was.liters) }
 
   held = job.held_liters(@bath)
   if not @is_too_short { @after.residue = @after.residue.drained(held, @after.liters) }

@@ -68,7 +68,7 @@ test "any recipe ends, and agrees with a model of dilution" (
     )
 
     // The rules round up by under a microgram at each drain, so a near tie may get a rinse.
-    if cycle.is_added_rinse {
+    if cycle.origin is :added_rinse {
       expect excesses.any(excess => excess > -0.01)
     } else {
       expect excesses.all(excess => excess < 0.000_001)

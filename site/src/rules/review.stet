@@ -5,6 +5,7 @@ import ./job { Grams, Job }
 import ./wash { Run, Shade, Stand }
 
 pub type Deviation =
+  | extra_rinse
   | fill(asked: Int, filled: Int)
   | dose(product: Text, asked: Int, added: Int)
   | top_up(product: Text, grams: Int, at: Moment)
@@ -14,8 +15,8 @@ pub type Deviation =
 
 pub type Outcome = in_progress | as_written | with_deviations | off_shade | abandoned
 
-// Whether the fill and each dose were as prompted, nothing more was added, each run was on time, no
-// stand was too long, and any last shade check matched.
+// Whether the bath, its fill and each dose were as prompted, nothing more was added, each run was
+// on time, no stand was too long, and any last shade check matched.
 spec fn kept_to_recipe(batch: Batch, position: Size) -> Bool {
   wash = batch.wash
   cycle = wash.cycles.get(position) else return false
@@ -29,7 +30,8 @@ spec fn kept_to_recipe(batch: Batch, position: Size) -> Bool {
 }
 
 spec fn began_as_prompted(job: Job, cycle: Cycle) -> Bool {
-  cycle.before.liters + cycle.fresh_liters == job.bath_liters(cycle.bath)
+  cycle.origin is not :extra_rinse
+    and cycle.before.liters + cycle.fresh_liters == job.bath_liters(cycle.bath)
 }
 
 spec fn are_as_prompted(job: Job, cycle: Cycle, grams: [Grams]) -> Bool {
@@ -87,6 +89,8 @@ fn other_amounts(job: Job, cycle: Cycle) -> List<Deviation> {
       and cycle.top_ups.is_empty())
 
   var found = List<Deviation>()
+  if cycle.origin is :extra_rinse { found.push(:extra_rinse) }
+
   asked_liters = job.bath_liters(cycle.bath) - cycle.before.liters
   if cycle.fresh_liters != asked_liters { found.push(:fill(asked_liters, cycle.fresh_liters)) }
 

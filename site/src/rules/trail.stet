@@ -22,7 +22,7 @@ fn points_of(wash: Wash, substance: Substance) -> List<Point> {
   var points = List<Point>(), next_bath = 0
   for cycle in wash.cycles {
     if not cycle.is_drained() { break }
-    if not cycle.is_added_rinse { next_bath += 1 }
+    if cycle.origin is :recipe { next_bath += 1 }
     points.push(Point {
       mg_per_kg: cycle.after.residue.mg_per_kg(substance, wash.job.kg),
       limit: wash.job.recipe.baths.get(next_bath)?.limit_on(substance),

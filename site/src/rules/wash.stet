@@ -13,6 +13,7 @@ pub type Stage = fill | dose | ready(Minutes) | running | shade | drain | finish
 
 // What the operator says has been done.
 pub type Action =
+  | chose_rinse
   | filled
   | filled_with(fresh_liters: Int)
   | dosed(Grams)
@@ -41,8 +42,8 @@ pub data ShadeCheck { cycle: Size, shade: Shade, extra_minutes: Allowance }
 
 // A wash keeps the rules that it was started under, so that a signed record never changes. The
 // first edition doesn't time stands, takes nothing from the allowance for a late run, and is off
-// shade if any bath ended so. Only the third can be told of a different fill or of more of a
-// product, and only in it can a rinse be too short to count.
+// shade if any bath ended so. Only the third can be told of a different fill, more of a
+// product or an extra rinse, and only in it can a rinse be too short to count.
 pub type Edition = first | second | third
 
 pub type Wash {
@@ -50,7 +51,9 @@ pub type Wash {
   pub readonly is_practice: Bool,
   pub readonly edition: Edition,
   pub readonly stage: Stage = :fill,
-  // Every bath that has begun, added rinses included.
+  // Whether the fill that's being asked for is an extra rinse's.
+  pub readonly is_rinse_chosen: Bool = false,
+  // Every bath that has begun, added and extra rinses included.
   pub readonly cycles: List<Cycle> = [],
   // How many of the recipe's own baths have begun.
   pub readonly baths_begun: Size = 0,
@@ -86,7 +89,8 @@ pub type Wash {
   claim every cycle in @cycles {
     cycle.fresh_liters > 0 and cycle.before.liters + cycle.fresh_liters <= @job.machine.max_liters
   }
-  // Apart from the added rinses, the baths are the recipe's, in order and with none left out.
+  // Apart from the added and extra rinses, the baths are the recipe's, in order and with none left
+  // out.
   claim @baths_begun <= @job.recipe.baths.size
   claim recipe_baths(@cycles) == @job.recipe.baths[..@baths_begun]
   claim if @stage is :finished { @baths_begun == @job.recipe.baths.size }
@@ -117,8 +121,14 @@ pub type Wash {
       == is_still_in_chemicals(@stage, @cycles)
   }
   claim every i in 0..@stands.size - 1 { @stands[i].ended is not none }
+  // A batch of an earlier edition has no top-ups or extra rinses.
+  claim @edition is :third or not @is_rinse_chosen
+  claim every cycle in @cycles {
+    @edition is :third or (cycle.top_ups.is_empty() and cycle.origin is not :extra_rinse)
+  }
   // The steps below rely on these.
   claim @job.misfit() is none
+  claim if @is_rinse_chosen { @stage is :fill | :abandoned }
   claim every run in @runs { run.cycle < @cycles.size }
   claim every check in @checks { check.cycle < @cycles.size }
   claim every stand in @stands { stand.cycle < @cycles.size }
@@ -133,7 +143,7 @@ pub type Wash {
   }
 
 spec fn recipe_baths(cycles: [Cycle]) -> [Bath] {
-  cycles.filter(cycle => not cycle.is_added_rinse).map(cycle => cycle.bath)
+  cycles.filter(cycle => cycle.origin is :recipe).map(cycle => cycle.bath)
 }
 
 spec fn is_still_in_chemicals(stage: Stage, cycles: [Cycle]) -> Bool {
@@ -204,6 +214,8 @@ spec fn has_reached(
 pub spec fn is_in_turn(wash: Wash, action: Action) -> Bool {
   stage = wash.stage
   match action {
+    :chose_rinse =>
+      stage is :fill and wash.edition is :third and wash.current()?.origin is some(:recipe)
     :filled => stage is :fill
     :filled_with(fresh_liters) =>
       stage is :fill and wash.edition is :third and is_fit_fill(wash, fresh_liters)
@@ -250,13 +262,20 @@ pub fn Wash.current(self) -> Cycle? {
   claim if @stage is :fill and result is some(told) {
     wanted = @job.recipe.baths[@baths_begun]
     needs_rinse = any limit in wanted.limits { @contents().residue.exceeds(limit, @job.kg) }
-    told.is_added_rinse == needs_rinse
-      and told.bath == (if needs_rinse { @job.recipe.rinse.bath() } else { wanted })
+    (told.origin is :added_rinse) == needs_rinse
+      and (told.origin is :extra_rinse) == (@is_rinse_chosen and not needs_rinse)
+      and told.bath
+        == (if needs_rinse or @is_rinse_chosen { @job.recipe.rinse.bath() } else { wanted })
       and told.fresh_liters == @job.bath_liters(told.bath) - @contents().liters
   }
 
   if @is_over() { return none }
-  if @stage is :fill { Cycle.fill(@job, try @next_bath(), @contents()) } else { @cycles.last() }
+  if @stage is not :fill { return @cycles.last() }
+  Cycle.fill(@job, try @next_bath(), @contents(), @is_rinse_chosen)
+}
+
+pub fn Wash.can_rinse_first(self) -> Bool {
+  @edition is :third and @stage is :fill and @current()?.origin is some(:recipe)
 }
 
 // The least and the most fresh liters that the operator may say he filled, if he may say so now.
@@ -380,6 +399,7 @@ spec fn has_recorded(was: Wash, now: Wash, action: Action, at: Moment) -> Bool {
   match action {
     :filled =>
       now.cycles == was.cycles + [told] and told.grams.is_empty() and told.top_ups.is_empty()
+    :chose_rinse => now.stage is :fill and now.current()?.origin is some(:extra_rinse)
     :filled_with(fresh_liters) => now.cycles.last() is some(filled)
       and now.cycles == was.cycles + [filled]
       and filled == Cycle { ..told, fresh_liters, after: filled.after }
@@ -455,6 +475,9 @@ pub fn Wash.apply(edit self, action: Action, at: Moment) {
   claim has_timed_stands(old self, self, at)
   claim keeps_other_steps(old self, self, action)
 
+  // One choice gives one rinse.
+  claim if succeeds and action is not :abandoned { @is_rinse_chosen == (action is :chose_rinse) }
+
   // Only a dose or a top-up adds residue, and only a drain takes any away.
   spec was = (old self).contents()
   spec leaves = (old @cycles).last()?.next_dose()?.leaves
@@ -493,6 +516,7 @@ pub fn Wash.apply(edit self, action: Action, at: Moment) {
   }
 
   match (@stage, action) {
+    (:fill, :chose_rinse) if @can_rinse_first() => @is_rinse_chosen = true
     (:fill, :filled) => @fill(none)
     (:fill, :filled_with(liters)) if @can_fill_with(liters) => @fill(liters)
     (:dose, :dosed(grams)) => @dose(grams, at)
@@ -511,9 +535,10 @@ pub fn Wash.apply(edit self, action: Action, at: Moment) {
 fn Wash.fill(edit self, fresh_liters: Int?) {
   require @stage is :fill and (fresh_liters is not some(liters) or @can_fill_with(liters))
 
-  prompted = Cycle.fill(@job, @job.recipe.baths[@baths_begun], @contents())
+  prompted = Cycle.fill(@job, @job.recipe.baths[@baths_begun], @contents(), @is_rinse_chosen)
   cycle = prompted.filled_with(fresh_liters else prompted.fresh_liters)
-  if not cycle.is_added_rinse { @baths_begun += 1 }
+  if cycle.origin is :recipe { @baths_begun += 1 }
+  @is_rinse_chosen = false
   @stage = dose_or_run(cycle)
   @cycles.push(cycle)
 }
