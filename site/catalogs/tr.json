@@ -122,6 +122,7 @@
   "used: Extensions so far: {used} of {most} min.": "Şimdiye kadarki uzatma: {used} / {most} dk.",
   "run_late: Run late: {minutes} min.": "Geç durdurma: {minutes} dk.",
   "run_more: Run {minutes} min more": "{minutes} dk daha çalıştır",
+  "is_extension: This is an extension. After it, {left} min of extensions will be left.": "Bu bir uzatmadır. Bundan sonra {left} dk uzatma hakkı kalacak.",
   "no_time_left: No time left, so drain": "Süre kalmadı, boşalt",
   "then_drain: Drain": "Suyu boşalt",
   "still_dark: The recipe allows {most} min of extensions, and no more. Drain, and tell the supervisor that the shade is still dark.": "Reçete en fazla {most} dk uzatmaya izin veriyor. Suyu boşaltın ve rengin hâlâ koyu olduğunu vardiya amirine bildirin.",

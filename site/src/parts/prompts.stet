@@ -6,7 +6,7 @@ import ../rules/cycle { Cycle }
 import ../rules/wash { Action }
 import ../state/batches
 import ./corrections { AddedMore, OtherAmount, OtherFill, RinseFirst }
-import ./shade { ShadePrompt, ShadeWarning }
+import ./shade { ExtensionNote, ShadePrompt, ShadeWarning }
 import ./units
 import ./words
 
@@ -36,6 +36,7 @@ pub view Prompt(batch: Batch, cycle: Cycle) {
     :fill => <FillPrompt batch={batch} cycle={cycle}/>
     :dose => <DosePrompt batch={batch} cycle={cycle}/>
     :ready(_) => {
+      <ExtensionNote wash={batch.wash}/>
       <p class="detail">{say(:hold_heat(units.celsius(cycle.bath.celsius)))}</p>
       <Done batch={batch} step={:started} label={:start}><AddedMore batch={batch}/></Done>
     }

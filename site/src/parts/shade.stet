@@ -10,6 +10,7 @@ table Say                    | text: Literal? {
   used(used: Int, most: Int) | `Extensions so far: {used} of {most} min.`
   run_late(minutes: Int)     | `Run late: {minutes} min.`
   run_more(minutes: Int)     | `Run {minutes} min more`
+  is_extension(left: Int)    | `This is an extension. After it, {left} min of extensions will be left.`
   no_time_left               | `No time left, so drain`
   then_drain                 | `Drain`
   still_dark(most: Int)      | `The recipe allows {most} min of extensions, and no more. Drain, and tell the supervisor that the shade is still dark.`
@@ -38,6 +39,13 @@ fn outcome(wash: Wash, shade: Shade) -> Text {
   if shade is not :too_dark { return say(:then_drain) }
   minutes = wash.next_extension()
   say(if minutes > 0 { :run_more(minutes) } else { :no_time_left })
+}
+
+// Says that the run which is being asked for is an extension, if it is.
+pub view ExtensionNote(wash: Wash) {
+  if wash.left_after_extension() is some(left) {
+    <p class="detail">{say(:is_extension(left))}</p>
+  }
 }
 
 // Explains a drain that comes although the shade is off.

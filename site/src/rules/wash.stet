@@ -390,6 +390,22 @@ pub fn Wash.next_extension(self) -> Allowance {
   Int(min(@job.recipe.extension_minutes, max(0, unused)))
 }
 
+// The minutes of the allowance that will be left after the run that's being asked for. This is none
+// unless that run is an extension.
+pub fn Wash.left_after_extension(self) -> Allowance? {
+  spec is_extension = @stage is :ready(_)
+    and any check in @checks { check.cycle == @cycles.size - 1 }
+  spec left =
+    @job.recipe.max_extension_minutes - @checks.sum(check => check.extra_minutes) - @late_minutes()
+  claim result == if is_extension { some(max(0, left)) } else { none }
+
+  if @stage is not :ready(_) or not @checks.any(check => check.cycle == @cycles.size - 1) {
+    return none
+  }
+
+  Int(max(0, @job.recipe.max_extension_minutes - @extended_minutes() - @late_minutes()))
+}
+
 // What a step records is what the operator was told, or what he said that he did.
 spec fn has_recorded(was: Wash, now: Wash, action: Action, at: Moment) -> Bool {
   told = was.current() else return false

@@ -1,7 +1,7 @@
 // A run that's stopped late lightens the jeans just as an extension does.
 import test_tabs { BrowserTab, css }
 import ../state/timing { DeviceClock }
-import ./operator { judge, load_washer }
+import ./operator { judge, load_washer, prompt }
 import ./real_time { SkippingClock, finish, run, stay_dark, wash_until }
 
 with test_tabs, DeviceClock = SkippingClock {}
@@ -47,4 +47,22 @@ test "a late run in one bath leaves less for the next, though its shade matched"
   expect stay_dark(tab) == ["Run 2 min"]
   expect finish(tab)[0] == "Off shade"
   expect extensions_on_record(tab) == "2 of 9 min, and 7 min run late"
+}
+
+test "an extension's prompt says that it's one, and what it and the late runs will leave" {
+  set_time_limit(120s)
+  tab = load_washer(recipe: "Light bleach wash", is_practice: false)
+  wash_until(tab, "Run 12 min")
+  expect tab.texts(css(".detail")) == ["Hold the bath at 45 °C."]
+  run(tab)
+  for (asked, left, length) in [("Run 3 min", 6, 5m), ("Run 3 min", 1, 3m), ("Run 1 min", 0, 1m)] {
+    judge(tab, "too_dark")
+    expect prompt(tab) == asked
+    expect tab.texts(css(".detail"))[0]
+      == "This is an extension. After it, {left} min of extensions will be left."
+    run(tab, length: length)
+  }
+
+  wash_until(tab, "Run 3 min")
+  expect tab.texts(css(".detail")) == ["Hold the bath at 30 °C."]
 }

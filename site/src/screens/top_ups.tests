@@ -93,6 +93,7 @@ test "more bleach neither ends nor restarts a stand, and uses no allowance" {
   wait(1.1s)
   expect tab.texts(css(".alarms a")) == ["Standing too long in Washer 1."]
   expect prompt(tab) == "Run 3 min"
+  expect tab.is_visible("This is an extension. After it, 6 min of extensions will be left.")
   pass(28s)
   expect finish(tab) == [
     "With deviations",
