@@ -23,6 +23,9 @@ type Whim {
   undoes: Bool,
 }
 
+// The whims are repeated for this many steps, so that even a few of them reach the last bath.
+const whimsical_turns = 60
+
 // This is for 100 kg in the test washer.
 type Drum { liters: Int = 0, enzyme_mg: F64 = 0.0, seconds_run: Int = 0, has_strayed: Bool = false }
 
@@ -61,7 +64,13 @@ test "whatever really goes in, no bath begins over its limit, and the record say
   while expected_action(batch.wash) is some(expected) {
     var step = expected, at = expected_time(batch.wash, now)
     prompted = batch.wash.current() else panic("a wash that isn't over has a bath")
-    if whims.get(turn) is some(some(whim)) {
+    due = if turn < whimsical_turns and not whims.is_empty() {
+      whims[turn % whims.size]
+    } else {
+      none
+    }
+
+    if due is some(whim) {
       if whim.more is some((dose, grams)) {
         is_allowed = expected is not :filled | :dosed(_) and dose < prompted.bath.doses.size
         if attempt(edit batch, :added_more(dose, grams), now, is_allowed, whim.undoes) {
@@ -129,7 +138,7 @@ test "whatever really goes in, no bath begins over its limit, and the record say
     batch.record(step, at)
     (now, turn) = (at, turn + 1)
     expect (F64(batch.wash.contents().residue.amount(:enzyme)) / 1e3 - drum.enzyme_mg).abs() < 0.01
-    if turn <= whims.size { plan = forecast(batch.wash) }
+    if due is not none { plan = forecast(batch.wash) }
   }
 
   // The plan that followed the last whim came true.
