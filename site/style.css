@@ -26,7 +26,7 @@
 
   /* On a phone the links are a bar of their own. */
   .shell > header nav { --background: var(--denim); --card: var(--denim) }
-  .shell > header a:is([aria-current], :hover):not(.brand) { background: #ffffff1f }
+  .shell > header a:is([aria-current], :hover):not(.brand, .go) { background: #ffffff1f }
 }
 
 .shell > header { --muted-foreground: #c3cdea; min-height: 4rem }

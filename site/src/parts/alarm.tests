@@ -1,4 +1,4 @@
-import test_tabs { css, open_tab, wait }
+import test_tabs { BoundingBox, css, open_tab, wait }
 import ../screens/operator { follow_until, load_washer, press, prompt }
 
 test "a machine whose time is up calls the operator from another screen" with test_tabs {
@@ -47,4 +47,30 @@ test "every screen warns just while a run or a stand is timed with no sound" wit
   expect untouched.is_visible(sound_is_off)
   untouched.click(sound_is_off)
   expect not untouched.is_visible(sound_is_off)
+}
+
+fn overlap(a: BoundingBox, b: BoundingBox) -> Bool {
+  a.x < b.x + b.width and b.x < a.x + a.width and a.y < b.y + b.height and b.y < a.y + a.height
+}
+
+test "an alarm stays in sight, and covers none of the bar's links" with test_tabs {
+  set_time_limit(120s)
+  first = load_washer()
+  _ = follow_until(first, "Run 15 min")
+  first.click("Start the timer")
+  tab = load_washer(machine: 2)
+  wait(16s)
+  tab.visit(each("/batches/2", "/batches/2?lang=tr"))
+  for width in [320, 390, 660, 768, 1280] {
+    tab.resize(width, 700)
+    for distance in [400.0, -400.0] {
+      tab.scroll_by(css("html"), 0.0, distance)
+      alarms = tab.bounding_box(css(".alarms"))
+      expect alarms.height > 40.0 and 0.0 < alarms.y < 200.0
+      for links in [".brand", ".shell > header nav", "a[lang]"] {
+        expect (width, links, overlap(alarms, tab.bounding_box(css(links))))
+          == (width, links, false)
+      }
+    }
+  }
 }

@@ -44,6 +44,7 @@ pub view Layout(children: view()) {
         </a>
       </nav>
       <OtherLanguage/>
+      <Alarms/>
     </header>
     <main class="flow">
       if laundry.is_unreadable { <p class="alert danger">{say(:unreadable)}</p> }
@@ -53,7 +54,6 @@ pub view Layout(children: view()) {
       if batches.is_unsaved_elsewhere { <p class="alert danger" role="alert">{say(:other_tab)}</p> }
       children()
     </main>
-    <Alarms/>
     <dialog.ConfirmDialog/>
   </div>
 }
