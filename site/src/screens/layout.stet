@@ -43,8 +43,8 @@ pub view Layout(children: view()) {
           <Icon name={icons.washing_machine}/>{say(:machines)}
         </a>
       </nav>
-      <OtherLanguage/>
       <Alarms/>
+      <OtherLanguage/>
     </header>
     <main class="flow">
       if laundry.is_unreadable { <p class="alert danger">{say(:unreadable)}</p> }
