@@ -115,6 +115,8 @@
   "forecast: Pale bars are still to come.": "Soluk çubuklar sıradaki banyolardır.",
   "nothing: There’s no residue to show.": "Gösterilecek kalıntı yok.",
   "after_bath: After bath": "Biten banyo",
+  "earlier_baths: Earlier baths": "Önceki banyolar",
+  "later_baths: More baths": "Sonraki banyolar",
   "limit: limit {amount, number}": "sınır {amount, number}",
   "held: Held in the cloth": "Kumaşta tutulan",
   "fresh: Fresh water": "Taze su",

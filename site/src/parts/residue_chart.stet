@@ -1,4 +1,6 @@
 // A row of bars for each substance, with a bar for each drain and a line for each limit.
+import browser
+import icons { Icon }
 import locale
 import messages
 import ../rules/trail { Point, trails }
@@ -10,14 +12,19 @@ table Say            | text: Literal? {
   explanation        | `In mg for each kg of cloth after each drain, on a log scale. A line is the next bath’s limit, and a bar above it brings a rinse.`
   forecast           | `Pale bars are still to come.`
   nothing            | `There’s no residue to show.`
+  earlier_baths      | `Earlier baths`
+  later_baths        | `More baths`
   after_bath         | `After bath`
   limit(amount: Int) | `limit {amount, number}`
 }
 
 Say is translated
 
-// This many fit across a sheet of paper. A longer wash goes on underneath.
-const bars_across = 16
+// This many fit across a sheet of paper, if `top` is the largest figure. A longer wash goes on
+// underneath.
+fn bars_across(top: Int) -> Int {
+  if top < 100_000 { 16 } else { 8 }
+}
 
 // The bars that come after the first `drained` are pale.
 pub view ResidueChart(plan: Wash, drained: Int) {
@@ -32,9 +39,9 @@ pub view ResidueChart(plan: Wash, drained: Int) {
         {say(:explanation)}
         if drained < first.points.size { " {say(:forecast)}" }
       </p>
-      for start in 0..first.points.size by bars_across {
-        end = min(start + bars_across, first.points.size)
-        <div class="rows">
+      for start in 0..first.points.size by bars_across(@top) {
+        end = min(start + bars_across(@top), first.points.size)
+        <Scroller columns={end - start}>
           for row in @rows {
             <h3>{words.substance(row.substance)}</h3>
             <ol data-substance={row.substance}>
@@ -47,11 +54,53 @@ pub view ResidueChart(plan: Wash, drained: Int) {
           <ol class="axis" aria-hidden="true">
             for i in start..end { <li>{i + 1}</li> }
           </ol>
-        </div>
+        </Scroller>
       }
     } else {
       <p class="muted">{say(:nothing)}</p>
     }
+  </div>
+}
+
+// Says on which side there are bars that have to be scrolled to.
+view Scroller(columns: Int, children: view()) {
+  var has_earlier = false
+  var has_later = false
+
+  fn watch(rows: HTMLElement) {
+    rows.on_scroll(_ => measure(rows))
+    observer = ResizeObserver(_ => measure(rows))
+    observer.observe(rows)
+
+    // Each row is as wide as all of the bars, which change with the plan.
+    if rows.query_selector(".axis") is some(axis) { observer.observe(axis) }
+  }
+
+  fn measure(rows: HTMLElement) {
+    @has_earlier = rows.scroll_left > 1.0
+    @has_later = rows.scroll_left < F64(rows.scroll_width - rows.client_width) - 1.0
+  }
+
+  <div>
+    if @has_earlier or @has_later {
+      <p class="more">
+        if @has_earlier {
+          <span><Icon name={icons.arrow_left}/>{say(:earlier_baths)}</span>
+        }
+        if @has_later {
+          <span class="later">{say(:later_baths)}<Icon name={icons.arrow_right}/></span>
+        }
+      </p>
+    }
+    <div
+      class="rows"
+      class.has-earlier={@has_earlier}
+      class.has-later={@has_later}
+      style.--columns={columns}
+      on.mount={watch(element)}
+    >
+      children()
+    </div>
   </div>
 }
 

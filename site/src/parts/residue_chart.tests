@@ -1,5 +1,5 @@
-import test_tabs { css }
-import ../screens/operator { follow_until, load_washer }
+import test_tabs { css, wait }
+import ../screens/operator { add_more, follow_until, load_washer }
 
 with test_tabs
 
@@ -26,4 +26,30 @@ test "a bar is pale until its bath has been drained" {
   expect tab.count(css(".point:not(.ahead)")) == 0
   tab.click("Drained")
   expect tab.texts(css(".point:not(.ahead)")) == ["1,000", "0", "0", "500"]
+}
+
+test "on a phone, each figure keeps within its own column, however long it is" {
+  set_time_limit(120s)
+  tab = load_washer(recipe: "Light bleach wash")
+  tab.resize(360, 740)
+  _ = follow_until(tab, "Run 15 min")
+  if each(false, true) { add_more(tab, "Amylase", "30000000") }
+  expect not tab.overflows_horizontally(css("html, .point, .amount, .limit"))
+}
+
+test "the chart says on which side there's more to scroll to, just while there is" {
+  tab = load_washer(recipe: "Light bleach wash")
+  wait(1s)
+  expect tab.texts(css(".more span")) == []
+  tab.resize(360, 740)
+  for (distance, shown) in [
+    (0.0, "More baths"),
+    (100.0, "Earlier baths, More baths"),
+    (1000.0, "Earlier baths"),
+    (-1000.0, "More baths"),
+  ] {
+    tab.scroll_by(css(".rows"), distance, 0.0)
+    wait(1s)
+    expect tab.texts(css(".more span")).join(", ") == shown
+  }
 }

@@ -3,6 +3,7 @@ import test_tabs { BrowserTab, css, open_tab, wait }
 import ../rules/batch { Ticket }
 import ../rules/fixtures { enzyme_bath, small_job }
 import ../rules/forecast { expected_action }
+import ../rules/job { MoreGrams }
 import ../state/timing { DeviceClock }
 import ./operator { follow_until, judge, load_washer, press }
 import ./real_time { SkippingClock, finish, stay_dark, wash_until }
@@ -68,7 +69,7 @@ test "the remarks are kept, and the paper has them and the lines to sign" {
 }
 
 // Shows the record of a finished wash, as wide as a sheet of A4 is between its margins.
-fn on_paper(baths: Int, product: Str = "Cellulase") -> BrowserTab {
+fn on_paper(baths: Int, product: Str = "Cellulase", more_grams: MoreGrams? = none) -> BrowserTab {
   var job = small_job(), bath = enzyme_bath()
   (bath.doses[1].product, bath.doses[1].rate) = (product, 100)
   job.recipe.baths = List.filled(baths, bath)
@@ -83,7 +84,10 @@ fn on_paper(baths: Int, product: Str = "Cellulase") -> BrowserTab {
   }
 
   var batch = Batch(ticket, job)
-  while expected_action(batch.wash) is some(step) { batch.record(step, now) }
+  while expected_action(batch.wash) is some(step) {
+    if step is :started and more_grams is some(grams) { batch.record(:added_more(1, grams), now) }
+    batch.record(step, now)
+  }
 
   tab = open_tab("/records/1")
   tab.store_file("batches/1", json.encode(batch).bytes)
@@ -104,6 +108,12 @@ test "nothing on a printed record is cut off, however long the wash or its names
   expect not tab.overflows_horizontally(css("html, main, main div, main li"))
   expect tab.count(css("[data-substance=enzyme] .amount")) == baths
   expect tab.texts(css(".axis li")) == List.filled_by(baths, i => "{i + 1}")
+}
+
+test "a printed chart fits the sheet, though every figure is long" {
+  set_time_limit(120s)
+  tab = on_paper(16, more_grams: each(29_000, 300_000, 30_000_000))
+  expect not tab.overflows_horizontally(css("html, main, main div, main li"))
 }
 
 test "a match after the bleach isn't off shade" with DeviceClock = SkippingClock {} {
