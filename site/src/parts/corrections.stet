@@ -1,5 +1,6 @@
 // For when the floor doesn't go as the prompts say.
 import icons { Icon }
+import locale
 import messages
 import widgets/dialog
 import ../rules/batch { Batch }
@@ -51,28 +52,34 @@ pub view OtherFill(batch: Batch, bath_name: Str) {
 }
 
 view FillForm(batch: Batch, least: Int, most: Int, on.cancel) {
-  var liters: Int? = none
+  // This is text, so that even what isn't a number is refused with the range.
+  var typed = ""
   var is_refused = false
 
   fn record() {
-    if @liters is some(liters) and batch.wash.can_fill_with(liters) {
+    if whole_number(@typed.trim()) is some(liters) and batch.wash.can_fill_with(liters) {
       batches.take_step(batch, :filled_with(liters))
     } else {
       @is_refused = true
     }
   }
 
-  // Even what isn't a number is refused with the range, and not in the browser's own words.
-  <form novalidate on.submit={record()}>
+  <form on.submit={record()}>
     <label>
       {say(:fresh_liters)}
-      <input inputmode="numeric" autocomplete="off" autofocus value={edit @liters}/>
+      <input inputmode="numeric" autocomplete="off" autofocus value={edit @typed}/>
     </label>
     if @is_refused {
       <p class="alert danger" role="alert">{say(:fill_range(least, most))}</p>
     }
     <RecordOrCancel on.cancel={on.cancel()}/>
   </form>
+}
+
+// The thousands may be marked as they are in the range, which in Turkish is as in 1.420.
+fn whole_number(typed: Str) -> Int? {
+  number = try typed.replace(",", "").replace(".", "").to_int()
+  if typed.to_int() == number or typed == locale.number(number) { number } else { none }
 }
 
 pub view OtherAmount(batch: Batch, product: Str) {

@@ -80,7 +80,9 @@ test "a fill that's out of range, or isn't whole, is refused with the range" {
   set_time_limit(120s)
   tab = at_the_added_rinse()
   saved = tab.stored_file("batches/1")?.text()
-  for liters in ["", "169", "1421", "320.5", "-320", "lots", "9223372036854775807"] {
+  for liters in [
+    "", "169", "1421", "320.5", "32,0", "1.200", "-320", "lots", "9223372036854775807",
+  ] {
     expect (liters, refusal(tab, liters)) == (liters, ["Enter 170 to 1,420 L, in whole liters."])
   }
 
