@@ -52,7 +52,7 @@ form > button.large { width: 100% }
 /* These are for the denim panel that has the prompts. */
 .go { border-color: transparent; background: var(--thread); color: #201303; font-size: 1.35rem }
 .go:hover { background: #f5b657 }
-.quiet { border: 1px solid #fff5; background: #ffffff10; font-weight: 500 }
+.quiet { border: 1px solid #fff5; background: #ffffff10; font-weight: 500; white-space: normal }
 .quiet:hover { background: #fff2 }
 .detail { color: #d5ddf2; font-size: 1.15rem }
 

@@ -1,5 +1,5 @@
 import test_tabs { css, open_blank_tab, open_tab, wait }
-import ./screens/operator { follow_until, load_washer }
+import ./screens/operator { follow_until, load_washer, press }
 
 with test_tabs
 
@@ -59,4 +59,34 @@ test "pressing at random never breaks the page" {
   tab = load_washer()
   tab.visit(each("/batches/1", "/recipes/5"))
   expect tab.run_random_steps(60) succeeds
+}
+
+test "all four departures can be recorded in Turkish, in practice and on a phone" {
+  set_time_limit(120s)
+  tab = load_washer(recipe: "Dark rinse wash")
+  tab.resize(320, 640)
+  for label in ["Türkçe", "Önce durula", "Farklı miktar su aldım", "Kaydet"] { press(tab, label) }
+  expect tab.texts(css("dialog .alert")) == ["250 ile 1.500 L arasında, tam litre olarak girin."]
+  tab.type("Alınan taze su (L)", "1.200")
+  press(tab, "Kaydet")
+  press(tab, "Süreyi başlat")
+  tab.click("Erken durdur")
+  expect tab.has_text(css("dialog"), "Bu durulama en az 1:30 çalışmadıkça sayılmaz")
+  for label in ["Şimdi durdur", "Boşaltıldı"] { press(tab, label) }
+  expect not tab.overflows_horizontally(css("html, .panel"))
+  for label in ["Su alındı", "Verildi", "Verildi", "İlave ürün verdim"] { press(tab, label) }
+  tab.type("Ürün", "Detergent")
+  tab.type("İlave miktar (g)", "0")
+  press(tab, "Kaydet")
+  expect tab.is_visible("1 ile 30.000.000 gram arasında girin.")
+  tab.type("İlave miktar (g)", "1500")
+  press(tab, "Kaydet")
+  tab.visit("/records/1?lang=tr")
+  expect tab.texts(css(".deviations p")) == [
+    "1. İsteğe bağlı durulama · Bu durulamayı operatör istedi.",
+    "1. İsteğe bağlı durulama · Taze su, 640 L yerine 1.200 L alındı.",
+    "1. İsteğe bağlı durulama · Tambur 3 dk yerine 1:00 çalıştı.",
+    "2. Desize · Detergent, 1.500 g ilave verildi (saat 09:00).",
+  ]
+  expect tab.is_visible("çok kısa, sayılmadı") and not tab.overflows_horizontally(css("html"))
 }

@@ -32,6 +32,7 @@ h3 { font-size: 1rem }
 .description, .doses { display: flex; flex-wrap: wrap; align-items: baseline; gap: 0 0.75rem }
 .doses { flex-basis: 100%; font-size: 0.875rem; overflow-wrap: anywhere }
 b { white-space: nowrap }
+.badge { height: auto; white-space: normal }
 .water { text-align: end; font-variant-numeric: tabular-nums }
 .bar { display: flex; height: 0.5rem; overflow: hidden; border-radius: 1rem; background: var(--muted) }
 .held { background: var(--held-water) }
