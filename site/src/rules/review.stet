@@ -2,7 +2,7 @@
 import ./batch { Batch }
 import ./cycle { Cycle }
 import ./job { Grams, Job }
-import ./wash { Run, Shade, Stand }
+import ./wash { Run, Shade, Stand, short_rinse_stopped_early }
 
 pub type Deviation =
   | extra_rinse
@@ -119,6 +119,24 @@ fn long_stands(batch: Batch, position: Size) -> List<Deviation> {
   }
 
   found
+}
+
+// Nobody signs for "To recipe" if the jeans had other water, more of a product, a rinse that didn't
+// count or one that nobody planned.
+pub proof fn no_departure_is_hidden(batch: Batch, position: Size) {
+  require position < batch.wash.cycles.size
+
+  spec cycle = batch.wash.cycles[position]
+  claim if outcome(batch) returns :as_written {
+    cycle.before.liters + cycle.fresh_liters == batch.wash.job.bath_liters(cycle.bath)
+      and cycle.top_ups.is_empty()
+      and not cycle.is_too_short
+      and cycle.origin is not :extra_rinse
+  }
+
+  if batch.wash.stage is :finished and cycle.is_too_short {
+    short_rinse_stopped_early(batch.wash, position)
+  }
 }
 
 pub fn outcome(batch: Batch) -> Outcome {

@@ -153,7 +153,7 @@ spec fn is_still_in_chemicals(stage: Stage, cycles: [Cycle]) -> Bool {
 }
 
 // The whole seconds that a run's timer showed when it was stopped.
-spec fn seconds_recorded(run: Run, is_practice: Bool) -> Int {
+pub spec fn seconds_recorded(run: Run, is_practice: Bool) -> Int {
   end = run.stopped else return 0
   max(0, (end - run.started).ms() * (if is_practice { 60 } else { 1 }) / 1000)
 }
@@ -338,11 +338,23 @@ pub fn Wash.seconds_run(self, run: Run, now: Moment) -> Int {
 
 // Whether the bath in the drum is a rinse that won't count if it runs no longer than this.
 pub fn Wash.is_too_short(self, now: Moment) -> Bool {
+  claim if @stage is :running and @runs.last() is some(run) and @cycles.last() is some(cycle) {
+    runs = @runs.with_item_at(@runs.size - 1, Run { ..run, stopped: now })
+    result
+      == (@edition is :third and is_short_rinse(cycle.bath, @cycles.size - 1, runs, @is_practice))
+  }
+
   bath = @cycles.last()?.bath else return false
   if @edition is not :third or not bath.doses.is_empty() { return false }
 
   var seconds: i128 = 0
-  for run in @runs {
+  for done, run in @runs {
+    invariant seconds == @runs[..done].sum(it => if it.cycle == @cycles.size - 1 {
+      seconds_recorded(Run { ..it, stopped: it.stopped else now }, @is_practice)
+    } else {
+      0
+    })
+
     if run.cycle == @cycles.size - 1 { seconds += @seconds_run(run, now) }
   }
 
@@ -630,4 +642,31 @@ fn Wash.abandon(edit self, at: Moment) {
 
 fn end_stand(edit stands: List<Stand>, at: Moment) {
   if stands.last() is some(stand) and stand.ended is none { stands[stands.size - 1].ended = at }
+}
+
+// A rinse can be too short only if one of its runs was stopped early.
+pub proof fn short_rinse_stopped_early(wash: Wash, position: Size) {
+  require wash.stage is :finished and wash.cycles.get(position)?.is_too_short == true
+  claim any run in wash.runs {
+    run.cycle == position
+      and run.stopped is not none
+      and seconds_recorded(run, wash.is_practice) < run.minutes * 60
+  }
+
+  prove is_complete(wash.cycles[position], position, wash.runs, wash.checks)
+  prove wash.checks.sum(check => if check.cycle == position { check.extra_minutes } else { 0 }) >= 0
+
+  full_runs_add_up(wash.runs, position, wash.is_practice)
+}
+
+proof fn full_runs_add_up(runs: [Run], position: Int, is_practice: Bool) {
+  claim (any run in runs {
+    run.cycle == position and seconds_recorded(run, is_practice) < run.minutes * 60
+  })
+    or runs.sum(run => if run.cycle == position { seconds_recorded(run, is_practice) } else { 0 })
+      >= 60 * runs.sum(run => if run.cycle == position { run.minutes } else { 0 })
+
+  if runs.size > 0 {
+    full_runs_add_up(runs[..runs.size - 1], position, is_practice)
+  }
 }
