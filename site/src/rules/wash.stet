@@ -653,9 +653,6 @@ pub proof fn short_rinse_stopped_early(wash: Wash, position: Size) {
       and seconds_recorded(run, wash.is_practice) < run.minutes * 60
   }
 
-  prove is_complete(wash.cycles[position], position, wash.runs, wash.checks)
-  prove wash.checks.sum(check => if check.cycle == position { check.extra_minutes } else { 0 }) >= 0
-
   full_runs_add_up(wash.runs, position, wash.is_practice)
 }
 
