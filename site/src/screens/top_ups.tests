@@ -1,5 +1,5 @@
 // More of a product, which goes in after the bath's own doses.
-import test_tabs { BrowserTab, css, wait }
+import test_tabs { BrowserTab, css, open_tab, wait }
 import ../state/timing { DeviceClock }
 import ./operator { add_more, charted, follow, judge, load_washer, press, prompt }
 import ./real_time { SkippingClock, finish, pass, run, wash_until }
@@ -133,4 +133,17 @@ test "what's being typed is kept when the time is up" {
   press(tab, "Record it")
   expect tab.texts(css("li[aria-current] .doses span")).last() == "Detergent +40 g"
   expect tab.is_visible("Drum stopped")
+}
+
+test "two tabs can each add more, but not to a bath that the other has drained" {
+  set_time_limit(120s)
+  first = load_washer()
+  wash_until(first, "Drain")
+  second = open_tab("/batches/1")
+  add_more(first, "Amylase", "10")
+  add_more(second, "Detergent", "20")
+  first.click("I added more")
+  press(second, "Drained")
+  expect first.count(css("dialog[open]")) == 0 and not first.is_visible("I added more")
+  expect first.texts(css("li.done .doses b")) == ["640 g", "320 g", "+10 g", "+20 g"]
 }
