@@ -15,14 +15,14 @@ For a first look, press **Try a practice batch**, where each minute takes a seco
 
 1. Enter your own **Machines** and **Recipes**. Those that come with the page are illustrations, and not a chemical supplier's advice. Each product needs a residue family, or "Not tracked". If a bath limits a family that no earlier bath's product leaves, the editor and the plan warn of it, and the record says "not tracked" in place of a figure. The recipe can still be run.
 2. On the **Floor**, choose a machine, a recipe and the dry weight. The whole plan is shown before you start.
-3. Follow the prompts: fill, dose, run, check the shade, drain. If a different amount went in, say so, and the rinses are worked out again. Several machines can run at once, and the page rings when one's time is up or its jeans have stood too long. It keeps the screen awake during each run and stand. After a reload it can't ring until it's touched, and says so.
+3. Follow the prompts: fill, dose, run, check the shade, drain. If the floor went differently, say so, and the rinses are worked out again. Several machines can run at once, and the page rings when one's time is up or its jeans have stood too long. It keeps the screen awake during each run and stand. After a reload it can't ring until it's touched, and says so.
 4. Print the record, which has each bath, the residue, any deviations, and lines to sign.
 
 Everything is saved in this browser as you go, and nowhere else, so print the records that you need to keep.
 
 ### When the floor doesn't go as prompted
 
-The plan and the chart follow each of these at once, and expect the rest to go as prompted. A batch with any of them isn't "To recipe". A batch that was started before they came is offered none of them, and its rinses count however short they are.
+The plan and the chart follow each of these at once, and expect the rest to go as prompted. The record's fresh water is that of the baths filled so far. A batch with any of them isn't "To recipe". A batch that was started before they came is offered none of them, and its rinses count however short they are.
 
 - **I filled a different amount** takes whole liters of fresh water. With the held water, the bath has to reach the machine's lowest level and 3 L for each kilogram, and not pass its highest level. That bath's per-liter doses and its drain go by the real bath. Any amount but the prompted one is a deviation.
 - **I added more** takes 1 to 30,000,000 g of one of the bath's products, as often as needed, from the bath's last dose until its drain. It counts toward the residue as that product's dose does, and changes no prompt in that bath, timer, allowance or stand. Each is a deviation, and has its own line on the record, with its time.
@@ -38,35 +38,41 @@ The plan and the chart follow each of these at once, and expect the rest to go a
 - **A batch isn't started if the browser can't save its number,** or can't read the other batches, since it could then write over one. The page says so.
 - **A fill or a dose can't be corrected once the timer has started, and nothing can be added to a bath that's been drained.** An overdose that's noticed before the drain goes in with "I added more". After it, there's only "Rinse first" and the remarks.
 - **There's no backup.** Nothing can be exported, so clearing the browser's data erases every recipe and record.
-- **Two tabs can clash.** Another tab sees a batch only once it's on disk. If a save fails, the other tabs change nothing until it succeeds or its tab is closed, and closing that tab loses its unsaved steps. They take half a second to notice. In that time, or while a save is under way, two tabs could load one machine, and if both change one batch, the later save wins. A batch's number is reserved at once, so two tabs could share one only by starting within a few milliseconds. Reload every tab after an update, since an older page drops what it doesn't know from any batch or recipe that it saves.
+- **Two tabs can clash.** Another tab sees a batch only once it's on disk. If a save fails, the other tabs change nothing until it succeeds or its tab is closed, and closing that tab loses its unsaved steps. They take half a second to notice. In that time, or while a save is under way, two tabs could load one machine, and if both change one batch, the later save wins. A batch's number is reserved at once, so two tabs could share one only by starting within a few milliseconds. Reload every tab after an update, since an older page can't read a batch that began under newer rules, and drops what it doesn't know from any batch or recipe that it saves.
 - **A changed clock can lose or add time.** If it's set back while the page is closed or asleep, that much of the time away may not be counted. If it's set forward, that ends a run early, and can make it late or a stand too long.
+- **An alarm floats just below the top bar.** On a phone it covers the screen's heading, and several at once can cover the buttons under that.
 - **A batch that can't be read** is reported under Records. It keeps its number, but its machine is shown as free.
 
 ## The rules
 
-These are proved in site/src/rules, for any recipe, load and order of steps, within the limits under "Where the proofs stop". Those on stands, late runs and "Off shade" are for a batch that began under today's rules, as every new one does.
+These are proved in site/src/rules, for any recipe, load and order of steps, within the limits under "Where the proofs stop". Those on stands, late runs, short rinses and "Off shade" are for a batch that began under today's rules, as every new one does.
 
-- **A bath never begins while the calculated residue exceeds the recipe's limit for it.** A rinse is added just when the calculated residue exceeds a limit. Each one removes at least a quarter of a substance that's over its limit, and none of the recipe's baths is skipped. Only a dose adds residue, and only a drain removes any, in proportion to the water.
+- **A bath never begins while the calculated residue exceeds the recipe's limit for it.** That residue follows from the liters, grams and rinse times that were recorded. A rinse is added just when it exceeds a limit. Each one that counts removes at least a quarter of a substance that's over its limit, however it's filled, and none of the recipe's baths is skipped. Only a dose or a further amount adds residue, and only a drain removes any, in proportion to the real water.
+- **A rinse takes nothing away just if it's too short,** which is when its runs, each in whole seconds, come to less than half its own minutes. A bath with doses is never too short. The warning and the record's mark are only tested.
+- **A different fill is accepted just if** the bath is then between the machine's levels, and has at least 3 L for each kilogram. The range that's worked out for the refusal is just those amounts. Reading what's typed is only tested.
+- **A further amount is accepted just from its bath's last dose until the drain,** and adds just its grams to what its product leaves. It changes no stage, run, shade check or stand. No step changes a bath that's been drained.
+- **An extra rinse can be chosen just at the fill of one of the recipe's own baths.** It's the recipe's added rinse, and one choice gives one rinse.
+- **A batch that began under earlier rules** has no different fill, further amount, extra rinse or rinse that's too short.
 - **Each drain rounds the residue up, to a microgram.** After any number of drains it's never below the exact figure, and is less than 3 micrograms above it in the whole load. So this rounding never misses a rinse, but it can add a needless one if the exact figure is at a limit, or within 3 micrograms of it. The exact figure takes the page's whole liters as given, and their rounding isn't covered.
-- **Water held in the cloth counts toward the next fill.** Held and fresh water add up to just the bath's volume. No fill is empty or negative, or overflows the machine.
-- **Extensions together never exceed the recipe's maximum minutes.** A dark shade gets one extension, or what's left if that's less, and no other shade gets any. What's left is the maximum, less the extensions and the minutes run late in baths with a shade check, and is never below 0. A run is late if it's more than a real minute over, and then its minutes over count, rounded down. All the timers together never come to more than the baths' own minutes and those extensions.
+- **Water held in the cloth counts toward the next fill.** The held water and the fresh water that's asked for add up to just the bath's volume. No fill is empty or negative, or overflows the machine.
+- **Extensions together never exceed the recipe's maximum minutes.** A dark shade gets one extension, or what's left if that's less, and no other shade gets any. What's left is the maximum, less the extensions and the minutes run late in baths with a shade check, and is never below 0. That's also the figure that an extension's prompt is given, with that extension taken off. A run is late if it's more than a real minute over, and then its minutes over count, rounded down. All the timers together never come to more than the baths' own minutes and those extensions.
 - **A stand is timed just while there's a dose in a drum that isn't running.** So it lasts from a bath's first dose to its first start, or from a stop to the next start or the drain, and abandoning ends it too. A bath with no doses has none.
-- **Amounts follow the load.** A bath's water is the recipe's ratio, rounded up to a liter, or the machine's lowest level if that's more. A dose is its rate times the whole bath or the dry weight, to the nearest gram, and at least 1 g. A load doesn't fit just when it or its water is too much for the machine, or the recipe has no baths.
-- **No step is left out.** Before a drain is asked for, each of the bath's doses has been recorded, and its timers have been set for just its minutes and its extensions, and stopped. If it has shade checks, there's been one for each run. No bath begins before the last is drained. The step that's asked for is accepted, and so is abandoning, but nothing else is.
-- **The record has what the operator was told.** A fill records the bath and the liters that its prompt was given. Each other step records its grams, minutes or shade, and none alters an earlier step.
+- **Amounts follow the load.** The water that's asked for is the recipe's ratio, rounded up to a liter, or the machine's lowest level if that's more. A dose is its rate times the whole bath, as it was filled, or the dry weight, to the nearest gram, and at least 1 g. A load doesn't fit just when it or its water is too much for the machine, or the recipe has no baths.
+- **No step is left out.** Before a drain is asked for, each of the bath's doses has been recorded, and its timers have been set for just its minutes and its extensions, and stopped. If it has shade checks, there's been one for each run. No bath begins before the last is drained. The step that's asked for is accepted, and so are abandoning and the three above, but nothing else is.
+- **The record has what the operator was told.** A fill records the bath and the liters that its prompt was given, or the liters that he said. Each other step records its grams, minutes or shade, and none alters an earlier step.
 - **Undo never gives back minutes that were run,** or reopens a batch that has ended. It drops the journal's last step, and notes how long a first dose had stood. A wash is always just what its journal leads to, and what's saved of a batch gives the same batch back.
-- **A record is "To recipe"** just when its wash finished with each dose as prompted, each run on time, no stand longer than the recipe allows, and each bath's last shade check a match. Each stand is judged alone, in whole seconds of real time, even in practice. Adding an undone dose's time to its stand is only tested.
+- **A record is "To recipe"** just when its wash finished with each fill and dose as prompted, no further amount or extra rinse, each run on time, no stand longer than the recipe allows, and each bath's last shade check a match. So none has a rinse that was too short. Each stand is judged alone, in whole seconds of real time, even in practice. Adding an undone dose's time to its stand is only tested.
 - **A record is "Off shade"** just when its wash finished, and its very last shade check wasn't a match.
 - **The limits that are found to be untracked** are just those on a family that no earlier bath's product leaves. Showing them, and the record's "not tracked", are only tested.
 - **A batch isn't started in a busy machine, or under another batch's number,** of the batches that its tab knows of.
 - **A bath that's kept has just the limits, figures and doses that were typed,** each dose with its unit and the residue family that was chosen. One whose "Leaves" is blank isn't kept. Opening one changes no figure or dose, and never loosens a limit. Its names, and that a complete bath is accepted, are only tested.
 - **A run is due** just when the time that it's given is its minutes or more after its start.
-- **The dose that a plan expects next** is the one that's worked out for that product and bath.
+- **The dose that a plan expects next** is the one that's worked out for that product and the water in the drum. That the plan expects each rinse to run in full is only tested.
 
 ### Where the proofs stop
 
 - **At the values.** No claim says what a screen draws, which values a button passes, or what the browser stores.
-- **At an overflow.** A step can't panic, unless a dose takes one substance in the drum past 9 million tonnes. The claims say nothing of such a step. `stet prove` lists `stepped` as assumed to return for that reason, though it only repeats steps that a batch has already taken. It also lists Stet's model of a page, which the two claims on `batches.start` rest on.
+- **At an overflow.** A step can't panic, unless a dose or a further amount takes one substance in the drum past 9 million tonnes. The claims say nothing of such a step. `stet prove` lists `stepped` as assumed to return for that reason, though it only repeats steps that a batch has already taken. It also lists Stet's model of a page, which the two claims on `batches.start` rest on.
 - **At one tab,** and at the times that it's given. See "Limits".
 - **At one version.** A batch is proved to replay the same on the same code. That later code still reads it is only tested.
 - **At the machine,** which the page doesn't control. It can't stop a drum that's left running, but it rings, and the record shows the real time. A short dose or an early stop is accepted, and is shown as a deviation.
@@ -78,9 +84,10 @@ These are proved in site/src/rules, for any recipe, load and order of steps, wit
 - That an editor asks before it loses typing or replaces another tab's change, and that nothing is cut off on paper.
 - The countdown and the alarm, which steps can be undone, what each deviation says, and the outcomes other than "To recipe" and "Off shade".
 - That the page rings when a run or a stand is due and not before, goes on until it's answered, and keeps the screen awake. test/alarm.py checks the tones that it starts and the wake locks that it asks for, with no real speaker or screen.
-- That a plan comes to an end. The residue is also compared with a separate model of dilution, on generated recipes.
+- That a plan comes to an end. The residue is also compared with a separate model of dilution, on generated recipes, and on generated mixes of different fills, further amounts, short runs, extra rinses and Undo.
+- That an alarm covers none of the top bar's links, and that the chart's figures keep to their columns and it says when there's more to scroll to.
 - Saving as JSON, reserving a number, a save or a read that fails, and two tabs acting on one batch or machine. Every page test also checks that no machine has two batches.
-- That six batches and a set of recipes, just as earlier releases saved them, still give the same records and plan. They're in site/src/state/golden.
+- That eight batches and a set of recipes, just as earlier releases saved them, still give the same records and plan. They're in site/src/state/golden.
 
 Two things are checked as the page runs: that a number which is typed or loaded is in its range, and that each step of a saved batch is in turn.
 
@@ -94,8 +101,10 @@ No test covers opening offline. No native speaker has checked the Turkish.
 - **A practice run is late after a real minute,** and then by the minutes that its timer shows. So 61 seconds late uses up 61 minutes.
 - **A recipe's longest stand** is 1 to 240 minutes, and 10 unless it's changed. Standing uses no extension minutes.
 - **A deviation** is an extra rinse, a different fill or dose, a further amount of a product, a run that was stopped early or late, a stand that was too long, or a bath whose last shade check wasn't a match.
+- **A rinse's runs** include its extensions, if it has a shade check. In practice they go by its timer. One that's too short has no deviation besides its early stop.
+- **"I added more"** asks which product, if the bath has several, and chooses none for him. It's also there for a product that isn't tracked.
 - **A batch keeps the rules that it began under.** One from before stands were timed has no stands, loses no minutes for a late run, and is "Off shade" if any bath ended so.
-- **Undo** goes back as far as the last start or stop of the timer. Two presses within half a second count as one. Undoing a bath's first dose pauses its stand, which carries on when the dose is entered again. Undoing a drain resumes the stand as if it had never ended.
+- **Undo** goes back as far as the last start or stop of the timer. Two presses within half a second count as one. Undoing a bath's first dose pauses its stand, which carries on when the dose is entered again. That holds even if a rinse is put before the bath meanwhile. Undoing a drain resumes the stand as if it had never ended, and more can be added to that bath again. A further amount that was entered during a run can be undone until the run is stopped.
 - **A batch keeps its own copy** of its recipe and machine. If two tabs edit the same recipe or machine, the second to save is asked before it replaces the first's change.
 - **If the device's clock is set back during a run or a stand,** steps keep to the old time until nothing is being timed.
 
