@@ -9,16 +9,29 @@ A bath-by-bath guide for washing jeans, in Turkish and English. It scales water 
 
 Serve site/dist at the top of a site, and send index.html for any address that isn't a file. Use HTTPS, or the page can't open offline, keep the screen awake, or retry a batch's failed save and hold other tabs back meanwhile.
 
+## A question for the owner
+
+**May a changed extension go past the recipe's maximum?** The ticket lets the operator enter 1 to 30 minutes, but SPEC.md says that extensions together never exceed the recipe's maximum. The page keeps that rule, and refuses more minutes than are left. So a Light bleach wash's first extension takes 1 to 9, and not 1 to 30. To allow more, raise that recipe's maximum.
+
 ## Using it
 
 For a first look, press **Try a practice batch**, where each minute takes a second.
 
 1. Enter your own **Machines** and **Recipes**. Those that come with the page are illustrations, and not a chemical supplier's advice. Each product needs a residue family, or "Not tracked". If a bath limits a family that no earlier bath's product leaves, the editor and the plan warn of it, and the record says "not tracked" in place of a figure. The recipe can still be run.
 2. On the **Floor**, choose a machine, a recipe and the dry weight. The whole plan is shown before you start.
-3. Follow the prompts: fill, dose, run, check the shade, drain. If the floor went differently, say so, and the rinses are worked out again. Several machines can run at once, and the page rings when one's time is up or its jeans have stood too long. It keeps the screen awake during each run and stand. After a reload it can't ring until it's touched, and says so.
+3. Follow the prompts: fill, dose, run, check the shade, drain. If the floor went differently, say so, and the rinses are worked out again. Several machines can run at once, and the page rings when one's time is up or its jeans have stood too long. It keeps the screen awake during each run and stand. After a reload it can't ring until it's touched, and says so. The chart scrolls sideways to the current bath when the guide opens and at each new bath, without moving the page.
 4. Print the record, which has each bath, the residue, any deviations, and lines to sign.
 
 Everything is saved in this browser as you go, and nowhere else, so print the records that you need to keep.
+
+### Setting an extension's minutes
+
+An extension's prompt offers **Change the minutes** until its timer is started. A bath's first run can't be changed, and a batch that was started before this came isn't offered it.
+
+- It takes a whole number from 1 to 30, and no more than the recipe's maximum has left after the other extensions and the minutes run late. Anything else is refused with the range, and nothing is recorded.
+- The prompt, the timer, the alarm and the record all go by the new minutes, and so do what's left of the maximum and whether the run was stopped early or late.
+- The last change counts, and Undo takes back one at a time. The next extension is prompted at the recipe's usual length, or what's left if that's less.
+- A change isn't a deviation, and neither ends nor restarts a stand.
 
 ### When the floor doesn't go as prompted
 
