@@ -225,3 +225,36 @@ test "an old batch's rinses still count however short" with DeviceClock = Skippi
   expect stop_after(tab, 36s) == "The record will show how long the drum ran."
   expect trail(tab, "chlorine") == "0 0 0 0 0 15,000 1,875 235 30 4 1 1"
 }
+
+// These were saved before an extension's minutes could be changed.
+const departed: [u8] = embed "golden/departed.json"
+const at_an_extension: [u8] = embed "golden/at_an_extension.json"
+
+test "a record that was signed under the third rules keeps its departures and extensions" {
+  tab = open_old_batch(departed, "/records/1")
+  expect tab.texts(css(".badge, .deviations p")) == [
+    "With deviations",
+    "6. Bleach · 2,000 g more of Sodium hypochlorite was added, at 10:16 AM.",
+    "6. Bleach · The drum ran 5:00, in place of 3 min.",
+    "7. Added rinse · The fresh water was 320 L, in place of 560 L.",
+    "7. Added rinse · The drum ran 0:36, in place of 3 min.",
+    "13. Extra rinse · The operator chose this rinse.",
+  ]
+  expect tab.texts(css(".facts dd"))[7..] == ["7,360 L", "8", "6 of 9 min, and 2 min run late"]
+  expect tab.texts(css("[data-column=runs]"))[5..7] == [
+    "12:00 of 12 min, from 10:04 AM Shade: Too dark 5:00 of 3 min, from 10:16 AM Shade: Too dark"
+      + " 3:00 of 3 min, from 10:21 AM Shade: Matches",
+    "0:36 of 3 min, from 10:24 AM too short to count",
+  ]
+  expect trail(tab, "chlorine") == "0 0 0 0 0 17,500 17,500 2,188 274 35 5 1 1 1"
+}
+
+test "a batch left at an extension can't change its minutes" with DeviceClock = SkippingClock {} {
+  set_time_limit(120s)
+  tab = open_old_batch(at_an_extension, "/batches/1")
+  pass(1h + 17m)
+  expect prompt(tab) == "Run 3 min"
+  expect tab.texts(css(".prompt button")) == ["Start the timer", "I added more"]
+  expect finish(tab) == ["To recipe", "None recorded."]
+  expect tab.texts(css(".facts dd")).last() == "3 of 9 min"
+}
