@@ -67,7 +67,7 @@ pub fn Batch.new(ticket: Ticket, job: Job) -> Batch {
   }
 
   // Only a batch that was saved under earlier rules can have them.
-  claim if succeeds { result.wash.edition is :third }
+  claim if succeeds { result.wash.edition is :fourth }
 
   Batch { ticket, wash: Wash(job, is_practice: ticket.is_practice) }
 }
@@ -80,7 +80,7 @@ pub fn Batch.record(edit self, action: Action, at: Moment) {
 
   // No extension is offered that would take the jeans past the recipe's maximum.
   claim if succeeds
-      and action is :judged(_)
+      and action is :judged(_) | :changed_minutes(_)
       and @wash.stage is :ready(_)
       and @wash.edition is not :first {
     @wash.checks.sum(check => check.extra_minutes)

@@ -8,6 +8,9 @@ import ./residue
 // Nobody gets to the machine in the very second that its time is up.
 const allowed_overrun = 1m
 
+// The most minutes that the operator may give one extension.
+pub const longest_change = 30
+
 // What the operator is being asked to do.
 pub type Stage = fill | dose | ready(Minutes) | running | shade | drain | finished | abandoned
 
@@ -18,6 +21,7 @@ pub type Action =
   | filled_with(fresh_liters: Int)
   | dosed(Grams)
   | added_more(dose: Size, grams: MoreGrams)
+  | changed_minutes(Int)
   | started
   | stopped
   | judged(Shade)
@@ -37,14 +41,15 @@ pub data Stand { cycle: Size, follows_dose: Bool, began: Moment, ended: Moment? 
 // How a piece from the drum compares with the approved sample.
 pub type Shade = too_dark | matches | too_light
 
-// `extra_minutes` is the extension that the check led to, or 0.
+// `extra_minutes` is the extension that the check led to, as it was last changed, or 0.
 pub data ShadeCheck { cycle: Size, shade: Shade, extra_minutes: Allowance }
 
 // A wash keeps the rules that it was started under, so that a signed record never changes. The
 // first edition doesn't time stands, takes nothing from the allowance for a late run, and is off
-// shade if any bath ended so. Only the third can be told of a different fill, more of a
-// product or an extra rinse, and only in it can a rinse be too short to count.
-pub type Edition = first | second | third
+// shade if any bath ended so. From the third on, a wash can be told of a different fill, more of a
+// product or an extra rinse, and a rinse can be too short to count. Only in the fourth can an
+// extension's minutes be changed.
+pub type Edition = first | second | third | fourth
 
 pub type Wash {
   pub readonly job: Job,
@@ -77,13 +82,15 @@ pub type Wash {
   claim every position, cycle in @cycles {
     if was_drained(cycle) or @stage is :shade | :drain {
       cycle.is_too_short
-        == (@edition is :third and is_short_rinse(cycle.bath, position, @runs, @is_practice))
+        == (@edition is :third | :fourth
+          and is_short_rinse(cycle.bath, position, @runs, @is_practice))
     }
   }
   // The water that the cloth brought counts toward the fill.
   claim every cycle in @cycles {
     liters = cycle.before.liters + cycle.fresh_liters
-    liters >= @job.least_liters() and (@edition is :third or liters == @job.bath_liters(cycle.bath))
+    liters >= @job.least_liters()
+      and (@edition is :third | :fourth or liters == @job.bath_liters(cycle.bath))
   }
   // No fill is empty or negative, and none overflows the machine.
   claim every cycle in @cycles {
@@ -99,6 +106,12 @@ pub type Wash {
   // Nor is there any other way to be told to run the drum for longer.
   claim @runs.sum(run => run.minutes) + minutes_to_start(@stage, @cycles)
     <= @cycles.sum(cycle => cycle.bath.minutes) + @checks.sum(check => check.extra_minutes)
+  // An extension is prompted at the minutes that are taken from the maximum for it.
+  claim if @stage is :ready(minutes) and @checks.any(check => check.cycle == @cycles.size - 1) {
+    @checks.last() is some(check)
+      and check.cycle == @cycles.size - 1
+      and check.extra_minutes == minutes
+  }
   // No drain is asked for or recorded until its bath has had all that the recipe gives it.
   claim every position, cycle in @cycles {
     if was_drained(cycle) or @stage is :drain { is_complete(cycle, position, @runs, @checks) }
@@ -122,9 +135,9 @@ pub type Wash {
   }
   claim every i in 0..@stands.size - 1 { @stands[i].ended is not none }
   // A batch of an earlier edition has no top-ups or extra rinses.
-  claim @edition is :third or not @is_rinse_chosen
+  claim @edition is :third | :fourth or not @is_rinse_chosen
   claim every cycle in @cycles {
-    @edition is :third or (cycle.top_ups.is_empty() and cycle.origin is not :extra_rinse)
+    @edition is :third | :fourth or (cycle.top_ups.is_empty() and cycle.origin is not :extra_rinse)
   }
   // The steps below rely on these.
   claim @job.misfit() is none
@@ -214,16 +227,18 @@ spec fn has_reached(
 pub spec fn is_in_turn(wash: Wash, action: Action) -> Bool {
   stage = wash.stage
   match action {
-    :chose_rinse =>
-      stage is :fill and wash.edition is :third and wash.current()?.origin is some(:recipe)
+    :chose_rinse => stage is :fill
+      and wash.edition is :third | :fourth
+      and wash.current()?.origin is some(:recipe)
     :filled => stage is :fill
     :filled_with(fresh_liters) =>
-      stage is :fill and wash.edition is :third and is_fit_fill(wash, fresh_liters)
+      stage is :fill and wash.edition is :third | :fourth and is_fit_fill(wash, fresh_liters)
     :dosed(_) => stage is :dose
     :added_more(dose, _) => stage is :ready(_) | :running | :shade | :drain
-      and wash.edition is :third
+      and wash.edition is :third | :fourth
       and wash.cycles.last() is some(cycle)
       and dose < cycle.bath.doses.size
+    :changed_minutes(minutes) => wash.edition is :fourth and is_fit_change(wash, minutes)
     :started => stage is :ready(_)
     :stopped => stage is :running
     :judged(_) => stage is :shade
@@ -240,7 +255,18 @@ spec fn is_fit_fill(wash: Wash, fresh_liters: Int) -> Bool {
     and liters * 10 >= wash.job.kg.units * 3
 }
 
-pub fn Wash.new(job: Job, is_practice: Bool = false, edition: Edition = :third) -> Wash {
+// An extension is waiting for its start. These minutes are 1 to 30, and with the other extensions
+// and the minutes run late, they're within the recipe's maximum.
+spec fn is_fit_change(wash: Wash, minutes: Int) -> Bool {
+  :ready(prompted) = wash.stage else return false
+  others = wash.checks.sum(check => check.extra_minutes) - prompted
+  late = wash.runs.sum(run => minutes_run_late(wash, run))
+  wash.checks.any(check => check.cycle == wash.cycles.size - 1)
+    and 1 <= minutes <= 30
+    and minutes + others + late <= wash.job.recipe.max_extension_minutes
+}
+
+pub fn Wash.new(job: Job, is_practice: Bool = false, edition: Edition = :fourth) -> Wash {
   claim succeeds == (job.misfit() is none)
 
   if job.misfit() is some(misfit) { fail misfit }
@@ -275,17 +301,17 @@ pub fn Wash.current(self) -> Cycle? {
 }
 
 pub fn Wash.can_rinse_first(self) -> Bool {
-  @edition is :third and @stage is :fill and @current()?.origin is some(:recipe)
+  @edition is :third | :fourth and @stage is :fill and @current()?.origin is some(:recipe)
 }
 
 // The least and the most fresh liters that the operator may say he filled, if he may say so now.
 pub fn Wash.fill_range(self) -> (Int, Int)? {
   claim every liters: Int {
     (result is some((least, most)) and least <= liters <= most)
-      == (@stage is :fill and @edition is :third and is_fit_fill(self, liters))
+      == (@stage is :fill and @edition is :third | :fourth and is_fit_fill(self, liters))
   }
 
-  if @stage is not :fill or @edition is not :third { return none }
+  if @stage is not :fill or @edition is :first | :second { return none }
   held = @contents().liters
   (@job.least_liters() - held, @job.machine.max_liters - held)
 }
@@ -297,7 +323,10 @@ pub fn Wash.can_fill_with(self, fresh_liters: Int) -> Bool {
 // The doses whose products the operator may say he added more of. That's all of a bath's, from its
 // last dose until its drain.
 pub fn Wash.doses_to_top_up(self) -> List<Dose> {
-  if @edition is not :third or @stage is not :ready(_) | :running | :shade | :drain { return [] }
+  if @edition is :first | :second or @stage is not :ready(_) | :running | :shade | :drain {
+    return []
+  }
+
   @cycles[@cycles.size - 1].bath.doses
 }
 
@@ -341,11 +370,12 @@ pub fn Wash.is_too_short(self, now: Moment) -> Bool {
   claim if @stage is :running and @runs.last() is some(run) and @cycles.last() is some(cycle) {
     runs = @runs.with_item_at(@runs.size - 1, Run { ..run, stopped: now })
     result
-      == (@edition is :third and is_short_rinse(cycle.bath, @cycles.size - 1, runs, @is_practice))
+      == (@edition is :third | :fourth
+        and is_short_rinse(cycle.bath, @cycles.size - 1, runs, @is_practice))
   }
 
   bath = @cycles.last()?.bath else return false
-  if @edition is not :third or not bath.doses.is_empty() { return false }
+  if @edition is :first | :second or not bath.doses.is_empty() { return false }
 
   var seconds: i128 = 0
   for done, run in @runs {
@@ -418,6 +448,24 @@ pub fn Wash.left_after_extension(self) -> Allowance? {
   Int(max(0, @job.recipe.max_extension_minutes - @extended_minutes() - @late_minutes()))
 }
 
+// The most minutes that the operator may change the prompted run to, if he may change it now.
+pub fn Wash.most_for_extension(self) -> Int? {
+  claim every minutes: Int {
+    (result is some(most) and 1 <= minutes <= most)
+      == (@edition is :fourth and is_fit_change(self, minutes))
+  }
+
+  if @edition is not :fourth or @left_after_extension() is none { return none }
+  :ready(prompted) = @stage else return none
+  others = @extended_minutes() - prompted
+  left = @job.recipe.max_extension_minutes - others - @late_minutes()
+  Int(min(longest_change, max(0, left)))
+}
+
+pub fn Wash.can_change_to(self, minutes: Int) -> Bool {
+  @most_for_extension() is some(most) and 1 <= minutes <= most
+}
+
 // What a step records is what the operator was told, or what he said that he did.
 spec fn has_recorded(was: Wash, now: Wash, action: Action, at: Moment) -> Bool {
   told = was.current() else return false
@@ -436,6 +484,13 @@ spec fn has_recorded(was: Wash, now: Wash, action: Action, at: Moment) -> Bool {
     :added_more(dose, grams) => now.stage == was.stage
       and now.cycles.last() is some(topped_up)
       and topped_up.top_ups == told.top_ups + [TopUp { dose, grams, at }]
+    :changed_minutes(minutes) => now.stage is :ready(prompted)
+      and prompted == minutes
+      and was.checks.last() is some(check)
+      and now.checks == was.checks.with_item_at(was.checks.size - 1, ShadeCheck {
+        ..check,
+        extra_minutes: prompted,
+      })
     :started =>
       was.stage is :ready(minutes) and now.runs == was.runs + [Run { cycle, minutes, started: at }]
     :stopped => was.runs.last() is some(run)
@@ -468,11 +523,12 @@ spec fn has_timed_stands(was: Wash, now: Wash, at: Moment) -> Bool {
   }
 }
 
-// No step alters what another one recorded, or anything in a bath that's been drained.
+// No step alters anything in a bath that's been drained, or what another one recorded, apart from
+// the minutes of an extension that hasn't begun.
 spec fn keeps_other_steps(was: Wash, now: Wash, action: Action) -> Bool {
   last = was.cycles.size - 1
   (now.runs == was.runs or action is :started | :stopped)
-    and (now.checks == was.checks or action is :judged(_))
+    and (now.checks == was.checks or action is :judged(_) | :changed_minutes(_))
     and (now.cycles.size == was.cycles.size or action is :filled | :filled_with(_))
     and every i, cycle in was.cycles {
       now.cycles.get(i) is some(kept)
@@ -532,7 +588,7 @@ pub fn Wash.apply(edit self, action: Action, at: Moment) {
   }
 
   claim if succeeds and action is :drained {
-    is_too_short = @edition is :third
+    is_too_short = @edition is :third | :fourth
       and @cycles.last() is some(cycle)
       and is_short_rinse(cycle.bath, @cycles.size - 1, @runs, @is_practice)
     @contents().residue
@@ -550,6 +606,7 @@ pub fn Wash.apply(edit self, action: Action, at: Moment) {
     (:dose, :dosed(grams)) => @dose(grams, at)
     (_, :added_more(dose, grams)) if dose < @doses_to_top_up().size =>
       @add_more(TopUp { dose, grams, at })
+    (_, :changed_minutes(minutes)) if @can_change_to(minutes) => @change_minutes(minutes)
     (:ready(minutes), :started) => @start(minutes, at)
     (:running, :stopped) => @stop(at)
     (:shade, :judged(shade)) => @judge(shade)
@@ -591,6 +648,13 @@ fn Wash.add_more(edit self, top_up: TopUp) {
 
 fn dose_or_run(cycle: Cycle) -> Stage {
   if cycle.next_dose() is none { :ready(cycle.bath.minutes) } else { :dose }
+}
+
+fn Wash.change_minutes(edit self, minutes: Minutes) {
+  require @can_change_to(minutes)
+
+  @checks[@checks.size - 1].extra_minutes = minutes
+  @stage = :ready(minutes)
 }
 
 fn Wash.start(edit self, minutes: Minutes, at: Moment) {

@@ -104,6 +104,54 @@ test "under the first rules, a late run uses up nothing" {
   expect extensions([1h, 20m], edition: :first) == [5, 5, 2]
 }
 
+const to_extension: List<Action> = to_shade_check + [:judged(:too_dark)]
+
+test "an extension takes the minutes of its last change, and the next is the usual length" {
+  changes: List<Action> = [:changed_minutes(12), :changed_minutes(4), :started, :stopped]
+  wash = after(to_extension + changes + extension + extension + [:judged(:too_dark)])
+  expect wash.runs.map(run => run.minutes) == [40, 4, 5, 3]
+  expect wash.checks.map(check => check.extra_minutes) == [4, 5, 3, 0]
+}
+
+test "only an extension that hasn't begun can be changed" {
+  steps = to_shade_check + extension + [:judged(:matches), :drained] + rinse + [:filled, :dosed(1)]
+  taken = each(0..=steps.size)
+  expect after(steps[..taken]).can_change_to(1) == (taken == to_extension.size)
+  expect after(to_extension + [:abandoned, :changed_minutes(1)]) fails OutOfTurn {}
+}
+
+// The minutes that a first extension can be changed to, if the run before it took `length`.
+fn changes_taken(
+  maximum: Allowance,
+  usual: Minutes = 5,
+  length: Duration = 40m,
+  edition: Edition = :fourth,
+) -> List<Int> {
+  var job = small_job()
+  (job.recipe.extension_minutes, job.recipe.max_extension_minutes) = (usual, maximum)
+  var wash = Wash(job, edition: edition), taken = List<Int>()
+  for action in to_extension[..4] { wash.apply(action, Moment.epoch()) }
+  for action in to_extension[4..] { wash.apply(action, Moment.epoch() + length) }
+  for minutes in -1..=241 {
+    wash.apply(:changed_minutes(minutes), Moment.epoch() + length) catch _ { continue }
+    taken.push(minutes)
+  }
+
+  taken
+}
+
+test "a change takes 1 to 30 minutes, and no more than the maximum has left" {
+  expect changes_taken(240, usual: each(1, 5, 240)) == List.filled_by(30, i => i + 1)
+  expect changes_taken(3) == [1, 2, 3]
+  expect changes_taken(12, length: 48m + 59s) == [1, 2, 3, 4]
+  expect changes_taken(12, length: 52m) == []
+  expect after(to_shade_check + extension + [:judged(:too_dark)]).most_for_extension() == 7
+}
+
+test "under earlier rules, no extension can be changed" {
+  expect changes_taken(12, edition: each(Edition.first, Edition.second, Edition.third)) == []
+}
+
 test "more of a product counts as its dose does, from the bath's last dose until its drain" {
   steps = enzyme_bath()
   taken = each(0..=steps.size)
@@ -122,7 +170,7 @@ test "more of a product counts as its dose does, from the bath's last dose until
 }
 
 // The enzyme that's left by a rinse of 4 min, which has shade checks and is run for these times.
-fn left_by_rinse(times: [Duration], is_practice: Bool = false, edition: Edition = :third) -> Int {
+fn left_by_rinse(times: [Duration], is_practice: Bool = false, edition: Edition = :fourth) -> Int {
   var job = small_job(), bath = job.recipe.rinse.bath()
   bath.has_shade_check = true
   job.recipe.baths.insert(1, bath)
