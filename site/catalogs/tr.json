@@ -47,6 +47,11 @@
   "added_more: I added more": "İlave ürün verdim",
   "product: Product": "Ürün",
   "more_grams: Further grams": "İlave miktar (g)",
+  "change_minutes: Change the minutes": "Süreyi değiştir",
+  "extension_minutes: Minutes for this extension": "Bu uzatmanın süresi (dk)",
+  "all_that_is_left: The recipe’s maximum leaves {most} min for it.": "Reçeteye göre bunun için en fazla {most} dk uzatma hakkı var.",
+  "minutes_range: Enter 1 to {most} min, in whole minutes.": "1 ile {most} dk arasında, tam dakika olarak girin.",
+  "change: Change": "Değiştir",
   "rinses_follow: The residue and the rinses are worked out from what really went in.": "Kalıntı ve durulamalar, gerçekten verilen miktara göre hesaplanır.",
   "record: Record it": "Kaydet",
   "cancel: Cancel": "Vazgeç",

@@ -5,7 +5,7 @@ import ../rules/batch { Batch }
 import ../rules/cycle { Cycle }
 import ../rules/wash { Action }
 import ../state/batches
-import ./corrections { AddedMore, OtherAmount, OtherFill, RinseFirst }
+import ./corrections { AddedMore, ChangeMinutes, OtherAmount, OtherFill, RinseFirst }
 import ./shade { ExtensionNote, ShadePrompt, ShadeWarning }
 import ./units
 import ./words
@@ -38,7 +38,10 @@ pub view Prompt(batch: Batch, cycle: Cycle) {
     :ready(_) => {
       <ExtensionNote wash={batch.wash}/>
       <p class="detail">{say(:hold_heat(units.celsius(cycle.bath.celsius)))}</p>
-      <Done batch={batch} step={:started} label={:start}><AddedMore batch={batch}/></Done>
+      <Done batch={batch} step={:started} label={:start}>
+        <ChangeMinutes batch={batch}/>
+        <AddedMore batch={batch}/>
+      </Done>
     }
     :running => <RunningPrompt batch={batch} cycle={cycle}/>
     :shade => {

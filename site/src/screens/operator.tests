@@ -39,6 +39,12 @@ pub fn add_more(tab: BrowserTab, product: Str, grams: Str) {
   press(tab, "Record it")
 }
 
+pub fn change_minutes(tab: BrowserTab, minutes: Str) {
+  tab.click("Change the minutes")
+  tab.type("Minutes for this extension", minutes)
+  press(tab, "Change")
+}
+
 // The chart's figures for one substance, a bath at a time.
 pub fn charted(tab: BrowserTab, substance: Str) -> List<Text> {
   tab.texts(css("[data-substance={substance}] .amount"))
