@@ -56,6 +56,11 @@ form > button.large { width: 100% }
 .quiet:hover { background: #fff2 }
 .detail { color: #d5ddf2; font-size: 1.15rem }
 
+/* On a phone the lesser buttons share a line, so that they stay above the bottom bar. */
+@media (max-width: 44rem) {
+  .quiet { flex: 1 1 7rem; padding-inline: 0.5rem; font-size: 1rem; line-height: 1.2 }
+}
+
 .caution {
   padding: 0.6rem 0.9rem;
   border-radius: var(--radius);

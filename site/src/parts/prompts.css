@@ -6,3 +6,7 @@ progress::-webkit-progress-bar { background: none }
 progress::-webkit-progress-value { height: 100%; background: var(--thread) }
 progress::-moz-progress-bar { background: var(--thread) }
 .buttons:empty { display: none }
+
+@media (max-width: 44rem) {
+  .go { flex-basis: 100% }
+}

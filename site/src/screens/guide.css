@@ -25,5 +25,5 @@
 
 @media (max-width: 44rem) {
   .panel { grid-template-columns: minmax(0, 1fr); padding: 1.5rem }
-  .drum { width: 7.5rem; justify-self: center }
+  .drum { width: 5rem; justify-self: center }
 }
