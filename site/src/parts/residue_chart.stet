@@ -26,7 +26,8 @@ fn bars_across(top: Int) -> Int {
   if top < 100_000 { 16 } else { 8 }
 }
 
-// The bars that come after the first `drained` are pale.
+// The bars that come after the first `drained` are pale, and the first pale one is the current
+// bath's.
 pub view ResidueChart(plan: Wash, drained: Int) {
   live rows = trails(plan)
   live top =
@@ -41,7 +42,8 @@ pub view ResidueChart(plan: Wash, drained: Int) {
       </p>
       for start in 0..first.points.size by bars_across(@top) {
         end = min(start + bars_across(@top), first.points.size)
-        <Scroller columns={end - start}>
+        current: Int? = if start <= drained < end { drained - start } else { none }
+        <Scroller columns={end - start} current={current}>
           for row in @rows {
             <h3>{words.substance(row.substance)}</h3>
             <ol data-substance={row.substance}>
@@ -62,18 +64,42 @@ pub view ResidueChart(plan: Wash, drained: Int) {
   </div>
 }
 
-// Says on which side there are bars that have to be scrolled to.
-view Scroller(columns: Int, children: view()) {
+// Scrolls to the `current` column, and says on which side there are more bars to scroll to.
+view Scroller(columns: Int, current: Int?, children: view()) {
+  var mounted: HTMLElement? = none
   var has_earlier = false
   var has_later = false
 
   fn watch(rows: HTMLElement) {
+    @mounted = rows
     rows.on_scroll(_ => measure(rows))
-    observer = ResizeObserver(_ => measure(rows))
+    observer = ResizeObserver(_ => show_current(rows))
     observer.observe(rows)
 
     // Each row is as wide as all of the bars, which change with the plan.
     if rows.query_selector(".axis") is some(axis) { observer.observe(axis) }
+  }
+
+  task follow_the_wash {
+    restart on current
+
+    await next_draw()
+    if @mounted is some(rows) { show_current(rows) }
+  }
+
+  // This centers the column in the room that the names leave. The browser's `scroll_into_view`
+  // would move the page too.
+  fn show_current(rows: HTMLElement) {
+    if current is some(column)
+        and rows.query_selector(".axis li:nth-child({column + 1})") is some(number)
+        and rows.query_selector("small") is some(names) {
+      bath = number.get_bounding_client_rect()
+      (left, right) =
+        (names.get_bounding_client_rect().right, rows.get_bounding_client_rect().right)
+      rows.scroll_by(left: (bath.left + bath.right - left - right) / 2.0)
+    }
+
+    measure(rows)
   }
 
   fn measure(rows: HTMLElement) {
