@@ -88,6 +88,11 @@ pub fn Batch.record(edit self, action: Action, at: Moment) {
       <= @wash.job.recipe.max_extension_minutes
   }
 
+  // The timer is set to the minutes that were prompted.
+  claim if succeeds and action is :started {
+    (old @wash).stage is :ready(minutes) and @seconds_left(at) == some(minutes * 60)
+  }
+
   @wash.apply(action, at)
   @journal.push(Entry { action, at })
 }

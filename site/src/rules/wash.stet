@@ -219,6 +219,7 @@ spec fn has_reached(
     and (stage is :dose) == (cycle.grams.size < bath.doses.size)
     and minutes_owed(bath, position, runs, checks) == minutes_to_start(stage, [cycle])
     and checks_owed(bath, position, runs, checks) == (if is_check_due { 1 } else { 0 })
+    and (stage is not :dose or not checks.any(check => check.cycle == position))
     and (stage is not :shade or bath.has_shade_check)
     and (stage is not :running or (runs.last() is some(run) and run.stopped is none))
 }
@@ -706,6 +707,12 @@ fn Wash.abandon(edit self, at: Moment) {
 
 fn end_stand(edit stands: List<Stand>, at: Moment) {
   if stands.last() is some(stand) and stand.ended is none { stands[stands.size - 1].ended = at }
+}
+
+// Whatever the operator has done, a bath's first run is prompted at the bath's own minutes.
+pub proof fn first_run_is_as_written(wash: Wash) {
+  require not wash.runs.any(run => run.cycle == wash.cycles.size - 1)
+  claim if wash.stage is :ready(minutes) { wash.cycles.last()?.bath.minutes == minutes }
 }
 
 // A rinse can be too short only if one of its runs was stopped early.
