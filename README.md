@@ -54,6 +54,7 @@ The plan and the chart follow each of these at once, and expect the rest to go a
 - **Two tabs can clash.** Another tab sees a batch only once it's on disk. If a save fails, the other tabs change nothing until it succeeds or its tab is closed, and closing that tab loses its unsaved steps. They take half a second to notice. In that time, or while a save is under way, two tabs could load one machine, and if both change one batch, the later save wins. A batch's number is reserved at once, so two tabs could share one only by starting within a few milliseconds. Reload every tab after an update, since an older page can't read a batch that began under newer rules, and drops what it doesn't know from any batch or recipe that it saves.
 - **A changed clock can lose or add time.** If it's set back while the page is closed or asleep, that much of the time away may not be counted. If it's set forward, that ends a run early, and can make it late or a stand too long.
 - **An alarm floats just below the top bar.** On a phone it covers the screen's heading, and several at once can cover the buttons under that.
+- **On a short phone a prompt's lesser buttons can need a scroll.** They're in view at 390 by 800.
 - **A batch that can't be read** is reported under Records. It keeps its number, but its machine is shown as free.
 
 ## The rules
@@ -65,14 +66,15 @@ These are proved in site/src/rules, for any recipe, load and order of steps, wit
 - **A different fill is accepted just if** the bath is then between the machine's levels, and has at least 3 L for each kilogram. The range that's worked out for the refusal is just those amounts. Reading what's typed is only tested.
 - **A further amount is accepted just from its bath's last dose until the drain,** and adds just its grams to what its product leaves. It changes no stage, run, shade check or stand. No step changes a bath that's been drained.
 - **An extra rinse can be chosen just at the fill of one of the recipe's own baths.** It's the recipe's added rinse, and one choice gives one rinse.
-- **A batch that began under earlier rules** has no different fill, further amount, extra rinse or rinse that's too short.
+- **A change of minutes is accepted just at an extension that hasn't been started,** and just if it's 1 to 30 and no more than the maximum has left for it. It changes that extension's minutes, and no run, bath, stand or other extension. The prompt's minutes are then the new ones, and so are those that the timer is set to, the run is recorded with and the maximum is charged. A bath's first run is always prompted at the bath's own minutes. Reading what's typed is only tested.
+- **A batch that began before they came** has no different fill, further amount, extra rinse, rinse that's too short or change of minutes.
 - **Each drain rounds the residue up, to a microgram.** After any number of drains it's never below the exact figure, and is less than 3 micrograms above it in the whole load. So this rounding never misses a rinse, but it can add a needless one if the exact figure is at a limit, or within 3 micrograms of it. The exact figure takes the page's whole liters as given, and their rounding isn't covered.
 - **Water held in the cloth counts toward the next fill.** The held water and the fresh water that's asked for add up to just the bath's volume. No fill is empty or negative, or overflows the machine.
-- **Extensions together never exceed the recipe's maximum minutes.** A dark shade gets one extension, or what's left if that's less, and no other shade gets any. What's left is the maximum, less the extensions and the minutes run late in baths with a shade check, and is never below 0. That's also the figure that an extension's prompt is given, with that extension taken off. A run is late if it's more than a real minute over, and then its minutes over count, rounded down. All the timers together never come to more than the baths' own minutes and those extensions.
+- **Extensions together never exceed the recipe's maximum minutes.** A dark shade gets one extension, at the usual length or what's left if that's less, and no other shade gets any. Neither that nor a change of its minutes takes more than is left. What's left is the maximum, less the extensions and the minutes run late in baths with a shade check, and is never below 0. That's also the figure that an extension's prompt is given, with that extension taken off. A run is late if it's more than a real minute over, and then its minutes over count, rounded down. All the timers together never come to more than the baths' own minutes and those extensions.
 - **A stand is timed just while there's a dose in a drum that isn't running.** So it lasts from a bath's first dose to its first start, or from a stop to the next start or the drain, and abandoning ends it too. A bath with no doses has none.
 - **Amounts follow the load.** The water that's asked for is the recipe's ratio, rounded up to a liter, or the machine's lowest level if that's more. A dose is its rate times the whole bath, as it was filled, or the dry weight, to the nearest gram, and at least 1 g. A load doesn't fit just when it or its water is too much for the machine, or the recipe has no baths.
-- **No step is left out.** Before a drain is asked for, each of the bath's doses has been recorded, and its timers have been set for just its minutes and its extensions, and stopped. If it has shade checks, there's been one for each run. No bath begins before the last is drained. The step that's asked for is accepted, and so are abandoning and the three above, but nothing else is.
-- **The record has what the operator was told.** A fill records the bath and the liters that its prompt was given, or the liters that he said. Each other step records its grams, minutes or shade, and none alters an earlier step.
+- **No step is left out.** Before a drain is asked for, each of the bath's doses has been recorded, and its timers have been set for just its minutes and its extensions, and stopped. If it has shade checks, there's been one for each run. No bath begins before the last is drained. The step that's asked for is accepted, and so are abandoning, a different fill, a further amount, an extra rinse and a change of minutes as above, but nothing else is.
+- **The record has what the operator was told.** A fill records the bath and the liters that its prompt was given, or the liters that he said. Each other step records its grams, minutes or shade, and none alters an earlier step, except that a change replaces its extension's minutes.
 - **Undo never gives back minutes that were run,** or reopens a batch that has ended. It drops the journal's last step, and notes how long a first dose had stood. A wash is always just what its journal leads to, and what's saved of a batch gives the same batch back.
 - **A record is "To recipe"** just when its wash finished with each fill and dose as prompted, no further amount or extra rinse, each run on time, no stand longer than the recipe allows, and each bath's last shade check a match. So none has a rinse that was too short. Each stand is judged alone, in whole seconds of real time, even in practice. Adding an undone dose's time to its stand is only tested.
 - **A record is "Off shade"** just when its wash finished, and its very last shade check wasn't a match.
@@ -97,10 +99,11 @@ These are proved in site/src/rules, for any recipe, load and order of steps, wit
 - That an editor asks before it loses typing or replaces another tab's change, and that nothing is cut off on paper.
 - The countdown and the alarm, which steps can be undone, what each deviation says, and the outcomes other than "To recipe" and "Off shade".
 - That the page rings when a run or a stand is due and not before, goes on until it's answered, and keeps the screen awake. test/alarm.py checks the tones that it starts and the wake locks that it asks for, with no real speaker or screen.
-- That a plan comes to an end. The residue is also compared with a separate model of dilution, on generated recipes, and on generated mixes of different fills, further amounts, short runs, extra rinses and Undo.
+- That a plan comes to an end. The residue is also compared with a separate model of dilution, on generated recipes, and on generated mixes of different fills, further amounts, short runs, extra rinses and Undo. Another model follows the extensions, on generated mixes of changed minutes, Undo, and early and late stops.
 - That an alarm covers none of the top bar's links, and that the chart's figures keep to their columns and it says when there's more to scroll to.
+- That the chart follows the current bath, and that a fill's and an extension's buttons are in view on a screen of 390 by 800.
 - Saving as JSON, reserving a number, a save or a read that fails, and two tabs acting on one batch or machine. Every page test also checks that no machine has two batches.
-- That eight batches and a set of recipes, just as earlier releases saved them, still give the same records and plan. They're in site/src/state/golden.
+- That ten batches and a set of recipes, just as earlier releases saved them, still give the same records and plan. They're in site/src/state/golden.
 
 Two things are checked as the page runs: that a number which is typed or loaded is in its range, and that each step of a saved batch is in turn.
 
@@ -111,6 +114,8 @@ No test covers opening offline. No native speaker has checked the Turkish.
 - **Residue** is in milligrams of product, as dosed, for each kilogram of dry cloth, in six families.
 - **The water that cloth holds** is a setting of each machine, with one figure for a drain and one for a spin.
 - **The last extension is cut to what's left,** and one that's stopped early counts in full. If the shade is still dark after that, or is too light, the wash goes on. The shade check and the record show all the minutes run late, even if they're more than was left.
+- **A change to the minutes that are already prompted** is a step like any other, which Undo takes back. A usual extension of over 30 minutes is prompted in full, but can be changed only to 30 or less.
+- **The chart stays where it's been scrolled to** until the bath changes, or the screen or the chart's columns change size. A record's chart starts at the first bath.
 - **A practice run is late after a real minute,** and then by the minutes that its timer shows. So 61 seconds late uses up 61 minutes.
 - **A recipe's longest stand** is 1 to 240 minutes, and 10 unless it's changed. Standing uses no extension minutes.
 - **A deviation** is an extra rinse, a different fill or dose, a further amount of a product, a run that was stopped early or late, a stand that was too long, or a bath whose last shade check wasn't a match.
