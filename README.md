@@ -54,7 +54,7 @@ The plan and the chart follow each of these at once, and expect the rest to go a
 - **Two tabs can clash.** Another tab sees a batch only once it's on disk. If a save fails, the other tabs change nothing until it succeeds or its tab is closed, and closing that tab loses its unsaved steps. They take half a second to notice. In that time, or while a save is under way, two tabs could load one machine, and if both change one batch, the later save wins. A batch's number is reserved at once, so two tabs could share one only by starting within a few milliseconds. Reload every tab after an update, since an older page can't read a batch that began under newer rules, and drops what it doesn't know from any batch or recipe that it saves.
 - **A changed clock can lose or add time.** If it's set back while the page is closed or asleep, that much of the time away may not be counted. If it's set forward, that ends a run early, and can make it late or a stand too long.
 - **An alarm floats just below the top bar.** On a phone it covers the screen's heading, and several at once can cover the buttons under that.
-- **On a short phone a prompt's lesser buttons can need a scroll.** They're in view at 390 by 800.
+- **On a short phone a prompt's buttons can need a scroll.** A fill's and an extension's are in view at 390 by 800.
 - **A batch that can't be read** is reported under Records. It keeps its number, but its machine is shown as free.
 
 ## The rules
