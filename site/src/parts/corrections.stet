@@ -18,11 +18,11 @@ table Say                           | text: Literal? {
   added_more                        | `I added more`
   product                           | `Product`
   more_grams                        | `Further grams`
-  change_minutes | `Change the minutes`
-  extension_minutes | `Minutes for this extension`
-  all_that_is_left(most: Int) | `The recipe’s maximum leaves {most} min for it.`
-  minutes_range(most: Int) | `Enter 1 to {most} min, in whole minutes.`
-  change | `Change`
+  change_minutes                    | `Change the minutes`
+  extension_minutes                 | `Minutes for this extension`
+  all_that_is_left(most: Int)       | `The recipe’s maximum leaves {most} min for it.`
+  minutes_range(most: Int)          | `Enter 1 to {most} min, in whole minutes.`
+  change                            | `Change`
   rinses_follow                     | `The residue and the rinses are worked out from what really went in.`
   record                            | `Record it`
   cancel                            | `Cancel`
@@ -148,6 +148,7 @@ pub view ChangeMinutes(batch: Batch) {
   var is_open = false
 
   most = batch.wash.most_for_extension() else return
+
   <button class="large quiet" on.click={@is_open = true}>{say(:change_minutes)}</button>
   if @is_open {
     <dialog.Dialog aria-label={say(:change_minutes)} on.close={@is_open = false}>
@@ -174,7 +175,9 @@ view MinutesForm(batch: Batch, most: Int, on.cancel) {
       {say(:extension_minutes)}
       <input inputmode="numeric" autocomplete="off" autofocus value={edit @typed}/>
     </label>
-    if @is_refused { <p class="alert danger" role="alert">{say(:minutes_range(most))}</p> }
+    if @is_refused {
+      <p class="alert danger" role="alert">{say(:minutes_range(most))}</p>
+    }
     if most < longest_change { <p class="muted">{say(:all_that_is_left(most))}</p> }
     <footer>
       <button type="button" on.click={on.cancel()}>{say(:cancel)}</button>
