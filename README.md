@@ -59,38 +59,56 @@ The plan and the chart follow each of these at once, and expect the rest to go a
 
 ## The rules
 
-These are proved in site/src/rules, for any recipe, load and order of steps, within the limits under "Where the proofs stop". Those on stands, late runs, short rinses and "Off shade" are for a batch that began under today's rules, as every new one does.
+These are proved for any recipe, load and order of steps. The proofs are about the figures that the page works out. That the screens and the printed record show those figures, and that what's typed is read rightly, is only tested. The rules are those of a new batch, and an older batch keeps the ones that it began under.
 
-- **A bath never begins while the calculated residue exceeds the recipe's limit for it.** That residue follows from the liters, grams and rinse times that were recorded. A rinse is added just when it exceeds a limit. Each one that counts removes at least a quarter of a substance that's over its limit, however it's filled, and none of the recipe's baths is skipped. Only a dose or a further amount adds residue, and only a drain removes any, in proportion to the real water.
-- **A rinse takes nothing away just if it's too short,** which is when its runs, each in whole seconds, come to less than half its own minutes. A bath with doses is never too short. The warning and the record's mark are only tested.
-- **A different fill is accepted just if** the bath is then between the machine's levels, and has at least 3 L for each kilogram. The range that's worked out for the refusal is just those amounts. Reading what's typed is only tested.
-- **A further amount is accepted just from its bath's last dose until the drain,** and adds just its grams to what its product leaves. It changes no stage, run, shade check or stand. No step changes a bath that's been drained.
-- **An extra rinse can be chosen just at the fill of one of the recipe's own baths.** It's the recipe's added rinse, and one choice gives one rinse.
-- **A change of minutes is accepted just at an extension that hasn't been started,** and just if it's 1 to 30 and no more than the maximum has left for it. It changes that extension's minutes, and no run, bath, stand or other extension. The prompt's minutes are then the new ones, and so are those that the timer is set to, the run is recorded with and the maximum is charged. A bath's first run is always prompted at the bath's own minutes. Reading what's typed is only tested.
-- **A batch that began before they came** has no different fill, further amount, extra rinse, rinse that's too short or change of minutes.
-- **Each drain rounds the residue up, to a microgram.** After any number of drains it's never below the exact figure, and is less than 3 micrograms above it in the whole load. So this rounding never misses a rinse, but it can add a needless one if the exact figure is at a limit, or within 3 micrograms of it. The exact figure takes the page's whole liters as given, and their rounding isn't covered.
-- **Water held in the cloth counts toward the next fill.** The held water and the fresh water that's asked for add up to just the bath's volume. No fill is empty or negative, or overflows the machine.
-- **Extensions together never exceed the recipe's maximum minutes.** A dark shade gets one extension, at the usual length or what's left if that's less, and no other shade gets any. Neither that nor a change of its minutes takes more than is left. What's left is the maximum, less the extensions and the minutes run late in baths with a shade check, and is never below 0. That's also the figure that an extension's prompt is given, with that extension taken off. A run is late if it's more than a real minute over, and then its minutes over count, rounded down. All the timers together never come to more than the baths' own minutes and those extensions.
-- **A stand is timed just while there's a dose in a drum that isn't running.** So it lasts from a bath's first dose to its first start, or from a stop to the next start or the drain, and abandoning ends it too. A bath with no doses has none.
-- **Amounts follow the load.** The water that's asked for is the recipe's ratio, rounded up to a liter, or the machine's lowest level if that's more. A dose is its rate times the whole bath, as it was filled, or the dry weight, to the nearest gram, and at least 1 g. A load doesn't fit just when it or its water is too much for the machine, or the recipe has no baths.
-- **No step is left out.** Before a drain is asked for, each of the bath's doses has been recorded, and its timers have been set for just its minutes and its extensions, and stopped. If it has shade checks, there's been one for each run. No bath begins before the last is drained. The step that's asked for is accepted, and so are abandoning, a different fill, a further amount, an extra rinse and a change of minutes as above, but nothing else is.
-- **The record has what the operator was told.** A fill records the bath and the liters that its prompt was given, or the liters that he said. Each other step records its grams, minutes or shade, and none alters an earlier step, except that a change replaces its extension's minutes.
-- **Undo never gives back minutes that were run,** or reopens a batch that has ended. It drops the journal's last step, and notes how long a first dose had stood. A wash is always just what its journal leads to, and what's saved of a batch gives the same batch back.
-- **A record is "To recipe"** just when its wash finished with each fill and dose as prompted, no further amount or extra rinse, each run on time, no stand longer than the recipe allows, and each bath's last shade check a match. So none has a rinse that was too short. Each stand is judged alone, in whole seconds of real time, even in practice. Adding an undone dose's time to its stand is only tested.
-- **A record is "Off shade"** just when its wash finished, and its very last shade check wasn't a match.
-- **The limits that are found to be untracked** are just those on a family that no earlier bath's product leaves. Showing them, and the record's "not tracked", are only tested.
-- **A batch isn't started in a busy machine, or under another batch's number,** of the batches that its tab knows of.
-- **A bath that's kept has just the limits, figures and doses that were typed,** each dose with its unit and the residue family that was chosen. One whose "Leaves" is blank isn't kept. Opening one changes no figure or dose, and never loosens a limit. Its names, and that a complete bath is accepted, are only tested.
-- **A run is due** just when the time that it's given is its minutes or more after its start.
-- **The dose that a plan expects next** is the one that's worked out for that product and the water in the drum. That the plan expects each rinse to run in full is only tested.
+**Residue**
+
+- **A bath never begins while the calculated residue exceeds the recipe's limit for it.** A rinse is added just when a limit is exceeded. Each added rinse that counts removes at least a quarter of what's over a limit, however it's filled.
+- **The residue follows from the liters, grams and rinse times that were recorded.** Only a dose or "I added more" adds any, and only a drain removes any, in proportion to the water. A product that's "Not tracked" adds nothing.
+- **A rinse is too short to count just if it ran for less than half its minutes.** It then takes no residue away. A bath with doses is never too short.
+- **Rounding the residue never misses a rinse.** It's rounded up, by less than 3 micrograms in the whole load, so a residue that's right at its limit can bring a needless one. This doesn't cover rounding to whole liters and grams, which can miss a rinse (see "Limits").
+- **A limit is found to be untracked just if no earlier bath's product leaves its family.** One such product is enough, even if another that leaves it is "Not tracked".
+
+**Water and doses**
+
+- **Water held in the cloth counts toward the next fill.** The held water and the fresh water that's asked for add up to the bath's volume. No fill is empty, or overflows the machine.
+- **Amounts follow the load.** A bath's volume is the dry weight times the recipe's ratio, rounded up to a liter, or the machine's lowest level if that's more. A dose is its rate times the bath as it was filled, or times the dry weight, to the nearest gram and at least 1 g. The plan expects those same doses.
+- **A load doesn't fit just when** it or its water is too much for the machine, or the recipe has no baths.
+
+**Minutes**
+
+- **The extensions that are prompted never total more than the recipe's maximum.** The drum itself can run for longer, since the page can't stop it.
+- **A late run in a bath with a shade check uses up the maximum too.** A run is late if it's more than a real minute over, and then its whole minutes over count. Up to a minute over is free on every run, so nine extensions of 1 min can run for 18 minutes and still be "To recipe".
+- **A dark shade gets one extension while any minutes are left,** at the usual length, or what's left if that's less. No other shade gets one.
+- **An extension's minutes can be changed just until it's started,** to 1 to 30, and to no more than the maximum has left for it. The prompt, the timer, the recorded run and the maximum then all go by the new minutes. No other extension, run or stand changes. A bath's first run always has the bath's own minutes.
+- **A run is due just when its minutes have passed,** by the page's clock.
+- **A stand is timed just while a recorded dose is in a drum that isn't running.** That's from a bath's first dose to its start, and from a stop to the next start or the drain. Abandoning ends it. Nothing is timed in a bath with no doses, after a drain, or while a first dose is undone.
+
+**Steps**
+
+- **No step is left out.** The recipe's baths come in order, and each is drained before the next begins. No drain is asked for until the bath's doses, runs and shade checks have been recorded. A short dose or an early stop is accepted, as a deviation.
+- **The step that's asked for is always accepted.** Apart from Undo, the only others are abandoning, changing an extension's minutes, and the next three.
+- **A different fill is accepted just if** the bath is then between the machine's levels, and has at least 3 L for each kilogram. A refusal gives just that range.
+- **"I added more" is accepted just from a bath's last dose until its drain.** It adds its grams to that product's residue, and changes no run, shade check or stand.
+- **"Rinse first" is accepted just at the fill of one of the recipe's own baths.** One choice gives one rinse, with the settings of the recipe's added rinse.
+- **An older batch takes no kind of step that came after it began.** If it's from before a rinse could be too short, all its rinses count.
+- **Undo takes back just the last step.** It never gives back minutes that were run, or reopens a batch that has ended.
+
+**Records**
+
+- **Each step records what the operator was told, or what he said he did.** A later step never alters it, except that a change replaces its extension's minutes. Only Undo can reopen a drained bath.
+- **A record is "To recipe" just when its wash finished with no deviation.** Each fill and dose was as prompted, with nothing more added and no extra rinse. No run was stopped early or more than a real minute over, so no rinse was too short. No one stand was longer than the recipe allows, and each bath's last shade check matched. Adding the time that an undone dose had already stood is only tested.
+- **A record is "Off shade" just when** its wash finished, and its very last shade check wasn't a match.
+- **A batch's saved steps give the same batch back.** Storing them in the browser is only tested.
+- **A batch isn't started in a busy machine, or under another batch's number,** going by the batches that its tab has read.
+- **The bath editor keeps just the figures, doses and limits that were entered,** and keeps no bath while a product's "Leaves" is blank. Opening a bath changes no figure or dose, and never loosens a limit. Its names, and that a complete bath is accepted, are only tested.
 
 ### Where the proofs stop
 
-- **At the values.** No claim says what a screen draws, which values a button passes, or what the browser stores.
-- **At an overflow.** A step can't panic, unless a dose or a further amount takes one substance in the drum past 9 million tonnes. The claims say nothing of such a step. `stet prove` lists `stepped` as assumed to return for that reason, though it only repeats steps that a batch has already taken. It also lists Stet's model of a page, which the two claims on `batches.start` rest on.
-- **At one tab,** and at the times that it's given. See "Limits".
-- **At one version.** A batch is proved to replay the same on the same code. That later code still reads it is only tested.
-- **At the machine,** which the page doesn't control. It can't stop a drum that's left running, but it rings, and the record shows the real time. A short dose or an early stop is accepted, and is shown as a deviation.
+- **At the buttons.** Nothing proves that a button sends the step or the amount that it shows.
+- **At one tab, and at the page's clock.** See "Limits" for two tabs and a changed clock. The rule on starting a batch also rests on Stet's model of a page, which is experimental.
+- **At one version.** That a later version of the page reads a saved batch the same way is only tested.
+- **At 9 million tonnes** of one substance in the drum. A dose that passes that would overflow, and the proofs say nothing of it. That's why `stet prove` lists `stepped` as assumed to return.
 
 ### What's only tested
 
@@ -99,7 +117,7 @@ These are proved in site/src/rules, for any recipe, load and order of steps, wit
 - That an editor asks before it loses typing or replaces another tab's change, and that nothing is cut off on paper.
 - The countdown and the alarm, which steps can be undone, what each deviation says, and the outcomes other than "To recipe" and "Off shade".
 - That the page rings when a run or a stand is due and not before, goes on until it's answered, and keeps the screen awake. test/alarm.py checks the tones that it starts and the wake locks that it asks for, with no real speaker or screen.
-- That a plan comes to an end. The residue is also compared with a separate model of dilution, on generated recipes, and on generated mixes of different fills, further amounts, short runs, extra rinses and Undo. Another model follows the extensions, on generated mixes of changed minutes, Undo, and early and late stops.
+- That a plan comes to an end, and expects each rinse to run in full. The residue is also compared with a separate model of dilution, on generated recipes, and on generated mixes of different fills, further amounts, short runs, extra rinses and Undo. Another model follows the extensions, on generated mixes of changed minutes, Undo, and early and late stops.
 - That an alarm covers none of the top bar's links, and that the chart's figures keep to their columns and it says when there's more to scroll to.
 - That the chart follows the current bath, and that a fill's and an extension's buttons are in view on a screen of 390 by 800.
 - Saving as JSON, reserving a number, a save or a read that fails, and two tabs acting on one batch or machine. Every page test also checks that no machine has two batches.
