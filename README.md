@@ -63,7 +63,7 @@ These are proved for any recipe, load and order of steps. The proofs are about t
 
 **Residue**
 
-- **A bath never begins while the calculated residue exceeds the recipe's limit for it.** A rinse is added just when a limit is exceeded. Each added rinse that counts removes at least a quarter of what's over a limit, however it's filled.
+- **A bath never begins while the calculated residue exceeds the recipe's limit for it.** A rinse is added just when a limit is exceeded. Each added rinse that counts removes at least a quarter of any substance that's over its limit, however it's filled.
 - **The residue follows from the liters, grams and rinse times that were recorded.** Only a dose or "I added more" adds any, and only a drain removes any, in proportion to the water. A product that's "Not tracked" adds nothing.
 - **A rinse is too short to count just if it ran for less than half its minutes.** It then takes no residue away. A bath with doses is never too short.
 - **Rounding the residue never misses a rinse.** It's rounded up, by less than 3 micrograms in the whole load, so a residue that's right at its limit can bring a needless one. This doesn't cover rounding to whole liters and grams, which can miss a rinse (see "Limits").
@@ -82,7 +82,7 @@ These are proved for any recipe, load and order of steps. The proofs are about t
 - **A dark shade gets one extension while any minutes are left,** at the usual length, or what's left if that's less. No other shade gets one.
 - **An extension's minutes can be changed just until it's started,** to 1 to 30, and to no more than the maximum has left for it. The prompt, the timer, the recorded run and the maximum then all go by the new minutes. No other extension, run or stand changes. A bath's first run always has the bath's own minutes.
 - **A run is due just when its minutes have passed,** by the page's clock.
-- **A stand is timed just while a recorded dose is in a drum that isn't running.** That's from a bath's first dose to its start, and from a stop to the next start or the drain. Abandoning ends it. Nothing is timed in a bath with no doses, after a drain, or while a first dose is undone.
+- **A stand is timed just while a recorded dose is in a drum that isn't running.** That's from a bath's first dose to its start, and from a stop to the next start or the drain. Abandoning ends it. There's no stand in a bath with no doses, after a drain, or while a first dose is undone.
 
 **Steps**
 
