@@ -39,3 +39,40 @@ I read all of the page's code and claims, and drove the built page in Chromium b
 - 15,000 saved batches. The page opened in 3 s, and a step took under 0.1 s.
 
 Served as README says, the page opens in English even in a Turkish browser, until "Türkçe" is pressed once. `stet run` opens it in Turkish.
+
+## 2027-01-08, a second review, of 2193bb4
+
+The page hasn't changed since the review above, so its findings stand, and I haven't repeated them. I found four more bugs, and again no wrong fill, dose or residue. Unless it says otherwise, each case is a Light bleach wash of 80 kg in Washer 1, in real time, with every other step done as prompted.
+
+### Bugs
+
+1. **Once the clock has been set back, time asleep isn't counted.** Start the bleach's 12 min. After a minute, with the page open, set the device's clock back an hour. The timer rightly carries on. A minute later, let the device sleep for 20 minutes. I simulated the sleep, by moving the time of day while the browser's monotonic clock stood still.
+   - Right: "Stop the drum +10:00", with the alarm. README's limit is for a clock that's set back while the page is closed or asleep, and this one wasn't. The page does count those 20 minutes if its tab is closed for them, or if the clock wasn't changed.
+   - The page: about 10 minutes left, also after a reload, and no alarm. Stopped when it asks, the jeans have had 32 minutes of bleach. The record says "12:00 of 12 min" and "To recipe".
+2. **From the keyboard, a second Undo takes a step forward, and can start the timer for good.** Take the ticket's case 4: change the bleach's first extension to 5, and then to 2. Tab to "Undo last step", and press Enter twice, a second apart.
+   - Right: "Run 5 min" and then "Run 3 min", as that case says, and as two clicks give.
+   - The page: after the first press the focus is on "Start the timer", so the second starts the 5 min that he was taking back. That can't be undone, and uses 5 of the 9 minutes. Likewise at Desize's "Run 15 min", three presses undo the last dose, record it again and start the timer.
+3. **On a phone, a double tap on a product's remove button removes the next product too.** On a screen of 390 by 800, edit the recipe, open Bleach, and tap "Remove product 1" twice, 0.1 to 0.3 s apart.
+   - Right: just the soda ash goes. A double tap on a bath's remove button removes one bath, and on a wider screen this one removes one product.
+   - The page: the sodium hypochlorite goes too, with no question. Kept and saved, the Bleach has no doses. Desize and Enzyme wash lose both their products in the same way.
+4. **A copy of a recipe takes half of a change that another tab makes to the original.** Press "Copy Light bleach wash", and type a name. In another tab, change the original's hypochlorite from 15 to 5 g/L and its "Most in a batch" from 9 to 30, and save. Then save the copy.
+   - Right: the recipe as it was copied, with 15 g/L and 9 min, or else a question, as when two tabs edit one recipe.
+   - The page: the copy's field changes by itself, and it's saved with 15 g/L and 30 min, with no question. Neither version allowed that much bleach for that long.
+
+### For the owner to decide
+
+1. **Should a bath's stands have a limit together?** Change each of the bleach's nine extensions to 1 min, and let each of its eleven stands last 9:50. The jeans are in the bleach for 2 hours 10 minutes, where the recipe runs them for 21 minutes at most. The record is "To recipe". Each stand is judged alone, as you asked, but before the minutes could be changed that bath had five at most.
+2. **Should every printed sheet name its batch?** Even with no extension or deviation, this wash prints on two A4 sheets, in either language. The second has the deviations, the remarks and both lines to sign, but no batch number, lot or date, unless the browser adds its own header. So a signed sheet that says "None recorded" would fit any batch.
+3. **Should an alarm use the name that the Floor shows?** During a run, rename Washer 1 to "Washer 3", and Washer 2 to "Washer 1". The alarm says "Time is up at Washer 1", above a Floor where Washer 1 is free and Washer 3 has to be stopped. The batch keeps its own copy of the machine, as README says.
+4. **Should a drain that's undone and entered again keep its first time?** Drain Desize, and fill the next bath 15 minutes later. Press Undo once too often, and then "Drained" again. The record now says "The jeans stood 15:04", though they were drained at once, and nothing takes that back. README gives this rule.
+
+### What I tried
+
+I read the page's code and claims, and drove the release build in Chromium. Apart from the above, these went as README says:
+
+- 85 generated recipes and machines, with loads of up to 1,000 kg and doses of up to 30,000,000 g. Each was washed through the page's buttons, with different fills and doses, further amounts, extra rinses, changed minutes, early and late stops, Undo and reloads. The prompts, and the record's residues, totals and outcome, matched a separate model in exact fractions. Once my script read a record as blank, a second after opening it on a busy machine. That case matched in three more runs.
+- The list of records: searching with Turkish letters in either case, sorting, and filtering by a name with quotes and a comma.
+- A tab that was frozen, or left and brought back by Back, while another took steps. Back and Forward between two batches with a dialog open.
+- A batch's save that fails and then succeeds, with a second tab open. A recipe saved into full storage, and saved recipes cut short. Each was reported.
+- Removing a product beside a mistyped amount, moving baths by keys, and remarks typed by an input method.
+- Holding Enter down, double taps on Save, and double taps on a dialog's Cancel on eight sizes of screen, from 320 by 568 up.
