@@ -121,7 +121,7 @@ These are proved for any recipe, load and order of steps. The proofs are about t
 - That an alarm covers none of the top bar's links, and that the chart's figures keep to their columns and it says when there's more to scroll to.
 - That the chart follows the current bath, and that a fill's and an extension's buttons are in view on a screen of 390 by 800.
 - Saving as JSON, reserving a number, a save or a read that fails, and two tabs acting on one batch or machine. Every page test also checks that no machine has two batches.
-- That ten batches and a set of recipes, just as earlier releases saved them, still give the same records and plan. They're in site/src/state/golden.
+- That twelve batches and a set of recipes, just as earlier releases saved them, still give the same records and plan. They're in site/src/state/golden.
 
 Two things are checked as the page runs: that a number which is typed or loaded is in its range, and that each step of a saved batch is in turn.
 

@@ -2,7 +2,7 @@
 // steps again, so if one of these tests fails, a change has altered or lost records that people
 // have signed. Don't edit the files or the figures. Give the rules a new edition.
 import test_tabs { BrowserTab, css, open_tab, wait }
-import ../screens/operator { follow, follow_until, load_washer, press, prompt }
+import ../screens/operator { follow, follow_until, judge, load_washer, press, prompt }
 import ../screens/real_time { SkippingClock, finish, pass, run, stop_after, wash_until }
 import ./timing { DeviceClock }
 
@@ -257,4 +257,26 @@ test "a batch left at an extension can't change its minutes" with DeviceClock = 
   expect tab.texts(css(".prompt button")) == ["Start the timer", "I added more"]
   expect finish(tab) == ["To recipe", "None recorded."]
   expect tab.texts(css(".facts dd")).last() == "3 of 9 min"
+}
+
+// These were saved when every run had a free minute of its own. Each of the bleach's extensions was
+// changed to 1 min, and stopped at 1:58.
+const nine_overruns: [u8] = embed "golden/nine_overruns.json"
+const after_five_overruns: [u8] = embed "golden/after_five_overruns.json"
+
+test "a record that was signed under the fourth rules has no minutes run late" {
+  tab = open_old_batch(nine_overruns, "/records/1")
+  expect tab.texts(css(".badge, .deviations p")) == ["To recipe", "None recorded."]
+  expect tab.texts(css(".facts dd"))[7..] == ["6,480 L", "7", "9 of 9 min"]
+  expect tab.count(css("[data-column=runs] div"), showing: "1:58 of 1 min") == 9
+}
+
+test "a batch left after five of them is still offered 3 min" with DeviceClock = SkippingClock {} {
+  tab = open_old_batch(after_five_overruns, "/batches/1")
+  pass(1h + 27m)
+  expect tab.texts(css("[data-shade=too_dark] span")) == ["Run 3 min more"]
+  judge(tab, "too_dark")
+  expect prompt(tab) == "Run 3 min" and tab.is_visible("Change the minutes")
+  run(tab, length: 3m + 58s)
+  expect tab.texts(css("[data-shade=too_dark] span")) == ["Run 1 min more"]
 }
