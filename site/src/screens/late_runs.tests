@@ -1,8 +1,8 @@
 // A run that's stopped late lightens the jeans just as an extension does.
 import test_tabs { BrowserTab, css }
 import ../state/timing { DeviceClock }
-import ./operator { judge, load_washer, prompt }
-import ./real_time { SkippingClock, finish, run, stay_dark, wash_until }
+import ./operator { change_minutes, follow_until, judge, load_washer, press, prompt }
+import ./real_time { SkippingClock, finish, run, stay_dark, stop_after, wash_until }
 
 with test_tabs, DeviceClock = SkippingClock {}
 
@@ -65,4 +65,68 @@ test "an extension's prompt says that it's one, and what it and the late runs wi
 
   wash_until(tab, "Run 3 min")
   expect tab.texts(css(".detail")) == ["Hold the bath at 30 °C."]
+}
+
+test "short extensions that each go 58 seconds over use up the maximum" {
+  set_time_limit(120s)
+  tab = load_washer(recipe: "Light bleach wash", is_practice: false)
+  wash_until(tab, "Run 12 min")
+  run(tab)
+  for minutes in [3, 3, 3, 3, 2] {
+    judge(tab, "too_dark")
+    expect prompt(tab) == "Run {minutes} min"
+    change_minutes(tab, "1")
+    run(tab, length: 1m + 58s)
+  }
+
+  expect tab.texts(css("[data-shade=too_dark] span")) == ["No time left, so drain"]
+  expect tab.has_text(css(".detail"), "Extensions so far: 5 of 9 min. Run late: 4 min.")
+  expect finish(tab) == ["To recipe", "None recorded."]
+  expect extensions_on_record(tab) == "5 of 9 min, and 4 min run late"
+}
+
+test "the baths with shade checks share one free minute, and an early stop adds nothing to it" {
+  set_time_limit(180s)
+  (enzyme, bleach, last, shown) = each(
+    (40m + 30s, 12m + 30s, 3, "9 of 9 min"),
+    (40m + 30s, 12m + 31s, 2, "8 of 9 min, and 1 min run late"),
+    (39m, 13m + 1s, 2, "8 of 9 min, and 1 min run late"),
+  )
+  tab = load_washer(recipe: "Light bleach wash", is_practice: false)
+  wash_until(tab, "Run 15 min")
+  run(tab, length: 15m + 50s)
+  wash_until(tab, "Run 40 min")
+  if enzyme < 40m { _ = stop_after(tab, enzyme) } else { run(tab, length: enzyme) }
+  wash_until(tab, "Run 12 min")
+  run(tab, length: bleach)
+
+  judge(tab, "too_dark")
+  change_minutes(tab, "9")
+  if last == 2 {
+    expect tab.texts(css("dialog .alert")) == ["Enter 1 to 8 min, in whole minutes."]
+    tab.click("Cancel")
+    change_minutes(tab, "8")
+  }
+
+  expect prompt(tab) == "Run {6 + last} min"
+  for _ in 0..2 { press(tab, "Undo last step") }
+  expect stay_dark(tab) == ["Run 3 min", "Run 3 min", "Run {last} min"]
+  tab.visit("/records/1")
+  expect extensions_on_record(tab) == shown
+}
+
+test "in practice, every run still has a free minute of its own" {
+  set_time_limit(120s)
+  tab = load_washer(recipe: "Light bleach wash")
+  for minutes in [40, 12] {
+    _ = follow_until(tab, "Run {minutes} min")
+    run(tab, length: 1s * minutes + 40s)
+  }
+
+  for _ in 0..3 {
+    judge(tab, "too_dark")
+    expect follow_until(tab, "Check the shade") == ["Run 3 min"]
+  }
+
+  expect tab.texts(css("[data-shade=too_dark] span")) == ["No time left, so drain"]
 }
