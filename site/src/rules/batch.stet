@@ -2,7 +2,9 @@
 import json { Json }
 import ./job { Job }
 import ./residue
-import ./wash { Action, Edition, OutOfTurn, Run, Stand, Wash, is_in_turn, minutes_run_late }
+import ./wash {
+  Action, Edition, OutOfTurn, Run, Stand, Wash, is_in_turn, minutes_run_late, seconds_run_over,
+}
 
 pub data Ticket {
   number: Int,
@@ -86,6 +88,17 @@ pub fn Batch.record(edit self, action: Action, at: Moment) {
     @wash.checks.sum(check => check.extra_minutes)
         + @wash.runs.sum(run => minutes_run_late(@wash, run))
       <= @wash.job.recipe.max_extension_minutes
+  }
+
+  // However the extra time is cut up, no extension starts that would take the jeans more than a
+  // minute past it.
+  claim if succeeds
+      and action is :started
+      and @wash.checks.any(check => check.cycle == @wash.cycles.size - 1)
+      and @wash.edition is :fourth
+      and not @ticket.is_practice {
+    60 * @wash.checks.sum(check => check.extra_minutes) + seconds_run_over(@wash.cycles, @wash.runs)
+      <= 60 * @wash.job.recipe.max_extension_minutes + 60
   }
 
   // The timer is set to the minutes that were prompted.

@@ -396,6 +396,15 @@ pub fn Wash.is_late(self, run: Run, now: Moment) -> Bool {
   @seconds_run(run, now) - run.minutes * 60 > @seconds_in(allowed_overrun)
 }
 
+// The whole seconds that a real batch's runs went over, in all its baths that have a shade check.
+pub spec fn seconds_run_over(cycles: [Cycle], runs: [Run]) -> Int {
+  runs.sum(run => if cycles.get(run.cycle)?.bath.has_shade_check == true {
+    max(0, seconds_recorded(run, false) - run.minutes * 60)
+  } else {
+    0
+  })
+}
+
 // How many whole minutes a run in a bath with a shade check went over, if that was by more than a
 // real minute.
 pub spec fn minutes_run_late(wash: Wash, run: Run) -> Int {
