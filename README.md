@@ -78,7 +78,8 @@ These are proved for any recipe, load and order of steps. The proofs are about t
 **Minutes**
 
 - **The extensions that are prompted never total more than the recipe's maximum.** The drum itself can run for longer, since the page can't stop it.
-- **A late run in a bath with a shade check uses up the maximum too.** A run is late if it's more than a real minute over, and then its whole minutes over count. Up to a minute over is free on every run, so nine extensions of 1 min can run for 18 minutes and still be "To recipe".
+- **Time run over in a bath with a shade check uses up the maximum too.** The whole seconds that such runs went over are added up for the batch, first runs included, and an early stop gives none back. Up to 60 in all are free. Past that, the sum's whole minutes are the minutes run late. In a practice batch, every run has a free real minute of its own.
+- **In a real batch, an extension starts only if** it, the earlier extensions and those seconds come to at most the maximum and one minute.
 - **A dark shade gets one extension while any minutes are left,** at the usual length, or what's left if that's less. No other shade gets one.
 - **An extension's minutes can be changed just until it's started,** to 1 to 30, and to no more than the maximum has left for it. The prompt, the timer, the recorded run and the maximum then all go by the new minutes. No other extension, run or stand changes. A bath's first run always has the bath's own minutes.
 - **A run is due just when its minutes have passed,** by the page's clock.
@@ -134,12 +135,13 @@ No test covers opening offline. No native speaker has checked the Turkish.
 - **The last extension is cut to what's left,** and one that's stopped early counts in full. If the shade is still dark after that, or is too light, the wash goes on. The shade check and the record show all the minutes run late, even if they're more than was left.
 - **A change to the minutes that are already prompted** is a step like any other, which Undo takes back. A usual extension of over 30 minutes is prompted in full, but can be changed only to 30 or less.
 - **The chart stays where it's been scrolled to** until the bath changes, or the screen or the chart's columns change size. A record's chart starts at the first bath.
+- **Minutes run late aren't a deviation in themselves.** A run is one only if it's over a minute late by itself, so a record can say "4 min run late" and be "To recipe".
 - **A practice run is late after a real minute,** and then by the minutes that its timer shows. So 61 seconds late uses up 61 minutes.
 - **A recipe's longest stand** is 1 to 240 minutes, and 10 unless it's changed. Standing uses no extension minutes.
 - **A deviation** is an extra rinse, a different fill or dose, a further amount of a product, a run that was stopped early or late, a stand that was too long, or a bath whose last shade check wasn't a match.
 - **A rinse's runs** include its extensions, if it has a shade check. In practice they go by its timer. One that's too short has no deviation besides its early stop.
 - **"I added more"** asks which product, if the bath has several, and chooses none for him. It's also there for a product that isn't tracked.
-- **A batch keeps the rules that it began under.** One from before stands were timed has no stands, loses no minutes for a late run, and is "Off shade" if any bath ended so.
+- **A batch keeps the rules that it began under.** One from before stands were timed has no stands, loses no minutes for a late run, and is "Off shade" if any bath ended so. A later one from before the free minute was shared has one for every run.
 - **Undo** goes back as far as the last start or stop of the timer. Two presses within half a second count as one. Undoing a bath's first dose pauses its stand, which carries on when the dose is entered again. That holds even if a rinse is put before the bath meanwhile. Undoing a drain resumes the stand as if it had never ended, and more can be added to that bath again. A further amount that was entered during a run can be undone until the run is stopped.
 - **A batch keeps its own copy** of its recipe and machine. If two tabs edit the same recipe or machine, the second to save is asked before it replaces the first's change.
 - **If the device's clock is set back during a run or a stand,** steps keep to the old time until nothing is being timed.

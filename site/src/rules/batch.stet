@@ -69,7 +69,7 @@ pub fn Batch.new(ticket: Ticket, job: Job) -> Batch {
   }
 
   // Only a batch that was saved under earlier rules can have them.
-  claim if succeeds { result.wash.edition is :fourth }
+  claim if succeeds { result.wash.edition is :fifth }
 
   Batch { ticket, wash: Wash(job, is_practice: ticket.is_practice) }
 }
@@ -85,8 +85,7 @@ pub fn Batch.record(edit self, action: Action, at: Moment) {
       and action is :judged(_) | :changed_minutes(_)
       and @wash.stage is :ready(_)
       and @wash.edition is not :first {
-    @wash.checks.sum(check => check.extra_minutes)
-        + @wash.runs.sum(run => minutes_run_late(@wash, run))
+    @wash.checks.sum(check => check.extra_minutes) + minutes_run_late(@wash)
       <= @wash.job.recipe.max_extension_minutes
   }
 
@@ -95,7 +94,7 @@ pub fn Batch.record(edit self, action: Action, at: Moment) {
   claim if succeeds
       and action is :started
       and @wash.checks.any(check => check.cycle == @wash.cycles.size - 1)
-      and @wash.edition is :fourth
+      and @wash.edition is :fifth
       and not @ticket.is_practice {
     60 * @wash.checks.sum(check => check.extra_minutes) + seconds_run_over(@wash.cycles, @wash.runs)
       <= 60 * @wash.job.recipe.max_extension_minutes + 60

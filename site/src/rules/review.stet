@@ -166,7 +166,8 @@ pub fn outcome(batch: Batch) -> Outcome {
 
   is_off_shade = match batch.wash.edition {
     :first => found.any(deviation => deviation is :shade(_))
-    :second | :third | :fourth => batch.wash.checks.last() is some(last) and last.shade != :matches
+    :second | :third | :fourth | :fifth =>
+      batch.wash.checks.last() is some(last) and last.shade != :matches
   }
 
   if is_off_shade { return :off_shade }

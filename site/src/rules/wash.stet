@@ -47,9 +47,10 @@ pub data ShadeCheck { cycle: Size, shade: Shade, extra_minutes: Allowance }
 // A wash keeps the rules that it was started under, so that a signed record never changes. The
 // first edition doesn't time stands, takes nothing from the allowance for a late run, and is off
 // shade if any bath ended so. From the third on, a wash can be told of a different fill, more of a
-// product or an extra rinse, and a rinse can be too short to count. Only in the fourth can an
-// extension's minutes be changed.
-pub type Edition = first | second | third | fourth
+// product or an extra rinse, and a rinse can be too short to count. From the fourth on, an
+// extension's minutes can be changed. In the fifth, a real batch's runs share one free minute,
+// where each had its own before.
+pub type Edition = first | second | third | fourth | fifth
 
 pub type Wash {
   pub readonly job: Job,
@@ -82,7 +83,7 @@ pub type Wash {
   claim every position, cycle in @cycles {
     if was_drained(cycle) or @stage is :shade | :drain {
       cycle.is_too_short
-        == (@edition is :third | :fourth
+        == (@edition is not :first | :second
           and is_short_rinse(cycle.bath, position, @runs, @is_practice))
     }
   }
@@ -90,7 +91,7 @@ pub type Wash {
   claim every cycle in @cycles {
     liters = cycle.before.liters + cycle.fresh_liters
     liters >= @job.least_liters()
-      and (@edition is :third | :fourth or liters == @job.bath_liters(cycle.bath))
+      and (@edition is not :first | :second or liters == @job.bath_liters(cycle.bath))
   }
   // No fill is empty or negative, and none overflows the machine.
   claim every cycle in @cycles {
@@ -111,6 +112,13 @@ pub type Wash {
     @checks.last() is some(check)
       and check.cycle == @cycles.size - 1
       and check.extra_minutes == minutes
+  }
+  // Where the runs share one free minute, that extension fits in what they've left of the maximum.
+  claim if @stage is :ready(_) and @checks.any(check => check.cycle == @cycles.size - 1) {
+    if @edition is :fifth and not @is_practice {
+      @checks.sum(check => check.extra_minutes) + minutes_late_together(@cycles, @runs)
+        <= @job.recipe.max_extension_minutes
+    }
   }
   // No drain is asked for or recorded until its bath has had all that the recipe gives it.
   claim every position, cycle in @cycles {
@@ -135,9 +143,10 @@ pub type Wash {
   }
   claim every i in 0..@stands.size - 1 { @stands[i].ended is not none }
   // A batch of an earlier edition has no top-ups or extra rinses.
-  claim @edition is :third | :fourth or not @is_rinse_chosen
+  claim @edition is not :first | :second or not @is_rinse_chosen
   claim every cycle in @cycles {
-    @edition is :third | :fourth or (cycle.top_ups.is_empty() and cycle.origin is not :extra_rinse)
+    @edition is not :first | :second
+      or (cycle.top_ups.is_empty() and cycle.origin is not :extra_rinse)
   }
   // The steps below rely on these.
   claim @job.misfit() is none
@@ -229,17 +238,17 @@ pub spec fn is_in_turn(wash: Wash, action: Action) -> Bool {
   stage = wash.stage
   match action {
     :chose_rinse => stage is :fill
-      and wash.edition is :third | :fourth
+      and wash.edition is not :first | :second
       and wash.current()?.origin is some(:recipe)
     :filled => stage is :fill
     :filled_with(fresh_liters) =>
-      stage is :fill and wash.edition is :third | :fourth and is_fit_fill(wash, fresh_liters)
+      stage is :fill and wash.edition is not :first | :second and is_fit_fill(wash, fresh_liters)
     :dosed(_) => stage is :dose
     :added_more(dose, _) => stage is :ready(_) | :running | :shade | :drain
-      and wash.edition is :third | :fourth
+      and wash.edition is not :first | :second
       and wash.cycles.last() is some(cycle)
       and dose < cycle.bath.doses.size
-    :changed_minutes(minutes) => wash.edition is :fourth and is_fit_change(wash, minutes)
+    :changed_minutes(minutes) => wash.edition is :fourth | :fifth and is_fit_change(wash, minutes)
     :started => stage is :ready(_)
     :stopped => stage is :running
     :judged(_) => stage is :shade
@@ -261,13 +270,13 @@ spec fn is_fit_fill(wash: Wash, fresh_liters: Int) -> Bool {
 spec fn is_fit_change(wash: Wash, minutes: Int) -> Bool {
   :ready(prompted) = wash.stage else return false
   others = wash.checks.sum(check => check.extra_minutes) - prompted
-  late = wash.runs.sum(run => minutes_run_late(wash, run))
+  late = minutes_run_late(wash)
   wash.checks.any(check => check.cycle == wash.cycles.size - 1)
     and 1 <= minutes <= 30
     and minutes + others + late <= wash.job.recipe.max_extension_minutes
 }
 
-pub fn Wash.new(job: Job, is_practice: Bool = false, edition: Edition = :fourth) -> Wash {
+pub fn Wash.new(job: Job, is_practice: Bool = false, edition: Edition = :fifth) -> Wash {
   claim succeeds == (job.misfit() is none)
 
   if job.misfit() is some(misfit) { fail misfit }
@@ -302,14 +311,14 @@ pub fn Wash.current(self) -> Cycle? {
 }
 
 pub fn Wash.can_rinse_first(self) -> Bool {
-  @edition is :third | :fourth and @stage is :fill and @current()?.origin is some(:recipe)
+  @edition is not :first | :second and @stage is :fill and @current()?.origin is some(:recipe)
 }
 
 // The least and the most fresh liters that the operator may say he filled, if he may say so now.
 pub fn Wash.fill_range(self) -> (Int, Int)? {
   claim every liters: Int {
     (result is some((least, most)) and least <= liters <= most)
-      == (@stage is :fill and @edition is :third | :fourth and is_fit_fill(self, liters))
+      == (@stage is :fill and @edition is not :first | :second and is_fit_fill(self, liters))
   }
 
   if @stage is not :fill or @edition is :first | :second { return none }
@@ -371,7 +380,7 @@ pub fn Wash.is_too_short(self, now: Moment) -> Bool {
   claim if @stage is :running and @runs.last() is some(run) and @cycles.last() is some(cycle) {
     runs = @runs.with_item_at(@runs.size - 1, Run { ..run, stopped: now })
     result
-      == (@edition is :third | :fourth
+      == (@edition is not :first | :second
         and is_short_rinse(cycle.bath, @cycles.size - 1, runs, @is_practice))
   }
 
@@ -405,9 +414,15 @@ pub spec fn seconds_run_over(cycles: [Cycle], runs: [Run]) -> Int {
   })
 }
 
+// Up to 60 of those seconds cost nothing, and past that their whole minutes count.
+spec fn minutes_late_together(cycles: [Cycle], runs: [Run]) -> Int {
+  seconds = seconds_run_over(cycles, runs)
+  if seconds > 60 { seconds / 60 } else { 0 }
+}
+
 // How many whole minutes a run in a bath with a shade check went over, if that was by more than a
 // real minute.
-pub spec fn minutes_run_late(wash: Wash, run: Run) -> Int {
+spec fn minutes_late_alone(wash: Wash, run: Run) -> Int {
   end = run.stopped else return 0
   if wash.cycles.get(run.cycle)?.bath.has_shade_check != true { return 0 }
 
@@ -416,11 +431,24 @@ pub spec fn minutes_run_late(wash: Wash, run: Run) -> Int {
   if seconds_over > 60 * speed { seconds_over / 60 } else { 0 }
 }
 
+pub spec fn minutes_run_late(wash: Wash) -> Int {
+  match wash.edition {
+    :first => 0
+    :fifth if not wash.is_practice => minutes_late_together(wash.cycles, wash.runs)
+    else => wash.runs.sum(run => minutes_late_alone(wash, run))
+  }
+}
+
 // The minutes that late runs have taken from the allowance. They may be more than it had.
 pub fn Wash.late_minutes(self) -> i128 {
-  claim result == if @edition is :first { 0 } else { @runs.sum(run => minutes_run_late(self, run)) }
+  claim result == minutes_run_late(self)
 
   if @edition is :first { return 0 }
+  if @edition is :fifth and not @is_practice {
+    seconds = @seconds_over()
+    return if seconds > allowed_overrun.seconds() { seconds / 60 } else { 0 }
+  }
+
   var minutes: i128 = 0
   for run in @runs {
     if @cycles[run.cycle].bath.has_shade_check and run.stopped is some(end) and @is_late(run, end) {
@@ -429,6 +457,19 @@ pub fn Wash.late_minutes(self) -> i128 {
   }
 
   minutes
+}
+
+fn Wash.seconds_over(self) -> i128 {
+  claim if not @is_practice { result == seconds_run_over(@cycles, @runs) }
+
+  var seconds: i128 = 0
+  for run in @runs {
+    if @cycles[run.cycle].bath.has_shade_check and run.stopped is some(end) {
+      seconds += max(0, @seconds_run(run, end) - run.minutes * 60)
+    }
+  }
+
+  seconds
 }
 
 // What a shade that's too dark would add now. The last extension is cut to what's left.
@@ -462,10 +503,10 @@ pub fn Wash.left_after_extension(self) -> Allowance? {
 pub fn Wash.most_for_extension(self) -> Int? {
   claim every minutes: Int {
     (result is some(most) and 1 <= minutes <= most)
-      == (@edition is :fourth and is_fit_change(self, minutes))
+      == (@edition is :fourth | :fifth and is_fit_change(self, minutes))
   }
 
-  if @edition is not :fourth or @left_after_extension() is none { return none }
+  if @edition is not :fourth | :fifth or @left_after_extension() is none { return none }
   :ready(prompted) = @stage else return none
   others = @extended_minutes() - prompted
   left = @job.recipe.max_extension_minutes - others - @late_minutes()
@@ -598,7 +639,7 @@ pub fn Wash.apply(edit self, action: Action, at: Moment) {
   }
 
   claim if succeeds and action is :drained {
-    is_too_short = @edition is :third | :fourth
+    is_too_short = @edition is not :first | :second
       and @cycles.last() is some(cycle)
       and is_short_rinse(cycle.bath, @cycles.size - 1, @runs, @is_practice)
     @contents().residue

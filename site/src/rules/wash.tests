@@ -73,7 +73,7 @@ test "two baths with shade checks share one allowance" {
 fn extensions(
   times: [Duration],
   is_practice: Bool = false,
-  edition: Edition = :second,
+  edition: Edition = :fifth,
 ) -> List<Int> {
   var wash = Wash(small_job(), is_practice: is_practice, edition: edition), now = Moment.epoch()
   for action in to_shade_check[..3] { wash.apply(action, now) }
@@ -86,13 +86,24 @@ fn extensions(
   wash.runs[1..].map(run => Int(run.minutes))
 }
 
-test "each late run is rounded down alone, and an early stop gives nothing back" {
-  expect extensions([41m, 6m, 6m]) == [5, 5, 2]
-  expect extensions([41m + 1s]) == [5, 5, 1]
-  expect extensions([41m + 59s, 6m + 59s]) == [5, 5]
-  expect extensions([10m, 1m, 1m]) == [5, 5, 2]
+test "the runs' whole seconds over are added up, and 60 in all are free" {
+  expect extensions([40m + 20.9s, 5m + 20.9s, 5m + 20.9s]) == [5, 5, 2]
+  expect extensions([40m + 20s, 5m + 20s, 5m + 21s]) == [5, 5, 1]
+  expect extensions([41m, 5m + 59s]) == [5, 5, 1]
+  expect extensions([41m, 6m]) == [5, 5]
+  expect extensions([41m + 59s, 6m + 59s]) == [5, 4]
   expect extensions([10m, 8m]) == [5, 4]
   expect extensions([each(52m, 1h * 24 * 365 * 1000)]) == []
+}
+
+test "under earlier rules each late run is rounded down alone, and an early stop gives nothing back" {
+  edition = each(Edition.second, Edition.third, Edition.fourth)
+  expect extensions([41m, 6m, 6m], edition: edition) == [5, 5, 2]
+  expect extensions([41m + 1s], edition: edition) == [5, 5, 1]
+  expect extensions([41m + 59s, 6m + 59s], edition: edition) == [5, 5]
+  expect extensions([10m, 1m, 1m], edition: edition) == [5, 5, 2]
+  expect extensions([10m, 8m], edition: edition) == [5, 4]
+  expect extensions([each(52m, 1h * 24 * 365 * 1000)], edition: edition) == []
 }
 
 test "a practice run is late after a real minute, and by the minutes that its timer shows" {
@@ -125,7 +136,7 @@ fn changes_taken(
   maximum: Allowance,
   usual: Minutes = 5,
   length: Duration = 40m,
-  edition: Edition = :fourth,
+  edition: Edition = :fifth,
 ) -> List<Int> {
   var job = small_job()
   (job.recipe.extension_minutes, job.recipe.max_extension_minutes) = (usual, maximum)
@@ -170,7 +181,7 @@ test "more of a product counts as its dose does, from the bath's last dose until
 }
 
 // The enzyme that's left by a rinse of 4 min, which has shade checks and is run for these times.
-fn left_by_rinse(times: [Duration], is_practice: Bool = false, edition: Edition = :fourth) -> Int {
+fn left_by_rinse(times: [Duration], is_practice: Bool = false, edition: Edition = :fifth) -> Int {
   var job = small_job(), bath = job.recipe.rinse.bath()
   bath.has_shade_check = true
   job.recipe.baths.insert(1, bath)
