@@ -1,7 +1,8 @@
 // The time that steps and timers go by. It's the device's, so it stays right through a reload or a
 // sleeping screen. But during a run or a stand it never falls behind the time that has passed, or
 // setting the clock back would lengthen the run and hide the stand.
-import json { Json }
+import json
+import ../rules/clock { Reading }
 
 // A page test can't move `Clock`, so the timers read it through this.
 pub port DeviceClock {
@@ -14,28 +15,27 @@ pub RealClock is DeviceClock {
   fn now(self) -> Moment { Clock.now() }
 }
 
-pub var now = DeviceClock.now()
+var reading = Reading.of(DeviceClock.now())
 var read_at = Clock.monotonic()
 
-// The latest is saved, for a tab that's opened or reloaded meanwhile.
-data Reading { now: Moment, device: Moment }
-Reading is Json
+pub live now = @reading.now
 
+// The latest reading is saved, for a tab that's opened or reloaded meanwhile.
 const reading_key = "clock_reading"
 
 pub fn advance() {
   (device, previous) = (DeviceClock.now(), replace(edit @read_at, Clock.monotonic()))
-  @now = max(device, @now + (@read_at - previous))
+  @reading = @reading.after(device, @read_at - previous)
 
   // If this can't be saved, this tab's timers are still right.
-  _ = Storage.set(:local, reading_key, json.encode(Reading { now: @now, device }))
+  _ = Storage.set(:local, reading_key, json.encode(@reading))
 }
 
 pub fn resume() {
   device = DeviceClock.now()
-  (@now, @read_at) = (device, Clock.monotonic())
+  (@reading, @read_at) = (Reading.of(device), Clock.monotonic())
   last = json.try_decode<Reading>(Storage.get(:local, reading_key) else return) else return
-  @now = max(device, last.now + max(0s, device - last.device))
+  @reading = last.after(device, max(0s, device - last.device))
 }
 
 // This is for when nothing is being timed.
