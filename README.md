@@ -52,7 +52,7 @@ The plan and the chart follow each of these at once, and expect the rest to go a
 - **A fill or a dose can't be corrected once the timer has started, and nothing can be added to a bath that's been drained.** An overdose that's noticed before the drain goes in with "I added more". After it, there's only "Rinse first" and the remarks.
 - **There's no backup.** Nothing can be exported, so clearing the browser's data erases every recipe and record.
 - **Two tabs can clash.** Another tab sees a batch only once it's on disk. If a save fails, the other tabs change nothing until it succeeds or its tab is closed, and closing that tab loses its unsaved steps. They take half a second to notice. In that time, or while a save is under way, two tabs could load one machine, and if both change one batch, the later save wins. A batch's number is reserved at once, so two tabs could share one only by starting within a few milliseconds. Reload every tab after an update, since an older page can't read a batch that began under newer rules, and drops what it doesn't know from any batch or recipe that it saves.
-- **A changed clock can lose or add time.** If it's set back while the page is closed or asleep, that much of the time away may not be counted. If it's set forward, that ends a run early, and can make it late or a stand too long.
+- **A changed clock can lose or add time.** If it's set back while the page is closed or asleep, that much of the time away may not be counted. The page can't tell sleep from a clock that's set forward, so every jump forward counts as time that passed, even one that only puts the clock right again. That ends a run early, and can make it late or a stand too long.
 - **An alarm floats just below the top bar.** On a phone it covers the screen's heading, and several at once can cover the buttons under that.
 - **On a short phone a prompt's buttons can need a scroll.** A fill's and an extension's are in view at 390 by 800.
 - **A batch that can't be read** is reported under Records. It keeps its number, but its machine is shown as free.
@@ -83,6 +83,7 @@ These are proved for any recipe, load and order of steps. The proofs are about t
 - **A dark shade gets one extension while any minutes are left,** at the usual length, or what's left if that's less. No other shade gets one.
 - **An extension's minutes can be changed just until it's started,** to 1 to 30, and to no more than the maximum has left for it. The prompt, the timer, the recorded run and the maximum then all go by the new minutes. No other extension, run or stand changes. A bath's first run always has the bath's own minutes.
 - **A run is due just when its minutes have passed,** by the page's clock.
+- **The page's clock loses no time that it saw pass.** From one reading to the next, it moves on by the time that the page waited or that the device's clock moved forward, whichever is more, to within a second. That holds however the clock was set before.
 - **A stand is timed just while a recorded dose is in a drum that isn't running.** That's from a bath's first dose to its start, and from a stop to the next start or the drain. Abandoning ends it. There's no stand in a bath with no doses, after a drain, or while a first dose is undone.
 
 **Steps**
@@ -114,7 +115,7 @@ These are proved for any recipe, load and order of steps. The proofs are about t
 ### What's only tested
 
 - That the prompts, the plan, the chart and the record show those figures, and that the editors' fields reach the recipe and the machine.
-- That a run or a stand keeps its time if the device's clock is set back.
+- That runs and stands go by that clock, through a reload and in another tab, and that it doesn't drift over many readings.
 - That an editor asks before it loses typing or replaces another tab's change, and that nothing is cut off on paper.
 - The countdown and the alarm, which steps can be undone, what each deviation says, and the outcomes other than "To recipe" and "Off shade".
 - That the page rings when a run or a stand is due and not before, goes on until it's answered, and keeps the screen awake. test/alarm.py checks the tones that it starts and the wake locks that it asks for, with no real speaker or screen.
@@ -144,7 +145,7 @@ No test covers opening offline. No native speaker has checked the Turkish.
 - **A batch keeps the rules that it began under.** One from before stands were timed has no stands, loses no minutes for a late run, and is "Off shade" if any bath ended so. A later one from before the free minute was shared has one for every run.
 - **Undo** goes back as far as the last start or stop of the timer. Two presses within half a second count as one. Undoing a bath's first dose pauses its stand, which carries on when the dose is entered again. That holds even if a rinse is put before the bath meanwhile. Undoing a drain resumes the stand as if it had never ended, and more can be added to that bath again. A further amount that was entered during a run can be undone until the run is stopped.
 - **A batch keeps its own copy** of its recipe and machine. If two tabs edit the same recipe or machine, the second to save is asked before it replaces the first's change.
-- **If the device's clock is set back during a run or a stand,** steps keep to the old time until nothing is being timed.
+- **If the device's clock is set back during a run or a stand,** steps keep to the old time until nothing is being timed. A second or less is taken for a clock that lags, and catching that up adds no time.
 
 ## The code
 

@@ -1,6 +1,6 @@
 // The time that steps and timers go by. It's the device's, so it stays right through a reload or a
-// sleeping screen. But during a run or a stand it never falls behind the time that has passed, or
-// setting the clock back would lengthen the run and hide the stand.
+// sleeping screen. But during a run or a stand it follows the device's clock only forward, or
+// setting that back would lengthen the run and hide the stand.
 import json
 import ../rules/clock { Reading }
 
@@ -35,7 +35,7 @@ pub fn resume() {
   device = DeviceClock.now()
   (@reading, @read_at) = (Reading.of(device), Clock.monotonic())
   last = json.try_decode<Reading>(Storage.get(:local, reading_key) else return) else return
-  @reading = last.after(device, max(0s, device - last.device))
+  @reading = last.after(device, 0s)
 }
 
 // This is for when nothing is being timed.

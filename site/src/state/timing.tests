@@ -28,13 +28,12 @@ test "the timer and the record go by the time that passed" with DeviceClock = Wr
   wait(5s)
   DeviceClock.error = each(-2s, -1h)
   wait(1s)
-  next = each("stay", "reload", "new tab", "reopen", "put right")
+  next = each("stay", "reload", "new tab", "reopen")
   if next == "reopen" { tab.close() }
   wait(4s)
   match next {
     "reload" => tab.reload()
     "new tab" | "reopen" => tab = open_tab("/batches/1")
-    "put right" => DeviceClock.error = 0s
     else => {}
   }
 
@@ -44,6 +43,29 @@ test "the timer and the record go by the time that passed" with DeviceClock = Wr
   for label in ["Stop early", "Stop now"] { press(tab, label) }
   tab.visit("/records/1")
   expect tab.texts(css("[data-column=runs]")) == ["0:13 of 15 min, from 9:00 AM"]
+}
+
+test "a jump forward counts, whichever tab sees it" with DeviceClock = WrongClock {} {
+  set_time_limit(180s)
+  var tab = load_washer(is_practice: false)
+  _ = follow_until(tab, "Run 15 min")
+  tab.click("Start the timer")
+  wait(5s)
+  (set_back, shown) = each((2s, "14:46"), (1h, "Stop the drum +45:12"))
+  DeviceClock.error = -set_back
+  wait(5s)
+  next = each("stay", "reload", "new tab", "reopen")
+  match next {
+    "reload" => tab.reload()
+    "new tab" => tab = open_tab("/batches/1")
+    "reopen" => tab.close()
+    else => {}
+  }
+
+  DeviceClock.error = 0s
+  if next == "reopen" { tab = open_tab("/batches/1") }
+  wait(2.1s)
+  expect prompt(tab) == shown
 }
 
 test "sleep counts, and the next run goes by the device again" with DeviceClock = WrongClock {} {
