@@ -116,6 +116,7 @@ These are proved for any recipe, load and order of steps. The proofs are about t
 
 - That the prompts, the plan, the chart and the record show those figures, and that the editors' fields reach the recipe and the machine.
 - That runs and stands go by that clock, through a reload and in another tab, and that it doesn't drift over many readings.
+- That pressing Undo, however often and by whichever key, never takes a step forward. It's proved only that an undo itself takes back one step.
 - That an editor asks before it loses typing or replaces another tab's change, and that nothing is cut off on paper.
 - The countdown and the alarm, which steps can be undone, what each deviation says, and the outcomes other than "To recipe" and "Off shade".
 - That the page rings when a run or a stand is due and not before, goes on until it's answered, and keeps the screen awake. test/alarm.py checks the tones that it starts and the wake locks that it asks for, with no real speaker or screen.
@@ -143,7 +144,7 @@ No test covers opening offline. No native speaker has checked the Turkish.
 - **A rinse's runs** include its extensions, if it has a shade check. In practice they go by its timer. One that's too short has no deviation besides its early stop.
 - **"I added more"** asks which product, if the bath has several, and chooses none for him. It's also there for a product that isn't tracked.
 - **A batch keeps the rules that it began under.** One from before stands were timed has no stands, loses no minutes for a late run, and is "Off shade" if any bath ended so. A later one from before the free minute was shared has one for every run.
-- **Undo** goes back as far as the last start or stop of the timer. Two presses within half a second count as one. Undoing a bath's first dose pauses its stand, which carries on when the dose is entered again. That holds even if a rinse is put before the bath meanwhile. Undoing a drain resumes the stand as if it had never ended, and more can be added to that bath again. A further amount that was entered during a run can be undone until the run is stopped.
+- **Undo** goes back as far as the last start or stop of the timer. Two presses within half a second count as one. It keeps the focus, even when there's no more to undo, and no prompt's button takes the focus from it. Undoing a bath's first dose pauses its stand, which carries on when the dose is entered again. That holds even if a rinse is put before the bath meanwhile. Undoing a drain resumes the stand as if it had never ended, and more can be added to that bath again. A further amount that was entered during a run can be undone until the run is stopped.
 - **A batch keeps its own copy** of its recipe and machine. If two tabs edit the same recipe or machine, the second to save is asked before it replaces the first's change.
 - **If the device's clock is set back during a run or a stand,** steps keep to the old time until nothing is being timed. A second or less is taken for a clock that lags, and catching that up adds no time.
 

@@ -186,6 +186,10 @@ view MinutesForm(batch: Batch, most: Int, on.cancel) {
   </form>
 }
 
+pub fn is_undo_focused() -> Bool {
+  Window.find("#undo", "id").any(((_, has_focus)) => has_focus)
+}
+
 pub view UndoAndAbandon(batch: Batch) {
   action abandon(seen: Batch) {
     skip if running
@@ -200,7 +204,13 @@ pub view UndoAndAbandon(batch: Batch) {
   }
 
   <div class="row">
-    <button class="ghost" disabled={not batch.can_undo()} on.click={batches.undo(batch)}>
+    // With `disabled` it would lose the focus, and the next big button would get a further press.
+    <button
+      id="undo"
+      class="ghost"
+      aria-disabled={not batch.can_undo()}
+      on.click={if batch.can_undo() { batches.undo(batch) }}
+    >
       <Icon name={icons.undo_2}/>{say(:undo)}
     </button>
     <button class="ghost" on.click={abandon(batch)}>

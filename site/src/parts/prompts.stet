@@ -5,7 +5,7 @@ import ../rules/batch { Batch }
 import ../rules/cycle { Cycle }
 import ../rules/wash { Action }
 import ../state/batches
-import ./corrections { AddedMore, ChangeMinutes, OtherAmount, OtherFill, RinseFirst }
+import ./corrections { AddedMore, ChangeMinutes, OtherAmount, OtherFill, RinseFirst, is_undo_focused }
 import ./shade { ExtensionNote, ShadePrompt, ShadeWarning }
 import ./units
 import ./words
@@ -67,6 +67,9 @@ view Done(batch: Batch, step: Action, label: Say, children: view()) {
 view BigButton(batch: Batch, step: Action, label: Say) {
   var appeared = Clock.monotonic()
 
+  // A key that's meant for Undo must never take a step.
+  var takes_focus = not is_undo_focused()
+
   // This takes the focus, so it gets the second half of a double press on whatever led here.
   fn ignore_double_press(event: KeyEvent) {
     if event.key is "Enter" | " " and Clock.monotonic() - @appeared < batches.double_press {
@@ -76,7 +79,7 @@ view BigButton(batch: Batch, step: Action, label: Say) {
 
   <button
     class="large go"
-    autofocus
+    autofocus={@takes_focus}
     on.keydown={ignore_double_press(event)}
     on.click={batches.take_step(batch, step)}
   >
