@@ -36,3 +36,29 @@ test "a double tap removes one product, and a later tap removes the next" {
   tab.tap("Remove product 1")
   expect tab.count(css(".dose")) == 0
 }
+
+const screens = [(320, 640), (390, 800), (800, 390), (768, 1024), (1280, 800)]
+
+test "on any screen, a double tap on any product's button removes just that one" {
+  set_time_limit(120s)
+  (width, height) = screens[each(0..screens.size)]
+  number = each(1..=3)
+  tab = edit_light_bleach(width, height)
+  for label in ["Edit Bleach", "Add a dose"] { tab.tap(label) }
+  tab.type("Product 3", "Salt")
+  double_tap(tab, "Remove product {number}", 450ms)
+
+  var left: List<Text> = ["Soda ash", "Sodium hypochlorite", "Salt"]
+  left.remove(number - 1)
+  expect List.filled_by(tab.count(css(".dose")), i => tab.value("Product {i + 1}")) == left
+}
+
+test "on any screen, a double tap on any bath's button removes just that one" {
+  set_time_limit(120s)
+  (width, height) = screens[each(0..screens.size)]
+  var left: List<Text> = ["Desize", "Enzyme wash", "Bleach", "Neutralize", "Soften"]
+  name = left.remove(each(0..5))
+  tab = edit_light_bleach(width, height)
+  double_tap(tab, "Remove {name}", 450ms)
+  expect tab.texts(css(".summary b")) == left and tab.count(css("dialog[open]")) == 0
+}
