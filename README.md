@@ -117,6 +117,7 @@ These are proved for any recipe, load and order of steps. The proofs are about t
 - That the prompts, the plan, the chart and the record show those figures, and that the editors' fields reach the recipe and the machine.
 - That runs and stands go by that clock, through a reload and in another tab, and that it doesn't drift over many readings.
 - That pressing Undo, however often and by whichever key, never takes a step forward. It's proved only that an undo itself takes back one step.
+- That a double tap removes one product or one bath, on five sizes of screen.
 - That an editor asks before it loses typing or replaces another tab's change, and that nothing is cut off on paper.
 - The countdown and the alarm, which steps can be undone, what each deviation says, and the outcomes other than "To recipe" and "Off shade".
 - That the page rings when a run or a stand is due and not before, goes on until it's answered, and keeps the screen awake. test/alarm.py checks the tones that it starts and the wake locks that it asks for, with no real speaker or screen.

@@ -50,7 +50,9 @@ pub view BathForm(bath: Bath, on.keep: Bath, on.close) {
       <Settings draft={edit @draft}/>
       <fieldset class="stack">
         <legend>{say(:doses)}</legend>
-        for i in 0..@draft.doses.size {
+        // The page drops a double tap's second half only if it lands on another element. So rows go
+        // by their ids, or the next product would take over the button that was tapped.
+        for i, dose in @draft.doses key dose.id {
           <DoseFields
             number={i + 1}
             dose={edit @draft.doses[i]}
@@ -58,7 +60,7 @@ pub view BathForm(bath: Bath, on.keep: Bath, on.close) {
           />
         }
         <div>
-          <button type="button" on.click={@draft.doses.push(DoseDraft {})}>
+          <button type="button" on.click={@draft.add_dose()}>
             <Icon name={icons.plus}/>{say(:add_dose)}
           </button>
         </div>

@@ -4,6 +4,7 @@ import ./recipe {
 }
 
 pub data DoseDraft {
+  key id: Int,
   product: Text = "",
   rate: Rate? = none,
   basis: Basis = :per_liter,
@@ -51,16 +52,21 @@ pub fn BathDraft.of(bath: Bath) -> BathDraft {
     ratio: bath.ratio,
     celsius: bath.celsius,
     minutes: bath.minutes,
-    doses: bath.doses.map(it => DoseDraft {
-      product: it.product,
-      rate: it.rate,
-      basis: it.basis,
-      leaves: some(it.leaves),
+    doses: List.filled_by(bath.doses.size, i => DoseDraft {
+      id: i,
+      product: bath.doses[i].product,
+      rate: bath.doses[i].rate,
+      basis: bath.doses[i].basis,
+      leaves: some(bath.doses[i].leaves),
     }),
     limits: Substance.all.map(substance => bath.limit_on(substance)),
     has_shade_check: bath.has_shade_check,
     ends_with_spin: bath.ends_with_spin,
   }
+}
+
+pub fn BathDraft.add_dose(edit self) {
+  @doses.push(DoseDraft { id: (@doses.map(dose => dose.id).max() else 0) + 1 })
 }
 
 // Returns none if anything that a bath needs is blank.

@@ -7,7 +7,7 @@ test "a bath that's opened and kept is unchanged" {
 
 test "a dose that's half filled in isn't dropped quietly" {
   var draft = BathDraft.of(enzyme_bath())
-  whole = DoseDraft { product: "Salt", rate: 1, leaves: some(none) }
+  whole = DoseDraft { id: 2, product: "Salt", rate: 1, leaves: some(none) }
   draft.doses.push(
     each(
       DoseDraft { ..whole, rate: none },
