@@ -4,7 +4,11 @@ let skipped = Date.parse("2027-03-01T23:30:00Z") - Date.now();
 const realNow = Date.now;
 Date.now = () => realNow() + skipped;
 
-const sleep = (time) => new Promise((wake) => setTimeout(wake, time));
+// The page waits half a second after each step, which would make this slow.
+const realTimeout = setTimeout;
+window.setTimeout = (wake, time, ...rest) => realTimeout(wake, time / 10, ...rest);
+
+const sleep = (time) => new Promise((wake) => realTimeout(wake, time));
 const find = (selector) => document.querySelector(selector);
 const withText = (selector, text) =>
   [...document.querySelectorAll(selector)].find((element) => element.textContent.includes(text));
