@@ -20,7 +20,7 @@ For a first look, press **Try a practice batch**, where each minute takes a seco
 1. Enter your own **Machines** and **Recipes**. Those that come with the page are illustrations, and not a chemical supplier's advice. Each product needs a residue family, or "Not tracked". If a bath limits a family that no earlier bath's product leaves, the editor and the plan warn of it, and the record says "not tracked" in place of a figure. The recipe can still be run.
 2. On the **Floor**, choose a machine, a recipe and the dry weight. The whole plan is shown before you start.
 3. Follow the prompts: fill, dose, run, check the shade, drain. If the floor went differently, say so, and the rinses are worked out again. Several machines can run at once, and the page rings when one's time is up or its jeans have stood too long. It keeps the screen awake during each run and stand. After a reload it can't ring until it's touched, and says so. The chart scrolls sideways to the current bath when the guide opens and at each new bath, without moving the page.
-4. Print the record, which has each bath, the residue, any deviations, and lines to sign.
+4. Print the record, which has each bath, the residue, any deviations, and lines to sign. Every sheet begins with the batch's name, its lot and when it was loaded.
 
 Everything is saved in this browser as you go, and nowhere else, so print the records that you need to keep.
 
@@ -55,6 +55,7 @@ The plan and the chart follow each of these at once, and expect the rest to go a
 - **A changed clock can lose or add time.** If it's set back while the page is closed or asleep, that much of the time away may not be counted. The page can't tell sleep from a clock that's set forward, so every jump forward counts as time that passed, even one that only puts the clock right again. That ends a run early, and can make it late or a stand too long.
 - **An alarm floats just below the top bar.** On a phone it covers the screen's heading, and several at once can cover the buttons under that.
 - **On a short phone a prompt's buttons can need a scroll.** A fill's and an extension's are in view at 390 by 800.
+- **Chromium repeats a sheet's heading only if it fits in a quarter of the sheet.** That leaves room for a lot of over 1,000 characters.
 - **A batch that can't be read** is reported under Records. It keeps its number, but its machine is shown as free.
 
 ## The rules
@@ -118,7 +119,8 @@ These are proved for any recipe, load and order of steps. The proofs are about t
 - That runs and stands go by that clock, through a reload and in another tab, and that it doesn't drift over many readings.
 - That pressing Undo, however often and by whichever key, never takes a step forward. It's proved only that an undo itself takes back one step.
 - That a double tap removes one product or one bath, on five sizes of screen.
-- That an editor asks before it loses typing or replaces another tab's change, and that nothing is cut off on paper.
+- That an editor asks before it loses typing or replaces another tab's change.
+- That every printed sheet names its batch, and that nothing is covered or cut off on paper. test/printed_sheets.py reads back the PDFs that Chromium makes.
 - The countdown and the alarm, which steps can be undone, what each deviation says, and the outcomes other than "To recipe" and "Off shade".
 - That the page rings when a run or a stand is due and not before, goes on until it's answered, and keeps the screen awake. test/alarm.py checks the tones that it starts and the wake locks that it asks for, with no real speaker or screen.
 - That a plan comes to an end, and expects each rinse to run in full. The residue is also compared with a separate model of dilution, on generated recipes, and on generated mixes of different fills, further amounts, short runs, extra rinses and Undo. Another model follows the extensions, on generated mixes of changed minutes, Undo, and early and late stops.

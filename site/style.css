@@ -75,4 +75,11 @@ form > button.large { width: 100% }
 @media print {
   :root { --font-size: 10.5px; --spacing: 2.5px; font-size: 10.5px }
   .shell > header { display: none }
+
+  /* A browser repeats a table's heading on every sheet, and leaves room for it. */
+  main:has(> .sheet-heading) { display: table; table-layout: fixed; width: 100% }
+
+  /* Padding that ran over would get a sheet to itself, with no heading. */
+  main:has(> .sheet-heading) { padding-bottom: 0 }
+  tr { break-inside: avoid }
 }

@@ -30,7 +30,7 @@ def check(sheets, heading, contents):
     rest = ""
     for number, sheet in enumerate(sheets, 1):
         texts = list(itertools.accumulate(line.text for line in sheet))
-        assert squeezed(heading) in texts, f"Sheet {number} begins “{texts[0]}”, not “{heading}”."
+        assert squeezed(heading) in texts, f"Sheet {number} begins {texts[:1]}, not “{heading}”."
         below = texts.index(squeezed(heading)) + 1
         assert below < len(sheet), f"Sheet {number} has nothing else."
         assert sheet[below - 1].y - sheet[below].y > 1.5 * sheet[below].size, sheet
@@ -54,21 +54,22 @@ def check_record(tab, address, heading, contents):
 
 with browser.open_tab(OPERATOR) as tab:
     long_lot = 'Çağrı’s "B" <i>order</i> ' + "0123456789" * 30
-    for address, recipe, lot in [
-        ("/load/1", "Light bleach wash", "L-204"),
-        ("/load/1?practice=true", "Dark rinse wash", ""),
-        ("/load/1", "Dark rinse wash", long_lot),
+    for address, recipe, lot, extra_rinses in [
+        ("/load/1", "Light bleach wash", "L-204", 0),
+        ("/load/1?practice=true", "Dark rinse wash", "", 0),
+        ("/load/1", "Dark rinse wash", long_lot, 30),
     ]:
         tab.visit(address)
-        tab.run("wash", recipe, lot)
+        tab.run("wash", recipe, lot, extra_rinses)
 
     english = ["1. Desize", "After bath", "None recorded.", "Supervisor"]
+    long_table = [f"{bath}. Extra rinse 80 L + 560 L" for bath in range(10, 31)] + ["33. Soften"]
     turkish = ["1. Desize", "Vardiya amiri"]
     loaded, yukleme = "Loaded Mar 1, 2027, 11:30 PM", "Yükleme 1 Mar 2027 23:30"
     for address, heading, contents in [
         ("/records/1", f"Batch 1 · L-204 · {loaded}", english + ["12. Soften"]),
         ("/records/2", f"Practice batch 2 · {loaded}", english),
-        ("/records/3", f"Batch 3 · {long_lot} · {loaded}", english),
+        ("/records/3", f"Batch 3 · {long_lot} · {loaded}", long_table),
         ("/records/1?lang=tr", f"Parti 1 · L-204 · {yukleme}", turkish + ["12. Soften"]),
         ("/records/2?lang=tr", f"Deneme partisi 2 · {yukleme}", turkish),
     ]:

@@ -23,7 +23,7 @@ function enter(field, value) {
   for (const type of ["input", "change"]) field.dispatchEvent(new Event(type, { bubbles: true }));
 }
 
-window.wash = async (recipe, lot) => {
+window.wash = async (recipe, lot, extraRinses) => {
   const option = await until(() => withText("option", recipe));
   enter(find("select"), option.value);
   enter(find("input"), "80");
@@ -32,7 +32,9 @@ window.wash = async (recipe, lot) => {
   (await until(() => withText("button:enabled", "Start the batch"))).click();
 
   while (!withText(".instruction", "Unload")) {
-    const next = find(".prompt button.go, [data-shade=matches]");
+    const rinse = withText("button", "Rinse first");
+    const wantsRinse = rinse && document.querySelectorAll(".route li.done").length < extraRinses;
+    const next = wantsRinse ? rinse : find(".prompt button.go, [data-shade=matches]");
     const timer = find("progress");
     if (next) next.click();
     else if (timer) skipped += Math.ceil((timer.max - timer.value) * second);
@@ -40,7 +42,7 @@ window.wash = async (recipe, lot) => {
   }
 
   // This leaves time for the last step to be saved.
-  await sleep(1000);
+  await sleep(2000);
 };
 
 window.remark = async (remarks) => {

@@ -12,8 +12,8 @@ def sheets(pdf):
     objects = dict(re.findall(rb"(\d+) 0 obj\n(.*?)\nendobj", pdf, re.S))
 
     def stream(owner, key):
-        body = objects[re.search(key + rb" (\d+) 0 R", owner)[1]]
-        return zlib.decompress(body.split(b"stream\n", 1)[1]).decode("latin-1")
+        head, body = objects[re.search(key + rb" (\d+) 0 R", owner)[1]].split(b"stream\n", 1)
+        return (zlib.decompress(body) if b"/FlateDecode" in head else body).decode("latin-1")
 
     found = []
     for page in objects.values():

@@ -25,6 +25,8 @@ dd { margin: 0; font-weight: 600; overflow-wrap: anywhere }
 
 @media print {
   .screen-only { display: none }
+  .sheet-heading { display: table-header-group; break-inside: avoid }
+  .sheet-heading p { max-width: none; margin: 0 0 1rem; font-weight: 600; overflow-wrap: anywhere }
   .facts { background: none }
   .signatures { display: flex; gap: 3rem; padding-top: 3rem; break-inside: avoid }
   .signatures span { flex: 1; border-top: 1px solid }

@@ -47,6 +47,7 @@ view BatchRecord(batch: Batch) {
   number = batch.ticket.number
 
   <title>{words.summary(batch)}</title>
+  <div class="sheet-heading paper-only"><p>{sheet_heading(batch)}</p></div>
   <header>
     <div class="row">
       <h1>{words.batch_name(batch)}</h1><OutcomeBadge outcome={review.outcome(batch)}/>
@@ -81,6 +82,12 @@ view BatchRecord(batch: Batch) {
   <div class="signatures paper-only">
     <span>{say(:operator)}</span><span>{say(:supervisor)}</span>
   </div>
+}
+
+fn sheet_heading(batch: Batch) -> Text {
+  loaded = "{say(:loaded)} {locale.date_time(batch.ticket.loaded)}"
+  parts: List<Text> = [words.batch_name(batch), batch.ticket.lot, loaded]
+  parts.filter(part => not part.is_empty()).join(" · ")
 }
 
 view Facts(batch: Batch) {
