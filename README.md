@@ -9,10 +9,6 @@ A bath-by-bath guide for washing jeans, in Turkish and English. It scales water 
 
 Serve site/dist at the top of a site, and send index.html for any address that isn't a file. Use HTTPS, or the page can't open offline, keep the screen awake, or retry a batch's failed save and hold other tabs back meanwhile.
 
-## A question for the owner
-
-**May a changed extension go past the recipe's maximum?** The ticket lets the operator enter 1 to 30 minutes, but SPEC.md says that extensions together never exceed the recipe's maximum. The page keeps that rule, and refuses more minutes than are left. So a Light bleach wash's first extension takes 1 to 9, and not 1 to 30. To allow more, raise that recipe's maximum.
-
 ## Using it
 
 For a first look, press **Try a practice batch**, where each minute takes a second.
@@ -48,13 +44,23 @@ The plan and the chart follow each of these at once, and expect the rest to go a
 - **Rounding to a microgram errs toward a rinse.** Take 100 kg that holds 60%, a bath at 1:9 with 10 g/kg of enzyme, rinses at 1:10, and a limit of 40 mg/kg. One rinse leaves exactly 40. The page works out a microgram more, shows that as 41, and adds a second rinse.
 - **Residue is plain dilution.** Chemicals are taken to mix evenly, and never to react, be used up or cling to the fiber. It's a calculation, and not a measurement.
 - **There's one allowance for the whole batch,** even if two baths have shade checks.
+- **A bath's stands have no limit together.** Each is judged alone, so two hours in the bleach can be "To recipe".
+- **Drained jeans have no longest stand,** even if they haven't been rinsed.
+- **A stand isn't timed while its first dose is undone,** though the product may be in the drum.
+- **A drain that's undone and entered again takes the later time,** so it can record a long stand that never happened.
+- **An abandoned batch's record counts an extension that was prompted but never started.**
+- **A run that's abandoned has no stop,** so however late it was, it's no deviation and has no minutes run late.
+- **Nothing warns if only some of a family's products are tracked.** Its residue then shows too low.
 - **A batch isn't started if the browser can't save its number,** or can't read the other batches, since it could then write over one. The page says so.
 - **A fill or a dose can't be corrected once the timer has started, and nothing can be added to a bath that's been drained.** An overdose that's noticed before the drain goes in with "I added more". After it, there's only "Rinse first" and the remarks.
 - **There's no backup.** Nothing can be exported, so clearing the browser's data erases every recipe and record.
 - **Two tabs can clash.** Another tab sees a batch only once it's on disk. If a save fails, the other tabs change nothing until it succeeds or its tab is closed, and closing that tab loses its unsaved steps. They take half a second to notice. In that time, or while a save is under way, two tabs could load one machine, and if both change one batch, the later save wins. A batch's number is reserved at once, so two tabs could share one only by starting within a few milliseconds. Reload every tab after an update, since an older page can't read a batch that began under newer rules, and drops what it doesn't know from any batch or recipe that it saves.
+- **A copy of a recipe can mix two versions.** If another tab saves the original meanwhile, the copy takes its new settings but keeps the old baths, with no question.
 - **A changed clock can lose or add time.** If it's set back while the page is closed or asleep, that much of the time away may not be counted. The page can't tell sleep from a clock that's set forward, so every jump forward counts as time that passed, even one that only puts the clock right again. That ends a run early, and can make it late or a stand too long.
 - **An alarm floats just below the top bar.** On a phone it covers the screen's heading, and several at once can cover the buttons under that.
-- **On a short phone a prompt's buttons can need a scroll.** A fill's and an extension's are in view at 390 by 800.
+- **An alarm uses the name that its machine had when it was loaded,** though the Floor shows a new one.
+- **Served as above, the page opens in English** even in a Turkish browser, until "Türkçe" is pressed once.
+- **On a short phone a prompt's buttons can need a scroll.** Even at 390 by 800, the bottom bar can hide a fill's second button, as it does at a rinse that two limits call for.
 - **Chromium repeats a sheet's heading only if it fits in a quarter of the sheet.** That leaves room for a lot of over 1,000 characters.
 - **A batch that can't be read** is reported under Records. It keeps its number, but its machine is shown as free.
 
@@ -125,7 +131,7 @@ These are proved for any recipe, load and order of steps. The proofs are about t
 - That the page rings when a run or a stand is due and not before, goes on until it's answered, and keeps the screen awake. test/alarm.py checks the tones that it starts and the wake locks that it asks for, with no real speaker or screen.
 - That a plan comes to an end, and expects each rinse to run in full. The residue is also compared with a separate model of dilution, on generated recipes, and on generated mixes of different fills, further amounts, short runs, extra rinses and Undo. Another model follows the extensions, on generated mixes of changed minutes, Undo, and early and late stops.
 - That an alarm covers none of the top bar's links, and that the chart's figures keep to their columns and it says when there's more to scroll to.
-- That the chart follows the current bath, and that a fill's and an extension's buttons are in view on a screen of 390 by 800.
+- That the chart follows the current bath, and that the buttons at a Light bleach wash's extension, and at its Neutralize fill, are in view on a screen of 390 by 800.
 - Saving as JSON, reserving a number, a save or a read that fails, and two tabs acting on one batch or machine. Every page test also checks that no machine has two batches.
 - That twelve batches and a set of recipes, just as earlier releases saved them, still give the same records and plan. They're in site/src/state/golden.
 
