@@ -57,3 +57,21 @@ test "a sleep counts in a stand, though the clock has been set back" {
   expect finish(tab)
     == ["With deviations", "6. Bleach · The jeans stood 22:02, over the limit of 10 min."]
 }
+
+test "undoing a drain resumes its stand with all its time, though the clock has been set back" {
+  set_time_limit(120s)
+  tab = load_washer(is_practice: false)
+  wash_until(tab, "Run 15 min")
+  run(tab)
+  set_back_meanwhile()
+  pass(20m)
+  press(tab, "Drained")
+  if each(false, true) { tab.reload() }
+  pass(5m)
+  press(tab, "Undo last step")
+  expect tab.texts(css(".alarms a")) == ["Standing too long in Washer 1."]
+  press(tab, "Drained")
+  tab.visit("/records/1")
+  expect tab.texts(css(".deviations p"))
+    == ["1. Desize · The jeans stood 27:03, over the limit of 10 min."]
+}
