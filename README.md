@@ -56,7 +56,7 @@ The plan and the chart follow each of these at once, and expect the rest to go a
 - **There's no backup.** Nothing can be exported, so clearing the browser's data erases every recipe and record.
 - **Two tabs can clash.** Another tab sees a batch only once it's on disk. If a save fails, the other tabs change nothing until it succeeds or its tab is closed, and closing that tab loses its unsaved steps. They take half a second to notice. In that time, or while a save is under way, two tabs could load one machine, and if both change one batch, the later save wins. A batch's number is reserved at once, so two tabs could share one only by starting within a few milliseconds. Reload every tab after an update, since an older page can't read a batch that began under newer rules, and drops what it doesn't know from any batch or recipe that it saves.
 - **A copy of a recipe can mix two versions.** If another tab saves the original meanwhile, the copy takes its new settings but keeps the old baths, with no question.
-- **A changed clock can lose or add time.** If it's set back while the page is closed or asleep, that much of the time away may not be counted. The page can't tell sleep from a clock that's set forward, so every jump forward counts as time that passed, even one that only puts the clock right again. That ends a run early, and can make it late or a stand too long.
+- **A changed clock can lose or add time.** If it's set back while the page is closed or asleep, that much of the time away may not be counted. If it's set back during a stand, and that stand's drain is undone after a later step, the stand loses that much. The page can't tell sleep from a clock that's set forward, so every jump forward counts as time that passed, even one that only puts the clock right again. That ends a run early, and can make it late or a stand too long.
 - **An alarm floats just below the top bar.** On a phone it covers the screen's heading, and several at once can cover the buttons under that.
 - **An alarm uses the name that its machine had when it was loaded,** though the Floor shows a new one.
 - **Served as above, the page opens in English** even in a Turkish browser, until "Türkçe" is pressed once.

@@ -123,7 +123,13 @@ action move(seen: Batch, direction: Move) {
 
   if @is_unsaved_elsewhere { return }
 
-  if @is_any_timed { timing.advance() } else { timing.follow_device() }
+  match direction {
+    _ if @is_any_timed => timing.advance()
+    // Undoing a drain resumes its stand, so that has to go by the time that the stand went by.
+    :back => timing.resume()
+    :forward(_) => timing.follow_device()
+  }
+
   at = timing.now
   @store.change("{seen.ticket.number}", batch => {
     if batch.journal != seen.journal { return }

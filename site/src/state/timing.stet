@@ -38,7 +38,7 @@ pub fn resume() {
   @reading = last.after(device, 0s)
 }
 
-// This is for when nothing is being timed.
+// This is for a new step, when nothing is being timed.
 pub fn follow_device() {
   _ = Storage.set(:local, reading_key, none)
   resume()
