@@ -142,6 +142,28 @@ test "a change can take all that the maximum has left, and no more" {
   expect tab.texts(css("[data-shade=too_dark] span")) == ["No time left, so drain"]
 }
 
+test "a change stops at 30, and its dialog names the maximum only if that leaves less" {
+  set_time_limit(120s)
+  editor = open_tab("/recipes/5")
+  editor.type("Most in a batch (min)", "40")
+  editor.click("Save")
+  editor.close()
+
+  tab = at_the_bleach_extension()
+  change_minutes(tab, "31")
+  expect tab.texts(css("dialog p")) == ["Enter 1 to 30 min, in whole minutes."]
+  for label in ["Cancel", "Change the minutes"] { tab.click(label) }
+  expect tab.value("Minutes for this extension") == "" and tab.texts(css("dialog p")) == []
+  expect tab.texts(css("dialog button")) == ["Cancel", "Change"]
+  tab.type("Minutes for this extension", "30")
+  press(tab, "Change")
+  expect prompt(tab) == "Run 30 min"
+  run(tab)
+  judge(tab, "too_dark")
+  tab.click("Change the minutes")
+  expect tab.texts(css("dialog p")) == ["The recipe’s maximum leaves 10 min for it."]
+}
+
 test "a first run, a rinse and a running extension can't be changed" {
   set_time_limit(120s)
   tab = load_washer(recipe: "Light bleach wash", is_practice: false)

@@ -115,6 +115,21 @@ test "the baths with shade checks share one free minute, and an early stop adds 
   expect extensions_on_record(tab) == shown
 }
 
+test "one second past the free minute costs a minute, though no run is a deviation" {
+  set_time_limit(120s)
+  tab = load_washer(recipe: "Light bleach wash", is_practice: false)
+  wash_until(tab, "Run 12 min")
+  run(tab, length: 13m)
+  judge(tab, "too_dark")
+  expect tab.is_visible("This is an extension. After it, 6 min of extensions will be left.")
+  run(tab, length: 3m + 1s)
+  expect tab.has_text(css(".detail"), "Extensions so far: 3 of 9 min. Run late: 1 min.")
+  judge(tab, "too_dark")
+  expect tab.is_visible("This is an extension. After it, 2 min of extensions will be left.")
+  expect finish(tab) == ["To recipe", "None recorded."]
+  expect extensions_on_record(tab) == "6 of 9 min, and 1 min run late"
+}
+
 test "in practice, every run still has a free minute of its own" {
   set_time_limit(120s)
   tab = load_washer(recipe: "Light bleach wash")

@@ -115,3 +115,29 @@ test "the ends of the range are accepted, and the prompted amount is to recipe" 
   expect charted(tab, "detergent").join(" ") == detergent
   expect finish(tab)[0] == outcome
 }
+
+test "a refused fill's dialog opens afresh, and the doses and rinses follow the next answer" {
+  set_time_limit(120s)
+  note = "The residue and the rinses are worked out from what really went in."
+  tab = load_washer(recipe: "Light bleach wash", is_practice: false)
+  fill_with(tab, "249")
+  expect tab.texts(css("dialog h2, dialog p, dialog button"))
+    == ["Desize", "Enter 250 to 1,500 L, in whole liters.", note, "Cancel", "Record it"]
+  for label in ["Cancel", "I filled a different amount"] { tab.click(label) }
+  expect tab.value("Liters of fresh water") == "" and tab.texts(css("dialog p")) == [note]
+  tab.type("Liters of fresh water", "1,000")
+  press(tab, "Record it")
+  expect prompt(tab) == "Add 1,000 g"
+  follow(tab)
+  expect prompt(tab) == "Add 500 g"
+  tab.click("I added a different amount")
+  tab.type("Grams added", "0")
+  press(tab, "Record it")
+  expect tab.texts(css(".route h3"))[..2] == ["Desize", "Enzyme wash"]
+  expect finish(tab) == [
+    "With deviations",
+    "1. Desize · The fresh water was 1,000 L, in place of 640 L.",
+    "1. Desize · Detergent was 0 g, in place of 500 g.",
+  ]
+  expect tab.count(css("tbody tr")) == 11 and tab.texts(css(".facts dd"))[7..9] == ["6,280 L", "6"]
+}

@@ -51,6 +51,15 @@ test "a recipe is written from nothing" {
   expect (tab.value("One extension (min)"), tab.value("Most in a batch (min)")) == ("5", "7")
 }
 
+test "a product that's added after one was removed has nothing of any other" {
+  tab = open_tab("/recipes/5")
+  for label in ["Edit Bleach", "Remove product 2", "Add a dose"] { tab.click(label) }
+  expect (tab.value("Product 1"), tab.value("Product 2")) == ("Soda ash", "")
+  tab.click("Remove product 1")
+  expect tab.count(css(".dose")) == 1
+  expect (tab.value("Product 1"), tab.value("Amount"), tab.value("Leaves")) == ("", "", "")
+}
+
 test "baths are put in order with the keys" {
   tab = open_tab(dark_rinse)
   tab.press_in(in_row("Desize", css("button:not(.icon)")), "space")

@@ -2,8 +2,10 @@
 // steps again, so if one of these tests fails, a change has altered or lost records that people
 // have signed. Don't edit the files or the figures. Give the rules a new edition.
 import test_tabs { BrowserTab, css, open_tab, wait }
-import ../screens/operator { follow, follow_until, judge, load_washer, press, prompt }
-import ../screens/real_time { SkippingClock, finish, pass, run, stop_after, wash_until }
+import ../screens/operator {
+  change_minutes, fill_with, follow, follow_until, judge, load_washer, press, prompt,
+}
+import ../screens/real_time { SkippingClock, finish, pass, run, stay_dark, stop_after, wash_until }
 import ./timing { DeviceClock }
 
 with test_tabs
@@ -226,6 +228,27 @@ test "an old batch's rinses still count however short" with DeviceClock = Skippi
   expect trail(tab, "chlorine") == "0 0 0 0 0 15,000 1,875 235 30 4 1 1"
 }
 
+test "the second rules count a late run and a stand" with DeviceClock = SkippingClock {} {
+  set_time_limit(120s)
+  tab = open_old_batch(at_the_bleach, "/batches/1")
+  pass(2h)
+  wash_until(tab, "Run 12 min")
+  run(tab, length: 14m + 30s)
+  pass(11m - 2s)
+  expect tab.texts(css(".alarms a")) == ["Standing too long in Washer 1."]
+  judge(tab, "too_dark")
+  expect prompt(tab) == "Run 3 min" and tab.texts(css(".prompt button")) == ["Start the timer"]
+  run(tab)
+  expect stay_dark(tab) == ["Run 3 min", "Run 1 min"]
+  expect finish(tab) == [
+    "Off shade",
+    "6. Bleach · The drum ran 14:30, in place of 12 min.",
+    "6. Bleach · The jeans stood 11:00, over the limit of 10 min.",
+    "6. Bleach · Last shade check: Too dark.",
+  ]
+  expect tab.texts(css(".facts dd")).last() == "7 of 9 min, and 2 min run late"
+}
+
 // These were saved before an extension's minutes could be changed.
 const departed: [u8] = embed "golden/departed.json"
 const at_an_extension: [u8] = embed "golden/at_an_extension.json"
@@ -259,6 +282,27 @@ test "a batch left at an extension can't change its minutes" with DeviceClock = 
   expect tab.texts(css(".facts dd")).last() == "3 of 9 min"
 }
 
+test "the third rules take a fill, and free each overrun" with DeviceClock = SkippingClock {} {
+  set_time_limit(120s)
+  tab = open_old_batch(at_an_extension, "/batches/1")
+  pass(1h + 17m)
+  for _ in 0..3 {
+    expect prompt(tab) == "Run 3 min"
+    run(tab, length: 3m + 58s)
+    judge(tab, "too_dark")
+  }
+
+  press(tab, "Drained")
+  fill_with(tab, "320")
+  expect finish(tab) == [
+    "Off shade",
+    "6. Bleach · Last shade check: Too dark.",
+    "7. Added rinse · The fresh water was 320 L, in place of 560 L.",
+  ]
+  expect trail(tab, "chlorine").starts_with("0 0 0 0 0 15,000 3,000 375 ")
+  expect tab.texts(css(".facts dd"))[7..] == ["6,240 L", "7", "9 of 9 min"]
+}
+
 // These were saved when every run had a free minute of its own. Each of the bleach's extensions was
 // changed to 1 min, and stopped at 1:58.
 const nine_overruns: [u8] = embed "golden/nine_overruns.json"
@@ -279,4 +323,23 @@ test "a batch left after five of them is still offered 3 min" with DeviceClock =
   expect prompt(tab) == "Run 3 min" and tab.is_visible("Change the minutes")
   run(tab, length: 3m + 58s)
   expect tab.texts(css("[data-shade=too_dark] span")) == ["Run 1 min more"]
+}
+
+test "the fourth rules take a change, and add a lost rinse" with DeviceClock = SkippingClock {} {
+  set_time_limit(120s)
+  tab = open_old_batch(after_five_overruns, "/batches/1")
+  pass(1h + 27m)
+  judge(tab, "too_dark")
+  change_minutes(tab, "5")
+  expect tab.texts(css("dialog .alert")) == ["Enter 1 to 4 min, in whole minutes."]
+  tab.click("Cancel")
+  change_minutes(tab, "4")
+  expect prompt(tab) == "Run 4 min"
+  wash_until(tab, "Run 3 min")
+  _ = stop_after(tab, 36.5s)
+  expect tab.texts(css("li[aria-current] .badge")) == ["too short to count"]
+  expect finish(tab)
+    == ["With deviations", "7. Added rinse · The drum ran 0:36, in place of 3 min."]
+  expect tab.count(css("tbody tr")) == 13
+  expect tab.texts(css(".facts dd"))[7..] == ["7,040 L", "8", "9 of 9 min"]
 }
