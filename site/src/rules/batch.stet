@@ -1,9 +1,10 @@
 // A wash with its paperwork: whose it is, and a journal of each step and when it was taken.
 import json { Json }
+import ./edition { Edition, Rule }
 import ./job { Job }
 import ./residue
 import ./wash {
-  Action, Edition, OutOfTurn, Run, Stand, Wash, is_in_turn, minutes_run_late, seconds_run_over,
+  Action, OutOfTurn, Run, Stand, Wash, is_in_turn, minutes_run_late, seconds_run_over,
 }
 
 pub data Ticket {
@@ -68,8 +69,10 @@ pub fn Batch.new(ticket: Ticket, job: Job) -> Batch {
     result.ticket == ticket and result.wash.job == job and result.journal.is_empty()
   }
 
-  // Only a batch that was saved under earlier rules can have them.
-  claim if succeeds { result.wash.edition is :fifth }
+  // Only a batch that was saved under earlier rules can lack one.
+  claim if succeeds {
+    every rule: Rule { result.wash.edition.has(rule) }
+  }
 
   Batch { ticket, wash: Wash(job, is_practice: ticket.is_practice) }
 }
@@ -84,7 +87,7 @@ pub fn Batch.record(edit self, action: Action, at: Moment) {
   claim if succeeds
       and action is :judged(_) | :changed_minutes(_)
       and @wash.stage is :ready(_)
-      and @wash.edition is not :first {
+      and @wash.edition.has(:late_minutes) {
     @wash.checks.sum(check => check.extra_minutes) + minutes_run_late(@wash)
       <= @wash.job.recipe.max_extension_minutes
   }
@@ -94,7 +97,7 @@ pub fn Batch.record(edit self, action: Action, at: Moment) {
   claim if succeeds
       and action is :started
       and @wash.checks.any(check => check.cycle == @wash.cycles.size - 1)
-      and @wash.edition is :fifth
+      and @wash.edition.has(:shared_free_minute)
       and not @ticket.is_practice {
     60 * @wash.checks.sum(check => check.extra_minutes) + seconds_run_over(@wash.cycles, @wash.runs)
       <= 60 * @wash.job.recipe.max_extension_minutes + 60
@@ -211,6 +214,7 @@ pub data SavedBatch {
   job: Job,
   journal: List<Entry>,
   remarks: Text,
+  // The first release saved no edition.
   edition: Edition = :first,
   undone_doses: List<UndoneDose> = [],
 }

@@ -143,7 +143,7 @@ pub fn outcome(batch: Batch) -> Outcome {
   claim (result is :as_written)
     == (batch.wash.stage is :finished
       and every position in 0..batch.wash.cycles.size { kept_to_recipe(batch, position) })
-  claim if batch.wash.edition is not :first {
+  claim if batch.wash.edition.has(:final_shade) {
     (result is :off_shade)
       == (batch.wash.stage is :finished
         and batch.wash.checks.last()?.shade is some(:too_dark | :too_light))
@@ -164,10 +164,10 @@ pub fn outcome(batch: Batch) -> Outcome {
     not kept_to_recipe(batch, last.cycle)
   }
 
-  is_off_shade = match batch.wash.edition {
-    :first => found.any(deviation => deviation is :shade(_))
-    :second | :third | :fourth | :fifth =>
-      batch.wash.checks.last() is some(last) and last.shade != :matches
+  is_off_shade = if batch.wash.edition.has(:final_shade) {
+    batch.wash.checks.last() is some(last) and last.shade != :matches
+  } else {
+    found.any(deviation => deviation is :shade(_))
   }
 
   if is_off_shade { return :off_shade }

@@ -1,6 +1,7 @@
 // Takes a load through its recipe, one step at a time. Other files can read a Wash, but can change
 // it only by `apply`, so its claims hold whatever the page does.
 import ./cycle { Contents, Cycle, TopUp, is_balanced, was_drained }
+import ./edition { Edition, newest_edition }
 import ./job { Grams, Job, MoreGrams }
 import ./recipe { Allowance, Bath, Dose, Minutes, Substance, is_tracked }
 import ./residue
@@ -44,14 +45,6 @@ pub type Shade = too_dark | matches | too_light
 // `extra_minutes` is the extension that the check led to, as it was last changed, or 0.
 pub data ShadeCheck { cycle: Size, shade: Shade, extra_minutes: Allowance }
 
-// A wash keeps the rules that it was started under, so that a signed record never changes. The
-// first edition doesn't time stands, takes nothing from the allowance for a late run, and is off
-// shade if any bath ended so. From the third on, a wash can be told of a different fill, more of a
-// product or an extra rinse, and a rinse can be too short to count. From the fourth on, an
-// extension's minutes can be changed. In the fifth, a real batch's runs share one free minute,
-// where each had its own before.
-pub type Edition = first | second | third | fourth | fifth
-
 pub type Wash {
   pub readonly job: Job,
   pub readonly is_practice: Bool,
@@ -83,7 +76,7 @@ pub type Wash {
   claim every position, cycle in @cycles {
     if was_drained(cycle) or @stage is :shade | :drain {
       cycle.is_too_short
-        == (@edition is not :first | :second
+        == (@edition.has(:short_rinses)
           and is_short_rinse(cycle.bath, position, @runs, @is_practice))
     }
   }
@@ -91,7 +84,7 @@ pub type Wash {
   claim every cycle in @cycles {
     liters = cycle.before.liters + cycle.fresh_liters
     liters >= @job.least_liters()
-      and (@edition is not :first | :second or liters == @job.bath_liters(cycle.bath))
+      and (@edition.has(:other_fills) or liters == @job.bath_liters(cycle.bath))
   }
   // No fill is empty or negative, and none overflows the machine.
   claim every cycle in @cycles {
@@ -115,7 +108,7 @@ pub type Wash {
   }
   // Where the runs share one free minute, that extension fits in what they've left of the maximum.
   claim if @stage is :ready(_) and @checks.any(check => check.cycle == @cycles.size - 1) {
-    if @edition is :fifth and not @is_practice {
+    if @edition.has(:shared_free_minute) and not @is_practice {
       @checks.sum(check => check.extra_minutes) + minutes_late_together(@cycles, @runs)
         <= @job.recipe.max_extension_minutes
     }
@@ -135,18 +128,18 @@ pub type Wash {
       or (i == @runs.size - 1 and run.cycle == @cycles.size - 1 and @stage is :running | :abandoned)
   }
   // A stand is being timed just while there's a dose in a drum that isn't running.
-  claim if @edition is :first {
-    @stands.is_empty()
-  } else {
+  claim if @edition.has(:timed_stands) {
     (@stands.last() is some(stand) and stand.ended is none)
       == is_still_in_chemicals(@stage, @cycles)
+  } else {
+    @stands.is_empty()
   }
   claim every i in 0..@stands.size - 1 { @stands[i].ended is not none }
   // A batch of an earlier edition has no top-ups or extra rinses.
-  claim @edition is not :first | :second or not @is_rinse_chosen
+  claim @edition.has(:extra_rinses) or not @is_rinse_chosen
   claim every cycle in @cycles {
-    @edition is not :first | :second
-      or (cycle.top_ups.is_empty() and cycle.origin is not :extra_rinse)
+    (@edition.has(:top_ups) or cycle.top_ups.is_empty())
+      and (@edition.has(:extra_rinses) or cycle.origin is not :extra_rinse)
   }
   // The steps below rely on these.
   claim @job.misfit() is none
@@ -237,18 +230,17 @@ spec fn has_reached(
 pub spec fn is_in_turn(wash: Wash, action: Action) -> Bool {
   stage = wash.stage
   match action {
-    :chose_rinse => stage is :fill
-      and wash.edition is not :first | :second
-      and wash.current()?.origin is some(:recipe)
+    :chose_rinse =>
+      stage is :fill and wash.edition.has(:extra_rinses) and wash.current()?.origin is some(:recipe)
     :filled => stage is :fill
     :filled_with(fresh_liters) =>
-      stage is :fill and wash.edition is not :first | :second and is_fit_fill(wash, fresh_liters)
+      stage is :fill and wash.edition.has(:other_fills) and is_fit_fill(wash, fresh_liters)
     :dosed(_) => stage is :dose
     :added_more(dose, _) => stage is :ready(_) | :running | :shade | :drain
-      and wash.edition is not :first | :second
+      and wash.edition.has(:top_ups)
       and wash.cycles.last() is some(cycle)
       and dose < cycle.bath.doses.size
-    :changed_minutes(minutes) => wash.edition is :fourth | :fifth and is_fit_change(wash, minutes)
+    :changed_minutes(minutes) => wash.edition.has(:changed_minutes) and is_fit_change(wash, minutes)
     :started => stage is :ready(_)
     :stopped => stage is :running
     :judged(_) => stage is :shade
@@ -276,7 +268,7 @@ spec fn is_fit_change(wash: Wash, minutes: Int) -> Bool {
     and minutes + others + late <= wash.job.recipe.max_extension_minutes
 }
 
-pub fn Wash.new(job: Job, is_practice: Bool = false, edition: Edition = :fifth) -> Wash {
+pub fn Wash.new(job: Job, is_practice: Bool = false, edition: Edition = newest_edition) -> Wash {
   claim succeeds == (job.misfit() is none)
 
   if job.misfit() is some(misfit) { fail misfit }
@@ -311,17 +303,17 @@ pub fn Wash.current(self) -> Cycle? {
 }
 
 pub fn Wash.can_rinse_first(self) -> Bool {
-  @edition is not :first | :second and @stage is :fill and @current()?.origin is some(:recipe)
+  @edition.has(:extra_rinses) and @stage is :fill and @current()?.origin is some(:recipe)
 }
 
 // The least and the most fresh liters that the operator may say he filled, if he may say so now.
 pub fn Wash.fill_range(self) -> (Int, Int)? {
   claim every liters: Int {
     (result is some((least, most)) and least <= liters <= most)
-      == (@stage is :fill and @edition is not :first | :second and is_fit_fill(self, liters))
+      == (@stage is :fill and @edition.has(:other_fills) and is_fit_fill(self, liters))
   }
 
-  if @stage is not :fill or @edition is :first | :second { return none }
+  if @stage is not :fill or not @edition.has(:other_fills) { return none }
   held = @contents().liters
   (@job.least_liters() - held, @job.machine.max_liters - held)
 }
@@ -333,7 +325,7 @@ pub fn Wash.can_fill_with(self, fresh_liters: Int) -> Bool {
 // The doses whose products the operator may say he added more of. That's all of a bath's, from its
 // last dose until its drain.
 pub fn Wash.doses_to_top_up(self) -> List<Dose> {
-  if @edition is :first | :second or @stage is not :ready(_) | :running | :shade | :drain {
+  if not @edition.has(:top_ups) or @stage is not :ready(_) | :running | :shade | :drain {
     return []
   }
 
@@ -380,12 +372,12 @@ pub fn Wash.is_too_short(self, now: Moment) -> Bool {
   claim if @stage is :running and @runs.last() is some(run) and @cycles.last() is some(cycle) {
     runs = @runs.with_item_at(@runs.size - 1, Run { ..run, stopped: now })
     result
-      == (@edition is not :first | :second
+      == (@edition.has(:short_rinses)
         and is_short_rinse(cycle.bath, @cycles.size - 1, runs, @is_practice))
   }
 
   bath = @cycles.last()?.bath else return false
-  if @edition is :first | :second or not bath.doses.is_empty() { return false }
+  if not @edition.has(:short_rinses) or not bath.doses.is_empty() { return false }
 
   var seconds: i128 = 0
   for done, run in @runs {
@@ -432,10 +424,12 @@ spec fn minutes_late_alone(wash: Wash, run: Run) -> Int {
 }
 
 pub spec fn minutes_run_late(wash: Wash) -> Int {
-  match wash.edition {
-    :first => 0
-    :fifth if not wash.is_practice => minutes_late_together(wash.cycles, wash.runs)
-    else => wash.runs.sum(run => minutes_late_alone(wash, run))
+  if not wash.edition.has(:late_minutes) {
+    0
+  } else if wash.edition.has(:shared_free_minute) and not wash.is_practice {
+    minutes_late_together(wash.cycles, wash.runs)
+  } else {
+    wash.runs.sum(run => minutes_late_alone(wash, run))
   }
 }
 
@@ -443,8 +437,8 @@ pub spec fn minutes_run_late(wash: Wash) -> Int {
 pub fn Wash.late_minutes(self) -> i128 {
   claim result == minutes_run_late(self)
 
-  if @edition is :first { return 0 }
-  if @edition is :fifth and not @is_practice {
+  if not @edition.has(:late_minutes) { return 0 }
+  if @edition.has(:shared_free_minute) and not @is_practice {
     seconds = @seconds_over()
     return if seconds > allowed_overrun.seconds() { seconds / 60 } else { 0 }
   }
@@ -503,10 +497,10 @@ pub fn Wash.left_after_extension(self) -> Allowance? {
 pub fn Wash.most_for_extension(self) -> Int? {
   claim every minutes: Int {
     (result is some(most) and 1 <= minutes <= most)
-      == (@edition is :fourth | :fifth and is_fit_change(self, minutes))
+      == (@edition.has(:changed_minutes) and is_fit_change(self, minutes))
   }
 
-  if @edition is not :fourth | :fifth or @left_after_extension() is none { return none }
+  if not @edition.has(:changed_minutes) or @left_after_extension() is none { return none }
   :ready(prompted) = @stage else return none
   others = @extended_minutes() - prompted
   left = @job.recipe.max_extension_minutes - others - @late_minutes()
@@ -558,7 +552,7 @@ spec fn has_recorded(was: Wash, now: Wash, action: Action, at: Moment) -> Bool {
 // A stand begins at the step that leaves the jeans still in chemicals, and ends at the next step
 // that doesn't.
 spec fn has_timed_stands(was: Wash, now: Wash, at: Moment) -> Bool {
-  if was.edition is :first { return now.stands == was.stands }
+  if not was.edition.has(:timed_stands) { return now.stands == was.stands }
 
   match (
     is_still_in_chemicals(was.stage, was.cycles),
@@ -639,7 +633,7 @@ pub fn Wash.apply(edit self, action: Action, at: Moment) {
   }
 
   claim if succeeds and action is :drained {
-    is_too_short = @edition is not :first | :second
+    is_too_short = @edition.has(:short_rinses)
       and @cycles.last() is some(cycle)
       and is_short_rinse(cycle.bath, @cycles.size - 1, @runs, @is_practice)
     @contents().residue
@@ -686,7 +680,7 @@ fn Wash.dose(edit self, grams: Grams, at: Moment) {
   is_first_dose = cycle.grams.is_empty()
   cycle.add_dose(grams)
   @stage = dose_or_run(cycle)
-  if is_first_dose and @edition is not :first {
+  if is_first_dose and @edition.has(:timed_stands) {
     @stands.push(Stand { cycle: @cycles.size - 1, follows_dose: true, began: at })
   }
 }
@@ -724,7 +718,7 @@ fn Wash.stop(edit self, at: Moment) {
   @cycles[@cycles.size - 1].is_too_short = is_too_short
   bath = @cycles[@cycles.size - 1].bath
   @stage = if bath.has_shade_check { :shade } else { :drain }
-  if not bath.doses.is_empty() and @edition is not :first {
+  if not bath.doses.is_empty() and @edition.has(:timed_stands) {
     @stands.push(Stand { cycle: @cycles.size - 1, follows_dose: false, began: at })
   }
 }

@@ -73,7 +73,7 @@ test "two baths with shade checks share one allowance" {
 fn extensions(
   times: [Duration],
   is_practice: Bool = false,
-  edition: Edition = :fifth,
+  edition: Edition = newest_edition,
 ) -> List<Int> {
   var wash = Wash(small_job(), is_practice: is_practice, edition: edition), now = Moment.epoch()
   for action in to_shade_check[..3] { wash.apply(action, now) }
@@ -136,7 +136,7 @@ fn changes_taken(
   maximum: Allowance,
   usual: Minutes = 5,
   length: Duration = 40m,
-  edition: Edition = :fifth,
+  edition: Edition = newest_edition,
 ) -> List<Int> {
   var job = small_job()
   (job.recipe.extension_minutes, job.recipe.max_extension_minutes) = (usual, maximum)
@@ -181,7 +181,11 @@ test "more of a product counts as its dose does, from the bath's last dose until
 }
 
 // The enzyme that's left by a rinse of 4 min, which has shade checks and is run for these times.
-fn left_by_rinse(times: [Duration], is_practice: Bool = false, edition: Edition = :fifth) -> Int {
+fn left_by_rinse(
+  times: [Duration],
+  is_practice: Bool = false,
+  edition: Edition = newest_edition,
+) -> Int {
   var job = small_job(), bath = job.recipe.rinse.bath()
   bath.has_shade_check = true
   job.recipe.baths.insert(1, bath)
