@@ -89,7 +89,9 @@ view Runs(batch: Batch, position: Size) {
   for i, run in batch.wash.runs.filter(it => it.cycle == position) key i {
     start = locale.moment_time(run.started)
     if run.stopped is some(end) {
-      <div>{say(:run(start, units.stopwatch(batch.wash.seconds_run(run, end)), run.minutes))}</div>
+      <div>
+        {say(:run(start, units.stopwatch(batch.wash.timer_seconds(run, end)), run.minutes))}
+      </div>
     } else {
       <div>{say(:unfinished_run(start))}</div>
     }

@@ -154,7 +154,7 @@ view RunningPrompt(batch: Batch, cycle: Cycle) {
   <progress
     aria-label={words.bath_name(cycle)}
     max={run.minutes * 60}
-    value={batch.wash.seconds_run(run, batches.now)}
+    value={batch.wash.timer_seconds(run, batches.now)}
   ></progress>
   <div class="row buttons">
     if batch.is_due(batches.now) {

@@ -4,7 +4,8 @@ import ./edition { Edition, Rule }
 import ./job { Job }
 import ./residue
 import ./wash {
-  Action, OutOfTurn, Run, Stand, Wash, is_in_turn, minutes_run_late, seconds_run_over,
+  Action, OutOfTurn, Run, Stand, Wash, is_extension, is_in_turn, spec_late_minutes,
+  spec_total_overrun_seconds,
 }
 
 pub data Ticket {
@@ -88,7 +89,7 @@ pub fn Batch.record(edit self, action: Action, at: Moment) {
       and action is :judged(_) | :changed_minutes(_)
       and @wash.stage is :ready(_)
       and @wash.edition.has(:late_minutes) {
-    @wash.checks.sum(check => check.extra_minutes) + minutes_run_late(@wash)
+    @wash.checks.sum(check => check.extra_minutes) + spec_late_minutes(@wash)
       <= @wash.job.recipe.max_extension_minutes
   }
 
@@ -96,10 +97,11 @@ pub fn Batch.record(edit self, action: Action, at: Moment) {
   // minute past it.
   claim if succeeds
       and action is :started
-      and @wash.checks.any(check => check.cycle == @wash.cycles.size - 1)
+      and is_extension(@wash.cycles, @wash.checks)
       and @wash.edition.has(:shared_free_minute)
       and not @ticket.is_practice {
-    60 * @wash.checks.sum(check => check.extra_minutes) + seconds_run_over(@wash.cycles, @wash.runs)
+    60 * @wash.checks.sum(check => check.extra_minutes)
+        + spec_total_overrun_seconds(@wash.cycles, @wash.runs)
       <= 60 * @wash.job.recipe.max_extension_minutes + 60
   }
 
@@ -162,7 +164,7 @@ pub fn Batch.ended(self) -> Moment? {
 pub fn Batch.seconds_left(self, now: Moment) -> Int? {
   if @wash.stage is not :running { return none }
   run = try @wash.runs.last()
-  run.minutes * 60 - @wash.seconds_run(run, now)
+  run.minutes * 60 - @wash.timer_seconds(run, now)
 }
 
 pub fn Batch.is_due(self, now: Moment) -> Bool {

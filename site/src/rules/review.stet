@@ -4,6 +4,10 @@ import ./cycle { Cycle }
 import ./job { Grams, Job }
 import ./wash { Run, Shade, Stand, short_rinse_stopped_early }
 
+// One run that goes further over than this is a deviation, in any bath. Nobody gets to the machine
+// in the very second that its time is up. This is real time, even in practice.
+const longest_overrun = 1m
+
 pub type Deviation =
   | extra_rinse
   | fill(asked: Int, filled: Int)
@@ -66,8 +70,9 @@ pub fn deviations(batch: Batch, position: Size) -> List<Deviation> {
       == (had_its_amounts and every earlier in runs[..done] { is_on_time(batch, earlier) })
 
     end = run.stopped else continue
-    seconds = wash.seconds_run(run, end)
-    if seconds < run.minutes * 60 or wash.is_late(run, end) {
+    seconds = wash.timer_seconds(run, end)
+    overrun = seconds - run.minutes * 60
+    if overrun < 0 or overrun > wash.seconds_in(longest_overrun) {
       found.push(:time(run.minutes, seconds))
     }
   }

@@ -6,8 +6,9 @@ import ./job { Grams, Job, MoreGrams }
 import ./recipe { Allowance, Bath, Dose, Minutes, Substance, is_tracked }
 import ./residue
 
-// Nobody gets to the machine in the very second that its time is up.
-const allowed_overrun = 1m
+// This much time run over takes nothing from the recipe's maximum. A real batch's runs share it. In
+// practice, and before `shared_free_minute`, each run has it to itself.
+const free_overrun = 1m
 
 // The most minutes that the operator may give one extension.
 pub const longest_change = 30
@@ -101,15 +102,15 @@ pub type Wash {
   claim @runs.sum(run => run.minutes) + minutes_to_start(@stage, @cycles)
     <= @cycles.sum(cycle => cycle.bath.minutes) + @checks.sum(check => check.extra_minutes)
   // An extension is prompted at the minutes that are taken from the maximum for it.
-  claim if @stage is :ready(minutes) and @checks.any(check => check.cycle == @cycles.size - 1) {
+  claim if @stage is :ready(minutes) and is_extension(@cycles, @checks) {
     @checks.last() is some(check)
       and check.cycle == @cycles.size - 1
       and check.extra_minutes == minutes
   }
   // Where the runs share one free minute, that extension fits in what they've left of the maximum.
-  claim if @stage is :ready(_) and @checks.any(check => check.cycle == @cycles.size - 1) {
+  claim if @stage is :ready(_) and is_extension(@cycles, @checks) {
     if @edition.has(:shared_free_minute) and not @is_practice {
-      @checks.sum(check => check.extra_minutes) + minutes_late_together(@cycles, @runs)
+      @checks.sum(check => check.extra_minutes) + late_minutes_together(@cycles, @runs)
         <= @job.recipe.max_extension_minutes
     }
   }
@@ -257,15 +258,25 @@ spec fn is_fit_fill(wash: Wash, fresh_liters: Int) -> Bool {
     and liters * 10 >= wash.job.kg.units * 3
 }
 
+// Whether the run that's prompted or under way is an extension, which is any that follows a shade
+// check in its own bath.
+pub spec fn is_extension(cycles: [Cycle], checks: [ShadeCheck]) -> Bool {
+  checks.any(check => check.cycle == cycles.size - 1)
+}
+
+// What the extensions so far and the minutes run late leave of the recipe's maximum.
+spec fn spec_minutes_left(wash: Wash) -> Int {
+  extended = wash.checks.sum(check => check.extra_minutes)
+  wash.job.recipe.max_extension_minutes - extended - spec_late_minutes(wash)
+}
+
 // An extension is waiting for its start. These minutes are 1 to 30, and with the other extensions
 // and the minutes run late, they're within the recipe's maximum.
 spec fn is_fit_change(wash: Wash, minutes: Int) -> Bool {
   :ready(prompted) = wash.stage else return false
-  others = wash.checks.sum(check => check.extra_minutes) - prompted
-  late = minutes_run_late(wash)
-  wash.checks.any(check => check.cycle == wash.cycles.size - 1)
+  is_extension(wash.cycles, wash.checks)
     and 1 <= minutes <= 30
-    and minutes + others + late <= wash.job.recipe.max_extension_minutes
+    and minutes - prompted <= spec_minutes_left(wash)
 }
 
 pub fn Wash.new(job: Job, is_practice: Bool = false, edition: Edition = newest_edition) -> Wash {
@@ -332,7 +343,7 @@ pub fn Wash.doses_to_top_up(self) -> List<Dose> {
   @cycles[@cycles.size - 1].bath.doses
 }
 
-// How many baths come before that one.
+// How many baths have been drained, which is also the position of the current one.
 pub fn Wash.position(self) -> Int {
   claim if @stage is :fill | :finished { result == @cycles.size }
   claim if @stage is not :fill | :finished | :abandoned { result == @cycles.size - 1 }
@@ -362,7 +373,8 @@ pub fn Wash.seconds_in(self, time: Duration) -> Int {
   time.ms() * (if @is_practice { 60 } else { 1 }) / 1000
 }
 
-pub fn Wash.seconds_run(self, run: Run, now: Moment) -> Int {
+// How long a run has gone by its timer, up to its stop or else up to `now`.
+pub fn Wash.timer_seconds(self, run: Run, now: Moment) -> Int {
   // The device's clock may have been set back.
   max(0, @seconds_in((run.stopped else now) - run.started))
 }
@@ -387,18 +399,14 @@ pub fn Wash.is_too_short(self, now: Moment) -> Bool {
       0
     })
 
-    if run.cycle == @cycles.size - 1 { seconds += @seconds_run(run, now) }
+    if run.cycle == @cycles.size - 1 { seconds += @timer_seconds(run, now) }
   }
 
   seconds < bath.seconds_to_count()
 }
 
-pub fn Wash.is_late(self, run: Run, now: Moment) -> Bool {
-  @seconds_run(run, now) - run.minutes * 60 > @seconds_in(allowed_overrun)
-}
-
 // The whole seconds that a real batch's runs went over, in all its baths that have a shade check.
-pub spec fn seconds_run_over(cycles: [Cycle], runs: [Run]) -> Int {
+pub spec fn spec_total_overrun_seconds(cycles: [Cycle], runs: [Run]) -> Int {
   runs.sum(run => if cycles.get(run.cycle)?.bath.has_shade_check == true {
     max(0, seconds_recorded(run, false) - run.minutes * 60)
   } else {
@@ -407,14 +415,14 @@ pub spec fn seconds_run_over(cycles: [Cycle], runs: [Run]) -> Int {
 }
 
 // Up to 60 of those seconds cost nothing, and past that their whole minutes count.
-spec fn minutes_late_together(cycles: [Cycle], runs: [Run]) -> Int {
-  seconds = seconds_run_over(cycles, runs)
+spec fn late_minutes_together(cycles: [Cycle], runs: [Run]) -> Int {
+  seconds = spec_total_overrun_seconds(cycles, runs)
   if seconds > 60 { seconds / 60 } else { 0 }
 }
 
 // How many whole minutes a run in a bath with a shade check went over, if that was by more than a
 // real minute.
-spec fn minutes_late_alone(wash: Wash, run: Run) -> Int {
+spec fn late_minutes_alone(wash: Wash, run: Run) -> Int {
   end = run.stopped else return 0
   if wash.cycles.get(run.cycle)?.bath.has_shade_check != true { return 0 }
 
@@ -423,74 +431,86 @@ spec fn minutes_late_alone(wash: Wash, run: Run) -> Int {
   if seconds_over > 60 * speed { seconds_over / 60 } else { 0 }
 }
 
-pub spec fn minutes_run_late(wash: Wash) -> Int {
+pub spec fn spec_late_minutes(wash: Wash) -> Int {
   if not wash.edition.has(:late_minutes) {
     0
   } else if wash.edition.has(:shared_free_minute) and not wash.is_practice {
-    minutes_late_together(wash.cycles, wash.runs)
+    late_minutes_together(wash.cycles, wash.runs)
   } else {
-    wash.runs.sum(run => minutes_late_alone(wash, run))
+    wash.runs.sum(run => late_minutes_alone(wash, run))
   }
 }
 
-// The minutes that late runs have taken from the allowance. They may be more than it had.
+// The minutes that late runs have taken from the maximum. They may be more than it had.
 pub fn Wash.late_minutes(self) -> i128 {
-  claim result == minutes_run_late(self)
+  claim result == spec_late_minutes(self)
+  claim result >= 0
 
   if not @edition.has(:late_minutes) { return 0 }
   if @edition.has(:shared_free_minute) and not @is_practice {
-    seconds = @seconds_over()
-    return if seconds > allowed_overrun.seconds() { seconds / 60 } else { 0 }
+    seconds = @total_overrun_seconds()
+    return if seconds > free_overrun.seconds() { seconds / 60 } else { 0 }
   }
 
   var minutes: i128 = 0
   for run in @runs {
-    if @cycles[run.cycle].bath.has_shade_check and run.stopped is some(end) and @is_late(run, end) {
-      minutes += @seconds_run(run, end) / 60 - run.minutes
+    if @cycles[run.cycle].bath.has_shade_check and run.stopped is some(end) {
+      seconds = @timer_seconds(run, end) - run.minutes * 60
+      if seconds > @seconds_in(free_overrun) { minutes += seconds / 60 }
     }
   }
 
   minutes
 }
 
-fn Wash.seconds_over(self) -> i128 {
-  claim if not @is_practice { result == seconds_run_over(@cycles, @runs) }
+// The seconds that all the stopped runs went over, in the baths that have a shade check.
+fn Wash.total_overrun_seconds(self) -> i128 {
+  claim if not @is_practice { result == spec_total_overrun_seconds(@cycles, @runs) }
 
   var seconds: i128 = 0
   for run in @runs {
     if @cycles[run.cycle].bath.has_shade_check and run.stopped is some(end) {
-      seconds += max(0, @seconds_run(run, end) - run.minutes * 60)
+      seconds += max(0, @timer_seconds(run, end) - run.minutes * 60)
     }
   }
 
   seconds
 }
 
+// What's left of the recipe's maximum, which is negative if late runs have taken more than it had.
+// An extension is taken from it as soon as it's prompted.
+fn Wash.minutes_left(self) -> i128 {
+  claim result == spec_minutes_left(self)
+
+  @job.recipe.max_extension_minutes - @extended_minutes() - @late_minutes()
+}
+
 // What a shade that's too dark would add now. The last extension is cut to what's left.
 pub fn Wash.next_extension(self) -> Allowance {
   spec usual = @job.recipe.extension_minutes
-  spec left =
-    @job.recipe.max_extension_minutes - @checks.sum(check => check.extra_minutes) - @late_minutes()
+  spec left = spec_minutes_left(self)
   claim result == if usual <= left { usual } else if left > 0 { left } else { 0 }
 
-  unused = @job.recipe.max_extension_minutes - @extended_minutes() - @late_minutes()
-  Int(min(@job.recipe.extension_minutes, max(0, unused)))
+  Int(min(@job.recipe.extension_minutes, max(0, @minutes_left())))
 }
 
-// The minutes of the allowance that will be left after the run that's being asked for. This is none
-// unless that run is an extension.
+// The minutes of the run that's being asked for, if that's an extension.
+fn Wash.prompted_extension(self) -> Minutes? {
+  :ready(minutes) = @stage else return none
+  if @checks.any(check => check.cycle == @cycles.size - 1) { minutes } else { none }
+}
+
+// What will be left of the maximum after the run that's being asked for, if that's an extension.
 pub fn Wash.left_after_extension(self) -> Allowance? {
-  spec is_extension = @stage is :ready(_)
-    and any check in @checks { check.cycle == @cycles.size - 1 }
-  spec left =
-    @job.recipe.max_extension_minutes - @checks.sum(check => check.extra_minutes) - @late_minutes()
-  claim result == if is_extension { some(max(0, left)) } else { none }
+  claim result
+    == if @stage is :ready(_) and is_extension(@cycles, @checks) {
+      some(max(0, spec_minutes_left(self)))
+    } else {
+      none
+    }
 
-  if @stage is not :ready(_) or not @checks.any(check => check.cycle == @cycles.size - 1) {
-    return none
-  }
-
-  Int(max(0, @job.recipe.max_extension_minutes - @extended_minutes() - @late_minutes()))
+  if @prompted_extension() is none { return none }
+  Int(max(0, @minutes_left()))
 }
 
 // The most minutes that the operator may change the prompted run to, if he may change it now.
@@ -500,11 +520,9 @@ pub fn Wash.most_for_extension(self) -> Int? {
       == (@edition.has(:changed_minutes) and is_fit_change(self, minutes))
   }
 
-  if not @edition.has(:changed_minutes) or @left_after_extension() is none { return none }
-  :ready(prompted) = @stage else return none
-  others = @extended_minutes() - prompted
-  left = @job.recipe.max_extension_minutes - others - @late_minutes()
-  Int(min(longest_change, max(0, left)))
+  if not @edition.has(:changed_minutes) { return none }
+  prompted = try @prompted_extension()
+  Int(min(longest_change, max(0, prompted + @minutes_left())))
 }
 
 pub fn Wash.can_change_to(self, minutes: Int) -> Bool {
