@@ -1,14 +1,11 @@
-import ./fixtures { small_job }
+import ./fixtures { small_job, test_ticket }
 import ./forecast { expected_action, expected_time }
 
 const loaded = Moment.epoch()
 const to_running: List<Action> = [:filled, :dosed(250), :dosed(1000), :started]
 
 fn after(actions: [Action], is_practice: Bool = false) -> Batch {
-  var batch = Batch(
-    Ticket { number: 1, machine_id: 1, lot: "", operator: "", is_practice, loaded },
-    small_job(),
-  )
+  var batch = Batch(test_ticket(is_practice: is_practice, loaded: loaded), small_job())
   for action in actions { batch.record(action, loaded) }
   batch
 }

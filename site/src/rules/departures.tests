@@ -1,8 +1,8 @@
 // Mixes different fills, top-ups, short runs and extra rinses, and follows the drum with a model
 // that shares no code with the rules.
 import json
-import ./batch { Batch, Ticket }
-import ./fixtures { small_job }
+import ./batch { Batch }
+import ./fixtures { small_job, test_ticket }
 import ./forecast { expected_action, expected_time, forecast }
 import ./job { MoreGrams }
 import ./recipe { Bath, Limit }
@@ -33,8 +33,7 @@ fn new_batch(is_practice: Bool) -> Batch {
   var job = small_job()
   job.recipe.baths.insert(1, Bath { name: "Rinse", ratio: 6, celsius: 30, minutes: 3 })
   job.recipe.baths[2].limits = [Limit { substance: :enzyme, mg_per_kg: 7 }]
-  loaded = Moment.epoch()
-  Batch(Ticket { number: 1, machine_id: 1, lot: "", operator: "", is_practice, loaded }, job)
+  Batch(test_ticket(is_practice: is_practice), job)
 }
 
 // Returns whether the step was taken, and not undone.

@@ -1,8 +1,8 @@
 // Mixes changed minutes, Undo, and early and late stops over two baths, and follows the allowance
 // with a model that shares no code with the rules.
 import json
-import ./batch { Batch, Ticket }
-import ./fixtures { small_job }
+import ./batch { Batch }
+import ./fixtures { small_job, test_ticket }
 import ./review { deviations }
 import ./wash { Action }
 
@@ -31,16 +31,7 @@ test "an extension's prompt, timer and record go by its last change, within the 
   var job = small_job(), now = Moment.epoch()
   job.recipe.baths[1] = job.recipe.baths[0]
   (job.recipe.extension_minutes, job.recipe.max_extension_minutes) = (usual, maximum)
-  ticket = Ticket {
-    number: 1,
-    machine_id: 1,
-    lot: "",
-    operator: "",
-    is_practice: false,
-    loaded: now,
-  }
-
-  var batch = Batch(ticket, job), extended = 0, overs = List<Int>()
+  var batch = Batch(test_ticket(), job), extended = 0, overs = List<Int>()
 
   for position, pieces in [in_first_bath, in_second_bath] {
     for action in [Action.filled, :dosed(250), :dosed(1000)] { batch.record(action, now) }

@@ -1,4 +1,5 @@
-// A small job whose figures are easy to work out by hand.
+// A small job whose figures are easy to work out by hand, and a ticket to go with it.
+import ./batch { Ticket }
 import ./job { Job, Kilograms, Machine }
 import ./recipe { Bath, Dose, Limit, Recipe, Rinse }
 
@@ -47,4 +48,13 @@ pub fn small_job(kg: Kilograms = 100) -> Job {
     },
     kg,
   }
+}
+
+pub fn test_ticket(
+  number: Int = 1,
+  machine_id: Int = 1,
+  is_practice: Bool = false,
+  loaded: Moment = Moment.epoch(),
+) -> Ticket {
+  Ticket { number, machine_id, lot: "", operator: "", is_practice, loaded }
 }

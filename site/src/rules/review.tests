@@ -1,21 +1,11 @@
 import json
-import ./batch { Ticket }
-import ./fixtures { small_job }
+import ./fixtures { small_job, test_ticket }
 import ./forecast { expected_action }
 
 // Runs a whole batch, in which the first run takes `first_run` and the rest are on time.
 fn washed(first_run: Duration = 40m, shades: [Shade] = []) -> Batch {
   var now = Moment.epoch()
-  ticket = Ticket {
-    number: 1,
-    machine_id: 1,
-    lot: "",
-    operator: "",
-    is_practice: false,
-    loaded: now,
-  }
-
-  var batch = Batch(ticket, small_job())
+  var batch = Batch(test_ticket(), small_job())
   while expected_action(batch.wash) is some(expected) {
     if batch.seconds_left(now) is some(left) {
       now += if batch.wash.runs.size == 1 { first_run } else { 1s * left }
@@ -59,8 +49,7 @@ test "a batch is to recipe just if its jeans never stood too long in chemicals" 
   is_practice: Bool,
 ) {
   var now = Moment.epoch()
-  ticket = Ticket { number: 1, machine_id: 1, lot: "", operator: "", is_practice, loaded: now }
-  var batch = Batch(ticket, small_job())
+  var batch = Batch(test_ticket(is_practice: is_practice), small_job())
   var has_chemicals = false, stood = 0s, longest = 0s
   while expected_action(batch.wash) is some(expected) {
     if batch.seconds_left(now) is some(left) {

@@ -16,6 +16,14 @@ pub fn load_washer(
   tab
 }
 
+// Opens the page in a browser that has these batches saved, as numbers 1 and up.
+pub fn open_saved(address: Str, batches: [[u8]]) -> BrowserTab {
+  tab = open_tab("/")
+  for i, saved in batches { tab.store_file("batches/{i + 1}", saved) }
+  tab.visit(address)
+  tab
+}
+
 pub fn prompt(tab: BrowserTab) -> Text { tab.texts(css(".instruction")).join("") }
 
 // Leaves a moment afterward, so that the next press isn't taken for a double tap.

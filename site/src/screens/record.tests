@@ -1,11 +1,10 @@
 import json
-import test_tabs { BrowserTab, css, open_tab, wait }
-import ../rules/batch { Ticket }
-import ../rules/fixtures { enzyme_bath, small_job }
+import test_tabs { BrowserTab, css, wait }
+import ../rules/fixtures { enzyme_bath, small_job, test_ticket }
 import ../rules/forecast { expected_action }
 import ../rules/job { MoreGrams }
 import ../state/timing { DeviceClock }
-import ./operator { follow_until, judge, load_washer, press }
+import ./operator { follow_until, judge, load_washer, open_saved, press }
 import ./real_time { SkippingClock, finish, stay_dark, wash_until }
 
 with test_tabs
@@ -74,23 +73,13 @@ fn on_paper(baths: Int, product: Str = "Cellulase", more_grams: MoreGrams? = non
   (bath.doses[1].product, bath.doses[1].rate) = (product, 100)
   job.recipe.baths = List.filled(baths, bath)
   now = Clock.now()
-  ticket = Ticket {
-    number: 1,
-    machine_id: 1,
-    lot: "",
-    operator: "",
-    is_practice: false,
-    loaded: now,
-  }
-
-  var batch = Batch(ticket, job)
+  var batch = Batch(test_ticket(loaded: now), job)
   while expected_action(batch.wash) is some(step) {
     if step is :started and more_grams is some(grams) { batch.record(:added_more(1, grams), now) }
     batch.record(step, now)
   }
 
-  tab = open_tab("/records/1")
-  tab.store_file("batches/1", json.encode(batch).bytes)
+  tab = open_saved("/records/1", [json.encode(batch).bytes])
   tab.resize(703, 1030)
   tab.reload()
   tab.set_printing(true)

@@ -1,5 +1,5 @@
 import test_tabs { css, open_tab, role, wait }
-import ./operator { load_washer, press }
+import ./operator { load_washer, open_saved, press }
 
 with test_tabs
 
@@ -24,8 +24,7 @@ test "the list has the newest batch first, and can be searched" {
 }
 
 test "a damaged record is reported, and isn't written over" {
-  first = open_tab("/")
-  first.store_file("batches/1", "damaged".bytes)
+  _ = open_saved("/", ["damaged".bytes])
   tab = load_washer()
   expect tab.address() == "/batches/2"
   tab.click("Records")

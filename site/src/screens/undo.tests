@@ -1,10 +1,10 @@
 // Pressing Undo, however often, never takes a step forward.
 import json
 import test_tabs { BrowserTab, open_tab, wait }
-import ../rules/batch { Batch, Ticket }
-import ../rules/fixtures { small_job }
+import ../rules/batch { Batch }
+import ../rules/fixtures { small_job, test_ticket }
 import ../rules/wash { Action }
-import ./operator { load_washer, press, prompt }
+import ./operator { load_washer, open_saved, press, prompt }
 
 with test_tabs
 
@@ -19,26 +19,14 @@ const steps: List<Action> = [
 ]
 
 // A run that's under way will be due in 3 seconds.
-fn open_after(taken: [Action]) -> BrowserTab {
+fn batch_after(taken: [Action]) -> Batch {
   var job = small_job()
   job.recipe.baths[0].minutes = 3
   job.recipe.baths[1].limits = []
   now = Clock.now()
-  ticket = Ticket {
-    number: 1,
-    machine_id: 1,
-    lot: "",
-    operator: "",
-    is_practice: true,
-    loaded: now,
-  }
-
-  var batch = Batch(ticket, job)
+  var batch = Batch(test_ticket(is_practice: true, loaded: now), job)
   for step in taken { batch.record(step, now) }
-  tab = open_tab("/")
-  tab.store_file("batches/1", json.encode(batch).bytes)
-  tab.visit("/batches/1")
-  tab
+  batch
 }
 
 fn saved_steps(tab: BrowserTab) -> List<Action> {
@@ -50,7 +38,7 @@ test "each press takes back one step or does nothing, from any prompt" {
   set_time_limit(180s)
   var left = steps[..each(2, 9, 11, 15, 21)].list()
   key = each("enter", "space")
-  tab = open_after(left)
+  tab = open_saved("/batches/1", [json.encode(batch_after(left)).bytes])
   tab.focus(undo)
   for _ in 0..6 {
     tab.press(key)

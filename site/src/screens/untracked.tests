@@ -1,12 +1,12 @@
 // A limit can work only if an earlier bath's product counts toward it.
 import json
 import test_tabs { BrowserTab, css, in_row, open_tab }
-import ../rules/batch { Batch, Ticket }
-import ../rules/fixtures { small_job }
+import ../rules/batch { Batch }
+import ../rules/fixtures { small_job, test_ticket }
 import ../rules/forecast { expected_action }
 import ../rules/job { Job }
 import ../rules/recipe { Bath, Dose, Limit, Substance }
-import ./operator { follow_until, load_washer }
+import ./operator { follow_until, load_washer, open_saved }
 
 with test_tabs
 
@@ -100,31 +100,18 @@ fn bath(name: Str, leaves: Substance?, limited: [Substance]) -> Bath {
   }
 }
 
-// Saves the job's machine as 1 and its recipe as 2, and a finished batch of it as 1.
-fn open_with(job: Job) -> BrowserTab {
+fn finished_batch(job: Job) -> Batch {
   now = Clock.now()
-  ticket = Ticket {
-    number: 1,
-    machine_id: 1,
-    lot: "",
-    operator: "",
-    is_practice: false,
-    loaded: now,
-  }
-
-  var batch = Batch(ticket, job)
+  var batch = Batch(test_ticket(loaded: now), job)
   while expected_action(batch.wash) is some(step) { batch.record(step, now) }
+  batch
+}
 
-  saved = json.parse(json.encode(batch))
+// A saved laundry that has this saved batch's machine as 1, and its recipe as 2.
+fn laundry_of(saved_batch: Str) -> Text {
+  saved = json.parse(saved_batch)
   (machine, recipe) = (saved.at("job").at("machine").json(), saved.at("job").at("recipe").json())
-  tab = open_tab("/")
-  tab.store(
-    :unsent,
-    "laundry",
-    "\{\"machines\":[[1,{machine}]],\"recipes\":[[2,{recipe}]],\"next_id\":3}",
-  )
-  tab.store_file("batches/1", json.encode(batch).bytes)
-  tab
+  "\{\"machines\":[[1,{machine}]],\"recipes\":[[2,{recipe}]],\"next_id\":3}"
 }
 
 test "every screen tells a limit that a product counts toward from one that none does" {
@@ -143,7 +130,9 @@ test "every screen tells a limit that a product counts toward from one that none
   ]
   warnings = [warning("A", names[first]), warning("B", names[last]), warning("C", names[absent])]
 
-  tab = open_with(job)
+  saved = json.encode(finished_batch(job))
+  tab = open_saved("/", [saved.bytes])
+  tab.store(:unsent, "laundry", laundry_of(saved))
   tab.visit("/recipes/2")
   expect tab.texts(css(".alert")) == warnings
   tab.visit("/load/1")

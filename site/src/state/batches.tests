@@ -3,7 +3,7 @@
 // have signed. Don't edit the files or the figures. Give the rules a new edition.
 import test_tabs { BrowserTab, css, open_tab, wait }
 import ../screens/operator {
-  change_minutes, fill_with, follow, follow_until, judge, load_washer, press, prompt,
+  change_minutes, fill_with, follow, follow_until, judge, load_washer, open_saved, press, prompt,
 }
 import ../screens/real_time { SkippingClock, finish, pass, run, stay_dark, stop_after, wash_until }
 import ./timing { DeviceClock }
@@ -13,22 +13,14 @@ with test_tabs
 const finished: [u8] = embed "golden/finished.json"
 const abandoned: [u8] = embed "golden/abandoned.json"
 const running: [u8] = embed "golden/running.json"
-
-fn open_with_old_batches(address: Str) -> BrowserTab {
-  tab = open_tab(address)
-  tab.store_file("batches/1", finished)
-  tab.store_file("batches/2", abandoned)
-  tab.store_file("batches/3", running)
-  tab.reload()
-  tab
-}
+const first_batches: [[u8]] = [finished, abandoned, running]
 
 fn trail(tab: BrowserTab, substance: Str) -> Text {
   tab.texts(css("[data-substance={substance}] .amount")).join(" ")
 }
 
 test "an old finished record says what it did when it was signed" {
-  tab = open_with_old_batches("/records/1")
+  tab = open_saved("/records/1", first_batches)
   expect tab.texts(css("h1, .badge, .deviations p")) == [
     "Batch 1",
     "Off shade",
@@ -69,7 +61,7 @@ test "an old finished record says what it did when it was signed" {
 }
 
 test "so does an old practice batch, of a small load that was abandoned" {
-  tab = open_with_old_batches("/records/2")
+  tab = open_saved("/records/2", first_batches)
   expect tab.texts(css("h1, .badge, .deviations p"))
     == ["Practice batch 2", "Abandoned", "3. Enzyme wash · Last shade check: Too light."]
   expect tab.texts(css(".facts dd"))[6..]
@@ -91,7 +83,7 @@ test "so does an old practice batch, of a small load that was abandoned" {
 
 // Its second rinse is there only because drains round up, so the least change would lose it.
 test "an old batch that was left running can be finished" {
-  tab = open_with_old_batches("/batches/3")
+  tab = open_saved("/batches/3", first_batches)
   expect tab.texts(css(".route h3")) == ["Desize", "Added rinse", "Added rinse", "Soften"]
   expect trail(tab, "enzyme") == "667 41 3 1"
   for label in ["Stop early", "Stop now"] { press(tab, label) }
@@ -99,7 +91,7 @@ test "an old batch that was left running can be finished" {
 }
 
 test "an old batch that's still in its machine may stand" with DeviceClock = SkippingClock {} {
-  tab = open_with_old_batches("/batches/3")
+  tab = open_saved("/batches/3", first_batches)
   pass(3h)
   press(tab, "Drum stopped")
   pass(1h)
@@ -108,7 +100,7 @@ test "an old batch that's still in its machine may stand" with DeviceClock = Ski
 }
 
 test "saving an old record's remarks changes nothing else in it" {
-  tab = open_with_old_batches("/records/1")
+  tab = open_saved("/records/1", first_batches)
   tab.type("Remarks", "Mended.")
   wait(1s)
   expect tab.stored_file("batches/1")?.text()
@@ -116,10 +108,10 @@ test "saving an old record's remarks changes nothing else in it" {
 }
 
 test "a new batch is numbered after the old ones, and leaves them alone" {
-  old_tab = open_with_old_batches("/")
+  old_tab = open_saved("/", first_batches)
   expect load_washer(machine: 2).address() == "/batches/4"
   wait(1s)
-  for i, saved in [finished, abandoned, running] {
+  for i, saved in first_batches {
     expect old_tab.stored_file("batches/{i + 1}")?.text() == saved.utf8_lossy()
   }
 }
@@ -154,11 +146,9 @@ const dark_then_matched: [u8] = embed "golden/dark_then_matched.json"
 
 test "a record that was signed under the first rules keeps its outcome" {
   set_time_limit(120s)
-  tab = open_tab("/")
-  for i, saved in [stood, ran_late, dark_then_matched] { tab.store_file("batches/{i + 1}", saved) }
+  tab = open_saved("/records/1", [stood, ran_late, dark_then_matched])
 
   // This one stood for an hour in the bleach.
-  tab.visit("/records/1")
   expect tab.texts(css(".badge, .deviations p")) == ["To recipe", "None recorded."]
 
   tab.visit("/records/2")
@@ -179,15 +169,8 @@ test "a record that was signed under the first rules keeps its outcome" {
 const short_rinses: [u8] = embed "golden/short_rinses.json"
 const at_the_bleach: [u8] = embed "golden/at_the_bleach.json"
 
-fn open_old_batch(saved: [u8], address: Str) -> BrowserTab {
-  tab = open_tab("/")
-  tab.store_file("batches/1", saved)
-  tab.visit(address)
-  tab
-}
-
 test "two rinses of 0:36 still count in a record that was signed under the second rules" {
-  tab = open_old_batch(short_rinses, "/records/1")
+  tab = open_saved("/records/1", [short_rinses])
   expect tab.texts(css(".badge, .deviations p")) == [
     "With deviations",
     "7. Added rinse · The drum ran 0:36, in place of 3 min.",
@@ -206,7 +189,7 @@ test "two rinses of 0:36 still count in a record that was signed under the secon
 
 test "a batch left at the bleach's fill gets no new buttons" with DeviceClock = SkippingClock {} {
   set_time_limit(120s)
-  tab = open_old_batch(at_the_bleach, "/batches/1")
+  tab = open_saved("/batches/1", [at_the_bleach])
   pass(2h)
   expect prompt(tab) == "Fill 720 L"
   var offered = Set<Text>()
@@ -221,7 +204,7 @@ test "a batch left at the bleach's fill gets no new buttons" with DeviceClock = 
 
 test "an old batch's rinses still count however short" with DeviceClock = SkippingClock {} {
   set_time_limit(120s)
-  tab = open_old_batch(at_the_bleach, "/batches/1")
+  tab = open_saved("/batches/1", [at_the_bleach])
   pass(2h)
   wash_until(tab, "Run 3 min")
   expect stop_after(tab, 36s) == "The record will show how long the drum ran."
@@ -230,7 +213,7 @@ test "an old batch's rinses still count however short" with DeviceClock = Skippi
 
 test "the second rules count a late run and a stand" with DeviceClock = SkippingClock {} {
   set_time_limit(120s)
-  tab = open_old_batch(at_the_bleach, "/batches/1")
+  tab = open_saved("/batches/1", [at_the_bleach])
   pass(2h)
   wash_until(tab, "Run 12 min")
   run(tab, length: 14m + 30s)
@@ -254,7 +237,7 @@ const departed: [u8] = embed "golden/departed.json"
 const at_an_extension: [u8] = embed "golden/at_an_extension.json"
 
 test "a record that was signed under the third rules keeps its departures and extensions" {
-  tab = open_old_batch(departed, "/records/1")
+  tab = open_saved("/records/1", [departed])
   expect tab.texts(css(".badge, .deviations p")) == [
     "With deviations",
     "6. Bleach · 2,000 g more of Sodium hypochlorite was added, at 10:16 AM.",
@@ -274,7 +257,7 @@ test "a record that was signed under the third rules keeps its departures and ex
 
 test "a batch left at an extension can't change its minutes" with DeviceClock = SkippingClock {} {
   set_time_limit(120s)
-  tab = open_old_batch(at_an_extension, "/batches/1")
+  tab = open_saved("/batches/1", [at_an_extension])
   pass(1h + 17m)
   expect prompt(tab) == "Run 3 min"
   expect tab.texts(css(".prompt button")) == ["Start the timer", "I added more"]
@@ -284,7 +267,7 @@ test "a batch left at an extension can't change its minutes" with DeviceClock = 
 
 test "the third rules take a fill, and free each overrun" with DeviceClock = SkippingClock {} {
   set_time_limit(120s)
-  tab = open_old_batch(at_an_extension, "/batches/1")
+  tab = open_saved("/batches/1", [at_an_extension])
   pass(1h + 17m)
   for _ in 0..3 {
     expect prompt(tab) == "Run 3 min"
@@ -309,14 +292,14 @@ const nine_overruns: [u8] = embed "golden/nine_overruns.json"
 const after_five_overruns: [u8] = embed "golden/after_five_overruns.json"
 
 test "a record that was signed under the fourth rules has no minutes run late" {
-  tab = open_old_batch(nine_overruns, "/records/1")
+  tab = open_saved("/records/1", [nine_overruns])
   expect tab.texts(css(".badge, .deviations p")) == ["To recipe", "None recorded."]
   expect tab.texts(css(".facts dd"))[7..] == ["6,480 L", "7", "9 of 9 min"]
   expect tab.count(css("[data-column=runs] div"), showing: "1:58 of 1 min") == 9
 }
 
 test "a batch left after five of them is still offered 3 min" with DeviceClock = SkippingClock {} {
-  tab = open_old_batch(after_five_overruns, "/batches/1")
+  tab = open_saved("/batches/1", [after_five_overruns])
   pass(1h + 27m)
   expect tab.texts(css("[data-shade=too_dark] span")) == ["Run 3 min more"]
   judge(tab, "too_dark")
@@ -327,7 +310,7 @@ test "a batch left after five of them is still offered 3 min" with DeviceClock =
 
 test "the fourth rules take a change, and add a lost rinse" with DeviceClock = SkippingClock {} {
   set_time_limit(120s)
-  tab = open_old_batch(after_five_overruns, "/batches/1")
+  tab = open_saved("/batches/1", [after_five_overruns])
   pass(1h + 27m)
   judge(tab, "too_dark")
   change_minutes(tab, "5")
