@@ -1,5 +1,5 @@
 import test_tabs { css, open_blank_tab, open_tab, wait }
-import ./screens/operator { follow_until, load_washer, press }
+import ./screens/operator { load_washer, practice_until, press }
 
 with test_tabs
 
@@ -44,7 +44,7 @@ test "every screen fits a phone" {
   set_time_limit(120s)
   tab = load_washer(recipe: "Light bleach wash")
   tab.resize(360, 740)
-  _ = follow_until(tab, "Check the shade")
+  _ = practice_until(tab, "Check the shade")
   for address in [
     "/", "/load/2?practice=true", "/batches/1", "/records", "/records/1", "/recipes", "/recipes/5",
     "/machines",

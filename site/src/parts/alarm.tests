@@ -1,9 +1,9 @@
 import test_tabs { BoundingBox, css, open_tab, wait }
-import ../screens/operator { follow_until, load_washer, press, prompt }
+import ../screens/operator { load_washer, practice_until, press, prompt }
 
 test "a machine whose time is up calls the operator from another screen" with test_tabs {
   first = load_washer()
-  _ = follow_until(first, "Run 15 min")
+  _ = practice_until(first, "Run 15 min")
   first.click("Start the timer")
   tab = load_washer(machine: 2)
   wait(14s)
@@ -20,7 +20,7 @@ const sound_is_off = "The alarm is silent. Press to turn it on."
 
 test "a page that can't ring after a reload says so" with test_tabs {
   tab = load_washer()
-  _ = follow_until(tab, "Run 15 min")
+  _ = practice_until(tab, "Run 15 min")
   tab.click("Start the timer")
   wait(1s)
   tab.reload()
@@ -30,7 +30,7 @@ test "a page that can't ring after a reload says so" with test_tabs {
 test "every screen warns just while a run or a stand is timed with no sound" with test_tabs {
   set_time_limit(120s)
   used = load_washer()
-  _ = follow_until(used, "Add 640 g")
+  _ = practice_until(used, "Add 640 g")
   untouched = open_tab(each("/", "/batches/1", "/records/1", "/recipes"))
   expect not untouched.is_visible(sound_is_off)
   press(used, "Added")
@@ -56,7 +56,7 @@ fn overlap(a: BoundingBox, b: BoundingBox) -> Bool {
 test "an alarm stays in sight, and covers none of the bar's links" with test_tabs {
   set_time_limit(120s)
   first = load_washer()
-  _ = follow_until(first, "Run 15 min")
+  _ = practice_until(first, "Run 15 min")
   first.click("Start the timer")
   tab = load_washer(machine: 2)
   wait(16s)

@@ -1,13 +1,11 @@
 import test_tabs { BrowserTab, css, open_tab, wait }
-import ../screens/operator {
-  change_minutes, follow, follow_until, judge, load_washer, press, prompt,
-}
+import ../screens/operator { change_minutes, follow, judge, load_washer, practice_until, press, prompt }
 
 with test_tabs
 
 test "an overdose brings another rinse, and undoing it takes that away" {
   tab = load_washer(recipe: "Dark rinse wash")
-  _ = follow_until(tab, "Add 320 g")
+  _ = practice_until(tab, "Add 320 g")
   tab.click("I added a different amount")
   tab.type("Grams added", "3200")
   press(tab, "Record it")
@@ -40,7 +38,7 @@ test "abandoning a batch frees its machine" {
 
 test "two tabs share a batch, and an answer to a stale question does nothing" {
   first = load_washer()
-  _ = follow_until(first, "Run 15 min")
+  _ = practice_until(first, "Run 15 min")
   for label in ["Start the timer", "Stop early"] { press(first, label) }
 
   second = open_tab("/batches/1")
@@ -81,7 +79,7 @@ fn prompts_after(tab: BrowserTab, key: Str, presses: Int) -> List<Text> {
 test "a key on Undo takes back each change of minutes, and never starts the timer" {
   set_time_limit(120s)
   tab = load_washer(recipe: "Light bleach wash")
-  _ = follow_until(tab, "Run 12 min")
+  _ = practice_until(tab, "Run 12 min")
   follow(tab)
   judge(tab, "too_dark")
   for minutes in ["5", "2"] { change_minutes(tab, minutes) }
@@ -92,7 +90,7 @@ test "a key on Undo takes back each change of minutes, and never starts the time
 
 test "a key on Undo goes back to the first fill, and stays there" {
   tab = load_washer(recipe: "Light bleach wash")
-  _ = follow_until(tab, "Run 15 min")
+  _ = practice_until(tab, "Run 15 min")
   tab.focus("Undo last step")
   expect prompts_after(tab, each("enter", "space"), 5)
     == ["Add 320 g", "Add 640 g", "Fill 640 L", "Fill 640 L", "Fill 640 L"]

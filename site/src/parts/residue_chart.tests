@@ -1,5 +1,5 @@
 import test_tabs { css, wait }
-import ../screens/operator { add_more, follow_until, load_washer }
+import ../screens/operator { add_more, load_washer, practice_until }
 
 with test_tabs
 
@@ -22,7 +22,7 @@ test "the chart has each drain's residue, and the limit that it's up against" {
 
 test "a bar is pale until its bath has been drained" {
   tab = load_washer()
-  _ = follow_until(tab, "Drain")
+  _ = practice_until(tab, "Drain")
   expect tab.count(css(".point:not(.ahead)")) == 0
   tab.click("Drained")
   expect tab.texts(css(".point:not(.ahead)")) == ["1,000", "0", "0", "500"]
@@ -32,7 +32,7 @@ test "on a phone, each figure keeps within its own column, however long it is" {
   set_time_limit(120s)
   tab = load_washer(recipe: "Light bleach wash")
   tab.resize(360, 740)
-  _ = follow_until(tab, "Run 15 min")
+  _ = practice_until(tab, "Run 15 min")
   if each(false, true) { add_more(tab, "Amylase", "30000000") }
   expect not tab.overflows_horizontally(css("html, .point, .amount, .limit"))
 }

@@ -1,25 +1,18 @@
 // The operator can see how much more a dark piece needs, and says so.
 import test_tabs { BrowserTab, css, open_tab, wait }
 import ../state/timing { DeviceClock }
-import ./operator { change_minutes, follow, follow_until, judge, load_washer, press, prompt }
-import ./real_time { SkippingClock, finish, pass, run, stop_after, wash_until }
+import ./operator {
+  change_minutes, dismiss_refusal, follow, judge, load_washer, practice_until, press, prompt,
+}
+import ./real_time { SkippingClock, at_the_bleach, finish, pass, real_time_until, run, stop_after }
 
 with test_tabs, DeviceClock = SkippingClock {}
 
 fn at_the_bleach_extension() -> BrowserTab {
-  tab = load_washer(recipe: "Light bleach wash", is_practice: false)
-  wash_until(tab, "Run 12 min")
+  tab = at_the_bleach()
   run(tab)
   judge(tab, "too_dark")
   tab
-}
-
-// Returns what the page says to minutes that it refuses.
-fn refusal(tab: BrowserTab, minutes: Str) -> List<Text> {
-  change_minutes(tab, minutes)
-  said = tab.texts(css("dialog .alert"))
-  tab.click("Cancel")
-  said
 }
 
 test "an extension that's changed to 1 min is prompted, timed and recorded so" {
@@ -46,7 +39,7 @@ test "an extension that's changed to 1 min is prompted, timed and recorded so" {
 
 fn enzyme_changed_to_8() -> BrowserTab {
   tab = load_washer(is_practice: false)
-  wash_until(tab, "Check the shade")
+  real_time_until(tab, "Check the shade")
   judge(tab, "too_dark")
   expect prompt(tab) == "Run 5 min"
   change_minutes(tab, "8")
@@ -122,7 +115,8 @@ test "minutes that aren't whole, or are out of range, are refused and not record
   tab = at_the_bleach_extension()
   saved = tab.stored_file("batches/1")?.text()
   for minutes in ["", "0", "-1", "1.5", "1,5", "two", "10", "30", "31", "9223372036854775808"] {
-    expect (minutes, refusal(tab, minutes)) == (minutes, ["Enter 1 to 9 min, in whole minutes."])
+    change_minutes(tab, minutes)
+    expect (minutes, dismiss_refusal(tab)) == (minutes, ["Enter 1 to 9 min, in whole minutes."])
   }
 
   expect prompt(tab) == "Run 3 min" and tab.stored_file("batches/1")?.text() == saved
@@ -136,7 +130,8 @@ test "a change can take all that the maximum has left, and no more" {
   tab.click("Change the minutes")
   expect tab.texts(css("dialog p")) == ["The recipe’s maximum leaves 4 min for it."]
   tab.click("Cancel")
-  expect refusal(tab, "5") == ["Enter 1 to 4 min, in whole minutes."]
+  change_minutes(tab, "5")
+  expect dismiss_refusal(tab) == ["Enter 1 to 4 min, in whole minutes."]
   change_minutes(tab, " 4 ")
   run(tab)
   expect tab.texts(css("[data-shade=too_dark] span")) == ["No time left, so drain"]
@@ -166,8 +161,7 @@ test "a change stops at 30, and its dialog names the maximum only if that leaves
 
 test "a first run, a rinse and a running extension can't be changed" {
   set_time_limit(120s)
-  tab = load_washer(recipe: "Light bleach wash", is_practice: false)
-  wash_until(tab, "Run 12 min")
+  tab = at_the_bleach()
   expect not tab.is_visible("Change the minutes")
   run(tab)
   judge(tab, "too_dark")
@@ -176,7 +170,7 @@ test "a first run, a rinse and a running extension can't be changed" {
   expect not tab.is_visible("Change the minutes")
   pass(3m)
   press(tab, "Drum stopped")
-  wash_until(tab, "Run 3 min")
+  real_time_until(tab, "Run 3 min")
   expect tab.is_visible("Bath 7 of 12 · Added rinse") and not tab.is_visible("Change the minutes")
 }
 
@@ -200,7 +194,7 @@ test "a change neither ends nor restarts a stand" {
 test "in Turkish and in practice, an extension of 2 min is up after 2 seconds" {
   set_time_limit(120s)
   tab = load_washer(recipe: "Light bleach wash")
-  _ = follow_until(tab, "Run 12 min")
+  _ = practice_until(tab, "Run 12 min")
   follow(tab)
   judge(tab, "too_dark")
   tab.resize(320, 640)

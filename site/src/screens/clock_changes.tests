@@ -1,16 +1,10 @@
 // To the page, a sleep is a jump forward of the device's clock.
-import test_tabs { BrowserTab, css, wait }
+import test_tabs { css, wait }
 import ../state/timing { DeviceClock }
 import ./operator { judge, load_washer, press, prompt }
-import ./real_time { SkippingClock, finish, pass, run, wash_until }
+import ./real_time { SkippingClock, at_the_bleach, finish, pass, real_time_until, run }
 
 with test_tabs, DeviceClock = SkippingClock {}
-
-fn at_the_bleach() -> BrowserTab {
-  tab = load_washer(recipe: "Light bleach wash", is_practice: false)
-  wash_until(tab, "Run 12 min")
-  tab
-}
 
 // Takes two minutes, and sets the clock back an hour after the first.
 fn set_back_meanwhile() {
@@ -61,7 +55,7 @@ test "a sleep counts in a stand, though the clock has been set back" {
 test "undoing a drain resumes its stand with all its time, though the clock has been set back" {
   set_time_limit(120s)
   tab = load_washer(is_practice: false)
-  wash_until(tab, "Run 15 min")
+  real_time_until(tab, "Run 15 min")
   run(tab)
   set_back_meanwhile()
   pass(20m)

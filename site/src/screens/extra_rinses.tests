@@ -1,16 +1,16 @@
 // A rinse that the operator asks for, as when a test strip still shows chlorine.
 import test_tabs { BrowserTab, css }
 import ../state/timing { DeviceClock }
-import ./operator { charted, fill_with, follow, load_washer, press, prompt }
-import ./real_time { SkippingClock, finish, stop_after, wash_until }
+import ./operator { charted, fill_with, follow, load_washer, practice_until, press, prompt }
+import ./real_time { SkippingClock, finish, real_time_until, stop_after }
 
 with test_tabs, DeviceClock = SkippingClock {}
 
 fn at_the_softener() -> BrowserTab {
   tab = load_washer(recipe: "Dark rinse wash", is_practice: false)
-  wash_until(tab, "Fill 560 L")
+  real_time_until(tab, "Fill 560 L")
   expect not tab.is_visible("Rinse first")
-  wash_until(tab, "Fill 320 L")
+  real_time_until(tab, "Fill 320 L")
   tab
 }
 
@@ -49,7 +49,7 @@ test "a rinse before the first bath wets the cloth, and changes no dose" {
   tab = load_washer(recipe: "Dark rinse wash")
   press(tab, "Rinse first")
   expect tab.texts(css(".route .water"))[..2] == ["640 L", "80 L + 560 L"]
-  wash_until(tab, "Fill 560 L")
+  _ = practice_until(tab, "Fill 560 L")
   expect tab.is_visible("Bath 2 of 4 · Desize")
   follow(tab)
   expect tab.texts(css(".instruction, .product")) == ["Add 640 g", "Amylase"]

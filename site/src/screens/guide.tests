@@ -1,11 +1,11 @@
 import test_tabs { css, open_tab, wait }
-import ./operator { follow, follow_until, judge, load_washer, press, prompt }
+import ./operator { follow, judge, load_washer, practice_until, press, prompt }
 
 with test_tabs
 
 test "every fill, dose, run and drain is prompted in order" {
   tab = load_washer(recipe: "Dark rinse wash")
-  expect follow_until(tab, "Unload") == [
+  expect practice_until(tab, "Unload") == [
     "Fill 640 L", "Add 640 g", "Add 320 g", "Run 15 min", "Drain",
     "Fill 560 L", "Run 3 min", "Drain",
     "Fill 320 L", "Add 1,600 g", "Run 15 min", "Drain and spin",
@@ -16,7 +16,7 @@ test "every fill, dose, run and drain is prompted in order" {
 
 test "a prompt shows its working" {
   tab = load_washer()
-  _ = follow_until(tab, "Fill 320 L")
+  _ = practice_until(tab, "Fill 320 L")
   expect tab.is_visible("Bath 3 of 7 · Enzyme wash")
   expect tab.texts(css("li.done h3")) == ["Desize", "Rinse"]
   expect tab.texts(css("li[aria-current] h3")) == ["Enzyme wash"]
@@ -40,21 +40,21 @@ test "a small load is told why it gets more water than its ratio, and the drum s
 
 test "an added rinse says which limit called for it" {
   tab = load_washer(recipe: "Dark rinse wash")
-  _ = follow_until(tab, "Fill 560 L")
+  _ = practice_until(tab, "Fill 560 L")
   expect tab.texts(css(".caution"))
     == ["“Soften” has to wait. Detergent is at 500 mg/kg, and its limit is 100."]
-  _ = follow_until(tab, "Fill 320 L")
+  _ = practice_until(tab, "Fill 320 L")
   expect tab.count(css(".caution")) == 0
 }
 
 test "a shade that stays dark gets 5, 5 and 2 minutes, and is then drained" {
   set_time_limit(120s)
   tab = load_washer()
-  _ = follow_until(tab, "Check the shade")
+  _ = practice_until(tab, "Check the shade")
   for minutes in [5, 5, 2] {
     expect tab.is_visible("Run {minutes} min more")
     judge(tab, "too_dark")
-    expect follow_until(tab, "Check the shade") == ["Run {minutes} min"]
+    expect practice_until(tab, "Check the shade") == ["Run {minutes} min"]
   }
 
   tab.reload()
@@ -66,7 +66,7 @@ test "a shade that stays dark gets 5, 5 and 2 minutes, and is then drained" {
 test "the timer goes by the clock, through a reload and past its end" {
   set_time_limit(180s)
   tab = load_washer(is_practice: false)
-  _ = follow_until(tab, "Run 15 min")
+  _ = practice_until(tab, "Run 15 min")
   tab.click("Start the timer")
   expect prompt(tab) == "15:00"
   wait(90.5s)
@@ -80,7 +80,7 @@ test "the timer goes by the clock, through a reload and past its end" {
 
 test "stopping early takes a second answer" {
   tab = load_washer()
-  _ = follow_until(tab, "Run 15 min")
+  _ = practice_until(tab, "Run 15 min")
   for label in ["Start the timer", "Stop early", "Cancel"] { press(tab, label) }
   for label in ["Stop early", "Stop now"] { press(tab, label) }
   expect prompt(tab) == "Drain"
@@ -95,25 +95,25 @@ test "a double tap takes only one step" {
 
 test "a run is told its own bath's heat, and a drain the water that the cloth will keep" {
   tab = load_washer(recipe: "Dark rinse wash")
-  _ = follow_until(tab, "Run 15 min")
+  _ = practice_until(tab, "Run 15 min")
   expect tab.texts(css(".detail")) == ["Hold the bath at 60 °C."]
   tab.click("Start the timer")
   wait(15s)
   expect tab.texts(css(".detail")) == ["Hold the bath at 60 °C."]
   press(tab, "Drum stopped")
   expect tab.texts(css(".detail")) == ["The cloth will keep about 80 L."]
-  _ = follow_until(tab, "Drain and spin")
+  _ = practice_until(tab, "Drain and spin")
   expect tab.texts(css(".detail")) == ["The cloth will keep about 44 L."]
 }
 
 test "a warning about the shade is only for the bath that was checked" {
   set_time_limit(120s)
   tab = load_washer()
-  _ = follow_until(tab, "Check the shade")
+  _ = practice_until(tab, "Check the shade")
   judge(tab, "too_light")
   expect tab.count(css(".caution")) == 1
   follow(tab)
-  _ = follow_until(tab, "Drain")
+  _ = practice_until(tab, "Drain")
   expect tab.count(css(".caution")) == 0
 }
 

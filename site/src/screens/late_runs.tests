@@ -1,8 +1,8 @@
 // A run that's stopped late lightens the jeans just as an extension does.
 import test_tabs { BrowserTab, css }
 import ../state/timing { DeviceClock }
-import ./operator { change_minutes, follow_until, judge, load_washer, press, prompt }
-import ./real_time { SkippingClock, finish, run, stay_dark, stop_after, wash_until }
+import ./operator { change_minutes, dismiss_refusal, judge, load_washer, practice_until, press, prompt }
+import ./real_time { SkippingClock, at_the_bleach, finish, real_time_until, run, stay_dark, stop_after }
 
 with test_tabs, DeviceClock = SkippingClock {}
 
@@ -11,7 +11,7 @@ fn extensions_on_record(tab: BrowserTab) -> Text? { tab.texts(css(".facts dd")).
 test "an extension that runs 15 min late leaves no time for another" {
   set_time_limit(120s)
   tab = load_washer(is_practice: false)
-  wash_until(tab, "Check the shade")
+  real_time_until(tab, "Check the shade")
   judge(tab, "too_dark")
   run(tab, length: 20m)
   expect tab.texts(css("[data-shade] span")) == ["No time left, so drain", "Drain", "Drain"]
@@ -28,9 +28,9 @@ test "a bath's own run uses up its whole minutes over, if it's late and has a sh
     (15m, 43m + 59s, [5, 4][..], "9 of 12 min, and 3 min run late"),
   )
   tab = load_washer(is_practice: false)
-  wash_until(tab, "Run 15 min")
+  real_time_until(tab, "Run 15 min")
   run(tab, length: desize)
-  wash_until(tab, "Run 40 min")
+  real_time_until(tab, "Run 40 min")
   run(tab, length: enzyme)
   expect stay_dark(tab) == minutes.map(it => "Run {it} min")
   tab.visit("/records/1")
@@ -40,10 +40,10 @@ test "a bath's own run uses up its whole minutes over, if it's late and has a sh
 test "a late run in one bath leaves less for the next, though its shade matched" {
   set_time_limit(120s)
   tab = load_washer(recipe: "Light bleach wash", is_practice: false)
-  wash_until(tab, "Run 40 min")
+  real_time_until(tab, "Run 40 min")
   run(tab, length: 47m + 30s)
   judge(tab, "matches")
-  wash_until(tab, "Check the shade")
+  real_time_until(tab, "Check the shade")
   expect stay_dark(tab) == ["Run 2 min"]
   expect finish(tab)[0] == "Off shade"
   expect extensions_on_record(tab) == "2 of 9 min, and 7 min run late"
@@ -51,8 +51,7 @@ test "a late run in one bath leaves less for the next, though its shade matched"
 
 test "an extension's prompt says that it's one, and what it and the late runs will leave" {
   set_time_limit(120s)
-  tab = load_washer(recipe: "Light bleach wash", is_practice: false)
-  wash_until(tab, "Run 12 min")
+  tab = at_the_bleach()
   expect tab.texts(css(".detail")) == ["Hold the bath at 45 °C."]
   run(tab)
   for (asked, left, length) in [("Run 3 min", 6, 5m), ("Run 3 min", 1, 3m), ("Run 1 min", 0, 1m)] {
@@ -63,14 +62,13 @@ test "an extension's prompt says that it's one, and what it and the late runs wi
     run(tab, length: length)
   }
 
-  wash_until(tab, "Run 3 min")
+  real_time_until(tab, "Run 3 min")
   expect tab.texts(css(".detail")) == ["Hold the bath at 30 °C."]
 }
 
 test "short extensions that each go 58 seconds over use up the maximum" {
   set_time_limit(120s)
-  tab = load_washer(recipe: "Light bleach wash", is_practice: false)
-  wash_until(tab, "Run 12 min")
+  tab = at_the_bleach()
   run(tab)
   for minutes in [3, 3, 3, 3, 2] {
     judge(tab, "too_dark")
@@ -93,18 +91,17 @@ test "the baths with shade checks share one free minute, and an early stop adds 
     (39m, 13m + 1s, 2, "8 of 9 min, and 1 min run late"),
   )
   tab = load_washer(recipe: "Light bleach wash", is_practice: false)
-  wash_until(tab, "Run 15 min")
+  real_time_until(tab, "Run 15 min")
   run(tab, length: 15m + 50s)
-  wash_until(tab, "Run 40 min")
+  real_time_until(tab, "Run 40 min")
   if enzyme < 40m { _ = stop_after(tab, enzyme) } else { run(tab, length: enzyme) }
-  wash_until(tab, "Run 12 min")
+  real_time_until(tab, "Run 12 min")
   run(tab, length: bleach)
 
   judge(tab, "too_dark")
   change_minutes(tab, "9")
   if last == 2 {
-    expect tab.texts(css("dialog .alert")) == ["Enter 1 to 8 min, in whole minutes."]
-    tab.click("Cancel")
+    expect dismiss_refusal(tab) == ["Enter 1 to 8 min, in whole minutes."]
     change_minutes(tab, "8")
   }
 
@@ -117,8 +114,7 @@ test "the baths with shade checks share one free minute, and an early stop adds 
 
 test "one second past the free minute costs a minute, though no run is a deviation" {
   set_time_limit(120s)
-  tab = load_washer(recipe: "Light bleach wash", is_practice: false)
-  wash_until(tab, "Run 12 min")
+  tab = at_the_bleach()
   run(tab, length: 13m)
   judge(tab, "too_dark")
   expect tab.is_visible("This is an extension. After it, 6 min of extensions will be left.")
@@ -134,13 +130,13 @@ test "in practice, every run still has a free minute of its own" {
   set_time_limit(120s)
   tab = load_washer(recipe: "Light bleach wash")
   for minutes in [40, 12] {
-    _ = follow_until(tab, "Run {minutes} min")
+    _ = practice_until(tab, "Run {minutes} min")
     run(tab, length: 1s * minutes + 40s)
   }
 
   for _ in 0..3 {
     judge(tab, "too_dark")
-    expect follow_until(tab, "Check the shade") == ["Run 3 min"]
+    expect practice_until(tab, "Check the shade") == ["Run 3 min"]
   }
 
   expect tab.texts(css("[data-shade=too_dark] span")) == ["No time left, so drain"]

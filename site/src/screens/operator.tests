@@ -53,6 +53,13 @@ pub fn change_minutes(tab: BrowserTab, minutes: Str) {
   press(tab, "Change")
 }
 
+// Returns what the open dialog says to an answer that it has refused, and cancels it.
+pub fn dismiss_refusal(tab: BrowserTab) -> List<Text> {
+  said = tab.texts(css("dialog .alert"))
+  tab.click("Cancel")
+  said
+}
+
 // The chart's figures for one substance, a bath at a time.
 pub fn charted(tab: BrowserTab, substance: Str) -> List<Text> {
   tab.texts(css("[data-substance={substance}] .amount"))
@@ -72,8 +79,9 @@ pub fn follow(tab: BrowserTab) {
   }
 }
 
-// Returns the prompts that came before `wanted`.
-pub fn follow_until(tab: BrowserTab, wanted: Str) -> List<Text> {
+// Does as prompted until `wanted` is the prompt, and returns the prompts that came before it. Each
+// run gets a second for each minute, so past its first run a real batch needs `real_time_until`.
+pub fn practice_until(tab: BrowserTab, wanted: Str) -> List<Text> {
   var seen = List<Text>()
   while prompt(tab) != wanted {
     seen.push(prompt(tab))

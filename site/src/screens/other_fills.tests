@@ -1,8 +1,10 @@
 // A bath that gets more or less water than its prompt asked for.
 import test_tabs { BrowserTab, css, open_tab }
 import ../state/timing { DeviceClock }
-import ./operator { charted, fill_with, follow, follow_until, load_washer, press, prompt }
-import ./real_time { SkippingClock, finish, wash_until }
+import ./operator {
+  charted, dismiss_refusal, fill_with, follow, load_washer, practice_until, press, prompt,
+}
+import ./real_time { SkippingClock, finish, real_time_until }
 
 with test_tabs, DeviceClock = SkippingClock {}
 
@@ -10,16 +12,16 @@ test "two rinses of 320 L after the bleach bring a third, with or without a relo
   set_time_limit(120s)
   reloads = each(false, true)
   tab = load_washer(recipe: "Light bleach wash", is_practice: false)
-  wash_until(tab, "Fill 720 L")
+  real_time_until(tab, "Fill 720 L")
   for _ in 0..2 {
-    wash_until(tab, "Fill 560 L")
+    real_time_until(tab, "Fill 560 L")
     fill_with(tab, "320")
     if reloads { tab.reload() }
   }
 
   expect charted(tab, "chlorine")[5..9] == ["15,000", "3,000", "600", "75"]
   expect tab.texts(css(".route .water"))[6..9] == ["80 L + 320 L", "80 L + 320 L", "80 L + 560 L"]
-  wash_until(tab, "Fill 560 L")
+  real_time_until(tab, "Fill 560 L")
   expect tab.is_visible("Bath 9 of 13 · Added rinse")
   expect finish(tab) == [
     "With deviations",
@@ -34,7 +36,7 @@ test "two rinses of 320 L after the bleach bring a third, with or without a relo
 
 fn overfill_the_enzyme_bath() -> BrowserTab {
   tab = load_washer(recipe: "Light bleach wash", is_practice: false)
-  wash_until(tab, "Fill 320 L")
+  real_time_until(tab, "Fill 320 L")
   fill_with(tab, "420")
   tab
 }
@@ -46,7 +48,7 @@ test "only a bath's own per-liter doses and its drain go by its real water" {
     == ["Add 250 g", "Acetic acid", "0.5 g/L × 500 L"]
   follow(tab)
   expect prompt(tab) == "Add 800 g"
-  wash_until(tab, "Drain")
+  real_time_until(tab, "Drain")
   follow(tab)
   expect (charted(tab, "enzyme")[2], charted(tab, "acid")[2]) == ("1,620", "500")
   expect prompt(tab) == "Fill 560 L"
@@ -64,16 +66,8 @@ test "a different fill that's undone leaves no trace" {
 
 fn at_the_added_rinse() -> BrowserTab {
   tab = load_washer(recipe: "Dark rinse wash", is_practice: false)
-  wash_until(tab, "Fill 560 L")
+  real_time_until(tab, "Fill 560 L")
   tab
-}
-
-// Returns what the page says to a fill that it refuses.
-fn refusal(tab: BrowserTab, liters: Str) -> List<Text> {
-  fill_with(tab, liters)
-  said = tab.texts(css("dialog .alert"))
-  tab.click("Cancel")
-  said
 }
 
 test "a fill that's out of range, or isn't whole, is refused with the range" {
@@ -83,7 +77,8 @@ test "a fill that's out of range, or isn't whole, is refused with the range" {
   for liters in [
     "", "169", "1421", "320.5", "32,0", "1.200", "-320", "lots", "9223372036854775807",
   ] {
-    expect (liters, refusal(tab, liters)) == (liters, ["Enter 170 to 1,420 L, in whole liters."])
+    fill_with(tab, liters)
+    expect (liters, dismiss_refusal(tab)) == (liters, ["Enter 170 to 1,420 L, in whole liters."])
   }
 
   expect prompt(tab) == "Fill 560 L" and tab.stored_file("batches/1")?.text() == saved
@@ -91,15 +86,17 @@ test "a fill that's out of range, or isn't whole, is refused with the range" {
 
 test "the range goes by the held water and the load" {
   tab = load_washer(recipe: "Dark rinse wash")
-  expect refusal(tab, "249") == ["Enter 250 to 1,500 L, in whole liters."]
+  fill_with(tab, "249")
+  expect dismiss_refusal(tab) == ["Enter 250 to 1,500 L, in whole liters."]
   for label in ["Abandon batch", "Abandon"] { press(tab, label) }
 
   heavy = open_tab("/load/1?practice=true")
   heavy.type("Recipe", "Dark rinse wash")
   heavy.type("Dry weight (kg)", "100")
   heavy.click("Start the batch")
-  _ = follow_until(heavy, "Fill 700 L")
-  expect refusal(heavy, "199") == ["Enter 200 to 1,400 L, in whole liters."]
+  _ = practice_until(heavy, "Fill 700 L")
+  fill_with(heavy, "199")
+  expect dismiss_refusal(heavy) == ["Enter 200 to 1,400 L, in whole liters."]
 }
 
 test "the ends of the range are accepted, and the prompted amount is to recipe" {

@@ -1,6 +1,6 @@
 // What the guide keeps in view on a phone.
 import test_tabs { BrowserTab, css, wait }
-import ./operator { add_more, follow, follow_until, judge, load_washer, press, prompt }
+import ./operator { add_more, follow, judge, load_washer, practice_until, press, prompt }
 
 with test_tabs
 
@@ -22,7 +22,7 @@ fn buttons_in_view(tab: BrowserTab) -> Int {
 test "an extension's three buttons, and a fill's, are in view without scrolling" {
   set_time_limit(120s)
   tab = on_a_phone()
-  _ = follow_until(tab, "Run 12 min")
+  _ = practice_until(tab, "Run 12 min")
   follow(tab)
   judge(tab, "too_dark")
   for language in ["Türkçe", "English"] {
@@ -77,7 +77,7 @@ test "the chart stays where it's been scrolled to until the bath changes, as it 
   set_time_limit(120s)
   tab = on_a_phone()
   tab.scroll_by(css(".rows"), 1000.0, 0.0)
-  _ = follow_until(tab, "Drain")
+  _ = practice_until(tab, "Drain")
   expect is_charted_in_view(tab, 12) and not is_charted_in_view(tab, 2)
   follow(tab)
   expect is_charted_in_view(tab, 2)
@@ -89,7 +89,7 @@ test "the chart stays where it's been scrolled to until the bath changes, as it 
 test "a chart in several parts shows the current bath, also when the screen is turned" {
   set_time_limit(120s)
   tab = on_a_phone()
-  _ = follow_until(tab, "Run 15 min")
+  _ = practice_until(tab, "Run 15 min")
   add_more(tab, "Detergent", "30000000")
   expect tab.count(css(".rows")) == 3
   tab.resize(800, 390)

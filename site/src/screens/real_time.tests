@@ -1,7 +1,7 @@
 // Runs a batch that isn't for practice, on a device whose clock skips the long waits.
 import test_tabs { BrowserTab, css, wait }
 import ../state/timing { DeviceClock }
-import ./operator { follow, judge, press, prompt }
+import ./operator { follow, judge, load_washer, press, prompt }
 
 with DeviceClock = SkippingClock {}
 
@@ -34,11 +34,19 @@ pub fn stop_after(tab: BrowserTab, length: Duration) -> Text {
   question
 }
 
-// Does as prompted, and finds that each shade matches, until `wanted` is the prompt.
-pub fn wash_until(tab: BrowserTab, wanted: Str) {
+// Does as prompted, and finds that each shade matches, until `wanted` is the prompt. Each run gets
+// its real minutes, so a practice batch needs `practice_until` to be on time.
+pub fn real_time_until(tab: BrowserTab, wanted: Str) {
   while prompt(tab) != wanted {
     if prompt(tab).starts_with("Run") { run(tab) } else { follow(tab) }
   }
+}
+
+// Takes 80 kg through a Light bleach wash, until the bleach's timer is ready to start.
+pub fn at_the_bleach() -> BrowserTab {
+  tab = load_washer(recipe: "Light bleach wash", is_practice: false)
+  real_time_until(tab, "Run 12 min")
+  tab
 }
 
 // Finds the shade too dark until it's drained, and returns the extensions that were prompted.
@@ -56,7 +64,7 @@ pub fn stay_dark(tab: BrowserTab) -> List<Text> {
 
 // Finishes the batch and opens its record. Returns the outcome, and then each deviation.
 pub fn finish(tab: BrowserTab) -> List<Text> {
-  wash_until(tab, "Unload")
+  real_time_until(tab, "Unload")
   tab.click("Open the batch record")
   tab.texts(css(".badge, .deviations p"))
 }

@@ -1,5 +1,5 @@
 import test_tabs { BrowserTab, css, in_row, open_tab }
-import ./operator { follow_until, judge, load_washer }
+import ./operator { judge, load_washer, practice_until }
 
 with test_tabs
 
@@ -118,10 +118,10 @@ test "the extensions that are typed are the ones that a dark shade gets" {
   }
 
   tab = load_washer(recipe: "Dark rinse wash")
-  _ = follow_until(tab, "Check the shade")
+  _ = practice_until(tab, "Check the shade")
   for minutes in [4, 3] {
     judge(tab, "too_dark")
-    expect follow_until(tab, "Check the shade") == ["Run {minutes} min"]
+    expect practice_until(tab, "Check the shade") == ["Run {minutes} min"]
   }
 
   expect tab.texts(css("[data-shade] span")) == ["No time left, so drain", "Drain", "Drain"]

@@ -4,17 +4,17 @@ import ../rules/fixtures { enzyme_bath, small_job, test_ticket }
 import ../rules/forecast { expected_action }
 import ../rules/job { MoreGrams }
 import ../state/timing { DeviceClock }
-import ./operator { follow_until, judge, load_washer, open_saved, press }
-import ./real_time { SkippingClock, finish, stay_dark, wash_until }
+import ./operator { judge, load_washer, open_saved, practice_until, press }
+import ./real_time { SkippingClock, at_the_bleach, finish, real_time_until, stay_dark }
 
 with test_tabs
 
 test "a finished batch's record has what was done in each bath" {
   set_time_limit(120s)
   tab = load_washer()
-  _ = follow_until(tab, "Check the shade")
+  _ = practice_until(tab, "Check the shade")
   judge(tab, "too_dark")
-  _ = follow_until(tab, "Unload")
+  _ = practice_until(tab, "Unload")
   tab.click("Open the batch record")
   expect tab.texts(css(".badge, .deviations p")) == ["To recipe", "None recorded."]
   expect tab.texts(css(".facts dd")) == [
@@ -41,7 +41,7 @@ test "an abandoned batch's record has its deviations, and only the baths that be
     press(tab, label)
   }
 
-  _ = follow_until(tab, "Check the shade")
+  _ = practice_until(tab, "Check the shade")
   judge(tab, "too_light")
   expect tab.has_text(css(".caution"), "only make it lighter")
   for label in ["Abandon batch", "Abandon", "Open the batch record"] { press(tab, label) }
@@ -108,16 +108,15 @@ test "a printed chart fits the sheet, though every figure is long" {
 test "a match after the bleach isn't off shade" with DeviceClock = SkippingClock {} {
   set_time_limit(120s)
   tab = load_washer(recipe: "Light bleach wash", is_practice: false)
-  wash_until(tab, "Check the shade")
+  real_time_until(tab, "Check the shade")
   expect stay_dark(tab).size == 3
   expect finish(tab) == ["With deviations", "3. Enzyme wash · Last shade check: Too dark."]
 }
 
 test "too light after the bleach is off shade" with DeviceClock = SkippingClock {} {
   set_time_limit(120s)
-  tab = load_washer(recipe: "Light bleach wash", is_practice: false)
-  wash_until(tab, "Run 12 min")
-  wash_until(tab, "Check the shade")
+  tab = at_the_bleach()
+  real_time_until(tab, "Check the shade")
   judge(tab, "too_light")
   expect finish(tab) == ["Off shade", "6. Bleach · Last shade check: Too light."]
 }

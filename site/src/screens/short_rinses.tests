@@ -1,8 +1,8 @@
 // A rinse that's stopped before half its minutes are up.
 import test_tabs { BrowserTab, css }
 import ../state/timing { DeviceClock }
-import ./operator { charted, follow, follow_until, load_washer, press, prompt }
-import ./real_time { SkippingClock, finish, stop_after, wash_until }
+import ./operator { charted, follow, load_washer, practice_until, press, prompt }
+import ./real_time { SkippingClock, at_the_bleach, finish, real_time_until, stop_after }
 
 with test_tabs, DeviceClock = SkippingClock {}
 
@@ -13,9 +13,8 @@ fn warning(time: Str) -> Text {
 }
 
 fn ready_to_rinse_the_bleach() -> BrowserTab {
-  tab = load_washer(recipe: "Light bleach wash", is_practice: false)
-  wash_until(tab, "Run 12 min")
-  wash_until(tab, "Run 3 min")
+  tab = at_the_bleach()
+  real_time_until(tab, "Run 3 min")
   tab
 }
 
@@ -50,17 +49,17 @@ test "a rinse that's stopped at 1:30 counts" {
 test "the recipe's own rinse isn't repeated, but the limits add one" {
   set_time_limit(120s)
   tab = load_washer(is_practice: false)
-  wash_until(tab, "Run 4 min")
+  real_time_until(tab, "Run 4 min")
   expect stop_after(tab, 119.5s) == warning("2:00")
   expect tab.texts(css(".route h3"))[..4] == ["Desize", "Rinse", "Added rinse", "Enzyme wash"]
-  wash_until(tab, "Run 40 min")
+  real_time_until(tab, "Run 40 min")
   tab.visit("/records/1")
   expect tab.texts(css("[data-column=residue]"))[3] == "Detergent 63 ≤ 100 mg/kg"
 }
 
 test "a dosed bath drains as usual, however short" {
   tab = load_washer(is_practice: false)
-  wash_until(tab, "Run 15 min")
+  real_time_until(tab, "Run 15 min")
   expect stop_after(tab, 1m) == usual
   follow(tab)
   expect charted(tab, "detergent")[0] == "500"
@@ -68,7 +67,7 @@ test "a dosed bath drains as usual, however short" {
 
 test "a practice rinse goes by its timer, and the plan expects it to run in full" {
   tab = load_washer(recipe: "Dark rinse wash")
-  _ = follow_until(tab, "Run 3 min")
+  _ = practice_until(tab, "Run 3 min")
   press(tab, "Start the timer")
   expect charted(tab, "detergent") == ["500", "63", "7"]
   tab.click("Stop early")

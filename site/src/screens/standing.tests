@@ -1,8 +1,8 @@
 // Jeans that stand in a dosed bath go on being worked on by it.
 import test_tabs { BrowserTab, css, open_tab, wait }
 import ../state/timing { DeviceClock }
-import ./operator { judge, load_washer, press, prompt }
-import ./real_time { SkippingClock, finish, pass, run, wash_until }
+import ./operator { judge, load_washer, practice_until, press, prompt }
+import ./real_time { SkippingClock, at_the_bleach, finish, pass, real_time_until, run }
 
 with test_tabs, DeviceClock = SkippingClock {}
 
@@ -12,8 +12,7 @@ fn alarms(tab: BrowserTab) -> List<Text> { tab.texts(css(".alarms a")) }
 
 // Returns a second after the bleach's timer was stopped.
 fn stop_the_bleach() -> BrowserTab {
-  tab = load_washer(recipe: "Light bleach wash", is_practice: false)
-  wash_until(tab, "Run 12 min")
+  tab = at_the_bleach()
   run(tab)
   tab
 }
@@ -76,12 +75,12 @@ test "each stand is judged alone, from the first dose, and a plain rinse has non
   tab = load_washer(is_practice: false)
   for label in ["Filled", "Added"] { press(tab, label) }
   if starts_late { pass(10m - 1s) }
-  wash_until(tab, "Run 4 min")
+  real_time_until(tab, "Run 4 min")
   run(tab)
   pass(1h)
   expect alarms(tab) == []
 
-  wash_until(tab, "Check the shade")
+  real_time_until(tab, "Check the shade")
   for minutes in [5, 5, 2] {
     pass(8m - 2s)
     judge(tab, "too_dark")
@@ -127,7 +126,7 @@ test "each machine that needs the operator is named, for its own reason" {
   first = load_washer()
   for label in ["Filled", "Added"] { press(first, label) }
   tab = load_washer(machine: 2)
-  wash_until(tab, "Run 15 min")
+  _ = practice_until(tab, "Run 15 min")
   for label in ["Start the timer", "Floor"] { press(tab, label) }
   pass(10m)
   expect alarms(tab) == [call, "Time is up at Washer 2."]

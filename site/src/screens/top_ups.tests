@@ -1,22 +1,16 @@
 // More of a product, which goes in after the bath's own doses.
 import test_tabs { BrowserTab, css, open_tab, wait }
 import ../state/timing { DeviceClock }
-import ./operator { add_more, charted, follow, judge, load_washer, press, prompt }
-import ./real_time { SkippingClock, finish, pass, run, wash_until }
+import ./operator { add_more, charted, follow, judge, load_washer, practice_until, press, prompt }
+import ./real_time { SkippingClock, at_the_bleach, finish, pass, real_time_until, run }
 
 with test_tabs, DeviceClock = SkippingClock {}
 
 const bleach = "Sodium hypochlorite"
 
-fn ready_to_bleach() -> BrowserTab {
-  tab = load_washer(recipe: "Light bleach wash", is_practice: false)
-  wash_until(tab, "Run 12 min")
-  tab
-}
-
 // Returns 5:01 into the run.
 fn double_the_bleach() -> BrowserTab {
-  tab = ready_to_bleach()
+  tab = at_the_bleach()
   tab.click("Start the timer")
   pass(5m)
   add_more(tab, bleach, "13600")
@@ -64,7 +58,7 @@ test "one gram more brings a rinse at once, and undoing it leaves the timer runn
 test "nothing is recorded without a product and 1 to 30,000,000 whole grams" {
   set_time_limit(120s)
   tab = load_washer()
-  wash_until(tab, "Run 15 min")
+  _ = practice_until(tab, "Run 15 min")
   for (product, grams, said) in [
     ("Amylase", "0", "Enter 1 to 30,000,000 grams."),
     ("Amylase", "30000001", "Enter 1 to 30,000,000 grams."),
@@ -83,7 +77,7 @@ test "nothing is recorded without a product and 1 to 30,000,000 whole grams" {
 
 test "more bleach neither ends nor restarts a stand, and uses no allowance" {
   set_time_limit(120s)
-  tab = ready_to_bleach()
+  tab = at_the_bleach()
   run(tab)
   judge(tab, "too_dark")
   pass(9m - 2s)
@@ -105,7 +99,7 @@ test "more bleach neither ends nor restarts a stand, and uses no allowance" {
 test "more is offered only from a bath's last dose until its drain" {
   set_time_limit(120s)
   tab = load_washer(recipe: "Light bleach wash", is_practice: false)
-  wash_until(tab, "Fill 720 L")
+  real_time_until(tab, "Fill 720 L")
   var offered = List<Text>()
   while prompt(tab) != "Add 1,280 g" {
     if tab.is_visible("I added more") { offered.push(prompt(tab)) }
@@ -125,7 +119,7 @@ test "more is offered only from a bath's last dose until its drain" {
 
 test "what's being typed is kept when the time is up" {
   tab = load_washer()
-  wash_until(tab, "Run 15 min")
+  _ = practice_until(tab, "Run 15 min")
   for label in ["Start the timer", "I added more"] { press(tab, label) }
   tab.type("Product", "Detergent")
   tab.type("Further grams", "40")
@@ -138,7 +132,7 @@ test "what's being typed is kept when the time is up" {
 test "two tabs can each add more, but not to a bath that the other has drained" {
   set_time_limit(120s)
   first = load_washer()
-  wash_until(first, "Drain")
+  _ = practice_until(first, "Drain")
   second = open_tab("/batches/1")
   add_more(first, "Amylase", "10")
   add_more(second, "Detergent", "20")

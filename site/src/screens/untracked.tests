@@ -6,7 +6,7 @@ import ../rules/fixtures { small_job, test_ticket }
 import ../rules/forecast { expected_action }
 import ../rules/job { Job }
 import ../rules/recipe { Bath, Dose, Limit, Substance }
-import ./operator { follow_until, load_washer, open_saved }
+import ./operator { load_washer, open_saved, practice_until }
 
 with test_tabs
 
@@ -68,7 +68,7 @@ test "an enzyme limit brings rinses, or else warnings and a record that says it 
   expect editor.count(css(".route .added")) == rinses
 
   tab = load_washer(recipe: "New recipe")
-  _ = follow_until(tab, "Unload")
+  _ = practice_until(tab, "Unload")
   tab.click("Open the batch record")
   expect tab.texts(css("[data-column=residue] div")) == ["Enzyme {residue} ≤ 10 mg/kg"]
 }

@@ -2,10 +2,8 @@
 // steps again, so if one of these tests fails, a change has altered or lost records that people
 // have signed. Don't edit the files or the figures. Give the rules a new edition.
 import test_tabs { BrowserTab, css, open_tab, wait }
-import ../screens/operator {
-  change_minutes, fill_with, follow, follow_until, judge, load_washer, open_saved, press, prompt,
-}
-import ../screens/real_time { SkippingClock, finish, pass, run, stay_dark, stop_after, wash_until }
+import ../screens/operator { change_minutes, charted, dismiss_refusal, fill_with, follow, judge, load_washer, open_saved, practice_until, press, prompt }
+import ../screens/real_time { SkippingClock, finish, pass, real_time_until, run, stay_dark, stop_after }
 import ./timing { DeviceClock }
 
 with test_tabs
@@ -15,9 +13,7 @@ const abandoned: [u8] = embed "golden/abandoned.json"
 const running: [u8] = embed "golden/running.json"
 const first_batches: [[u8]] = [finished, abandoned, running]
 
-fn trail(tab: BrowserTab, substance: Str) -> Text {
-  tab.texts(css("[data-substance={substance}] .amount")).join(" ")
-}
+fn trail(tab: BrowserTab, substance: Str) -> Text { charted(tab, substance).join(" ") }
 
 test "an old finished record says what it did when it was signed" {
   tab = open_saved("/records/1", first_batches)
@@ -87,7 +83,7 @@ test "an old batch that was left running can be finished" {
   expect tab.texts(css(".route h3")) == ["Desize", "Added rinse", "Added rinse", "Soften"]
   expect trail(tab, "enzyme") == "667 41 3 1"
   for label in ["Stop early", "Stop now"] { press(tab, label) }
-  expect follow_until(tab, "Unload") == ["Drain and spin"]
+  expect practice_until(tab, "Unload") == ["Drain and spin"]
 }
 
 test "an old batch that's still in its machine may stand" with DeviceClock = SkippingClock {} {
@@ -206,7 +202,7 @@ test "an old batch's rinses still count however short" with DeviceClock = Skippi
   set_time_limit(120s)
   tab = open_saved("/batches/1", [at_the_bleach])
   pass(2h)
-  wash_until(tab, "Run 3 min")
+  real_time_until(tab, "Run 3 min")
   expect stop_after(tab, 36s) == "The record will show how long the drum ran."
   expect trail(tab, "chlorine") == "0 0 0 0 0 15,000 1,875 235 30 4 1 1"
 }
@@ -215,7 +211,7 @@ test "the second rules count a late run and a stand" with DeviceClock = Skipping
   set_time_limit(120s)
   tab = open_saved("/batches/1", [at_the_bleach])
   pass(2h)
-  wash_until(tab, "Run 12 min")
+  real_time_until(tab, "Run 12 min")
   run(tab, length: 14m + 30s)
   pass(11m - 2s)
   expect tab.texts(css(".alarms a")) == ["Standing too long in Washer 1."]
@@ -314,11 +310,10 @@ test "the fourth rules take a change, and add a lost rinse" with DeviceClock = S
   pass(1h + 27m)
   judge(tab, "too_dark")
   change_minutes(tab, "5")
-  expect tab.texts(css("dialog .alert")) == ["Enter 1 to 4 min, in whole minutes."]
-  tab.click("Cancel")
+  expect dismiss_refusal(tab) == ["Enter 1 to 4 min, in whole minutes."]
   change_minutes(tab, "4")
   expect prompt(tab) == "Run 4 min"
-  wash_until(tab, "Run 3 min")
+  real_time_until(tab, "Run 3 min")
   _ = stop_after(tab, 36.5s)
   expect tab.texts(css("li[aria-current] .badge")) == ["too short to count"]
   expect finish(tab)

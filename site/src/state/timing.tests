@@ -1,5 +1,5 @@
 import test_tabs { css, open_tab, wait }
-import ../screens/operator { follow_until, load_washer, press, prompt }
+import ../screens/operator { load_washer, practice_until, press, prompt }
 
 with test_tabs
 
@@ -12,7 +12,7 @@ WrongClock is DeviceClock {
 
 test "a run ends on time though the clock is set back" with DeviceClock = WrongClock {} {
   tab = load_washer()
-  _ = follow_until(tab, "Run 15 min")
+  _ = practice_until(tab, "Run 15 min")
   tab.click("Start the timer")
   wait(3s)
   DeviceClock.error = -1h
@@ -23,7 +23,7 @@ test "a run ends on time though the clock is set back" with DeviceClock = WrongC
 test "the timer and the record go by the time that passed" with DeviceClock = WrongClock {} {
   set_time_limit(180s)
   var tab = load_washer(is_practice: false)
-  _ = follow_until(tab, "Run 15 min")
+  _ = practice_until(tab, "Run 15 min")
   tab.click("Start the timer")
   wait(5s)
   DeviceClock.error = each(-2s, -1h)
@@ -48,7 +48,7 @@ test "the timer and the record go by the time that passed" with DeviceClock = Wr
 test "a jump forward counts, whichever tab sees it" with DeviceClock = WrongClock {} {
   set_time_limit(180s)
   var tab = load_washer(is_practice: false)
-  _ = follow_until(tab, "Run 15 min")
+  _ = practice_until(tab, "Run 15 min")
   tab.click("Start the timer")
   wait(5s)
   (set_back, shown) = each((2s, "14:46"), (1h, "Stop the drum +45:12"))
@@ -70,7 +70,7 @@ test "a jump forward counts, whichever tab sees it" with DeviceClock = WrongCloc
 
 test "sleep counts, and the next run goes by the device again" with DeviceClock = WrongClock {} {
   tab = load_washer(is_practice: false)
-  _ = follow_until(tab, "Run 15 min")
+  _ = practice_until(tab, "Run 15 min")
   tab.click("Start the timer")
   DeviceClock.error = 20m
   wait(1.6s)
