@@ -5,6 +5,8 @@ import ./operator { follow, judge, load_washer, press, prompt }
 
 with DeviceClock = SkippingClock {}
 
+// `skipped` is negative for a clock that's been set back. At a timer, the time that this gives is
+// that of the timer before, so up to half a second behind.
 pub shared type SkippingClock { pub skipped: Duration = 0s }
 
 pub SkippingClock is DeviceClock {

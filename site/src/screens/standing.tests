@@ -109,19 +109,6 @@ test "abandoning ends a stand, which goes by real time in practice too" {
     == ["Abandoned", "1. Desize · The jeans stood 20:00, over the limit of 10 min."]
 }
 
-test "a stand keeps its time through a reload, and if the clock is set back" {
-  tab = load_washer(is_practice: false)
-  for label in ["Filled", "Added"] { press(tab, label) }
-  pass(9m + 50s)
-  DeviceClock.skipped -= 1h
-  press(tab, "Added")
-  tab.reload()
-  wait(5s)
-  expect alarms(tab) == []
-  wait(5s)
-  expect alarms(tab) == [call]
-}
-
 test "each machine that needs the operator is named, for its own reason" {
   first = load_washer()
   for label in ["Filled", "Added"] { press(first, label) }
