@@ -57,11 +57,7 @@ pub live now = timing.now
 task tick {
   run while @is_any_timed
 
-  timing.resume()
-  loop {
-    timing.advance()
-    await sleep(500ms)
-  }
+  await timing.keep_time()
 }
 
 pub fn find(number: Int) -> Batch? { @store.all.get("{number}") }
@@ -123,14 +119,7 @@ action move(seen: Batch, direction: Move) {
 
   if @is_unsaved_elsewhere { return }
 
-  match direction {
-    _ if @is_any_timed => timing.advance()
-    // Undoing a drain resumes its stand, so that has to go by the time that the stand went by.
-    :back => timing.resume()
-    :forward(_) => timing.follow_device()
-  }
-
-  at = timing.now
+  at = timing.time_for(if direction is :back { :undo } else { :step }, @is_any_timed)
   @store.change("{seen.ticket.number}", batch => {
     if batch.journal != seen.journal { return }
     match direction {
