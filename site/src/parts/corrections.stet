@@ -26,7 +26,6 @@ table Say                           | text: Literal? {
   rinses_follow                     | `The residue and the rinses are worked out from what really went in.`
   record                            | `Record it`
   cancel                            | `Cancel`
-  undo                              | `Undo last step`
   abandon                           | `Abandon batch`
   ask_to_abandon                    | `Abandon this batch?`
   abandon_detail                    | `It can’t be resumed. Its record is kept, and the machine is shown as free.`
@@ -186,11 +185,7 @@ view MinutesForm(batch: Batch, most: Int, on.cancel) {
   </form>
 }
 
-pub fn is_undo_focused() -> Bool {
-  Window.find("#undo", "id").any(((_, has_focus)) => has_focus)
-}
-
-pub view UndoAndAbandon(batch: Batch) {
+pub view AbandonButton(batch: Batch) {
   action abandon(seen: Batch) {
     skip if running
 
@@ -203,18 +198,7 @@ pub view UndoAndAbandon(batch: Batch) {
     if is_sure { batches.take_step(seen, :abandoned) }
   }
 
-  <div class="row">
-    // With `disabled` it would lose the focus, and the next big button would get a further press.
-    <button
-      id="undo"
-      class="ghost"
-      aria-disabled={not batch.can_undo()}
-      on.click={if batch.can_undo() { batches.undo(batch) }}
-    >
-      <Icon name={icons.undo_2}/>{say(:undo)}
-    </button>
-    <button class="ghost" on.click={abandon(batch)}>
-      <Icon name={icons.octagon_x}/>{say(:abandon)}
-    </button>
-  </div>
+  <button class="ghost" on.click={abandon(batch)}>
+    <Icon name={icons.octagon_x}/>{say(:abandon)}
+  </button>
 }

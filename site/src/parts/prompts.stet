@@ -5,10 +5,9 @@ import ../rules/batch { Batch }
 import ../rules/cycle { Cycle }
 import ../rules/wash { Action }
 import ../state/batches
-import ./corrections {
-  AddedMore, ChangeMinutes, OtherAmount, OtherFill, RinseFirst, is_undo_focused,
-}
+import ./corrections { AddedMore, ChangeMinutes, OtherAmount, OtherFill, RinseFirst }
 import ./shade { ExtensionNote, ShadePrompt, ShadeWarning }
+import ./undo { is_undo_focused }
 import ./units
 import ./words
 

@@ -1,12 +1,13 @@
 // The screen that stands beside a machine while a batch is in it.
 import messages
-import ../parts/corrections { UndoAndAbandon }
+import ../parts/corrections { AbandonButton }
 import ../parts/drum { LoadedDrum }
 import ../parts/instruction { instruction }
 import ../parts/outcome { OutcomeBadge }
 import ../parts/prompts { Prompt }
 import ../parts/residue_chart { ResidueChart }
 import ../parts/route { Route }
+import ../parts/undo { UndoButton }
 import ../parts/words
 import ../rules/batch { Batch }
 import ../rules/forecast { forecast }
@@ -37,7 +38,9 @@ view BatchGuide(batch: Batch) {
   <title>"{instruction(batch, batches.now)} · {wash.job.machine.name}"</title>
   <header>
     <hgroup><h1>{wash.job.machine.name}</h1><p>{words.summary(batch)}</p></hgroup>
-    if not wash.is_over() { <UndoAndAbandon batch={batch}/> }
+    if not wash.is_over() {
+      <div class="row"><UndoButton batch={batch}/><AbandonButton batch={batch}/></div>
+    }
   </header>
   <div class="panel dark">
     <div class="drum"><LoadedDrum wash={wash}/></div>

@@ -1,8 +1,12 @@
 // A run that's stopped late lightens the jeans just as an extension does.
 import test_tabs { BrowserTab, css }
 import ../state/timing { DeviceClock }
-import ./operator { change_minutes, dismiss_refusal, judge, load_washer, practice_until, press, prompt }
-import ./real_time { SkippingClock, at_the_bleach, finish, real_time_until, run, stay_dark, stop_after }
+import ./operator {
+  change_minutes, dismiss_refusal, judge, load_washer, practice_until, press, prompt,
+}
+import ./real_time {
+  SkippingClock, at_the_bleach, finish, real_time_until, run, stay_dark, stop_after,
+}
 
 with test_tabs, DeviceClock = SkippingClock {}
 

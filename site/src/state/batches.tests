@@ -2,8 +2,13 @@
 // steps again, so if one of these tests fails, a change has altered or lost records that people
 // have signed. Don't edit the files or the figures. Give the rules a new edition.
 import test_tabs { BrowserTab, css, open_tab, wait }
-import ../screens/operator { change_minutes, charted, dismiss_refusal, fill_with, follow, judge, load_washer, open_saved, practice_until, press, prompt }
-import ../screens/real_time { SkippingClock, finish, pass, real_time_until, run, stay_dark, stop_after }
+import ../screens/operator {
+  change_minutes, charted, dismiss_refusal, fill_with, follow, judge, load_washer, open_saved,
+  practice_until, press, prompt,
+}
+import ../screens/real_time {
+  SkippingClock, finish, pass, real_time_until, run, stay_dark, stop_after,
+}
 import ./timing { DeviceClock }
 
 with test_tabs

@@ -1,14 +1,59 @@
-// Pressing Undo, however often, never takes a step forward.
 import json
-import test_tabs { BrowserTab, open_tab, wait }
-import ../rules/batch { Batch }
+import test_tabs { BrowserTab, css, open_tab, wait }
 import ../rules/fixtures { small_job, test_ticket }
 import ../rules/wash { Action }
-import ./operator { load_washer, open_saved, press, prompt }
+import ../screens/operator {
+  change_minutes, follow, judge, load_washer, open_saved, practice_until, press, prompt,
+}
 
 with test_tabs
 
 const undo = "Undo last step"
+
+test "an overdose brings another rinse, and undoing it takes that away" {
+  tab = load_washer(recipe: "Dark rinse wash")
+  _ = practice_until(tab, "Add 320 g")
+  tab.click("I added a different amount")
+  tab.type("Grams added", "3200")
+  press(tab, "Record it")
+  expect tab.texts(css(".route h3")) == ["Desize", "Added rinse", "Added rinse", "Soften"]
+  expect tab.texts(css(".doses b")) == ["640 g", "3,200 g", "1,600 g"]
+  tab.double_click(undo)
+  expect prompt(tab) == "Add 320 g"
+  expect tab.texts(css(".route h3")) == ["Desize", "Added rinse", "Soften"]
+}
+
+// Presses a key wherever the focus is, a second apart, and returns the prompt after each press.
+fn prompts_after(tab: BrowserTab, key: Str, presses: Int) -> List<Text> {
+  var prompts = List<Text>()
+  for _ in 0..presses {
+    tab.press(key)
+    wait(1s)
+    prompts.push(prompt(tab))
+  }
+
+  prompts
+}
+
+test "a key on Undo takes back each change of minutes, and never starts the timer" {
+  set_time_limit(120s)
+  tab = load_washer(recipe: "Light bleach wash")
+  _ = practice_until(tab, "Run 12 min")
+  follow(tab)
+  judge(tab, "too_dark")
+  for minutes in ["5", "2"] { change_minutes(tab, minutes) }
+  tab.focus(undo)
+  expect prompts_after(tab, each("enter", "space"), 4)
+    == ["Run 5 min", "Run 3 min", "Check the shade", "Check the shade"]
+}
+
+test "a key on Undo goes back to the first fill, and stays there" {
+  tab = load_washer(recipe: "Light bleach wash")
+  _ = practice_until(tab, "Run 15 min")
+  tab.focus(undo)
+  expect prompts_after(tab, each("enter", "space"), 5)
+    == ["Add 320 g", "Add 640 g", "Fill 640 L", "Fill 640 L", "Fill 640 L"]
+}
 
 // This has every kind of step that can be undone, and Undo reaches every kind of prompt from it.
 const steps: List<Action> = [
