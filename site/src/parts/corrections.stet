@@ -5,8 +5,9 @@ import messages
 import widgets/dialog
 import ../rules/batch { Batch }
 import ../rules/job { Grams, MoreGrams }
-import ../rules/wash { longest_change }
+import ../rules/wash { Action, Wash, longest_change }
 import ../state/batches
+import ./editing { SaveOrCancel }
 
 table Say                           | text: Literal? {
   rinse_first                       | `Rinse first`
@@ -25,7 +26,6 @@ table Say                           | text: Literal? {
   change                            | `Change`
   rinses_follow                     | `The residue and the rinses are worked out from what really went in.`
   record                            | `Record it`
-  cancel                            | `Cancel`
   abandon                           | `Abandon batch`
   ask_to_abandon                    | `Abandon this batch?`
   abandon_detail                    | `It can’t be resumed. Its record is kept, and the machine is shown as free.`
@@ -45,40 +45,23 @@ pub view RinseFirst(batch: Batch) {
 pub view OtherFill(batch: Batch, bath_name: Str) {
   var is_open = false
 
-  if batch.wash.fill_range() is some((least, most)) {
-    <button class="large quiet" on.click={@is_open = true}>{say(:other_fill)}</button>
-    if @is_open {
-      <dialog.Dialog aria-label={bath_name} on.close={@is_open = false}>
-        <h2>{bath_name}</h2>
-        <FillForm batch={batch} least={least} most={most} on.cancel={@is_open = false}/>
-      </dialog.Dialog>
-    }
-  }
+  (least, most) = batch.wash.fill_range() else return
+
+  <DialogButton label={say(:other_fill)} heading={bath_name} is_open={edit @is_open}>
+    <NumberForm
+      batch={batch}
+      label={say(:fresh_liters)}
+      refusal={say(:fill_range(least, most))}
+      step_for={fill_step}
+    >
+      <RecordFooter on.cancel={@is_open = false}/>
+    </NumberForm>
+  </DialogButton>
 }
 
-view FillForm(batch: Batch, least: Int, most: Int, on.cancel) {
-  // This is text, so that even what isn't a number is refused with the range.
-  var typed = ""
-  var is_refused = false
-
-  fn record() {
-    if whole_number(@typed.trim()) is some(liters) and batch.wash.can_fill_with(liters) {
-      batches.take_step(batch, :filled_with(liters))
-    } else {
-      @is_refused = true
-    }
-  }
-
-  <form on.submit={record()}>
-    <label>
-      {say(:fresh_liters)}
-      <input inputmode="numeric" autocomplete="off" autofocus value={edit @typed}/>
-    </label>
-    if @is_refused {
-      <p class="alert danger" role="alert">{say(:fill_range(least, most))}</p>
-    }
-    <RecordOrCancel on.cancel={on.cancel()}/>
-  </form>
+fn fill_step(wash: Wash, typed: Str) -> Action? {
+  liters = try whole_number(typed)
+  if wash.can_fill_with(liters) { :filled_with(liters) } else { none }
 }
 
 // The thousands may be marked as they are in the range, which in Turkish is as in 1.420.
@@ -92,18 +75,14 @@ pub view OtherAmount(batch: Batch, product: Str) {
 
   fn record(grams: Grams) { batches.take_step(batch, :dosed(grams)) }
 
-  <button class="large quiet" on.click={@is_open = true}>{say(:other_amount)}</button>
-  if @is_open {
-    <dialog.Dialog aria-label={product} on.close={@is_open = false}>
-      <h2>{product}</h2>
-      <form on.submit={record(form)}>
-        <label>
-          {say(:grams_added)} <input name="grams" inputmode="numeric" autocomplete="off" autofocus/>
-        </label>
-        <RecordOrCancel on.cancel={@is_open = false}/>
-      </form>
-    </dialog.Dialog>
-  }
+  <DialogButton label={say(:other_amount)} heading={product} is_open={edit @is_open}>
+    <form on.submit={record(form)}>
+      <label>
+        {say(:grams_added)} <input name="grams" inputmode="numeric" autocomplete="off" autofocus/>
+      </label>
+      <RecordFooter on.cancel={@is_open = false}/>
+    </form>
+  </DialogButton>
 }
 
 pub view AddedMore(batch: Batch) {
@@ -113,34 +92,22 @@ pub view AddedMore(batch: Batch) {
   fn record(dose: Size, grams: MoreGrams) { batches.take_step(batch, :added_more(dose, grams)) }
 
   if @doses.is_empty() { return }
-  <button class="large quiet" on.click={@is_open = true}>{say(:added_more)}</button>
-  if @is_open {
-    <dialog.Dialog aria-label={say(:added_more)} on.close={@is_open = false}>
-      <h2>{say(:added_more)}</h2>
-      <form on.submit={record(form)}>
-        <label>
-          {say(:product)}
-          <select name="dose" required>
-            // A product that was chosen for him could put the grams under the wrong residue.
-            if @doses.size > 1 { <option value=""></option> }
-            for i, dose in @doses key i { <option value="{i}">{dose.product}</option> }
-          </select>
-        </label>
-        <label>
-          {say(:more_grams)} <input name="grams" inputmode="numeric" autocomplete="off"/>
-        </label>
-        <RecordOrCancel on.cancel={@is_open = false}/>
-      </form>
-    </dialog.Dialog>
-  }
-}
-
-view RecordOrCancel(on.cancel) {
-  <p class="muted">{say(:rinses_follow)}</p>
-  <footer>
-    <button type="button" on.click={on.cancel()}>{say(:cancel)}</button>
-    <button class="primary">{say(:record)}</button>
-  </footer>
+  <DialogButton label={say(:added_more)} heading={say(:added_more)} is_open={edit @is_open}>
+    <form on.submit={record(form)}>
+      <label>
+        {say(:product)}
+        <select name="dose" required>
+          // A product that was chosen for him could put the grams under the wrong residue.
+          if @doses.size > 1 { <option value=""></option> }
+          for i, dose in @doses key i { <option value="{i}">{dose.product}</option> }
+        </select>
+      </label>
+      <label>
+        {say(:more_grams)} <input name="grams" inputmode="numeric" autocomplete="off"/>
+      </label>
+      <RecordFooter on.cancel={@is_open = false}/>
+    </form>
+  </DialogButton>
 }
 
 pub view ChangeMinutes(batch: Batch) {
@@ -148,41 +115,22 @@ pub view ChangeMinutes(batch: Batch) {
 
   most = batch.wash.most_for_extension() else return
 
-  <button class="large quiet" on.click={@is_open = true}>{say(:change_minutes)}</button>
-  if @is_open {
-    <dialog.Dialog aria-label={say(:change_minutes)} on.close={@is_open = false}>
-      <h2>{say(:change_minutes)}</h2>
-      <MinutesForm batch={batch} most={most} on.cancel={@is_open = false}/>
-    </dialog.Dialog>
-  }
+  <DialogButton label={say(:change_minutes)} heading={say(:change_minutes)} is_open={edit @is_open}>
+    <NumberForm
+      batch={batch}
+      label={say(:extension_minutes)}
+      refusal={say(:minutes_range(most))}
+      step_for={minutes_step}
+    >
+      if most < longest_change { <p class="muted">{say(:all_that_is_left(most))}</p> }
+      <SaveOrCancel label={say(:change)} on.cancel={@is_open = false}/>
+    </NumberForm>
+  </DialogButton>
 }
 
-view MinutesForm(batch: Batch, most: Int, on.cancel) {
-  var typed = ""
-  var is_refused = false
-
-  fn change() {
-    if @typed.trim().to_int() is some(minutes) and batch.wash.can_change_to(minutes) {
-      batches.take_step(batch, :changed_minutes(minutes))
-    } else {
-      @is_refused = true
-    }
-  }
-
-  <form on.submit={change()}>
-    <label>
-      {say(:extension_minutes)}
-      <input inputmode="numeric" autocomplete="off" autofocus value={edit @typed}/>
-    </label>
-    if @is_refused {
-      <p class="alert danger" role="alert">{say(:minutes_range(most))}</p>
-    }
-    if most < longest_change { <p class="muted">{say(:all_that_is_left(most))}</p> }
-    <footer>
-      <button type="button" on.click={on.cancel()}>{say(:cancel)}</button>
-      <button class="primary">{say(:change)}</button>
-    </footer>
-  </form>
+fn minutes_step(wash: Wash, typed: Str) -> Action? {
+  minutes = try typed.to_int()
+  if wash.can_change_to(minutes) { :changed_minutes(minutes) } else { none }
 }
 
 pub view AbandonButton(batch: Batch) {
@@ -201,4 +149,50 @@ pub view AbandonButton(batch: Batch) {
   <button class="ghost" on.click={abandon(batch)}>
     <Icon name={icons.octagon_x}/>{say(:abandon)}
   </button>
+}
+
+// The children are drawn only while the dialog is open, so they start afresh each time.
+view DialogButton(label: Str, heading: Str, edit is_open: Bool, children: view()) {
+  <button class="large quiet" on.click={@is_open = true}>{label}</button>
+  if @is_open {
+    <dialog.Dialog aria-label={heading} on.close={@is_open = false}>
+      <h2>{heading}</h2>
+      children()
+    </dialog.Dialog>
+  }
+}
+
+// Takes the step that `step_for` makes of what's typed, or shows `refusal` if it makes none.
+view NumberForm(
+  batch: Batch,
+  label: Str,
+  refusal: Str,
+  step_for: fn(Wash, Str) -> Action?,
+  children: view(),
+) {
+  // This is text, so that even what isn't a number is refused with the range.
+  var typed = ""
+  var is_refused = false
+
+  fn submit() {
+    if step_for(batch.wash, @typed.trim()) is some(step) {
+      batches.take_step(batch, step)
+    } else {
+      @is_refused = true
+    }
+  }
+
+  <form on.submit={submit()}>
+    <label>
+      {label}
+      <input inputmode="numeric" autocomplete="off" autofocus value={edit @typed}/>
+    </label>
+    if @is_refused { <p class="alert danger" role="alert">{refusal}</p> }
+    children()
+  </form>
+}
+
+view RecordFooter(on.cancel) {
+  <p class="muted">{say(:rinses_follow)}</p>
+  <SaveOrCancel label={say(:record)} on.cancel={on.cancel()}/>
 }
