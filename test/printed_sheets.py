@@ -2,13 +2,11 @@
 """Prints records on A4 and reads each sheet back, since a page test can't see where sheets end."""
 import base64
 import itertools
-import pathlib
 import sys
 
 sys.dont_write_bytecode = True
-from printing import browser, pdf
-
-OPERATOR = (pathlib.Path(__file__).parent / "printing" / "operator.js").read_text(encoding="utf-8")
+from harness import browser
+from printing import pdf
 
 # These are in points.
 A4_HEIGHT, MARGIN = 842, 34
@@ -52,7 +50,7 @@ def check_record(tab, address, heading, contents):
         check(sheets, heading, contents + remarks)
 
 
-with browser.open_tab(OPERATOR) as tab:
+with browser.open_tab("printing/operator.js") as tab:
     long_lot = 'Çağrı’s "B" <i>order</i> ' + "0123456789" * 30
     for address, recipe, lot, extra_rinses in [
         ("/load/1", "Light bleach wash", "L-204", 0),

@@ -5,12 +5,6 @@ const minute = 60 * second;
 // The page rings every 4 seconds, so any longer than that is a silence.
 const silence = 5 * second;
 
-// The device's clock skips the long waits.
-let skipped = 0;
-const realNow = Date.now;
-Date.now = () => realNow() + skipped;
-const skipTo = (moment) => (skipped += Math.max(0, moment - Date.now()));
-
 // A tone counts only if it's wired to the speaker.
 const tones = [];
 const { connect } = AudioNode.prototype;
@@ -37,38 +31,19 @@ WakeLock.prototype.request = async () => {
   return lock;
 };
 
-const sleep = (time) => new Promise((wake) => setTimeout(wake, time));
-
-function expect(what, holds) {
-  if (!holds) throw new Error(`Expected that ${what}, at “${document.title}”.`);
-}
-
-async function soon(what, holds) {
-  for (let tries = 0; tries < 300 && !holds(); tries++) await sleep(100);
-  expect(what, holds());
-}
-
-const find = (tag, text) =>
-  [...document.querySelectorAll(tag)].find((element) => element.textContent.includes(text));
-
 // Returns a moment just before the press.
 async function press(label) {
   await sleep(second);
-  await soon(`there's a button “${label}”`, () => find("button:enabled", label));
+  const button = await soon(`there's a button “${label}”`, () => withText("button:enabled", label));
   const before = Date.now();
-  find("button", label).dispatchEvent(new PointerEvent("pointerup", { bubbles: true }));
-  find("button", label).click();
+  button.dispatchEvent(new PointerEvent("pointerup", { bubbles: true }));
+  button.click();
   return before;
-}
-
-function enter(field, value) {
-  field.value = value;
-  for (const type of ["input", "change"]) field.dispatchEvent(new Event(type, { bubbles: true }));
 }
 
 // The page is silent up to `due`, and then rings again and again until `label` is pressed.
 async function expectRinging(due, label) {
-  skipTo(due - 2 * second);
+  skip(due - 2 * second - Date.now());
   await soon(`it rings for “${label}”`, () => tones.length > 0);
   expect(`it's silent until “${label}” is due`, tones[0] >= due);
   await soon("it goes on ringing", () => tones.at(-1) - tones[0] > silence);
@@ -80,10 +55,8 @@ async function expectRinging(due, label) {
   return pressed;
 }
 
-async function wash() {
-  await soon("the load's form is shown", () => find("option", "Dark rinse wash"));
-  enter(document.querySelector("select"), find("option", "Dark rinse wash").value);
-  enter(document.querySelector("input"), "80");
+window.wash = async () => {
+  await enterLoad("Dark rinse wash");
   for (const label of ["Start the batch", "Filled"]) await press(label);
   await sleep(second);
   expect("the screen may sleep before the first dose", locks.length === 0);
@@ -101,8 +74,4 @@ async function wash() {
 
   await expectRinging(stopped + 10 * minute + second, "Drained");
   await soon("the screen may sleep after the drain", () => !isAwake());
-}
-
-wash()
-  .then(() => "passed", (error) => error.message)
-  .then((verdict) => fetch("/verdict", { method: "POST", body: verdict }));
+};

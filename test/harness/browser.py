@@ -3,6 +3,7 @@ import contextlib
 import http.server
 import json
 import os
+import pathlib
 import shutil
 import signal
 import subprocess
@@ -11,6 +12,7 @@ import threading
 
 SITE = os.environ["SITE"]
 CHROMIUM = os.environ.get("CHROME_PATH") or shutil.which("chromium")
+TESTS = pathlib.Path(__file__).parent.parent
 
 
 class Handler(http.server.SimpleHTTPRequestHandler):
@@ -55,15 +57,19 @@ class Tab:
         self.call("Page.navigate", url=self.origin + address)
 
     def run(self, function, *args):
-        """Calls one of the page's functions, and waits for it to finish."""
+        """Calls one of the page's functions, waits for it to finish, and returns its result."""
         call = f"{function}(...{json.dumps(args)})"
         reply = self.call("Runtime.evaluate", expression=call, awaitPromise=True)
         assert "exceptionDetails" not in reply, reply
+        return reply["result"].get("value")
 
 
 @contextlib.contextmanager
 def open_tab(script):
-    """Gives a tab that runs `script` before each page. Chromium is ended after five minutes."""
+    """Gives a tab in a new browser, which is ended after five minutes at most.
+
+    page.js and then `script`, which is a path in test/, run before each page.
+    """
     server = http.server.ThreadingHTTPServer(("127.0.0.1", 0), Handler)
     threading.Thread(target=server.serve_forever, daemon=True).start()
     with tempfile.TemporaryDirectory(ignore_cleanup_errors=True) as profile:
@@ -71,7 +77,8 @@ def open_tab(script):
         browser = subprocess.Popen(
             ["sh", "-c", 'exec "$@" 3<&0 4>&1 </dev/null >/dev/null 2>&1', "sh", CHROMIUM,
              "--headless", "--no-sandbox", f"--user-data-dir={profile}", "--lang=en-US",
-             "--mute-audio", "--remote-debugging-pipe"],
+             "--autoplay-policy=no-user-gesture-required", "--mute-audio",
+             "--remote-debugging-pipe"],
             stdin=subprocess.PIPE, stdout=subprocess.PIPE, start_new_session=True,
             env={**os.environ, "TZ": "UTC"},
         )
@@ -80,7 +87,9 @@ def open_tab(script):
         try:
             tab = Tab(browser, f"http://127.0.0.1:{server.server_port}")
             tab.call("Page.enable")
-            tab.call("Page.addScriptToEvaluateOnNewDocument", source=script)
+            for path in ["harness/page.js", script]:
+                source = (TESTS / path).read_text(encoding="utf-8")
+                tab.call("Page.addScriptToEvaluateOnNewDocument", source=source)
             yield tab
         finally:
             deadline.cancel()
