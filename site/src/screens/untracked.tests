@@ -4,7 +4,6 @@ import test_tabs { BrowserTab, css, in_row, open_tab }
 import ../rules/batch { Batch }
 import ../rules/fixtures { small_job, test_ticket }
 import ../rules/forecast { expected_action }
-import ../rules/job { Job }
 import ../rules/recipe { Bath, Dose, Limit, Substance }
 import ./operator { load_washer, open_saved, practice_until }
 
@@ -100,13 +99,6 @@ fn bath(name: Str, leaves: Substance?, limited: [Substance]) -> Bath {
   }
 }
 
-fn finished_batch(job: Job) -> Batch {
-  now = Clock.now()
-  var batch = Batch(test_ticket(loaded: now), job)
-  while expected_action(batch.wash) is some(step) { batch.record(step, now) }
-  batch
-}
-
 // A saved laundry that has this saved batch's machine as 1, and its recipe as 2.
 fn laundry_of(saved_batch: Str) -> Text {
   saved = json.parse(saved_batch)
@@ -130,7 +122,11 @@ test "every screen tells a limit that a product counts toward from one that none
   ]
   warnings = [warning("A", names[first]), warning("B", names[last]), warning("C", names[absent])]
 
-  saved = json.encode(finished_batch(job))
+  now = Clock.now()
+  var batch = Batch(test_ticket(loaded: now), job)
+  while expected_action(batch.wash) is some(step) { batch.record(step, now) }
+
+  saved = json.encode(batch)
   tab = open_saved("/", [saved.bytes])
   tab.store(:unsent, "laundry", laundry_of(saved))
   tab.visit("/recipes/2")
